@@ -1,0 +1,54 @@
+// What the exporter sells, and how its stems add up to bunches and buckets.
+
+pub type Count = Int where it >= 1
+
+// One variety at one stem length.
+pub data Product {
+  variety: Text,
+  length_cm: Count,
+  stems_per_bunch: Count,
+  bunches_per_bucket: Count,
+}
+
+pub type Unit = stems | bunches | buckets
+
+// A bucket names one product and counts whole bunches, so it can't mix varieties or split a bunch.
+pub type Bucket { pub readonly product: Product, pub readonly bunches: Count }
+  claim @bunches <= @product.bunches_per_bucket
+
+pub fn Product.name(self) -> Text { "{@variety} {@length_cm} cm" }
+
+// Returns none if there are too many stems to count.
+pub fn Product.stems_in(self, quantity: Count, unit: Unit) -> Count? {
+  spec exact = match unit {
+    :stems => quantity
+    :bunches => quantity * @stems_per_bunch
+    :buckets => quantity * @bunches_per_bucket * @stems_per_bunch
+  }
+
+  claim if result is some(stems) { stems == exact } else { exact > Int.max_value() }
+
+  bunches = match unit {
+    :stems => return quantity
+    :bunches => quantity
+    :buckets => try quantity.checked_mul(@bunches_per_bucket)
+  }
+
+  Count.of(try bunches.checked_mul(@stems_per_bunch))
+}
+
+// Returns none if these stems would split a bunch.
+pub fn Product.whole_bunches(self, stems: Count) -> Count? {
+  claim if result is some(bunches) { bunches * @stems_per_bunch == stems }
+  claim (result is none) == (stems % @stems_per_bunch != 0)
+
+  if stems % @stems_per_bunch != 0 { return none }
+  stems / @stems_per_bunch
+}
+
+pub fn Bucket.new(product: Product, bunches: Count) -> Bucket {
+  proved require bunches <= product.bunches_per_bucket
+  claim result.product == product and result.bunches == bunches
+
+  Bucket { product, bunches }
+}
