@@ -1,0 +1,114 @@
+// Packs items into containers: buckets onto shelves, and then shelves onto trolleys.
+import ./products { Count, Product }
+
+// Something that carries flowers, and takes up room in a container.
+pub trait Cargo: Copy + Owned + Equal {
+  room(self) -> Count
+  spec stems_of(self, product: Product) -> Int
+}
+
+// So many identical items. Counting them, instead of listing them, lets a huge order take no more
+// time or memory than a small one.
+pub data Lot<T> { count: Size, item: T }
+
+// So many items from the lot at a position.
+data Pick { at: Size, count: Count }
+
+pub spec fn stems_in<T: Cargo>(lots: [Lot<T>], product: Product) -> Int {
+  lots.sum(lot => lot.count * lot.item.stems_of(product))
+}
+
+pub spec fn stems_packed<T: Cargo>(containers: [Lot<List<Lot<T>>>], product: Product) -> Int {
+  containers.sum(container => container.count * stems_in(container.item, product))
+}
+
+pub spec fn room_for<T: Cargo>(lots: [Lot<T>]) -> Int {
+  lots.sum(lot => lot.count * lot.item.room())
+}
+
+// Puts each item, in the order given, into the first container that has room for it. Returns the
+// containers, each as a list of what it holds, in that same order.
+pub fn pack<T: Cargo>(lots: [Lot<T>], capacity: Count) -> List<Lot<List<Lot<T>>>> {
+  require every lot in lots { lot.item.room() <= capacity }
+  claim every container in result { room_for(container.item) <= capacity }
+  claim every product: Product { stems_packed(result, product) == stems_in(lots, product) }
+
+  var waiting = copy lots, containers = List<Lot<List<Lot<T>>>>()
+  for first in 0..lots.size {
+    invariant waiting.size == lots.size and every at in 0..first { waiting[at].count == 0 }
+    invariant every container in containers { room_for(container.item) <= capacity }
+    invariant every product: Product {
+      stems_packed(containers, product) + stems_in(waiting, product) == stems_in(lots, product)
+    }
+
+    while waiting[first].count > 0 {
+      invariant waiting.size == lots.size and every at in 0..first { waiting[at].count == 0 }
+      invariant every container in containers { room_for(container.item) <= capacity }
+      invariant every product: Product {
+        stems_packed(containers, product) + stems_in(waiting, product) == stems_in(lots, product)
+      }
+
+      containers.push(fill(edit waiting, first, capacity))
+    }
+  }
+
+  containers
+}
+
+// Fills the next container from the waiting lots, and as many more as would come out the same.
+fn fill<T: Cargo>(edit waiting: [Lot<T>], first: Size, capacity: Count) -> Lot<List<Lot<T>>> {
+  claim room_for(result.item) <= capacity
+  claim every at in 0..first { waiting[at].count <= (old waiting)[at].count }
+  claim every product: Product {
+    stems_in(waiting, product) + result.count * stems_in(result.item, product)
+      == stems_in(old waiting, product)
+  }
+
+  picks = pick(waiting, first, capacity)
+  copies = picks.map(next => waiting[next.at].count / next.count).min()
+    else panic("the first waiting item fits an empty container")
+
+  var contents = List<Lot<T>>()
+  for done, next in picks {
+    invariant every at in 0..waiting.size {
+      waiting[at].item == (old waiting)[at].item and waiting[at].count <= (old waiting)[at].count
+    }
+
+    invariant room_for(contents) == room_picked(old waiting, picks[..done])
+    invariant every product: Product {
+      stems_in(waiting, product) + copies * stems_in(contents, product)
+        == stems_in(old waiting, product)
+    }
+
+    waiting[next.at].count -= copies * next.count
+    contents.push(Lot { count: next.count, item: waiting[next.at].item })
+  }
+
+  Lot { count: copies, item: contents }
+}
+
+fn pick<T: Cargo>(waiting: [Lot<T>], first: Size, capacity: Count) -> List<Pick> {
+  claim room_picked(waiting, result) <= capacity
+
+  var picks = List<Pick>(), room: Int = capacity
+  for at in first..waiting.size {
+    invariant room >= 0 and room_picked(waiting, picks) + room == capacity
+
+    if room == 0 { break }
+    lot = waiting[at]
+    if lot.count == 0 or lot.item.room() > room { continue }
+    count = min(lot.count, room / lot.item.room())
+    picks.push(Pick { at, count })
+    room -= count * lot.item.room()
+  }
+
+  picks
+}
+
+spec fn room_picked<T: Cargo>(waiting: [Lot<T>], picks: [Pick]) -> Int {
+  picks.sum(next => if waiting.get(next.at) is some(lot) {
+    next.count * lot.item.room()
+  } else {
+    0
+  })
+}
