@@ -26,24 +26,39 @@ pub spec fn room_for<T: Cargo>(lots: [Lot<T>]) -> Int {
   lots.sum(lot => lot.count * lot.item.room())
 }
 
+pub spec fn comes_from<T: Cargo>(contents: [Lot<T>], lots: [Lot<T>]) -> Bool {
+  every held in contents {
+    any lot in lots { lot.item == held.item }
+  }
+}
+
 // Puts each item, in the order given, into the first container that has room for it. Returns the
 // containers, each as a list of what it holds, in that same order.
 pub fn pack<T: Cargo>(lots: [Lot<T>], capacity: Count) -> List<Lot<List<Lot<T>>>> {
   require every lot in lots { lot.item.room() <= capacity }
   claim every container in result { room_for(container.item) <= capacity }
+  claim every container in result { comes_from(container.item, lots) }
   claim every product: Product { stems_packed(result, product) == stems_in(lots, product) }
 
   var waiting = copy lots, containers = List<Lot<List<Lot<T>>>>()
   for first in 0..lots.size {
     invariant waiting.size == lots.size and every at in 0..first { waiting[at].count == 0 }
-    invariant every container in containers { room_for(container.item) <= capacity }
+    invariant every at in 0..lots.size { waiting[at].item == lots[at].item }
+    invariant every container in containers {
+      room_for(container.item) <= capacity and comes_from(container.item, lots)
+    }
+
     invariant every product: Product {
       stems_packed(containers, product) + stems_in(waiting, product) == stems_in(lots, product)
     }
 
     while waiting[first].count > 0 {
       invariant waiting.size == lots.size and every at in 0..first { waiting[at].count == 0 }
-      invariant every container in containers { room_for(container.item) <= capacity }
+      invariant every at in 0..lots.size { waiting[at].item == lots[at].item }
+      invariant every container in containers {
+        room_for(container.item) <= capacity and comes_from(container.item, lots)
+      }
+
       invariant every product: Product {
         stems_packed(containers, product) + stems_in(waiting, product) == stems_in(lots, product)
       }
@@ -58,7 +73,11 @@ pub fn pack<T: Cargo>(lots: [Lot<T>], capacity: Count) -> List<Lot<List<Lot<T>>>
 // Fills the next container from the waiting lots, and as many more as would come out the same.
 fn fill<T: Cargo>(edit waiting: [Lot<T>], first: Size, capacity: Count) -> Lot<List<Lot<T>>> {
   claim room_for(result.item) <= capacity
-  claim every at in 0..first { waiting[at].count <= (old waiting)[at].count }
+  claim comes_from(result.item, old waiting)
+  claim every at in 0..waiting.size {
+    waiting[at].item == (old waiting)[at].item and waiting[at].count <= (old waiting)[at].count
+  }
+
   claim every product: Product {
     stems_in(waiting, product) + result.count * stems_in(result.item, product)
       == stems_in(old waiting, product)
@@ -74,6 +93,7 @@ fn fill<T: Cargo>(edit waiting: [Lot<T>], first: Size, capacity: Count) -> Lot<L
       waiting[at].item == (old waiting)[at].item and waiting[at].count <= (old waiting)[at].count
     }
 
+    invariant comes_from(contents, old waiting)
     invariant room_for(contents) == room_picked(old waiting, picks[..done])
     invariant every product: Product {
       stems_in(waiting, product) + copies * stems_in(contents, product)

@@ -12,10 +12,6 @@ pub data Product {
 
 pub type Unit = stems | bunches | buckets
 
-// A bucket names one product and counts whole bunches, so it can't mix varieties or split a bunch.
-pub type Bucket { pub readonly product: Product, pub readonly bunches: Count }
-  claim @bunches <= @product.bunches_per_bucket
-
 pub fn Product.name(self) -> Text { "{@variety} {@length_cm} cm" }
 
 // Returns none if there are too many stems to count.
@@ -44,11 +40,4 @@ pub fn Product.whole_bunches(self, stems: Count) -> Count? {
 
   if stems % @stems_per_bunch != 0 { return none }
   stems / @stems_per_bunch
-}
-
-pub fn Bucket.new(product: Product, bunches: Count) -> Bucket {
-  proved require bunches <= product.bunches_per_bucket
-  claim result.product == product and result.bunches == bunches
-
-  Bucket { product, bunches }
 }

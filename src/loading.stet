@@ -1,0 +1,122 @@
+// Loads an order: bunches into buckets, buckets onto shelves, and shelves onto trolleys.
+import ./equipment { Equipment }
+import ./orders { Line, stems_on_line, stems_ordered }
+import ./packing { Cargo, Lot, pack, room_for, stems_in, stems_packed }
+import ./products { Count, Product }
+
+// A bucket names one product and counts whole bunches, so it can't mix varieties or split a bunch.
+pub type Bucket { pub readonly product: Product, pub readonly bunches: Count }
+  claim @bunches <= @product.bunches_per_bucket
+
+pub data Shelf { height_cm: Count, buckets: List<Lot<Bucket>> }
+
+// A trolley's shelves, from the bottom up.
+pub type Trolley = List<Lot<Shelf>>
+
+pub data Load { trolleys: List<Lot<Trolley>> }
+
+Bucket is Cargo {
+  fn room(self) -> Count { 1 }
+
+  spec fn stems_of(self, product: Product) -> Int {
+    if @product == product { @bunches * product.stems_per_bunch } else { 0 }
+  }
+}
+
+Shelf is Cargo {
+  fn room(self) -> Count { @height_cm }
+  spec fn stems_of(self, product: Product) -> Int { stems_in(@buckets, product) }
+}
+
+// The shelf has a place for each of its buckets, and none of them touches the shelf above.
+pub spec fn holds_its_buckets(shelf: Shelf, equipment: Equipment) -> Bool {
+  shelf.buckets.sum(lot => lot.count) <= equipment.buckets_per_shelf
+    and equipment.bucket_height_cm + equipment.shelf_clearance_cm <= shelf.height_cm
+    and every lot in shelf.buckets {
+      lot.item.product.length_cm + equipment.shelf_clearance_cm <= shelf.height_cm
+    }
+}
+
+// Fills shelves with the tallest flowers first, and puts each shelf on the first trolley that has
+// room for it. The equipment has to be able to carry every line's product.
+pub fn Load.new(lines: [Line], equipment: Equipment) -> Load {
+  // No stem is lost, added or swapped for another product's.
+  claim every product: Product {
+    stems_packed(result.trolleys, product) == stems_ordered(lines, product)
+  }
+
+  // No trolley is too high, and its shelves are as far apart as their flowers need.
+  claim every trolley in result.trolleys {
+    trolley.item.sum(shelf => shelf.count * shelf.item.height_cm) <= equipment.trolley_height_cm
+  }
+
+  claim every trolley in result.trolleys {
+    every shelf in trolley.item { holds_its_buckets(shelf.item, equipment) }
+  }
+
+  shelves = fill_shelves(fill_buckets(lines), equipment)
+  Load { trolleys: pack(shelves, equipment.trolley_height_cm) }
+}
+
+// Returns the buckets, tallest first.
+fn fill_buckets(lines: [Line]) -> List<Lot<Bucket>> {
+  claim every product: Product { stems_in(result, product) == stems_ordered(lines, product) }
+
+  var buckets = List<Lot<Bucket>>()
+  for line in lines { buckets.append(buckets_for(line)) }
+  buckets.sort_by(lot => -lot.item.product.length_cm)
+  buckets
+}
+
+// Returns the line's full buckets, and then one for the bunches that are left over.
+pub fn buckets_for(line: Line) -> List<Lot<Bucket>> {
+  claim every other: Product { stems_in(result, other) == stems_on_line(line, other) }
+
+  product = line.product
+  per_bucket = product.bunches_per_bucket
+  full = line.bunches / per_bucket
+  left_over = line.bunches % per_bucket
+
+  var buckets = List<Lot<Bucket>>()
+  if full > 0 {
+    buckets.push(Lot { count: full, item: Bucket { product, bunches: per_bucket } })
+  }
+
+  if left_over > 0 {
+    buckets.push(Lot { count: 1, item: Bucket { product, bunches: left_over } })
+  }
+
+  buckets
+}
+
+fn fill_shelves(buckets: [Lot<Bucket>], equipment: Equipment) -> List<Lot<Shelf>> {
+  claim every product: Product { stems_in(result, product) == stems_in(buckets, product) }
+  claim every shelf in result { holds_its_buckets(shelf.item, equipment) }
+
+  pack(buckets, equipment.buckets_per_shelf)
+    .map(shelf => Lot { count: shelf.count, item: Shelf(shelf.item, equipment) })
+}
+
+fn Shelf.new(buckets: [Lot<Bucket>], equipment: Equipment) -> Shelf {
+  tallest = buckets.max_by(lot => lot.item.product.length_cm) else panic("no shelf is empty")
+  Shelf { height_cm: equipment.shelf_height_cm(tallest.item.product.length_cm), buckets }
+}
+
+pub fn Shelf.bucket_count(self) -> Int { @buckets.sum(lot => lot.count) }
+
+pub fn Load.trolley_count(self) -> Int { @trolleys.sum(trolley => trolley.count) }
+
+pub fn Load.shelf_count(self) -> Int { @sum_over_shelves(_ => 1) }
+
+pub fn Load.bucket_count(self) -> Int { @sum_over_shelves(shelf => shelf.bucket_count()) }
+
+// The buckets on the one shelf that isn't full, if there is one.
+pub fn Load.loose_buckets(self, equipment: Equipment) -> Int {
+  @bucket_count() % equipment.buckets_per_shelf
+}
+
+fn Load.sum_over_shelves(self, measure: fn(Shelf) -> Int) -> Int {
+  @trolleys.sum(
+    trolley => trolley.count * trolley.item.sum(shelf => shelf.count * measure(shelf.item))
+  )
+}

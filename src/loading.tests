@@ -1,0 +1,94 @@
+import ./samples { DrawnLine, Few, flowers, lines_of, small_trolley }
+
+fn one_by_one<T: Copy + Owned>(lots: [Lot<T>]) -> List<T> {
+  lots.flat_map(lot => List.filled(lot.count, lot.item))
+}
+
+// The height of each shelf on each trolley.
+fn heights(lines: [Line]) -> Text {
+  trolleys = one_by_one(Load(lines, small_trolley).trolleys)
+  "{trolleys.map(trolley => one_by_one(trolley).map(shelf => shelf.height_cm))}"
+}
+
+test "taller flowers leave room for fewer shelves" {
+  expect heights([flowers(40, 80)]) == "[[50, 50, 50, 50]]"
+  expect heights([flowers(90, 80)]) == "[[100, 100], [100, 100]]"
+  expect heights([flowers(91, 40)]) == "[[101], [101]]"
+}
+
+test "the tallest bucket sets a shelf's height" {
+  expect heights([flowers(40, 35), flowers(70, 5)]) == "[[80, 50]]"
+}
+
+test "a short stem still needs its bucket's height" { expect heights([flowers(15, 1)]) == "[[40]]" }
+
+test "a short shelf goes in the gap on an earlier trolley" {
+  expect heights([flowers(100, 40), flowers(70, 40)]) == "[[110, 80], [110, 80]]"
+}
+
+test "left-over bunches of two products don't share a bucket" {
+  expect Load([flowers(40, 1), flowers(50, 1)], small_trolley).bucket_count() == 2
+}
+
+test "a trolley carries flowers up to its height, less the clearance" {
+  expect small_trolley.can_carry(flowers(190, 1).product)
+  expect not small_trolley.can_carry(flowers(each(191, Int.max_value()), 1).product)
+}
+
+// The model handles one bunch, bucket and shelf at a time, as a packer would.
+data ModelBucket { variety: Text, length_cm: Int, bunches: Int }
+
+fn model_height(shelf: [ModelBucket]) -> Int { max(shelf[0].length_cm, 30) + 10 }
+
+fn model_load(lines: [Line], buckets_per_shelf: Few) -> List<List<List<ModelBucket>>> {
+  var buckets = List<ModelBucket>()
+  for line in lines.sorted_by(line => -line.product.length_cm) {
+    product = line.product
+    for bunch in 0..line.bunches {
+      if bunch % product.bunches_per_bucket == 0 {
+        buckets.push(ModelBucket {
+          variety: product.variety,
+          length_cm: product.length_cm,
+          bunches: 0,
+        })
+      }
+
+      buckets[buckets.size - 1].bunches += 1
+    }
+  }
+
+  var trolleys = List<List<List<ModelBucket>>>()
+  for shelf in buckets.chunks(buckets_per_shelf) {
+    fits = trolleys.find_where(
+      held => held.sum(other => model_height(other)) + model_height(shelf) <= 200
+    )
+    if fits is some(at) { trolleys[at].push(copy shelf) } else { trolleys.push([copy shelf]) }
+  }
+
+  trolleys
+}
+
+fn as_model(shelf: Shelf) -> List<ModelBucket> {
+  one_by_one(shelf.buckets).map(bucket => ModelBucket {
+    variety: bucket.product.variety,
+    length_cm: bucket.product.length_cm,
+    bunches: bucket.bunches,
+  })
+}
+
+test "a load matches a packer's, bunch by bunch" (drawn: List<DrawnLine>, buckets_per_shelf: Few) {
+  lines = lines_of(drawn)
+  equipment = Equipment { ..small_trolley, buckets_per_shelf }
+  load = Load(lines, equipment)
+  expected = model_load(lines, buckets_per_shelf)
+  expect one_by_one(load.trolleys).map(trolley => one_by_one(trolley).map(shelf => as_model(shelf)))
+    == expected
+
+  shelves = expected.flat_map(trolley => copy trolley)
+  expect load.trolley_count() == expected.size
+  expect load.shelf_count() == shelves.size
+  expect load.bucket_count() == shelves.sum(shelf => shelf.size)
+  expect load.bucket_count() == lines.sum(line => line.buckets())
+  expect load.loose_buckets(equipment)
+    == shelves.filter(shelf => shelf.size < buckets_per_shelf).sum(shelf => shelf.size)
+}

@@ -1,0 +1,17 @@
+// What a buyer has ordered.
+import ./products { Count, Product }
+
+// All of an order's bunches of one product.
+pub data Line { product: Product, bunches: Count }
+
+pub spec fn stems_on_line(line: Line, product: Product) -> Int {
+  if line.product == product { line.bunches * product.stems_per_bunch } else { 0 }
+}
+
+pub spec fn stems_ordered(lines: [Line], product: Product) -> Int {
+  lines.sum(line => stems_on_line(line, product))
+}
+
+pub fn Line.stems(self) -> Count { @bunches * @product.stems_per_bunch }
+
+pub fn Line.buckets(self) -> Count { @bunches.ceil_div(@product.bunches_per_bucket) }
