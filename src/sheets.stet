@@ -1,0 +1,88 @@
+// Reads the CSV files that people keep in a spreadsheet, and collects the mistakes in them.
+import csv
+import unicode
+import ./products { Count }
+
+pub data Mistake { line: Size, message: Text }
+
+// The failure for a sheet. It has the first mistake of each row that has one.
+pub data Mistakes { list: List<Mistake> }
+
+// The failure for one row.
+pub data BadRow { message: Text }
+
+pub type Row { cells: Map<Text, Text> }
+
+pub type Hundredths = Decimal(2)
+
+// Passes each row that isn't blank to `handle`. The header needs all of `columns`, in any order.
+pub fn each_row(text: Str, columns: [Str], handle: fn(Row) fails BadRow) {
+  var mistakes = List<Mistake>()
+  {
+    var reader = csv.named_reader(text, csv.guess_separator(text))
+    reader.rename_columns(name => unicode.name_key(name))
+    missing = columns.filter(column => not reader.names.any(name => name == column))
+    if not missing.is_empty() {
+      fail Mistakes.one(reader.line, "the header lacks {missing.join(", ")}")
+    }
+
+    while reader.next() {
+      cells = reader.row.map(cell => Text(unicode.trim(cell)))
+      if cells.all(cell => cell.is_empty()) { continue }
+
+      var row = Row { cells: Map() }
+      for at, name in reader.names { row.cells[name] = cells[at] }
+      handle(row) catch e {
+        mistakes.push(Mistake { line: reader.line, message: e.message })
+      }
+    }
+  } catch csv.ParseError(e) {
+    mistakes.push(Mistake { line: e.line, message: "{e.kind.message()}" })
+  }
+
+  if not mistakes.is_empty() { fail Mistakes { list: mistakes } }
+}
+
+pub fn Mistakes.one(line: Size, message: Str) -> Mistakes {
+  Mistakes { list: [Mistake { line, message }] }
+}
+
+pub fn Row.text(self, column: Str) -> Str {
+  @cells.get(column) else panic("only the required columns are read")
+}
+
+// The failure for a cell that isn't what its column needs.
+pub fn Row.bad_cell(self, column: Str, expected: Str) -> BadRow {
+  found = if @text(column).is_empty() { "blank" } else { "\"{@text(column)}\"" }
+  BadRow { message: "{column} must be {expected}, but is {found}" }
+}
+
+pub fn Row.name(self, column: Str) -> Text {
+  name = @text(column)
+  if name.is_empty() or name.chars.any(c => c.is_unsafe_to_print()) {
+    fail @bad_cell(column, "a name on one line")
+  }
+
+  name
+}
+
+// This takes only digits, since 1.000 is one in English and a thousand in Dutch.
+pub fn Row.count(self, column: Str) -> Count {
+  digits = @text(column)
+  if not is_digits(digits) { fail @bad_cell(column, "a whole number in plain digits") }
+  number = digits.parse_digits(10) else fail BadRow { message: "{column} is too large to count" }
+  Count.of(number) else fail @bad_cell(column, "at least 1")
+}
+
+// Reads 12, 12.5 or 12,50. A third place is refused, since the mark may be one for thousands.
+pub fn parse_hundredths(text: Str) -> Hundredths? {
+  number = text.replace(",", ".")
+  (whole, fraction) = number.cut('.')
+  if not is_digits(whole) { return none }
+  if fraction is some(places) and not (is_digits(places) and places.size <= 2) { return none }
+  Hundredths.read(number)
+}
+
+fn is_digits(text: Str) -> Bool {
+  not text.is_empty() and text.bytes.all(byte => byte.is_digit())
+}

@@ -1,0 +1,50 @@
+// Returns the rows as they were read, or else the mistakes.
+fn read_pairs(text: Str) -> Text {
+  var pairs = List<Text>()
+  each_row(
+    text,
+    ["name", "count"],
+    row => pairs.push("{row.name("name")}={row.count("count")}"),
+  ) catch e {
+    return e.list.map(mistake => "{mistake.line}: {mistake.message}").join("\n")
+  }
+
+  pairs.join(" ")
+}
+
+test "columns are found by name, and others are ignored" {
+  expect read_pairs("note,Count, NAME \nx, 3 ,Ann\n,,\n\ny,4,Bo\n") == "Ann=3 Bo=4"
+}
+
+test "a Dutch spreadsheet's export is read" {
+  expect read_pairs("\u{feff}name;count\r\nMeyer, Köln;3\r\n") == "Meyer, Köln=3"
+}
+
+test "a missing column is named" {
+  expect read_pairs("name,amount\n") == "1: the header lacks count"
+  expect read_pairs("") == "1: the header lacks name, count"
+}
+
+test "every bad row is reported, with its line" {
+  expect read_pairs("name,count\nAnn,0\nBo,1\n,2\nCy,1.000\nDi,99999999999999999999\nE\u{1b}d,1\n")
+    == """
+      2: count must be at least 1, but is "0"
+      4: name must be a name on one line, but is blank
+      5: count must be a whole number in plain digits, but is "1.000"
+      6: count is too large to count
+      7: name must be a name on one line, but is "E\u{1b}d"
+      """
+}
+
+test "broken CSV ends the reading, and keeps the earlier mistakes" {
+  expect read_pairs("name,count\nAnn,-1\n\"Bo,1\n") == """
+    2: count must be a whole number in plain digits, but is "-1"
+    3: a quote isn't closed
+    """
+}
+
+test "a decimal has a point or a comma, and at most two places" {
+  expect parse_hundredths(each("12.5", "12,50")) == 12.50
+  expect parse_hundredths("0") == 0
+  expect parse_hundredths(each("", "-1", "1.000", "1,000", "1.000,00", "1e3", ".5", "5.")) is none
+}
