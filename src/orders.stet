@@ -1,5 +1,8 @@
 // What a buyer has ordered.
+import ./buyers { Buyer }
 import ./products { Count, Product }
+
+pub data Order { id: Text, buyer: Buyer, lines: List<Line> }
 
 // All of an order's bunches of one product.
 pub data Line { product: Product, bunches: Count }

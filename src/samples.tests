@@ -1,7 +1,8 @@
-// Products, equipment and generated orders that several modules' tests share.
+// Sheets, equipment and generated orders that several modules' tests share.
 import ./equipment { Equipment }
 import ./orders { Line }
 import ./products { Count, Product }
+import ./setup { Setup, read_buyers, read_catalog, read_equipment }
 
 // A shelf of 90 cm flowers takes half of this trolley's height.
 pub const small_trolley = Equipment {
@@ -39,4 +40,32 @@ pub fn lines_of(drawn: [DrawnLine]) -> List<Line> {
     },
     bunches: drawn[at].bunches,
   })
+}
+
+// This is `small_trolley`.
+pub const equipment_sheet = """
+  trolley_height_cm,shelf_clearance_cm,bucket_height_cm,buckets_per_shelf,trolley_deposit,shelf_deposit,bucket_deposit
+  200,10,30,4,100,7.50,1.35
+  """
+
+pub const products_sheet = """
+  variety,length_cm,stems_per_bunch,bunches_per_bucket
+  Rose,90,10,5
+  Rose,50,20,4
+  Tulip,40,10,20
+  Bamboo,191,5,2
+  """
+
+pub const buyers_sheet = "buyer,tolerance_percent\nMeyer,20\nDupont,2\n"
+
+pub const orders_header = "order,buyer,variety,length_cm,quantity,unit,confirmed_stems\n"
+
+pub fn sample_setup() -> Setup {
+  (equipment, rates) = read_equipment(equipment_sheet)
+  Setup {
+    equipment,
+    rates,
+    catalog: read_catalog(products_sheet),
+    buyers: read_buyers(buyers_sheet),
+  }
 }

@@ -1,0 +1,117 @@
+// Reads the sheet of orders, and converts each row to whole bunches.
+import unicode
+import ./buyers { Buyer }
+import ./orders { Line, Order }
+import ./products { Count, Product, Unit }
+import ./setup { Setup }
+import ./sheets { BadRow, Row, each_row }
+
+// confirmed_stems is required though it's often blank. If it were optional, a misspelled heading
+// would silently load what was first asked for, and not what was confirmed.
+const columns = ["order", "buyer", "variety", "length_cm", "quantity", "unit", "confirmed_stems"]
+
+// No count of stems overflows, even if a suggestion doubles every line.
+const max_stems = Int.max_value() / 2
+
+data Draft { id: Text, buyer: Buyer, lines: Map<Product, Line> = Map() }
+
+// Returns the orders as they first appear. An order's rows for one product become one line, so that
+// they share buckets.
+pub fn read_orders(text: Str, setup: Setup) -> List<Order> {
+  var drafts = Map<Text, Draft>(), total_stems = 0
+  each_row(text, columns, row => {
+    id = row.name("order")
+    buyer = read_buyer(row, setup)
+    line = read_line(row, setup, buyer)
+    if line.stems() > max_stems - total_stems { fail too_many_stems() }
+    total_stems += line.stems()
+
+    edit draft = drafts.get_or_insert(unicode.name_key(id), Draft { id, buyer })
+    if draft.buyer != buyer {
+      fail BadRow { message: "order {draft.id} is for {draft.buyer.name}, and not {buyer.name}" }
+    }
+
+    draft.add(line)
+  })
+
+  drafts.map((_, draft) => Order { id: draft.id, buyer: draft.buyer, lines: draft.lines.values() })
+}
+
+fn Draft.add(edit self, line: Line) {
+  if edit @lines.get(line.product) is some(earlier) {
+    earlier.bunches += line.bunches
+  } else {
+    @lines[line.product] = line
+  }
+}
+
+fn read_buyer(row: Row, setup: Setup) -> Buyer {
+  name = row.name("buyer")
+  setup.buyers.find(name) else fail BadRow { message: "{name} isn't among the buyers" }
+}
+
+fn read_line(row: Row, setup: Setup, buyer: Buyer) -> Line {
+  product = read_product(row, setup)
+  ordered = product.stems_in(row.count("quantity"), read_unit(row)) else fail too_many_stems()
+  is_confirmed = not row.text("confirmed_stems").is_empty()
+  stems = if is_confirmed { row.count("confirmed_stems") } else { ordered }
+  if max(stems, ordered) > max_stems { fail too_many_stems() }
+
+  bunches = product.whole_bunches(stems) else fail BadRow {
+    message: "{stems.with_noun("stem")} of {product.name()} would split a bunch of {product.stems_per_bunch}: "
+      + split_bunch_advice(product, ordered, buyer),
+  }
+
+  Line { product, bunches }
+}
+
+fn read_product(row: Row, setup: Setup) -> Product {
+  variety = row.name("variety")
+  length_cm = row.count("length_cm")
+  product = setup.catalog.find(variety, length_cm)
+    else fail BadRow { message: "{variety} {length_cm} cm isn't among the products" }
+  if not setup.equipment.can_carry(product) {
+    fail BadRow { message: "{product.name()} is too tall for a trolley" }
+  }
+
+  product
+}
+
+fn read_unit(row: Row) -> Unit {
+  match row.text("unit").lower_ascii() {
+    "stem" | "stems" => :stems
+    "bunch" | "bunches" => :bunches
+    "bucket" | "buckets" => :buckets
+    else => fail row.bad_cell("unit", "stems, bunches or buckets")
+  }
+}
+
+fn split_bunch_advice(product: Product, ordered: Count, buyer: Buyer) -> Text {
+  choices = nearest_whole_bunches(product, ordered, buyer).map(stems => "{stems}")
+  if choices.is_empty() {
+    return "ask {buyer.name}, since no whole number of bunches is within their tolerance"
+  }
+
+  "set confirmed_stems to {choices.join(" or ")}"
+}
+
+// Returns the stems in the whole bunches on either side of what was ordered, if the buyer allows
+// them.
+fn nearest_whole_bunches(product: Product, ordered: Count, buyer: Buyer) -> List<Int> {
+  claim every stems in result {
+    stems % product.stems_per_bunch == 0
+      and (stems - ordered).abs() * 10_000 <= ordered * buyer.tolerance.units
+  }
+
+  per_bunch = product.stems_per_bunch
+  extra = ordered % per_bunch
+  below = ordered - extra
+  leeway = buyer.leeway(ordered)
+
+  var choices = List<Int>()
+  if below > 0 and extra <= leeway { choices.push(below) }
+  if extra > 0 and per_bunch - extra <= leeway { choices.push(below + per_bunch) }
+  choices
+}
+
+fn too_many_stems() -> BadRow { BadRow { message: "there are too many stems to count" } }

@@ -1,0 +1,75 @@
+import ./samples { orders_header, sample_setup }
+
+// Returns each order with the bunches on its lines, or else the mistakes.
+fn summary(rows: Str) -> Text {
+  setup = sample_setup()
+  found = read_orders(orders_header + rows, setup) catch e {
+    return e.list.map(mistake => "{mistake.line}: {mistake.message}").join("\n")
+  }
+
+  found
+    .map(order => {
+      lines = order.lines.map(line => "{line.bunches} x {line.product.name()}")
+      "{order.id} for {order.buyer.name}: {lines.join(", ")}"
+    })
+    .join("\n")
+}
+
+test "stems, bunches and buckets convert by the product's own counts" {
+  expect summary("A,Meyer,Rose,90,{each("100,stems", "10,Bunches", "2,bucket")},")
+    == "A for Meyer: 10 x Rose 90 cm"
+  expect summary("A,Meyer,Rose,50,{each("160,stems", "8,bunch", "2,buckets")},")
+    == "A for Meyer: 8 x Rose 50 cm"
+}
+
+test "an order's rows needn't be together, and those for one product add up" {
+  rows = """
+    A,Meyer,Rose,90,30,stems,
+    B,Meyer,Rose,90,1,bunch,
+    a,MEYER,Tulip,40,1,bunch,
+    A,Meyer,rose,90,1,bucket,
+    """
+  expect summary(rows)
+    == "A for Meyer: 8 x Rose 90 cm, 1 x Tulip 40 cm\nB for Meyer: 1 x Rose 90 cm"
+}
+
+test "the confirmed stems replace the quantity" {
+  expect summary("A,Meyer,Rose,90,{each("255,stems", "9,buckets")},260")
+    == "A for Meyer: 26 x Rose 90 cm"
+}
+
+test "a split bunch is refused, with the choices that the buyer allows" {
+  expect summary("A,Meyer,Rose,90,255,stems,")
+    == "2: 255 stems of Rose 90 cm would split a bunch of 10: set confirmed_stems to 250 or 260"
+  expect summary("A,Dupont,Rose,90,257,stems,").ends_with("set confirmed_stems to 260")
+  expect summary("A,Dupont,Rose,90,250,stems,291").ends_with("set confirmed_stems to 250")
+  expect summary("A,Dupont,Rose,90,{each(5, 55)},stems,")
+    .ends_with("ask Dupont, since no whole number of bunches is within their tolerance")
+}
+
+test "each kind of mistake is reported" {
+  rows = """
+    A,Meyer,Rose,90,1,bunch,
+    A,Dupont,Rose,90,1,bunch,
+    B,Smith,Rose,90,1,bunch,
+    B,Meyer,Rose,91,1,bunch,
+    B,Meyer,Bamboo,191,1,bunch,
+    B,Meyer,Rose,90,1,box,
+    B,Meyer,Rose,90,1,bunch,yes
+    """
+  expect summary(rows) == """
+    3: order A is for Meyer, and not Dupont
+    4: Smith isn't among the buyers
+    5: Rose 91 cm isn't among the products
+    6: Bamboo 191 cm is too tall for a trolley
+    7: unit must be stems, bunches or buckets, but is "box"
+    8: confirmed_stems must be a whole number in plain digits, but is "yes"
+    """
+}
+
+test "stems that would overflow are refused, on one row or over several" {
+  expect summary("A,Meyer,Rose,90,{Int.max_value()},{each("stems", "buckets")},")
+    == "2: there are too many stems to count"
+  expect summary("A,Meyer,Rose,90,4000000000000000000,stems,\n".repeat(2))
+    == "3: there are too many stems to count"
+}
