@@ -120,3 +120,14 @@ fn Load.sum_over_shelves(self, measure: fn(Shelf) -> Int) -> Int {
     trolley => trolley.count * trolley.item.sum(shelf => shelf.count * measure(shelf.item))
   )
 }
+
+pub fn height_cm(trolley: Trolley) -> Int {
+  trolley.sum(shelf => shelf.count * shelf.item.height_cm)
+}
+
+pub fn shelves_on(trolley: Trolley) -> Int { trolley.sum(shelf => shelf.count) }
+
+pub fn Load.last_trolley(self) -> read Trolley {
+  last = @trolleys.last() else panic("every order has a line")
+  last.item
+}

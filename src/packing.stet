@@ -9,7 +9,8 @@ pub trait Cargo: Copy + Owned + Equal {
 
 // So many identical items. Counting them, instead of listing them, lets a huge order take no more
 // time or memory than a small one.
-pub data Lot<T> { count: Size, item: T }
+pub data Lot<T> { count: Tally, item: T }
+pub type Tally = Int where it >= 0  // This can exceed a Size, since the items are never in memory.
 
 // So many items from the lot at a position.
 data Pick { at: Size, count: Count }

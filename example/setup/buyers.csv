@@ -1,0 +1,4 @@
+buyer,tolerance_percent
+Blumen Meyer,10
+Fleurs Dupont,5
+Nordic Flora,0
