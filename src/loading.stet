@@ -102,6 +102,8 @@ fn Shelf.new(buckets: [Lot<Bucket>], equipment: Equipment) -> Shelf {
   Shelf { height_cm: equipment.shelf_height_cm(tallest.item.product.length_cm), buckets }
 }
 
+pub fn Bucket.stems(self) -> Count { @bunches * @product.stems_per_bunch }
+
 pub fn Shelf.bucket_count(self) -> Int { @buckets.sum(lot => lot.count) }
 
 pub fn Load.trolley_count(self) -> Int { @trolleys.sum(trolley => trolley.count) }
@@ -109,6 +111,10 @@ pub fn Load.trolley_count(self) -> Int { @trolleys.sum(trolley => trolley.count)
 pub fn Load.shelf_count(self) -> Int { @sum_over_shelves(_ => 1) }
 
 pub fn Load.bucket_count(self) -> Int { @sum_over_shelves(shelf => shelf.bucket_count()) }
+
+pub fn Load.stem_count(self) -> Int {
+  @sum_over_shelves(shelf => shelf.buckets.sum(lot => lot.count * lot.item.stems()))
+}
 
 // The buckets on the one shelf that isn't full, if there is one.
 pub fn Load.loose_buckets(self, equipment: Equipment) -> Int {

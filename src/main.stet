@@ -4,6 +4,7 @@ import cli
 import io
 import system
 import ./deposits { DepositTooLarge }
+import ./loading_list { loading_list }
 import ./order_sheet { read_orders }
 import ./plan_report { plan_report }
 import ./setup { Setup, read_buyers, read_catalog, read_equipment }
@@ -14,6 +15,7 @@ import ./sheets { Mistakes }
 // SETUP is a folder with equipment.csv, products.csv and buyers.csv. ORDERS is a CSV file.
 type Command =
   | plan(setup: cli.File, orders: cli.File)  // show each order's trolleys and deposits
+  | load(setup: cli.File, orders: cli.File)  // print the loading list
 
 Command is cli.Cli
 
@@ -32,9 +34,13 @@ fn read_setup(folder: Path) -> Setup {
 }
 
 fn make_report(command: Command) -> Text {
-  :plan(folder, file) = command
+  (:plan(folder, file) | :load(folder, file)) = command
   setup = read_setup(folder.path())
-  plan_report(read_sheet(file.path(), text => read_orders(text, setup)), setup)
+  orders = read_sheet(file.path(), text => read_orders(text, setup))
+  match command {
+    :plan(_, _) => plan_report(orders, setup)
+    :load(_, _) => loading_list(orders, setup.equipment)
+  }
 }
 
 fn report_mistakes(sheet: BadSheet) -> u8 {

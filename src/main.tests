@@ -27,6 +27,17 @@ test "the plan converts each order, and adds them up" with scenarios {
   })
 }
 
+test "the loading list has the confirmed stems, and never a split bunch" with scenarios {
+  with_orders("A,Meyer,Rose,90,255,stems,", () => {
+    refused = run_command("load setup orders.csv")
+    expect refused.exit_code == 1 and refused.stdout.is_empty()
+
+    write_file("orders.csv", orders_header + "A,Meyer,Rose,90,255,stems,260")
+    expect run_command("load setup orders.csv").stdout
+      .ends_with("In all: 260 stems in 6 buckets on 1 trolley.\n")
+  })
+}
+
 test "a sheet with no orders has an empty summary" with scenarios {
   with_orders("", () => {
     expect run_command("plan setup orders.csv").stdout == """

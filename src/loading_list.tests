@@ -1,0 +1,55 @@
+import ./buyers { Buyer }
+import ./orders { Line }
+import ./samples { DrawnLine, flowers, lines_of, small_trolley }
+
+fn list_for(lines: [Line]) -> Text {
+  order = Order { id: "A", buyer: Buyer { name: "Meyer", tolerance: 0 }, lines: copy lines }
+  loading_list([order], small_trolley)
+}
+
+test "shelves and trolleys that are loaded alike are listed once" {
+  expect list_for([flowers(40, 12), flowers(90, 87)]) == """
+    == Loading list: order A for Meyer ==
+
+    Each of trolleys 1-2 (200 of 200 cm), from the bottom up:
+    Where                Height  Product     Buckets  Bunches each  Stems
+    Each of shelves 1-2  100 cm  Rose 90 cm        4             5    200
+
+    Trolley 3 (150 of 200 cm), from the bottom up:
+    Where    Height  Product     Buckets  Bunches each  Stems
+    Shelf 1  100 cm  Rose 90 cm        1             5     50
+                     Rose 90 cm        1             2     20
+                     Rose 40 cm        2             5    100
+    Shelf 2   50 cm  Rose 40 cm        1             2     20
+
+    In all: 990 stems in 21 buckets on 3 trolleys.
+
+    """
+}
+
+// How many trolleys or shelves a line such as "Each of shelves 2-4" stands for.
+fn repeats(line: Str) -> Int {
+  if not line.starts_with("Each") { return 1 }
+  (first, last) = line.words().list()[3].cut('-')
+  number(last else panic("it's a range")) - number(first) + 1
+}
+
+fn number(text: Str) -> Int { text.replace(",", "").to_int() else panic("it's a number") }
+
+test "the printed stems add up to the order's, for each product" (drawn: List<DrawnLine>) {
+  lines = lines_of(drawn)
+  var printed = Map<Text, Int>(), trolleys = 0, shelves = 0
+  for line in list_for(lines).lines() {
+    if line.starts_with("Trolley") or line.starts_with("Each of trolleys") {
+      trolleys = repeats(line)
+    }
+
+    if line.starts_with("Shelf") or line.starts_with("Each of shelves") { shelves = repeats(line) }
+    (_, some(rest)) = line.cut_text("Variety ") else continue
+    words = rest.words().list()
+    printed.get_or_insert("Variety {words[0]}", 0) += trolleys * shelves * number(words[5])
+  }
+
+  expect printed
+    == Map.of(lines, line => (line.product.variety, line.bunches * line.product.stems_per_bunch))
+}
