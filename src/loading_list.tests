@@ -1,11 +1,7 @@
-import ./buyers { Buyer }
 import ./orders { Line }
-import ./samples { DrawnLine, flowers, lines_of, small_trolley }
+import ./samples { DrawnLine, flowers, lines_of, order_of, small_trolley }
 
-fn list_for(lines: [Line]) -> Text {
-  order = Order { id: "A", buyer: Buyer { name: "Meyer", tolerance: 0 }, lines: copy lines }
-  loading_list([order], small_trolley)
-}
+fn list_for(lines: [Line]) -> Text { loading_list([order_of(0, lines)], small_trolley) }
 
 test "shelves and trolleys that are loaded alike are listed once" {
   expect list_for([flowers(40, 12), flowers(90, 87)]) == """

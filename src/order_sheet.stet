@@ -39,6 +39,14 @@ pub fn read_orders(text: Str, setup: Setup) -> List<Order> {
 
 fn Draft.add(edit self, line: Line) {
   if edit @lines.get(line.product) is some(earlier) {
+    // A suggestion gives a line's total. Confirmed on just one row, it would be added to the
+    // others.
+    if earlier.is_confirmed != line.is_confirmed {
+      fail BadRow {
+        message: "{line.product.name()} is on several rows of order {@id}: confirm each row's share, or none",
+      }
+    }
+
     earlier.bunches += line.bunches
   } else {
     @lines[line.product] = line
@@ -62,7 +70,7 @@ fn read_line(row: Row, setup: Setup, buyer: Buyer) -> Line {
       + split_bunch_advice(product, ordered, buyer),
   }
 
-  Line { product, bunches }
+  Line { product, bunches, is_confirmed }
 }
 
 fn read_product(row: Row, setup: Setup) -> Product {

@@ -38,6 +38,13 @@ test "the confirmed stems replace the quantity" {
     == "A for Meyer: 26 x Rose 90 cm"
 }
 
+test "a product's rows are confirmed together or not at all" {
+  expect summary("A,Meyer,Rose,90,9,bunches,80\nA,Meyer,Rose,90,2,bunches,20")
+    == "A for Meyer: 10 x Rose 90 cm"
+  expect summary("A,Meyer,Rose,90,9,bunches,100\nA,Meyer,Rose,90,2,bunches,")
+    == "3: Rose 90 cm is on several rows of order A: confirm each row's share, or none"
+}
+
 test "a split bunch is refused, with the choices that the buyer allows" {
   expect summary("A,Meyer,Rose,90,255,stems,")
     == "2: 255 stems of Rose 90 cm would split a bunch of 10: set confirmed_stems to 250 or 260"

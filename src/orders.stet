@@ -4,8 +4,8 @@ import ./products { Count, Product }
 
 pub data Order { id: Text, buyer: Buyer, lines: List<Line> }
 
-// All of an order's bunches of one product.
-pub data Line { product: Product, bunches: Count }
+// All of an order's bunches of one product. Once the buyer has confirmed a number, it's settled.
+pub data Line { product: Product, bunches: Count, is_confirmed: Bool = false }
 
 pub spec fn stems_on_line(line: Line, product: Product) -> Int {
   if line.product == product { line.bunches * product.stems_per_bunch } else { 0 }

@@ -1,6 +1,7 @@
 // Sheets, equipment and generated orders that several modules' tests share.
+import ./buyers { Buyer, Percent }
 import ./equipment { Equipment }
-import ./orders { Line }
+import ./orders { Line, Order }
 import ./products { Count, Product }
 import ./setup { Setup, read_buyers, read_catalog, read_equipment }
 
@@ -68,4 +69,8 @@ pub fn sample_setup() -> Setup {
     catalog: read_catalog(products_sheet),
     buyers: read_buyers(buyers_sheet),
   }
+}
+
+pub fn order_of(tolerance: Percent, lines: [Line]) -> Order {
+  Order { id: "A", buyer: Buyer { name: "Meyer", tolerance }, lines: copy lines }
 }

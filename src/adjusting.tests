@@ -1,0 +1,86 @@
+import ./buyers { Percent }
+import ./samples { DrawnLine, Few, flowers, lines_of, order_of }
+
+fn bunches_after(
+  order: Order,
+  direction: Direction,
+  buckets: Count,
+  preference: Preference = :fewest_stems,
+) -> Text {
+  lines = adjust(order, direction, buckets, preference) else return "refused"
+  "{lines.map(line => line.bunches)}"
+}
+
+test "a change may reach the tolerance, but not pass it" {
+  expect bunches_after(order_of(10, [flowers(50, 50)]), :fewer, 1) == "[45]"
+  expect bunches_after(order_of(10, [flowers(50, 50)]), :more, 1) == "[55]"
+  expect bunches_after(order_of(9.99, [flowers(50, 50)]), each(Direction.all), 1) == "refused"
+}
+
+test "part-filled buckets go first, from as many lines as it takes" {
+  expect bunches_after(order_of(10, [flowers(90, 50), flowers(50, 22), flowers(40, 11)]), :fewer, 2)
+    == "[50, 20, 10]"
+}
+
+test "for low shelves, the tallest go and the shortest are added" {
+  order = order_of(20, [flowers(50, 51), flowers(90, 50), flowers(40, 50)])
+  expect bunches_after(order, :fewer, 1, :lowest_shelves) == "[51, 45, 50]"
+  expect bunches_after(order, :more, 1, :lowest_shelves) == "[51, 50, 55]"
+}
+
+test "a confirmed line is left alone" {
+  order = order_of(50, [Line { ..flowers(50, 51), is_confirmed: true }, flowers(90, 50)])
+  expect bunches_after(order, :fewer, 1) == "[51, 45]"
+}
+
+test "no line is canceled" {
+  expect bunches_after(order_of(100, [flowers(50, 5)]), :fewer, 1) == "refused"
+}
+
+fn bucket_count(line: Line, bunches: Int) -> Int {
+  bunches.ceil_div(line.product.bunches_per_bucket)
+}
+
+// Tries every quantity of every line, and returns the fewest stems that a change can be made with.
+fn least_change(lines: [Line], tolerance: Percent, buckets: Int) -> Int? {
+  var best = Map.of_pairs([(0, 0)])  // from the change in buckets to the change in stems
+  for line in lines {
+    var next = Map<Int, Int>()
+    for bunches in 1..=2 * line.bunches {
+      change = bunches - line.bunches
+      if change * buckets < 0 or change.abs() * 10_000 > line.bunches * tolerance.units { continue }
+      if change > 0 and change % line.product.bunches_per_bucket != 0 { continue }
+      for so_far, stems in best {
+        key = so_far + bucket_count(line, bunches) - bucket_count(line, line.bunches)
+        if key.abs() > buckets.abs() { continue }
+        total = stems + change.abs() * line.product.stems_per_bunch
+        next[key] = min(total, next.get(key) else total)
+      }
+    }
+
+    best = next
+  }
+
+  best.get(buckets)
+}
+
+test "a change is found if there is one, and moves the fewest stems" (
+  drawn: List<DrawnLine>,
+  tolerance: Percent,
+  direction: Direction,
+  buckets: Few,
+  preference: Preference,
+) {
+  ordered = lines_of(drawn)
+  wanted = if direction is :fewer { -buckets } else { buckets }
+  least = least_change(ordered, tolerance, wanted)
+  lines = adjust(order_of(tolerance, ordered), direction, buckets, preference) else {
+    expect least is none
+    return
+  }
+
+  expect lines.sum(line => bucket_count(line, line.bunches))
+    == ordered.sum(line => bucket_count(line, line.bunches)) + wanted
+  stems = (lines.sum(line => line.stems()) - ordered.sum(line => line.stems())).abs()
+  if preference is :fewest_stems { expect least == stems }
+}
