@@ -1,0 +1,66 @@
+import ./buyers { Percent }
+import ./samples { DrawnLine, Few, flowers, lines_of, order_of, small_trolley }
+
+// Each goal, with the bunches that are suggested for each line and the trolleys that they take.
+fn advice_for(tolerance: Percent, lines: [Line]) -> Text {
+  advise(order_of(tolerance, lines), small_trolley)
+    .map(advice => {
+      suggestion = advice.suggestion else return "{advice.goal.name}: no way"
+      "{advice.goal.name}: {suggestion.lines.map(line => line.bunches)} on {suggestion.load.trolley_count()}"
+    })
+    .join(", ")
+}
+
+test "one bucket too many can be dropped, or its shelf filled" {
+  expect advice_for(40, [flowers(90, 41)]) == "drop_shelf: [40] on 1, fill_shelf: [56] on 2"
+  expect advice_for(3, [flowers(90, 41)]) == "drop_shelf: [40] on 1, fill_shelf: no way"
+  expect advice_for(0, [flowers(90, 41)]) == "drop_shelf: no way, fill_shelf: no way"
+}
+
+test "full shelves need no advice, unless one has a trolley to itself" {
+  expect advice_for(50, [flowers(90, each(20, 40, 80))]) == ""
+  expect advice_for(50, [flowers(90, 60)]) == "drop_trolley: [40] on 1"
+}
+
+test "an order's only shelf is never dropped" {
+  expect advice_for(100, [flowers(90, 15)]) == "fill_shelf: [20] on 1"
+}
+
+test "a lone full shelf is dropped when the loose buckets are on an earlier trolley" {
+  expect advice_for(40, [flowers(70, 60), flowers(30, 5)])
+    == "drop_shelf: [55, 5] on 2, drop_trolley: [40, 5] on 1, fill_shelf: [75, 5] on 2"
+}
+
+test "a larger change is chosen if it saves a trolley" {
+  // The smallest change is the short line's one left-over bunch, but that leaves two tall shelves.
+  expect advice_for(25, [flowers(100, 25), flowers(40, 16)])
+    .starts_with("drop_shelf: [20, 16] on 1")
+}
+
+test "a shelf isn't filled with flowers so tall that they need another trolley" {
+  expect advice_for(25, [flowers(100, 20), flowers(40, 15)]).ends_with("fill_shelf: no way")
+  expect advice_for(34, [flowers(100, 20), flowers(40, 15)]).ends_with("fill_shelf: [20, 20] on 1")
+}
+
+test "a suggestion does what it says" (
+  first: DrawnLine,
+  rest: List<DrawnLine>,
+  tolerance: Percent,
+  buckets_per_shelf: Few,
+) {
+  order = order_of(tolerance, lines_of([first].list() + rest))
+  equipment = Equipment { ..small_trolley, buckets_per_shelf }
+  before = Load(order.lines, equipment)
+  for advice in advise(order, equipment) {
+    suggestion = advice.suggestion else continue
+    after = Load(suggestion.lines, equipment)
+    expect (after.bucket_count() - before.bucket_count()).abs() == advice.buckets
+    match advice.goal {
+      :drop_shelf => expect after.shelf_count() == before.shelf_count() - 1
+        and after.loose_buckets(equipment) == 0
+      :drop_trolley => expect after.trolley_count() < before.trolley_count()
+      :fill_shelf =>
+        expect after.shelf_count() == before.shelf_count() and after.loose_buckets(equipment) == 0
+    }
+  }
+}
