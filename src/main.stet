@@ -14,7 +14,7 @@ import ./sheets { Mistakes }
 //
 // SETUP is a folder with equipment.csv, products.csv and buyers.csv. ORDERS is a CSV file.
 type Command =
-  | plan(setup: cli.File, orders: cli.File)  // show each order's trolleys and deposits
+  | plan(setup: cli.File, orders: cli.File)  // show each order's trolleys, deposits and suggestions
   | load(setup: cli.File, orders: cli.File)  // print the loading list
 
 Command is cli.Cli

@@ -38,6 +38,26 @@ test "the loading list has the confirmed stems, and never a split bunch" with sc
   })
 }
 
+test "a suggestion changes nothing until it's confirmed" with scenarios {
+  with_orders("A,Meyer,Rose,90,410,stems,", () => {
+    expect run_command("plan setup orders.csv").stdout
+      .contains("Rose 90 cm    410        400     -10")
+    expect run_command("load setup orders.csv").stdout
+      .ends_with("410 stems in 9 buckets on 2 trolleys.\n")
+
+    write_file("orders.csv", orders_header + "A,Meyer,Rose,90,410,stems,400")
+    expect run_command("load setup orders.csv").stdout
+      .ends_with("400 stems in 8 buckets on 1 trolley.\n")
+  })
+}
+
+test "a confirmed change isn't followed by another that would pass the tolerance" with scenarios {
+  with_orders("A,Meyer,Rose,90,1150,stems,1000", () => {
+    expect run_command("plan setup orders.csv").stdout
+      .contains("Found no way to drop the last trolley")
+  })
+}
+
 test "a sheet with no orders has an empty summary" with scenarios {
   with_orders("", () => {
     expect run_command("plan setup orders.csv").stdout == """

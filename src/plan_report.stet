@@ -1,10 +1,11 @@
-// Writes the plan: what each order converts to, and what it takes to ship.
+// Writes the plan: what each order converts to, what it takes to ship, and what could change.
 import unicode
 import ./deposits { Containers, Euros, Rates }
 import ./equipment { Equipment }
 import ./loading { Load, height_cm, shelves_on }
 import ./orders { Line, Order }
 import ./setup { Setup }
+import ./suggestions { Advice, advise }
 
 // One row of the summary.
 data Totals { stems: Int = 0, containers: Containers = Containers {}, loose_buckets: Int = 0 }
@@ -27,6 +28,10 @@ pub fn plan_report(orders: [Order], setup: Setup) -> Text {
     sections.push(lines_table(order.lines))
     sections.push(deposit_table(totals.containers, setup.rates))
     sections.push(describe_end(load, setup.equipment))
+    for advice in advise(order, setup.equipment) {
+      sections.push(describe_advice(advice, order, totals.containers, setup.rates))
+    }
+
     summary.push(summary_row(order.id, order.buyer.name, totals, setup.rates))
     all.add(totals)
   }
@@ -90,6 +95,47 @@ fn describe_end(load: Load, equipment: Equipment) -> Text {
   trolley = load.last_trolley()
   shelves = shelves_on(trolley).with_noun("shelf", "shelves")
   "{shelf}\nThe last trolley has {shelves}, and uses {height_cm(trolley)} of {equipment.trolley_height_cm} cm.\n"
+}
+
+fn describe_advice(advice: Advice, order: Order, now: Containers, rates: Rates) -> Text {
+  buckets = advice.buckets.with_noun("bucket")
+  action = match advice.goal {
+    :drop_shelf => "drop the last shelf by taking off {buckets}"
+    :drop_trolley => "drop the last trolley by taking off {buckets}"
+    :fill_shelf => "fill the last shelf by adding {buckets}"
+  }
+
+  tolerance = "the {order.buyer.tolerance.text().without_trailing_zeros()}% tolerance"
+  suggestion = advice.suggestion else {
+    proviso = if advice.goal is :fill_shelf { " and on the same trolleys" } else { "" }
+    return "Found no way to {action}, within {tolerance}{proviso}.\n"
+  }
+
+  then = Containers.of(suggestion.load)
+  trolleys = then.trolleys.with_noun("trolley")
+  outcome = if then.trolleys < now.trolleys {
+    "That takes {trolleys} instead of {now.trolleys.with_commas()}"
+  } else {
+    "That still takes {trolleys}"
+  }
+
+  "Suggestion: {action}, within {tolerance}.\n"
+    + changes_table(order.lines, suggestion.lines)
+    + "{outcome}, with a deposit of {money(rates.deposit_on(then).total)}.\n"
+}
+
+fn changes_table(ordered: [Line], suggested: [Line]) -> Text {
+  var rows: List<List<Text>> = [["  Product", "Stems", "Suggested", "Change"]]
+  for at, line in ordered {
+    stems = suggested[at].stems()
+    if stems == line.stems() { continue }
+
+    var row = counts_row("  {line.product.name()}", [line.stems(), stems])
+    row.push("{if stems > line.stems() { "+" } else { "" }}{(stems - line.stems()).with_commas()}")
+    rows.push(row)
+  }
+
+  unicode.format_table(rows, [:left, :right, :right, :right])
 }
 
 fn summary_row(id: Str, buyer: Str, totals: Totals, rates: Rates) -> List<Text> {

@@ -14,6 +14,13 @@ Total                       €234.65
 1 loose bucket on the last shelf, which holds 4.
 The last trolley has 1 shelf, and uses 50 of 200 cm.
 
+Suggestion: drop the last shelf by taking off 1 bucket, within the 20% tolerance.
+  Product     Stems  Suggested  Change
+  Rose 90 cm    400        350     -50
+That takes 1 trolley instead of 2, with a deposit of €125.80.
+
+Found no way to fill the last shelf by adding 3 buckets, within the 20% tolerance and on the same trolleys.
+
 == Order B for Dupont ==
 
 Product     Stems  Bunches  Buckets
@@ -28,6 +35,8 @@ Total                       €251.60
 
 No loose buckets: every shelf is full.
 The last trolley has 1 shelf, and uses 60 of 200 cm.
+
+Found no way to drop the last trolley by taking off 4 buckets, within the 2% tolerance.
 
 == Summary ==
 
