@@ -1,5 +1,7 @@
 // These tests run the real main on a simulated machine.
+import arrays
 import server/scenarios { CommandResult, run_command, start_command, write_file }
+import ./products { Unit }
 import ./samples { buyers_sheet, equipment_sheet, orders_header, products_sheet }
 
 // Runs a test's commands on a machine with the sample setup, and with these rows in orders.csv.
@@ -93,6 +95,60 @@ test "a deposit that overflows is an error" with scenarios {
   with_orders("A,Meyer,Rose,90,4000000000000000000,stems,", () => {
     expect run_command("plan setup orders.csv")
       == CommandResult { exit_code: 1, stderr: "trolleys: the deposit is too large to count\n" }
+  })
+}
+
+table Magnitude   | text: Str {
+  one             | "1"
+  small           | "7"
+  large           | "3000000000"
+  half_of_largest | "4611686018427387903"
+  largest         | "9223372036854775807"
+}
+
+// Runs both commands, which have to print a report or else exit with 1 and say why.
+fn expect_report_or_refusal() {
+  for command in ["plan", "load"] {
+    result = run_command("{command} setup orders.csv")
+    if result.exit_code == 0 {
+      expect result.stderr.is_empty()
+    } else {
+      expect result.exit_code == 1
+        and result.stdout.is_empty()
+        and result.stderr.starts_with("trolleys: ")
+    }
+  }
+}
+
+test "no number is too large to be answered" (sizes: [Magnitude; 8], unit: Unit) with scenarios {
+  [trolley, clearance, bucket, places, length, stems, bunches, quantity] =
+    arrays.map(sizes, size => size.text)
+  with_orders("A,Meyer,Rose,{length},{quantity},{unit.name},\nA,Meyer,Iris,1,50,buckets,", () => {
+    write_file(
+      "setup/equipment.csv",
+      "{equipment_sheet.lines()[0]}\n{trolley},{clearance},{bucket},{places},0,0,0.01",
+    )
+    write_file(
+      "setup/products.csv",
+      "{products_sheet.lines()[0]}\nRose,{length},{stems},{bunches}\nIris,1,1,1",
+    )
+    write_file("setup/buyers.csv", "buyer,tolerance_percent\nMeyer,100")
+    expect_report_or_refusal()
+  })
+}
+
+// Changes one byte of the orders, or cuts them off there.
+test "damaged orders are answered" (position: u16, new_byte: u8?) with scenarios {
+  var sheet = (orders_header + two_orders).into_bytes()
+  at = Int(position) % sheet.size
+  if new_byte is some(byte) { sheet[at] = byte } else { sheet.truncate(at) }
+  with_orders("", () => {
+    write_file("orders.csv", sheet)
+    if sheet.utf8() is none {
+      expect run_command("plan setup orders.csv").exit_code == 2
+    } else {
+      expect_report_or_refusal()
+    }
   })
 }
 

@@ -1,0 +1,44 @@
+#!/bin/sh
+# Runs the built program, $PROGRAM, on many orders, on one order of many lines, and on a huge
+# quantity. Each loading list has to carry the stems that were ordered.
+set -eu
+
+mkdir setup
+cp "$(dirname "$0")/../example/setup/equipment.csv" setup/
+printf 'buyer,tolerance_percent\nMeyer,10\n' > setup/buyers.csv
+awk 'BEGIN {
+  print "variety,length_cm,stems_per_bunch,bunches_per_bucket"
+  for (i = 0; i < 5000; i++) print "Variety " i "," 30 + i % 91 ",10," 2 + i % 11
+}' > setup/products.csv
+
+# Writes this many orders, of this many lines each.
+write_orders() {
+  awk -v orders="$1" -v lines="$2" 'BEGIN {
+    print "order,buyer,variety,length_cm,quantity,unit,confirmed_stems"
+    for (row = 0; row < orders * lines; row++) {
+      i = row % 5000
+      print int(row / lines) ",Meyer,Variety " i "," 30 + i % 91 "," 10 + row % 197 * 10 ",stems,"
+    }
+  }' > orders.csv
+}
+
+check_stems() {
+  ordered=$(awk -F, 'NR > 1 { sum += $5 } END { printf "%.0f", sum }' orders.csv)
+  "$PROGRAM" plan setup orders.csv > plan
+  "$PROGRAM" load setup orders.csv > list
+  planned=$(tail -n 1 plan | tr -d , | awk '{ print $2 }')
+  loaded=$(tr -d , < list | awk '/^In all/ { sum += $3 } END { printf "%.0f", sum }')
+  if [ "$planned" != "$ordered" ] || [ "$loaded" != "$ordered" ]; then
+    echo "$ordered stems were ordered, but $planned were planned and $loaded loaded"
+    exit 1
+  fi
+}
+
+write_orders 5000 20
+check_stems
+
+write_orders 1 5000
+check_stems
+
+echo '0,Meyer,Variety 0,30,1000000000000000,stems,' >> orders.csv
+check_stems
