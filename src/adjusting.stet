@@ -41,7 +41,6 @@ pub fn adjust(
   // For each line, the bunches that have been taken off or added.
   var moved = List.filled(order.lines.size, 0), wanted: Int = buckets
   for candidate in candidates(order.lines, direction, preference) {
-    invariant moved.size == order.lines.size
     invariant every at in 0..moved.size {
       0 <= moved[at] <= movable_bunches(order.lines[at], order.buyer, direction)
     }

@@ -69,7 +69,7 @@ fn fill_buckets(lines: [Line]) -> List<Lot<Bucket>> {
 }
 
 // Returns the line's full buckets, and then one for the bunches that are left over.
-pub fn buckets_for(line: Line) -> List<Lot<Bucket>> {
+fn buckets_for(line: Line) -> List<Lot<Bucket>> {
   claim every other: Product { stems_in(result, other) == stems_on_line(line, other) }
 
   product = line.product

@@ -44,7 +44,6 @@ pub fn pack<T: Cargo>(lots: [Lot<T>], capacity: Count) -> List<Lot<List<Lot<T>>>
   var waiting = copy lots, containers = List<Lot<List<Lot<T>>>>()
   for first in 0..lots.size {
     invariant waiting.size == lots.size and every at in 0..first { waiting[at].count == 0 }
-    invariant every at in 0..lots.size { waiting[at].item == lots[at].item }
     invariant every container in containers {
       room_for(container.item) <= capacity and comes_from(container.item, lots)
     }
@@ -53,19 +52,7 @@ pub fn pack<T: Cargo>(lots: [Lot<T>], capacity: Count) -> List<Lot<List<Lot<T>>>
       stems_packed(containers, product) + stems_in(waiting, product) == stems_in(lots, product)
     }
 
-    while waiting[first].count > 0 {
-      invariant waiting.size == lots.size and every at in 0..first { waiting[at].count == 0 }
-      invariant every at in 0..lots.size { waiting[at].item == lots[at].item }
-      invariant every container in containers {
-        room_for(container.item) <= capacity and comes_from(container.item, lots)
-      }
-
-      invariant every product: Product {
-        stems_packed(containers, product) + stems_in(waiting, product) == stems_in(lots, product)
-      }
-
-      containers.push(fill(edit waiting, first, capacity))
-    }
+    while waiting[first].count > 0 { containers.push(fill(edit waiting, first, capacity)) }
   }
 
   containers
@@ -90,11 +77,6 @@ fn fill<T: Cargo>(edit waiting: [Lot<T>], first: Size, capacity: Count) -> Lot<L
 
   var contents = List<Lot<T>>()
   for done, next in picks {
-    invariant every at in 0..waiting.size {
-      waiting[at].item == (old waiting)[at].item and waiting[at].count <= (old waiting)[at].count
-    }
-
-    invariant comes_from(contents, old waiting)
     invariant room_for(contents) == room_picked(old waiting, picks[..done])
     invariant every product: Product {
       stems_in(waiting, product) + copies * stems_in(contents, product)
