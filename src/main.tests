@@ -1,5 +1,4 @@
 // These tests run the real main on a simulated machine.
-import arrays
 import server/scenarios { CommandResult, run_command, start_command, write_file }
 import ./products { Unit }
 import ./samples { buyers_sheet, equipment_sheet, orders_header, products_sheet }
@@ -121,20 +120,22 @@ fn expect_report_or_refusal() {
 }
 
 test "no number is too large to be answered" (sizes: [Magnitude; 8], unit: Unit) with scenarios {
-  [trolley, clearance, bucket, places, length, stems, bunches, quantity] =
-    arrays.map(sizes, size => size.text)
-  with_orders("A,Meyer,Rose,{length},{quantity},{unit.name},\nA,Meyer,Iris,1,50,buckets,", () => {
-    write_file(
-      "setup/equipment.csv",
-      "{equipment_sheet.lines()[0]}\n{trolley},{clearance},{bucket},{places},0,0,0.01",
-    )
-    write_file(
-      "setup/products.csv",
-      "{products_sheet.lines()[0]}\nRose,{length},{stems},{bunches}\nIris,1,1,1",
-    )
-    write_file("setup/buyers.csv", "buyer,tolerance_percent\nMeyer,100")
-    expect_report_or_refusal()
-  })
+  [trolley, clearance, bucket, places, length, stems, bunches, quantity] = sizes
+  with_orders(
+    "A,Meyer,Rose,{length.text},{quantity.text},{unit.name},\nA,Meyer,Iris,1,50,buckets,",
+    () => {
+      write_file(
+        "setup/equipment.csv",
+        "{equipment_sheet.lines()[0]}\n{trolley.text},{clearance.text},{bucket.text},{places.text},0,0,0.01",
+      )
+      write_file(
+        "setup/products.csv",
+        "{products_sheet.lines()[0]}\nRose,{length.text},{stems.text},{bunches.text}\nIris,1,1,1",
+      )
+      write_file("setup/buyers.csv", "buyer,tolerance_percent\nMeyer,100")
+      expect_report_or_refusal()
+    },
+  )
 }
 
 // Changes one byte of the orders, or cuts them off there.
