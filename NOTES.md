@@ -22,3 +22,27 @@ SPEC.md is a short brief, so these were decided here. Each says what the program
 5. A suggested change stays within the buyer's tolerance.
 6. A suggested change does what it says, and never costs an extra trolley.
 7. The deposit is for exactly the trolleys, shelves and buckets that leave.
+
+## Other rules
+- Each shelf, tallest first, goes on the first trolley with room for it. So the loose buckets may
+  fill a gap on an earlier trolley, and a cleverer arrangement could now and then save a trolley.
+- Dropping and filling the last shelf are both tried whenever there are loose buckets. An order's
+  only shelf is never dropped.
+- If the last trolley carries just one full shelf, taking off a shelf's worth of buckets is tried
+  too, unless dropping the loose buckets already saves a trolley.
+- A suggestion changes the fewest stems. If taking off the tallest flowers, or adding the shortest,
+  needs fewer trolleys, it does that instead.
+- A suggestion takes off whole buckets, full or part-filled, and adds only full ones. It never adds
+  a product or cancels one.
+- A tolerance is from 0 to 100%, and is never rounded up. `confirmed_stems` may lie outside it, since
+  the buyer agreed to that number.
+- An order's rows for one product are added up, and share buckets. Each row has to be whole bunches,
+  and either all of them have `confirmed_stems` or none does.
+- An order has one buyer. An unknown buyer or product, or a flower too tall for the trolley, is a
+  mistake, as is a product or a buyer that's listed twice.
+- After any mistake nothing is printed but the mistakes, of the first sheet that has some.
+- Names and headings are matched whatever their case. Other columns and blank rows are ignored.
+- Counts are plain digits, from 1 up, since 1.000 means different things in Dutch and English.
+  Deposits, in euros, and tolerances take a decimal point or comma, and up to two places.
+- The only limit on size is the arithmetic's: about 4.6 × 10^18 stems in a sheet, and 9.2 × 10^16
+  euros of deposit.
