@@ -13,6 +13,10 @@ pub data Deposit { trolleys: Euros, shelves: Euros, buckets: Euros, total: Euros
 pub data DepositTooLarge {}
 
 pub fn Containers.of(load: Load) -> Containers {
+  claim result.trolleys == load.trolleys_used()
+    and result.shelves == load.amount(:shelves)
+    and result.buckets == load.amount(:buckets)
+
   Containers {
     trolleys: load.trolley_count(),
     shelves: load.shelf_count(),

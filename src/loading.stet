@@ -1,7 +1,7 @@
 // Loads an order: bunches into buckets, buckets onto shelves, and shelves onto trolleys.
 import ./equipment { Equipment }
-import ./orders { Line, stems_on_line, stems_ordered }
-import ./packing { Cargo, Lot, pack, room_for, stems_in, stems_packed }
+import ./orders { Line, buckets_on_line, buckets_ordered, stems_on_line, stems_ordered }
+import ./packing { Cargo, Lot, Measure, amount_in, amount_packed, pack, room_for }
 import ./products { Count, Product }
 
 // A bucket names one product and counts whole bunches, so it can't mix varieties or split a bunch.
@@ -18,15 +18,30 @@ pub data Load { trolleys: List<Lot<Trolley>> }
 Bucket is Cargo {
   fn room(self) -> Count { 1 }
 
-  spec fn stems_of(self, product: Product) -> Int {
-    if @product == product { @bunches * product.stems_per_bunch } else { 0 }
+  spec fn amount(self, measure: Measure) -> Int {
+    match measure {
+      :stems(product) => if @product == product { @bunches * product.stems_per_bunch } else { 0 }
+      :buckets => 1
+      :shelves => 0
+    }
   }
 }
 
 Shelf is Cargo {
   fn room(self) -> Count { @height_cm }
-  spec fn stems_of(self, product: Product) -> Int { stems_in(@buckets, product) }
+
+  spec fn amount(self, measure: Measure) -> Int {
+    match measure {
+      :stems(_) | :buckets => amount_in(@buckets, measure)
+      :shelves => 1
+    }
+  }
 }
+
+// The total over everything that leaves.
+pub spec fn Load.amount(self, measure: Measure) -> Int { amount_packed(@trolleys, measure) }
+
+pub spec fn Load.trolleys_used(self) -> Int { @trolleys.sum(trolley => trolley.count) }
 
 // The shelf has a place for each of its buckets, and none of them touches the shelf above.
 pub spec fn holds_its_buckets(shelf: Shelf, equipment: Equipment) -> Bool {
@@ -42,8 +57,10 @@ pub spec fn holds_its_buckets(shelf: Shelf, equipment: Equipment) -> Bool {
 pub fn Load.new(lines: [Line], equipment: Equipment) -> Load {
   // No stem is lost, added or swapped for another product's.
   claim every product: Product {
-    stems_packed(result.trolleys, product) == stems_ordered(lines, product)
+    result.amount(:stems(product)) == stems_ordered(lines, product)
   }
+
+  claim result.amount(:buckets) == buckets_ordered(lines)
 
   // No trolley is too high, and its shelves are as far apart as their flowers need.
   claim every trolley in result.trolleys {
@@ -60,7 +77,11 @@ pub fn Load.new(lines: [Line], equipment: Equipment) -> Load {
 
 // Returns the buckets, tallest first.
 fn fill_buckets(lines: [Line]) -> List<Lot<Bucket>> {
-  claim every product: Product { stems_in(result, product) == stems_ordered(lines, product) }
+  claim every product: Product {
+    amount_in(result, :stems(product)) == stems_ordered(lines, product)
+  }
+
+  claim amount_in(result, :buckets) == buckets_ordered(lines)
 
   var buckets = List<Lot<Bucket>>()
   for line in lines { buckets.append(buckets_for(line)) }
@@ -70,7 +91,11 @@ fn fill_buckets(lines: [Line]) -> List<Lot<Bucket>> {
 
 // Returns the line's full buckets, and then one for the bunches that are left over.
 fn buckets_for(line: Line) -> List<Lot<Bucket>> {
-  claim every other: Product { stems_in(result, other) == stems_on_line(line, other) }
+  claim every other: Product {
+    amount_in(result, :stems(other)) == stems_on_line(line, other)
+  }
+
+  claim amount_in(result, :buckets) == buckets_on_line(line)
 
   product = line.product
   per_bucket = product.bunches_per_bucket
@@ -90,7 +115,11 @@ fn buckets_for(line: Line) -> List<Lot<Bucket>> {
 }
 
 fn fill_shelves(buckets: [Lot<Bucket>], equipment: Equipment) -> List<Lot<Shelf>> {
-  claim every product: Product { stems_in(result, product) == stems_in(buckets, product) }
+  claim every product: Product {
+    amount_in(result, :stems(product)) == amount_in(buckets, :stems(product))
+  }
+
+  claim amount_in(result, :buckets) == amount_in(buckets, :buckets)
   claim every shelf in result { holds_its_buckets(shelf.item, equipment) }
 
   pack(buckets, equipment.buckets_per_shelf)
@@ -106,11 +135,23 @@ pub fn Bucket.stems(self) -> Count { @bunches * @product.stems_per_bunch }
 
 pub fn Shelf.bucket_count(self) -> Int { @buckets.sum(lot => lot.count) }
 
-pub fn Load.trolley_count(self) -> Int { @trolleys.sum(trolley => trolley.count) }
+pub fn Load.trolley_count(self) -> Int {
+  claim result == @trolleys_used()
 
-pub fn Load.shelf_count(self) -> Int { @sum_over_shelves(_ => 1) }
+  @trolleys.sum(trolley => trolley.count)
+}
 
-pub fn Load.bucket_count(self) -> Int { @sum_over_shelves(shelf => shelf.bucket_count()) }
+pub fn Load.shelf_count(self) -> Int {
+  claim result == @amount(:shelves)
+
+  @sum_over_shelves(_ => 1)
+}
+
+pub fn Load.bucket_count(self) -> Int {
+  claim result == @amount(:buckets)
+
+  @sum_over_shelves(shelf => shelf.bucket_count())
+}
 
 pub fn Load.stem_count(self) -> Int {
   @sum_over_shelves(shelf => shelf.buckets.sum(lot => lot.count * lot.item.stems()))

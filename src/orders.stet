@@ -15,6 +15,17 @@ pub spec fn stems_ordered(lines: [Line], product: Product) -> Int {
   lines.sum(line => stems_on_line(line, product))
 }
 
+pub spec fn buckets_on_line(line: Line) -> Int {
+  (line.bunches + line.product.bunches_per_bucket - 1) / line.product.bunches_per_bucket
+}
+
+// Each line takes the fewest buckets that hold its bunches.
+pub spec fn buckets_ordered(lines: [Line]) -> Int { lines.sum(line => buckets_on_line(line)) }
+
 pub fn Line.stems(self) -> Count { @bunches * @product.stems_per_bunch }
 
-pub fn Line.buckets(self) -> Count { @bunches.ceil_div(@product.bunches_per_bucket) }
+pub fn Line.buckets(self) -> Count {
+  claim result == buckets_on_line(self)
+
+  @bunches.ceil_div(@product.bunches_per_bucket)
+}

@@ -1,10 +1,13 @@
 // Packs items into containers: buckets onto shelves, and then shelves onto trolleys.
 import ./products { Count, Product }
 
+// What the claims can count in a load. Packing changes none of these totals.
+pub type Measure = stems(Product) | buckets | shelves
+
 // Something that carries flowers, and takes up room in a container.
 pub trait Cargo: Copy + Owned + Equal {
   room(self) -> Count
-  spec stems_of(self, product: Product) -> Int
+  spec amount(self, measure: Measure) -> Int
 }
 
 // So many identical items. Counting them, instead of listing them, lets a huge order take no more
@@ -15,12 +18,12 @@ pub type Tally = Int where it >= 0  // This can exceed a Size, since the items a
 // So many items from the lot at a position.
 data Pick { at: Size, count: Count }
 
-pub spec fn stems_in<T: Cargo>(lots: [Lot<T>], product: Product) -> Int {
-  lots.sum(lot => lot.count * lot.item.stems_of(product))
+pub spec fn amount_in<T: Cargo>(lots: [Lot<T>], measure: Measure) -> Int {
+  lots.sum(lot => lot.count * lot.item.amount(measure))
 }
 
-pub spec fn stems_packed<T: Cargo>(containers: [Lot<List<Lot<T>>>], product: Product) -> Int {
-  containers.sum(container => container.count * stems_in(container.item, product))
+pub spec fn amount_packed<T: Cargo>(containers: [Lot<List<Lot<T>>>], measure: Measure) -> Int {
+  containers.sum(container => container.count * amount_in(container.item, measure))
 }
 
 pub spec fn room_for<T: Cargo>(lots: [Lot<T>]) -> Int {
@@ -39,7 +42,7 @@ pub fn pack<T: Cargo>(lots: [Lot<T>], capacity: Count) -> List<Lot<List<Lot<T>>>
   require every lot in lots { lot.item.room() <= capacity }
   claim every container in result { room_for(container.item) <= capacity }
   claim every container in result { comes_from(container.item, lots) }
-  claim every product: Product { stems_packed(result, product) == stems_in(lots, product) }
+  claim every measure: Measure { amount_packed(result, measure) == amount_in(lots, measure) }
 
   var waiting = copy lots, containers = List<Lot<List<Lot<T>>>>()
   for first in 0..lots.size {
@@ -48,8 +51,8 @@ pub fn pack<T: Cargo>(lots: [Lot<T>], capacity: Count) -> List<Lot<List<Lot<T>>>
       room_for(container.item) <= capacity and comes_from(container.item, lots)
     }
 
-    invariant every product: Product {
-      stems_packed(containers, product) + stems_in(waiting, product) == stems_in(lots, product)
+    invariant every measure: Measure {
+      amount_packed(containers, measure) + amount_in(waiting, measure) == amount_in(lots, measure)
     }
 
     while waiting[first].count > 0 { containers.push(fill(edit waiting, first, capacity)) }
@@ -66,9 +69,9 @@ fn fill<T: Cargo>(edit waiting: [Lot<T>], first: Size, capacity: Count) -> Lot<L
     waiting[at].item == (old waiting)[at].item and waiting[at].count <= (old waiting)[at].count
   }
 
-  claim every product: Product {
-    stems_in(waiting, product) + result.count * stems_in(result.item, product)
-      == stems_in(old waiting, product)
+  claim every measure: Measure {
+    amount_in(waiting, measure) + result.count * amount_in(result.item, measure)
+      == amount_in(old waiting, measure)
   }
 
   picks = pick(waiting, first, capacity)
@@ -78,9 +81,9 @@ fn fill<T: Cargo>(edit waiting: [Lot<T>], first: Size, capacity: Count) -> Lot<L
   var contents = List<Lot<T>>()
   for done, next in picks {
     invariant room_for(contents) == room_picked(old waiting, picks[..done])
-    invariant every product: Product {
-      stems_in(waiting, product) + copies * stems_in(contents, product)
-        == stems_in(old waiting, product)
+    invariant every measure: Measure {
+      amount_in(waiting, measure) + copies * amount_in(contents, measure)
+        == amount_in(old waiting, measure)
     }
 
     waiting[next.at].count -= copies * next.count

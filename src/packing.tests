@@ -1,4 +1,4 @@
-import ./products { Count, Product }
+import ./products { Count }
 
 type Width = Int where 1 <= it <= 10
 type Few = Int where 0 <= it <= 12
@@ -7,7 +7,7 @@ data Crate { label: Int, width: Width }
 
 Crate is Cargo {
   fn room(self) -> Count { @width }
-  spec fn stems_of(self, _product: Product) -> Int { @width }
+  spec fn amount(self, _measure: Measure) -> Int { @width }
 }
 
 fn crates(count: Size, width: Width) -> Lot<Crate> {
