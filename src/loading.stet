@@ -1,7 +1,9 @@
 // Loads an order: bunches into buckets, buckets onto shelves, and shelves onto trolleys.
 import ./equipment { Equipment }
 import ./orders { Line, buckets_on_line, buckets_ordered, stems_on_line, stems_ordered }
-import ./packing { Cargo, Lot, Measure, amount_in, amount_packed, pack, room_for }
+import ./packing {
+  Cargo, Lot, Measure, amount_in, amount_packed, is_first_fit, is_occupied, pack, room_for,
+}
 import ./products { Count, Product }
 
 // A bucket names one product and counts whole bunches, so it can't mix varieties or split a bunch.
@@ -52,6 +54,14 @@ pub spec fn holds_its_buckets(shelf: Shelf, equipment: Equipment) -> Bool {
     }
 }
 
+// The shelf is no higher than its buckets, or its tallest flowers, need.
+pub spec fn wastes_no_height(shelf: Shelf, equipment: Equipment) -> Bool {
+  any lot in shelf.buckets {
+    shelf.height_cm - equipment.shelf_clearance_cm
+      <= max(lot.item.product.length_cm, equipment.bucket_height_cm)
+  }
+}
+
 // Fills shelves with the tallest flowers first, and puts each shelf on the first trolley that has
 // room for it. The equipment has to be able to carry every line's product.
 pub fn Load.new(lines: [Line], equipment: Equipment) -> Load {
@@ -70,6 +80,16 @@ pub fn Load.new(lines: [Line], equipment: Equipment) -> Load {
   claim every trolley in result.trolleys {
     every shelf in trolley.item { holds_its_buckets(shelf.item, equipment) }
   }
+
+  // No trolley or shelf leaves empty, and no shelf is higher than it has to be.
+  claim every trolley in result.trolleys {
+    trolley.count >= 1 and is_occupied(trolley.item) and every shelf in trolley.item {
+      is_occupied(shelf.item.buckets) and wastes_no_height(shelf.item, equipment)
+    }
+  }
+
+  // No shelf would have fitted on an earlier trolley.
+  claim is_first_fit(result.trolleys, equipment.trolley_height_cm)
 
   shelves = fill_shelves(fill_buckets(lines), equipment)
   Load { trolleys: pack(shelves, equipment.trolley_height_cm) }
@@ -121,6 +141,9 @@ fn fill_shelves(buckets: [Lot<Bucket>], equipment: Equipment) -> List<Lot<Shelf>
 
   claim amount_in(result, :buckets) == amount_in(buckets, :buckets)
   claim every shelf in result { holds_its_buckets(shelf.item, equipment) }
+  claim every shelf in result {
+    is_occupied(shelf.item.buckets) and wastes_no_height(shelf.item, equipment)
+  }
 
   pack(buckets, equipment.buckets_per_shelf)
     .map(shelf => Lot { count: shelf.count, item: Shelf(shelf.item, equipment) })

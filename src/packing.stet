@@ -32,8 +32,36 @@ pub spec fn room_for<T: Cargo>(lots: [Lot<T>]) -> Int {
 
 pub spec fn comes_from<T: Cargo>(contents: [Lot<T>], lots: [Lot<T>]) -> Bool {
   every held in contents {
-    any lot in lots { lot.item == held.item }
+    any lot in lots { lot.count > 0 and lot.item == held.item }
   }
+}
+
+// There's at least one lot, and each has an item.
+pub spec fn is_occupied<T>(lots: [Lot<T>]) -> Bool {
+  lots.size > 0 and every lot in lots { lot.count >= 1 }
+}
+
+// The container has no room left for any of these items.
+pub spec fn has_no_room<T: Cargo>(contents: [Lot<T>], others: [Lot<T>], capacity: Count) -> Bool {
+  every other in others {
+    other.count == 0 or room_for(contents) + other.item.room() > capacity
+  }
+}
+
+// No item would have fitted into an earlier container, which may be an identical one.
+pub spec fn is_first_fit<T: Cargo>(containers: [Lot<List<Lot<T>>>], capacity: Count) -> Bool {
+  every later in 0..containers.size {
+    every earlier in 0..=later {
+      if comes_before(containers, earlier, later) {
+        has_no_room(containers[earlier].item, containers[later].item, capacity)
+      }
+    }
+  }
+}
+
+// An item of one lot comes before an item of another, or of the same lot.
+pub spec fn comes_before<T>(lots: [Lot<T>], earlier: Int, later: Int) -> Bool {
+  0 <= earlier <= later < lots.size and (earlier < later or lots[later].count > 1)
 }
 
 // Puts each item, in the order given, into the first container that has room for it. Returns the
@@ -42,6 +70,8 @@ pub fn pack<T: Cargo>(lots: [Lot<T>], capacity: Count) -> List<Lot<List<Lot<T>>>
   require every lot in lots { lot.item.room() <= capacity }
   claim every container in result { room_for(container.item) <= capacity }
   claim every container in result { comes_from(container.item, lots) }
+  claim every container in result { container.count >= 1 and is_occupied(container.item) }
+  claim is_first_fit(result, capacity)
   claim every measure: Measure { amount_packed(result, measure) == amount_in(lots, measure) }
 
   var waiting = copy lots, containers = List<Lot<List<Lot<T>>>>()
@@ -55,6 +85,10 @@ pub fn pack<T: Cargo>(lots: [Lot<T>], capacity: Count) -> List<Lot<List<Lot<T>>>
       amount_packed(containers, measure) + amount_in(waiting, measure) == amount_in(lots, measure)
     }
 
+    invariant every container in containers { container.count >= 1 and is_occupied(container.item) }
+    invariant every container in containers { has_no_room(container.item, waiting, capacity) }
+    invariant is_first_fit(containers, capacity)
+
     while waiting[first].count > 0 { containers.push(fill(edit waiting, first, capacity)) }
   }
 
@@ -63,8 +97,12 @@ pub fn pack<T: Cargo>(lots: [Lot<T>], capacity: Count) -> List<Lot<List<Lot<T>>>
 
 // Fills the next container from the waiting lots, and as many more as would come out the same.
 fn fill<T: Cargo>(edit waiting: [Lot<T>], first: Size, capacity: Count) -> Lot<List<Lot<T>>> {
+  proved require every at in 0..first { at >= waiting.size or waiting[at].count == 0 }
   claim room_for(result.item) <= capacity
   claim comes_from(result.item, old waiting)
+  claim result.count >= 1 and is_occupied(result.item)
+  claim has_no_room(result.item, waiting, capacity)
+  claim result.count == 1 or has_no_room(result.item, result.item, capacity)
   claim every at in 0..waiting.size {
     waiting[at].item == (old waiting)[at].item and waiting[at].count <= (old waiting)[at].count
   }
@@ -80,6 +118,17 @@ fn fill<T: Cargo>(edit waiting: [Lot<T>], first: Size, capacity: Count) -> Lot<L
 
   var contents = List<Lot<T>>()
   for done, next in picks {
+    invariant contents.size == done
+    invariant every i in 0..done {
+      contents[i].count == picks[i].count
+        and contents[i].item == (old waiting)[picks[i].at].item
+        and waiting[picks[i].at].count == (old waiting)[picks[i].at].count - copies * picks[i].count
+    }
+
+    invariant every i in done..picks.size {
+      waiting[picks[i].at].count == (old waiting)[picks[i].at].count
+    }
+
     invariant room_for(contents) == room_picked(old waiting, picks[..done])
     invariant every measure: Measure {
       amount_in(waiting, measure) + copies * amount_in(contents, measure)
@@ -95,10 +144,34 @@ fn fill<T: Cargo>(edit waiting: [Lot<T>], first: Size, capacity: Count) -> Lot<L
 
 fn pick<T: Cargo>(waiting: [Lot<T>], first: Size, capacity: Count) -> List<Pick> {
   claim room_picked(waiting, result) <= capacity
+  claim every next in result {
+    first <= next.at < waiting.size and next.count <= waiting[next.at].count
+  }
+
+  claim every i in 0..result.size {
+    every j in 0..i { result[j].at < result[i].at }
+  }
+
+  // A lot is picked whole, unless there's no room for another of its items.
+  claim every at in first..waiting.size {
+    is_used_up(waiting, result, at)
+      or room_picked(waiting, result) + waiting[at].item.room() > capacity
+  }
 
   var picks = List<Pick>(), room: Int = capacity
   for at in first..waiting.size {
     invariant room >= 0 and room_picked(waiting, picks) + room == capacity
+    invariant every next in picks {
+      first <= next.at < at and next.count <= waiting[next.at].count
+    }
+
+    invariant every i in 0..picks.size {
+      every j in 0..i { picks[j].at < picks[i].at }
+    }
+
+    invariant every done in first..at {
+      is_used_up(waiting, picks, done) or waiting[done].item.room() > room
+    }
 
     if room == 0 { break }
     lot = waiting[at]
@@ -117,4 +190,9 @@ spec fn room_picked<T: Cargo>(waiting: [Lot<T>], picks: [Pick]) -> Int {
   } else {
     0
   })
+}
+
+spec fn is_used_up<T>(waiting: [Lot<T>], picks: [Pick], at: Int) -> Bool {
+  waiting.get(at) is some(lot)
+    and (lot.count == 0 or any next in picks { next.at == at and next.count == lot.count })
 }
