@@ -24,7 +24,7 @@ Bucket is Cargo {
     match measure {
       :stems(product) => if @product == product { @bunches * product.stems_per_bunch } else { 0 }
       :buckets => 1
-      :shelves => 0
+      :shelves | :loose_buckets(_) => 0
     }
   }
 }
@@ -36,8 +36,16 @@ Shelf is Cargo {
     match measure {
       :stems(_) | :buckets => amount_in(@buckets, measure)
       :shelves => 1
+      :loose_buckets(per_shelf) => if buckets_on(self) < per_shelf { buckets_on(self) } else { 0 }
     }
   }
+}
+
+pub spec fn buckets_on(shelf: Shelf) -> Int { shelf.buckets.sum(lot => lot.count) }
+
+// The fewest shelves that can hold this many buckets.
+pub spec fn shelves_for(buckets: Int, equipment: Equipment) -> Int {
+  (buckets + equipment.buckets_per_shelf - 1) / equipment.buckets_per_shelf
 }
 
 // The total over everything that leaves.
@@ -47,7 +55,7 @@ pub spec fn Load.trolleys_used(self) -> Int { @trolleys.sum(trolley => trolley.c
 
 // The shelf has a place for each of its buckets, and none of them touches the shelf above.
 pub spec fn holds_its_buckets(shelf: Shelf, equipment: Equipment) -> Bool {
-  shelf.buckets.sum(lot => lot.count) <= equipment.buckets_per_shelf
+  buckets_on(shelf) <= equipment.buckets_per_shelf
     and equipment.bucket_height_cm + equipment.shelf_clearance_cm <= shelf.height_cm
     and every lot in shelf.buckets {
       lot.item.product.length_cm + equipment.shelf_clearance_cm <= shelf.height_cm
@@ -70,7 +78,11 @@ pub fn Load.new(lines: [Line], equipment: Equipment) -> Load {
     result.amount(:stems(product)) == stems_ordered(lines, product)
   }
 
+  // It takes the fewest buckets and shelves, and so at most one shelf isn't full.
   claim result.amount(:buckets) == buckets_ordered(lines)
+  claim result.amount(:shelves) == shelves_for(buckets_ordered(lines), equipment)
+  claim result.amount(:loose_buckets(equipment.buckets_per_shelf))
+    == buckets_ordered(lines) % equipment.buckets_per_shelf
 
   // No trolley is too high, and its shelves are as far apart as their flowers need.
   claim every trolley in result.trolleys {
@@ -92,6 +104,7 @@ pub fn Load.new(lines: [Line], equipment: Equipment) -> Load {
   claim is_first_fit(result.trolleys, equipment.trolley_height_cm)
 
   shelves = fill_shelves(fill_buckets(lines), equipment)
+  proof fewest_shelves(shelves, equipment)
   Load { trolleys: pack(shelves, equipment.trolley_height_cm) }
 }
 
@@ -134,12 +147,39 @@ fn buckets_for(line: Line) -> List<Lot<Bucket>> {
   buckets
 }
 
+spec fn only_last_has_room(shelves: [Lot<Shelf>], equipment: Equipment) -> Bool {
+  every at, shelf in shelves {
+    shelf.count >= 1
+      and 1 <= buckets_on(shelf.item) <= equipment.buckets_per_shelf
+      and (buckets_on(shelf.item) == equipment.buckets_per_shelf
+        or (at == shelves.size - 1 and shelf.count == 1))
+  }
+}
+
+proof fn fewest_shelves(shelves: [Lot<Shelf>], equipment: Equipment) {
+  require only_last_has_room(shelves, equipment)
+
+  spec buckets = amount_in(shelves, :buckets)
+  claim amount_in(shelves, :shelves) == shelves_for(buckets, equipment)
+  claim amount_in(shelves, :loose_buckets(equipment.buckets_per_shelf))
+    == buckets % equipment.buckets_per_shelf
+
+  if shelves.size > 0 { all_full(shelves[..shelves.size - 1], equipment) }
+}
+
+proof fn all_full(shelves: [Lot<Shelf>], equipment: Equipment) {
+  require every shelf in shelves { buckets_on(shelf.item) == equipment.buckets_per_shelf }
+  claim amount_in(shelves, :buckets) == amount_in(shelves, :shelves) * equipment.buckets_per_shelf
+  claim amount_in(shelves, :loose_buckets(equipment.buckets_per_shelf)) == 0
+}
+
 fn fill_shelves(buckets: [Lot<Bucket>], equipment: Equipment) -> List<Lot<Shelf>> {
   claim every product: Product {
     amount_in(result, :stems(product)) == amount_in(buckets, :stems(product))
   }
 
   claim amount_in(result, :buckets) == amount_in(buckets, :buckets)
+  claim only_last_has_room(result, equipment)
   claim every shelf in result { holds_its_buckets(shelf.item, equipment) }
   claim every shelf in result {
     is_occupied(shelf.item.buckets) and wastes_no_height(shelf.item, equipment)
@@ -182,6 +222,8 @@ pub fn Load.stem_count(self) -> Int {
 
 // The buckets on the one shelf that isn't full, if there is one.
 pub fn Load.loose_buckets(self, equipment: Equipment) -> Int {
+  claim result == @amount(:buckets) % equipment.buckets_per_shelf
+
   @bucket_count() % equipment.buckets_per_shelf
 }
 

@@ -2,7 +2,11 @@
 import ./products { Count, Product }
 
 // What the claims can count in a load. Packing changes none of these totals.
-pub type Measure = stems(Product) | buckets | shelves
+pub type Measure =
+  | stems(Product)
+  | buckets
+  | shelves
+  | loose_buckets(per_shelf: Count)  // those on a shelf that isn't full
 
 // Something that carries flowers, and takes up room in a container.
 pub trait Cargo: Copy + Owned + Equal {
