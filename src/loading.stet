@@ -1,8 +1,11 @@
 // Loads an order: bunches into buckets, buckets onto shelves, and shelves onto trolleys.
+part loading_proofs
+
 import ./equipment { Equipment }
 import ./orders { Line, buckets_on_line, buckets_ordered, stems_on_line, stems_ordered }
 import ./packing {
-  Cargo, Lot, Measure, amount_in, amount_packed, is_first_fit, is_occupied, pack, room_for,
+  Cargo, Lot, Measure, amount_in, amount_packed, comes_before, is_first_fit, is_occupied,
+  is_packed_tallest_first, is_tallest_first, pack, room_for,
 }
 import ./products { Count, Product }
 
@@ -19,23 +22,27 @@ pub data Load { trolleys: List<Lot<Trolley>> }
 
 Bucket is Cargo {
   fn room(self) -> Count { 1 }
+  spec fn tallness(self) -> Int { @product.length_cm }
 
   spec fn amount(self, measure: Measure) -> Int {
     match measure {
       :stems(product) => if @product == product { @bunches * product.stems_per_bunch } else { 0 }
       :buckets => 1
-      :shelves | :loose_buckets(_) => 0
+      :tall_buckets(length_cm) => if @product.length_cm >= length_cm { 1 } else { 0 }
+      :shelves | :loose_buckets(_) | :tall_shelves(_) => 0
     }
   }
 }
 
 Shelf is Cargo {
   fn room(self) -> Count { @height_cm }
+  spec fn tallness(self) -> Int { @height_cm }
 
   spec fn amount(self, measure: Measure) -> Int {
     match measure {
-      :stems(_) | :buckets => amount_in(@buckets, measure)
+      :stems(_) | :buckets | :tall_buckets(_) => amount_in(@buckets, measure)
       :shelves => 1
+      :tall_shelves(length_cm) => min(amount_in(@buckets, :tall_buckets(length_cm)), 1)
       :loose_buckets(per_shelf) => if buckets_on(self) < per_shelf { buckets_on(self) } else { 0 }
     }
   }
@@ -100,11 +107,27 @@ pub fn Load.new(lines: [Line], equipment: Equipment) -> Load {
     }
   }
 
+  // Shelves are filled tallest first, so tall flowers are never spread over more than they need.
+  claim every length_cm: Count {
+    result.amount(:tall_shelves(length_cm))
+      == shelves_for(result.amount(:tall_buckets(length_cm)), equipment)
+  }
+
+  // Each trolley starts with the highest shelf that's left, and its shelves get lower going up.
+  claim is_packed_tallest_first(result.trolleys)
+
   // No shelf would have fitted on an earlier trolley.
   claim is_first_fit(result.trolleys, equipment.trolley_height_cm)
 
   shelves = fill_shelves(fill_buckets(lines), equipment)
   proof fewest_shelves(shelves, equipment)
+  prove every length_cm: Count {
+    amount_in(shelves, :tall_shelves(length_cm))
+      == shelves_for(amount_in(shelves, :tall_buckets(length_cm)), equipment)
+  } by {
+    fewest_tall_shelves(shelves, length_cm, equipment)
+  }
+
   Load { trolleys: pack(shelves, equipment.trolley_height_cm) }
 }
 
@@ -115,6 +138,7 @@ fn fill_buckets(lines: [Line]) -> List<Lot<Bucket>> {
   }
 
   claim amount_in(result, :buckets) == buckets_ordered(lines)
+  claim is_tallest_first(result)
 
   var buckets = List<Lot<Bucket>>()
   for line in lines { buckets.append(buckets_for(line)) }
@@ -147,32 +171,6 @@ fn buckets_for(line: Line) -> List<Lot<Bucket>> {
   buckets
 }
 
-spec fn only_last_has_room(shelves: [Lot<Shelf>], equipment: Equipment) -> Bool {
-  every at, shelf in shelves {
-    shelf.count >= 1
-      and 1 <= buckets_on(shelf.item) <= equipment.buckets_per_shelf
-      and (buckets_on(shelf.item) == equipment.buckets_per_shelf
-        or (at == shelves.size - 1 and shelf.count == 1))
-  }
-}
-
-proof fn fewest_shelves(shelves: [Lot<Shelf>], equipment: Equipment) {
-  require only_last_has_room(shelves, equipment)
-
-  spec buckets = amount_in(shelves, :buckets)
-  claim amount_in(shelves, :shelves) == shelves_for(buckets, equipment)
-  claim amount_in(shelves, :loose_buckets(equipment.buckets_per_shelf))
-    == buckets % equipment.buckets_per_shelf
-
-  if shelves.size > 0 { all_full(shelves[..shelves.size - 1], equipment) }
-}
-
-proof fn all_full(shelves: [Lot<Shelf>], equipment: Equipment) {
-  require every shelf in shelves { buckets_on(shelf.item) == equipment.buckets_per_shelf }
-  claim amount_in(shelves, :buckets) == amount_in(shelves, :shelves) * equipment.buckets_per_shelf
-  claim amount_in(shelves, :loose_buckets(equipment.buckets_per_shelf)) == 0
-}
-
 fn fill_shelves(buckets: [Lot<Bucket>], equipment: Equipment) -> List<Lot<Shelf>> {
   claim every product: Product {
     amount_in(result, :stems(product)) == amount_in(buckets, :stems(product))
@@ -180,6 +178,10 @@ fn fill_shelves(buckets: [Lot<Bucket>], equipment: Equipment) -> List<Lot<Shelf>
 
   claim amount_in(result, :buckets) == amount_in(buckets, :buckets)
   claim only_last_has_room(result, equipment)
+  claim if is_tallest_first(buckets) {
+    is_tallest_first(result) and is_filled_tallest_first(result)
+  }
+
   claim every shelf in result { holds_its_buckets(shelf.item, equipment) }
   claim every shelf in result {
     is_occupied(shelf.item.buckets) and wastes_no_height(shelf.item, equipment)

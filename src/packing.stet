@@ -7,10 +7,13 @@ pub type Measure =
   | buckets
   | shelves
   | loose_buckets(per_shelf: Count)  // those on a shelf that isn't full
+  | tall_buckets(length_cm: Count)   // those with flowers of at least this length
+  | tall_shelves(length_cm: Count)   // those with such a bucket
 
 // Something that carries flowers, and takes up room in a container.
 pub trait Cargo: Copy + Owned + Equal {
   room(self) -> Count
+  spec tallness(self) -> Int
   spec amount(self, measure: Measure) -> Int
 }
 
@@ -68,6 +71,35 @@ pub spec fn comes_before<T>(lots: [Lot<T>], earlier: Int, later: Int) -> Bool {
   0 <= earlier <= later < lots.size and (earlier < later or lots[later].count > 1)
 }
 
+pub spec fn is_tallest_first<T: Cargo>(lots: [Lot<T>]) -> Bool {
+  every later in 0..lots.size {
+    every earlier in 0..later { lots[earlier].item.tallness() >= lots[later].item.tallness() }
+  }
+}
+
+// None of the others is taller than the container's first item. Nor is one taller than any of its
+// items, unless it also takes more room, and so may have been passed over.
+pub spec fn goes_ahead<T: Cargo>(contents: [Lot<T>], others: [Lot<T>]) -> Bool {
+  every other in others {
+    every at, held in contents {
+      other.count == 0
+        or other.item.tallness() <= held.item.tallness()
+        or (at > 0 and other.item.room() > held.item.room())
+    }
+  }
+}
+
+pub spec fn is_packed_tallest_first<T: Cargo>(containers: [Lot<List<Lot<T>>>]) -> Bool {
+  (every container in containers { is_tallest_first(container.item) })
+    and every later in 0..containers.size {
+      every earlier in 0..=later {
+        if comes_before(containers, earlier, later) {
+          goes_ahead(containers[earlier].item, containers[later].item)
+        }
+      }
+    }
+}
+
 // Puts each item, in the order given, into the first container that has room for it. Returns the
 // containers, each as a list of what it holds, in that same order.
 pub fn pack<T: Cargo>(lots: [Lot<T>], capacity: Count) -> List<Lot<List<Lot<T>>>> {
@@ -76,6 +108,7 @@ pub fn pack<T: Cargo>(lots: [Lot<T>], capacity: Count) -> List<Lot<List<Lot<T>>>
   claim every container in result { comes_from(container.item, lots) }
   claim every container in result { container.count >= 1 and is_occupied(container.item) }
   claim is_first_fit(result, capacity)
+  claim if is_tallest_first(lots) { is_packed_tallest_first(result) }
   claim every measure: Measure { amount_packed(result, measure) == amount_in(lots, measure) }
 
   var waiting = copy lots, containers = List<Lot<List<Lot<T>>>>()
@@ -92,6 +125,11 @@ pub fn pack<T: Cargo>(lots: [Lot<T>], capacity: Count) -> List<Lot<List<Lot<T>>>
     invariant every container in containers { container.count >= 1 and is_occupied(container.item) }
     invariant every container in containers { has_no_room(container.item, waiting, capacity) }
     invariant is_first_fit(containers, capacity)
+    invariant every at in 0..lots.size { waiting[at].item == lots[at].item }
+    invariant if is_tallest_first(lots) {
+      is_packed_tallest_first(containers)
+        and every container in containers { goes_ahead(container.item, waiting) }
+    }
 
     while waiting[first].count > 0 { containers.push(fill(edit waiting, first, capacity)) }
   }
@@ -101,12 +139,19 @@ pub fn pack<T: Cargo>(lots: [Lot<T>], capacity: Count) -> List<Lot<List<Lot<T>>>
 
 // Fills the next container from the waiting lots, and as many more as would come out the same.
 fn fill<T: Cargo>(edit waiting: [Lot<T>], first: Size, capacity: Count) -> Lot<List<Lot<T>>> {
-  proved require every at in 0..first { at >= waiting.size or waiting[at].count == 0 }
+  proved require first < waiting.size and waiting[first].item.room() <= capacity
+  proved require waiting[first].count > 0 and every at in 0..first { waiting[at].count == 0 }
   claim room_for(result.item) <= capacity
   claim comes_from(result.item, old waiting)
   claim result.count >= 1 and is_occupied(result.item)
   claim has_no_room(result.item, waiting, capacity)
   claim result.count == 1 or has_no_room(result.item, result.item, capacity)
+  claim if is_tallest_first(old waiting) {
+    is_tallest_first(result.item)
+      and goes_ahead(result.item, waiting)
+      and (result.count == 1 or goes_ahead(result.item, result.item))
+  }
+
   claim every at in 0..waiting.size {
     waiting[at].item == (old waiting)[at].item and waiting[at].count <= (old waiting)[at].count
   }
@@ -119,6 +164,8 @@ fn fill<T: Cargo>(edit waiting: [Lot<T>], first: Size, capacity: Count) -> Lot<L
   picks = pick(waiting, first, capacity)
   copies = picks.map(next => waiting[next.at].count / next.count).min()
     else panic("the first waiting item fits an empty container")
+
+  prove every next in picks { next.count < waiting[next.at].count or copies == 1 }
 
   var contents = List<Lot<T>>()
   for done, next in picks {
@@ -162,6 +209,19 @@ fn pick<T: Cargo>(waiting: [Lot<T>], first: Size, capacity: Count) -> List<Pick>
       or room_picked(waiting, result) + waiting[at].item.room() > capacity
   }
 
+  // A lot is only passed over for one whose items take less room.
+  claim every next in result {
+    every at in first..next.at {
+      is_used_up(waiting, result, at) or waiting[at].item.room() > waiting[next.at].item.room()
+    }
+  }
+
+  claim if first < waiting.size
+      and waiting[first].count > 0
+      and waiting[first].item.room() <= capacity {
+    result.size > 0 and result[0].at == first
+  }
+
   var picks = List<Pick>(), room: Int = capacity
   for at in first..waiting.size {
     invariant room >= 0 and room_picked(waiting, picks) + room == capacity
@@ -176,6 +236,20 @@ fn pick<T: Cargo>(waiting: [Lot<T>], first: Size, capacity: Count) -> List<Pick>
     invariant every done in first..at {
       is_used_up(waiting, picks, done) or waiting[done].item.room() > room
     }
+
+    invariant every next in picks {
+      every done in first..next.at {
+        is_used_up(waiting, picks, done) or waiting[done].item.room() > waiting[next.at].item.room()
+      }
+    }
+
+    invariant if at > first
+        and waiting[first].count > 0
+        and waiting[first].item.room() <= capacity {
+      picks.size > 0 and picks[0].at == first
+    }
+
+    invariant if at == first { picks.size == 0 }
 
     if room == 0 { break }
     lot = waiting[at]

@@ -7,6 +7,7 @@ data Crate { label: Int, width: Width }
 
 Crate is Cargo {
   fn room(self) -> Count { @width }
+  spec fn tallness(self) -> Int { 0 }
   spec fn amount(self, _measure: Measure) -> Int { @width }
 }
 
