@@ -20,7 +20,11 @@ pub spec fn buckets_on_line(line: Line) -> Int {
 }
 
 // Each line takes the fewest buckets that hold its bunches.
-pub spec fn buckets_ordered(lines: [Line]) -> Int { lines.sum(line => buckets_on_line(line)) }
+pub spec fn buckets_ordered(lines: [Line]) -> Int {
+  claim result >= 0
+
+  lines.sum(line => buckets_on_line(line))
+}
 
 pub fn Line.stems(self) -> Count { @bunches * @product.stems_per_bunch }
 

@@ -1,8 +1,9 @@
 // Decides which changes to an order are worth suggesting.
-import ./adjusting { Direction, Preference, adjust, is_within_tolerance }
+import ./adjusting { Direction, Preference, adjust, differs_by, is_within_tolerance }
 import ./equipment { Equipment }
-import ./loading { Load, shelves_on }
-import ./orders { Line, Order }
+import ./loading { Load, shelves_for, shelves_on }
+import ./orders { Line, Order, buckets_ordered }
+import ./packing { Measure }
 import ./products { Count }
 
 pub table Goal | direction: Direction {
@@ -18,18 +19,48 @@ pub data Suggestion { lines: List<Line>, load: Load }
 // found to reach it.
 pub data Advice { goal: Goal, buckets: Count, suggestion: Suggestion? }
 
+// A goal is judged by the loads before and after, and not by how its buckets were worked out.
+spec fn is_reached(goal: Goal, before: Load, after: Load, equipment: Equipment) -> Bool {
+  shelves_saved = before.amount(:shelves) - after.amount(:shelves)
+  loose = Measure.loose_buckets(equipment.buckets_per_shelf)
+  match goal {
+    :drop_shelf => shelves_saved == 1 and before.amount(loose) > 0 and after.amount(loose) == 0
+    :drop_trolley => shelves_saved == 1 and after.trolleys_used() < before.trolleys_used()
+    :fill_shelf => shelves_saved == 0 and before.amount(loose) > 0 and after.amount(loose) == 0
+  }
+}
+
 pub fn advise(order: Order, equipment: Equipment) -> List<Advice> {
+  spec before = Load(order.lines, equipment)
+
+  // A suggestion does no harm.
   claim every advice in result {
     if advice.suggestion is some(suggestion) {
       is_within_tolerance(order, suggestion.lines)
         and suggestion.load == Load(suggestion.lines, equipment)
-        and suggestion.load.trolley_count() <= Load(order.lines, equipment).trolley_count()
+        and suggestion.load.trolleys_used() <= before.trolleys_used()
     }
   }
+
+  // It does what it says.
+  claim every advice in result {
+    if advice.suggestion is some(suggestion) {
+      differs_by(order, suggestion.lines, advice.goal.direction, advice.buckets)
+        and is_reached(advice.goal, before, suggestion.load, equipment)
+    }
+  }
+
+  // Loose buckets always get advice, though an order's only shelf is never dropped.
+  spec has_loose = before.amount(:loose_buckets(equipment.buckets_per_shelf)) > 0
+  claim result.any(advice => advice.goal is :fill_shelf) == has_loose
+  claim result.any(advice => advice.goal is :drop_shelf)
+    == (has_loose and before.amount(:shelves) > 1)
 
   load = Load(order.lines, equipment)
   trolleys = load.trolley_count()
   loose = load.loose_buckets(equipment)
+
+  proof shelves_after_change(buckets_ordered(order.lines), equipment)
 
   var found = List<Advice>()
   if loose > 0 and load.shelf_count() > 1 {
@@ -66,6 +97,24 @@ pub fn advise(order: Order, equipment: Equipment) -> List<Advice> {
   found
 }
 
+// What each goal's buckets do to the shelves.
+proof fn shelves_after_change(buckets: Int, equipment: Equipment) {
+  require buckets >= 0
+
+  spec per_shelf = equipment.buckets_per_shelf
+  spec loose = buckets % per_shelf
+  spec shelves = shelves_for(buckets, equipment)
+  claim if buckets >= per_shelf { shelves_for(buckets - per_shelf, equipment) == shelves - 1 }
+  claim if loose > 0 {
+    shelves_for(buckets - loose, equipment) == shelves - 1 and (buckets - loose) % per_shelf == 0
+  }
+
+  claim if loose > 0 {
+    shelves_for(buckets + per_shelf - loose, equipment) == shelves
+      and (buckets + per_shelf - loose) % per_shelf == 0
+  }
+}
+
 fn ends_with_lone_full_shelf(load: Load, equipment: Equipment) -> Bool {
   last = load.last_trolley()
   load.trolley_count() > 1
@@ -85,6 +134,14 @@ fn pursue(
   equipment: Equipment,
   max_trolleys: Int,
 ) -> Advice {
+  claim result.goal == goal and result.buckets == buckets
+  claim if result.suggestion is some(suggestion) {
+    is_within_tolerance(order, suggestion.lines)
+      and differs_by(order, suggestion.lines, goal.direction, buckets)
+      and suggestion.load == Load(suggestion.lines, equipment)
+      and suggestion.load.trolleys_used() <= max_trolleys
+  }
+
   var best: Suggestion? = none, limit = max_trolleys
   for preference in [Preference.fewest_stems, Preference.lowest_shelves] {
     lines = adjust(order, goal.direction, buckets, preference) else continue
