@@ -54,11 +54,33 @@ fn Draft.add(edit self, line: Line) {
 }
 
 fn read_buyer(row: Row, setup: Setup) -> Buyer {
+  claim if succeeds {
+    unicode.name_key(result.name) == unicode.name_key(row.text("buyer"))
+  }
+
   name = row.name("buyer")
   setup.buyers.find(name) else fail BadRow { message: "{name} isn't among the buyers" }
 }
 
 fn read_line(row: Row, setup: Setup, buyer: Buyer) -> Line {
+  claim if succeeds {
+    read_product(row, setup) returns product
+      and result.product == product
+      and result.is_confirmed == not row.is_blank("confirmed_stems")
+  }
+
+  // The line has the confirmed stems, or if that cell is blank, the quantity in its unit.
+  claim if succeeds {
+    stems = result.bunches * result.product.stems_per_bunch
+    if row.is_blank("confirmed_stems") {
+      read_unit(row) returns unit and any quantity: Count {
+        row.says("quantity", quantity) and stems == quantity * result.product.stems_per(unit)
+      }
+    } else {
+      row.says("confirmed_stems", stems)
+    }
+  }
+
   product = read_product(row, setup)
   ordered = product.stems_in(row.count("quantity"), read_unit(row)) else fail too_many_stems()
   is_confirmed = not row.text("confirmed_stems").is_empty()
@@ -74,6 +96,11 @@ fn read_line(row: Row, setup: Setup, buyer: Buyer) -> Line {
 }
 
 fn read_product(row: Row, setup: Setup) -> Product {
+  claim if succeeds {
+    row.says("length_cm", result.length_cm)
+      and unicode.name_key(result.variety) == unicode.name_key(row.text("variety"))
+  }
+
   variety = row.name("variety")
   length_cm = row.count("length_cm")
   product = setup.catalog.find(variety, length_cm)

@@ -14,14 +14,17 @@ pub type Unit = stems | bunches | buckets
 
 pub fn Product.name(self) -> Text { "{@variety} {@length_cm} cm" }
 
+pub spec fn Product.stems_per(self, unit: Unit) -> Int {
+  match unit {
+    :stems => 1
+    :bunches => @stems_per_bunch
+    :buckets => @bunches_per_bucket * @stems_per_bunch
+  }
+}
+
 // Returns none if there are too many stems to count.
 pub fn Product.stems_in(self, quantity: Count, unit: Unit) -> Count? {
-  spec exact = match unit {
-    :stems => quantity
-    :bunches => quantity * @stems_per_bunch
-    :buckets => quantity * @bunches_per_bucket * @stems_per_bunch
-  }
-
+  spec exact = quantity * @stems_per(unit)
   claim if result is some(stems) { stems == exact } else { exact > Int.max_value() }
 
   bunches = match unit {

@@ -8,7 +8,12 @@ import ./sheets { BadRow, Mistakes, Row, each_row, parse_hundredths }
 
 // Names are looked up by `unicode.name_key`, so their case doesn't matter.
 pub type Catalog { products: Map<(Text, Int), Product> }
+  claim every key, product in @products {
+    key.0 == unicode.name_key(product.variety) and key.1 == product.length_cm
+  }
+
 pub type Buyers { by_name: Map<Text, Buyer> }
+  claim every key, buyer in @by_name { key == unicode.name_key(buyer.name) }
 
 pub data Setup { equipment: Equipment, rates: Rates, catalog: Catalog, buyers: Buyers }
 

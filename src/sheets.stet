@@ -66,8 +66,21 @@ pub fn Row.name(self, column: Str) -> Text {
   name
 }
 
+pub spec fn Row.says(self, column: Str, number: Int) -> Bool {
+  @cells.get(column) is some(cell)
+    and cell.size > 0
+    and cell.bytes.all(byte => '0' <= byte <= '9')
+    and value_of_digits(cell, 10) == number
+}
+
+pub spec fn Row.is_blank(self, column: Str) -> Bool {
+  @cells.get(column) is some(cell) and cell.size == 0
+}
+
 // This takes only digits, since 1.000 is one in English and a thousand in Dutch.
 pub fn Row.count(self, column: Str) -> Count {
+  claim if succeeds { @says(column, result) }
+
   digits = @text(column)
   if not is_digits(digits) { fail @bad_cell(column, "a whole number in plain digits") }
   number = digits.parse_digits(10) else fail BadRow { message: "{column} is too large to count" }
