@@ -1,56 +1,44 @@
 // Reads the sheet of orders, and converts each row to whole bunches.
 import unicode
 import ./buyers { Buyer }
+import ./order_book { Entry, OrderBook, max_stems, too_many_stems }
 import ./orders { Line, Order }
 import ./products { Count, Product, Unit }
 import ./setup { Setup }
-import ./sheets { BadRow, Row, each_row }
+import ./sheets { BadRow, Row, each_row, handle_row }
 
 // confirmed_stems is required though it's often blank. If it were optional, a misspelled heading
 // would silently load what was first asked for, and not what was confirmed.
 const columns = ["order", "buyer", "variety", "length_cm", "quantity", "unit", "confirmed_stems"]
 
-// No count of stems overflows, even if a suggestion doubles every line.
-const max_stems = Int.max_value() / 2
-
-data Draft { id: Text, buyer: Buyer, lines: Map<Product, Line> = Map() }
-
-// Returns the orders as they first appear. An order's rows for one product become one line, so that
-// they share buckets.
+// Returns the orders as they first appear.
 pub fn read_orders(text: Str, setup: Setup) -> List<Order> {
-  var drafts = Map<Text, Draft>(), total_stems = 0
-  each_row(text, columns, row => {
-    id = row.name("order")
-    buyer = read_buyer(row, setup)
-    line = read_line(row, setup, buyer)
-    if line.stems() > max_stems - total_stems { fail too_many_stems() }
-    total_stems += line.stems()
+  // Each row that's read goes into the book once, and the orders are the book's.
+  claim after read_entry(_, _) returned entry { OrderBook.add(_, entry) called }
+  claim before OrderBook.add(_, entry) { last read_entry returned entry }
+  claim before OrderBook.add(_, _) { OrderBook.add.calls.size < read_entry.calls.size }
+  claim if succeeds { OrderBook.orders returned result }
 
-    edit draft = drafts.get_or_insert(unicode.name_key(id), Draft { id, buyer })
-    if draft.buyer != buyer {
-      fail BadRow { message: "order {draft.id} is for {draft.buyer.name}, and not {buyer.name}" }
-    }
+  // A row that's refused stops the whole sheet.
+  claim handle_row failed _ or (read_entry never failed and OrderBook.add never failed)
+  claim if succeeds { handle_row never failed }
 
-    draft.add(line)
-  })
-
-  drafts.map((_, draft) => Order { id: draft.id, buyer: draft.buyer, lines: draft.lines.values() })
+  var book = OrderBook()
+  each_row(text, columns, row => book.add(read_entry(row, setup)))
+  book.orders()
 }
 
-fn Draft.add(edit self, line: Line) {
-  if edit @lines.get(line.product) is some(earlier) {
-    // A suggestion gives a line's total. Confirmed on just one row, it would be added to the
-    // others.
-    if earlier.is_confirmed != line.is_confirmed {
-      fail BadRow {
-        message: "{line.product.name()} is on several rows of order {@id}: confirm each row's share, or none",
-      }
-    }
-
-    earlier.bunches += line.bunches
-  } else {
-    @lines[line.product] = line
+fn read_entry(row: Row, setup: Setup) -> Entry {
+  claim if succeeds {
+    result.key == unicode.name_key(row.text("order"))
+      and result.buyer == read_buyer(row, setup)
+      and result.line == read_line(row, setup, result.buyer)
   }
+
+  id = row.name("order")
+  buyer = read_buyer(row, setup)
+  line = read_line(row, setup, buyer)
+  Entry(id, buyer, line)
 }
 
 fn read_buyer(row: Row, setup: Setup) -> Buyer {
@@ -148,5 +136,3 @@ fn nearest_whole_bunches(product: Product, ordered: Count, buyer: Buyer) -> List
   if extra > 0 and per_bunch - extra <= leeway { choices.push(below + per_bunch) }
   choices
 }
-
-fn too_many_stems() -> BadRow { BadRow { message: "there are too many stems to count" } }

@@ -17,6 +17,9 @@ pub type Hundredths = Decimal(2)
 
 // Passes each row that isn't blank to `handle`. The header needs all of `columns`, in any order.
 pub fn each_row(text: Str, columns: [Str], handle: fn(Row) fails BadRow) {
+  // A row that's refused is never just left out.
+  claim if succeeds { handle_row never failed }
+
   var mistakes = List<Mistake>()
   {
     var reader = csv.named_reader(text, csv.guess_separator(text))
@@ -27,12 +30,14 @@ pub fn each_row(text: Str, columns: [Str], handle: fn(Row) fails BadRow) {
     }
 
     while reader.next() {
+      invariant mistakes.size > 0 or handle_row never failed
+
       cells = reader.row.map(cell => Text(unicode.trim(cell)))
       if cells.all(cell => cell.is_empty()) { continue }
 
       var row = Row { cells: Map() }
       for at, name in reader.names { row.cells[name] = cells[at] }
-      handle(row) catch e {
+      handle_row(row, handle) catch e {
         mistakes.push(Mistake { line: reader.line, message: e.message })
       }
     }
@@ -42,6 +47,9 @@ pub fn each_row(text: Str, columns: [Str], handle: fn(Row) fails BadRow) {
 
   if not mistakes.is_empty() { fail Mistakes { list: mistakes } }
 }
+
+// Claims can't name the calls of a closure, so they name this function's.
+pub fn handle_row(row: Row, handle: fn(Row) fails BadRow) { handle(row) }
 
 pub fn Mistakes.one(line: Size, message: Str) -> Mistakes {
   Mistakes { list: [Mistake { line, message }] }

@@ -1,0 +1,137 @@
+// Adds up the rows of a sheet into orders.
+import unicode
+import ./buyers { Buyer }
+import ./orders { Line, Order }
+import ./products { Product }
+import ./sheets { BadRow }
+
+// No count of stems overflows, even if a suggestion doubles every line.
+pub const max_stems = Int.max_value() / 2
+
+// One row of the sheet. Rows whose ids have the same key belong to one order.
+pub type Entry {
+  pub readonly key: Text,
+  id: Text,
+  pub readonly buyer: Buyer,
+  pub readonly line: Line,
+}
+  claim @key == unicode.name_key(@id)
+
+type Draft { id: Text, buyer: Buyer, lines: Map<Product, Line> = Map() }
+  claim every product, line in @lines { line.product == product }
+
+pub type OrderBook {
+  drafts: Map<Text, Draft> = Map(),
+  total_stems: Int = 0,
+  entries: ProofOnly<List<Entry>> = proof_only([]),  // all that were added
+}
+  claim every key, draft in @drafts { key == unicode.name_key(draft.id) }
+  claim every key: Text {
+    every product: Product {
+      bunches_in(@drafts, key, product) == bunches_entered(@entries, key, product)
+    }
+  }
+  claim every entry in @entries {
+    @drafts.get(entry.key) is some(draft)
+      and draft.buyer == entry.buyer
+      and draft.lines.get(entry.line.product) is some(line)
+      and line.is_confirmed == entry.line.is_confirmed
+  }
+
+spec fn bunches_in(drafts: Map<Text, Draft>, key: Text, product: Product) -> Int {
+  if drafts.get(key) is some(draft) and draft.lines.get(product) is some(line) {
+    line.bunches
+  } else {
+    0
+  }
+}
+
+spec fn bunches_entered(entries: [Entry], key: Text, product: Product) -> Int {
+  entries.sum(entry => if entry.key == key and entry.line.product == product {
+    entry.line.bunches
+  } else {
+    0
+  })
+}
+
+pub fn Entry.new(take id: Text, take buyer: Buyer, take line: Line) -> Entry {
+  Entry { key: unicode.name_key(id), id, buyer, line }
+}
+
+pub fn OrderBook.new() -> OrderBook { OrderBook {} }
+
+// An order's rows for one product become one line, so that they share buckets.
+pub fn OrderBook.add(edit self, entry: Entry) {
+  claim if succeeds { @entries == old @entries + [entry] }
+
+  if entry.line.stems() > max_stems - @total_stems { fail too_many_stems() }
+  @total_stems += entry.line.stems()
+
+  edit draft = @drafts.get_or_insert(entry.key, Draft { id: entry.id, buyer: entry.buyer })
+  if draft.buyer != entry.buyer {
+    fail BadRow {
+      message: "order {draft.id} is for {draft.buyer.name}, and not {entry.buyer.name}",
+    }
+  }
+
+  draft.add(entry.line)
+  @entries = proof_only(@entries + [entry])
+}
+
+// Returns the orders as they first appear.
+pub fn OrderBook.orders(self) -> List<Order> {
+  // A line has the bunches of all its rows, and no others.
+  claim every order in result {
+    every line in order.lines {
+      line.bunches == bunches_entered(@entries, unicode.name_key(order.id), line.product)
+    }
+  }
+
+  // Every row is on a line, which is confirmed if the row is, in an order for the row's buyer.
+  claim if every order in result { unicode.name_key(order.id) returns _ } {
+    every entry in @entries {
+      any order in result { has_line_for(order, entry) }
+    }
+  }
+
+  // No order is listed twice, and no order lists a product twice.
+  claim every i in 0..result.size {
+    every j in 0..i {
+      unicode.name_key(result[i].id) != unicode.name_key(result[j].id)
+    }
+  }
+
+  claim every order in result {
+    every i in 0..order.lines.size {
+      every j in 0..i { order.lines[i].product != order.lines[j].product }
+    }
+  }
+
+  @drafts.map((_, draft) => Order { id: draft.id, buyer: draft.buyer, lines: draft.lines.values() })
+}
+
+spec fn has_line_for(order: Order, entry: Entry) -> Bool {
+  unicode.name_key(order.id) == entry.key
+    and order.buyer == entry.buyer
+    and any line in order.lines {
+      line.product == entry.line.product and line.is_confirmed == entry.line.is_confirmed
+    }
+}
+
+fn Draft.add(edit self, line: Line) {
+  if edit @lines.get(line.product) is some(earlier) {
+    // A suggestion gives a line's total. Confirmed on just one row, it would be added to the
+    // others.
+    if earlier.is_confirmed != line.is_confirmed {
+      fail BadRow {
+        message: "{line.product.name()} is on several rows of order {@id}: confirm each row's share, or none",
+      }
+    }
+
+    earlier.bunches += line.bunches
+  } else {
+    @lines[line.product] = line
+  }
+}
+
+pub fn too_many_stems() -> BadRow { BadRow { message: "there are too many stems to count" } }
