@@ -1,5 +1,7 @@
 // These tests run the real main on a simulated machine.
 import server/scenarios { CommandResult, run_command, start_command, write_file }
+import ./drawn_sheets { DrawnSheets, Sheets }
+import ./printed_list { PrintedLoad, PrintedShelf, read_list }
 import ./products { Unit }
 import ./samples { buyers_sheet, equipment_sheet, orders_header, products_sheet }
 
@@ -167,5 +169,52 @@ test "a reader that goes away ends the tool with 141" with scenarios {
     process = start_command("plan setup orders.csv")
     process.close_output()
     expect process.wait_for_exit(1m) == 141
+  })
+}
+
+// Runs a command on these sheets, which it has to accept, and returns what it prints.
+fn output_of(command: Str, sheets: Sheets) -> Text {
+  for (path, text) in sheets.files() { write_file(path, text) }
+  result = run_command("{command} setup orders.csv")
+  expect result.stderr == "" and result.exit_code == 0
+  result.stdout
+}
+
+fn expect_sound_shelf(shelf: PrintedShelf, sheets: Sheets) {
+  expect 1 <= shelf.buckets.size <= sheets.buckets_per_shelf
+
+  var tallest = sheets.bucket_height_cm
+  for bucket in shelf.buckets {
+    flower = sheets.flower(bucket.product)
+    expect 1 <= bucket.bunches <= flower.bunches_per_bucket
+    expect bucket.stems == bucket.bunches * flower.stems_per_bunch
+    tallest = max(tallest, flower.length_cm)
+  }
+
+  expect shelf.height_cm == tallest + sheets.clearance_cm
+}
+
+// The printed list has the confirmed order's stems, and can be loaded as it says.
+fn expect_sound_load(load: PrintedLoad, sheets: Sheets) {
+  expect load.stems() == sheets.stems_of(load.order)
+  expect load.in_all
+    == [load.stems().values().sum(), load.buckets().size, load.trolleys.size].list()
+  expect sheets.rows.all(row => row.order != load.order or row.buyer == load.buyer)
+
+  for trolley in load.trolleys {
+    expect trolley.limit_cm == sheets.trolley_height_cm
+    expect trolley.height_cm == trolley.shelves.sum(shelf => shelf.height_cm)
+    expect 0 < trolley.height_cm <= sheets.trolley_height_cm
+    expect trolley.shelves.map(shelf => -shelf.height_cm).is_sorted()
+    for shelf in trolley.shelves { expect_sound_shelf(shelf, sheets) }
+  }
+}
+
+test "the printed loading list carries the stems on the sheet" (drawn: DrawnSheets) with scenarios {
+  sheets = drawn.sheets()
+  scenarios.run(main, autostart: false, () => {
+    loads = read_list(output_of("load", sheets))
+    expect loads.map(load => load.order) == sheets.orders()
+    for load in loads { expect_sound_load(load, sheets) }
   })
 }

@@ -1,0 +1,181 @@
+// Generates the text of all four sheets, and says what they order. It uses none of the program's
+// code.
+import ./samples { buyers_sheet, equipment_sheet, orders_header, products_sheet }
+
+type Few = Int where 1 <= it <= 6
+type Centimeters = Int where 1 <= it <= 60
+type SpareHeight = Int where 0 <= it <= 300
+type Cents = Int where 0 <= it <= 20_000
+type StemsPerBunch = Int where 1 <= it <= 25
+type Quantity = Int where 1 <= it <= 40
+
+// There are few of each, so that rows often share an order and a product.
+type OrderNumber = Int where 0 <= it <= 2
+type ProductNumber = Int where 0 <= it <= 3
+
+type DrawnUnit = stems | bunches | buckets
+
+table Tolerance | text: Str | hundredths: Int {
+  wide          | "33.33"   | 3333
+  whole         | "100"     | 10_000
+  usual         | "10%"     | 1000
+  narrow        | "2.5"     | 250
+  zero          | "0"       | 0
+}
+
+data DrawnProduct {
+  half_length: Centimeters,
+  stems_per_bunch: StemsPerBunch,
+  bunches_per_bucket: Few,
+}
+
+data DrawnRow {
+  order: OrderNumber,
+  product: ProductNumber,
+  quantity: Quantity,
+  unit: DrawnUnit,
+  confirmed_bunches: Quantity,
+  is_upper_case: Bool,
+}
+
+pub type DrawnSheets {
+  spare_height_cm: SpareHeight,  // what's left of a trolley above the highest possible shelf
+  clearance_cm: Few,
+  bucket_height_cm: Centimeters,
+  buckets_per_shelf: Few,
+  rates: [Cents; 3],
+  products: [DrawnProduct; 4],
+  tolerances: [Tolerance; 2],
+  first_row: DrawnRow,
+  other_rows: List<DrawnRow>,
+  confirmed: [(OrderNumber, ProductNumber); 3],  // the lines whose rows have confirmed_stems
+  is_dutch: Bool,                                // with semicolons and decimal commas
+}
+
+pub data Flower { variety: Text, length_cm: Int, stems_per_bunch: Int, bunches_per_bucket: Int }
+
+pub data SheetRow {
+  order: Text,
+  buyer: Text,
+  tolerance_hundredths: Int,
+  flower: Flower,
+  quantity: Int,
+  unit: Text,
+  ordered_stems: Int,
+  confirmed_stems: Int?,
+  is_upper_case: Bool,
+}
+
+pub data Sheets {
+  trolley_height_cm: Int,
+  clearance_cm: Int,
+  bucket_height_cm: Int,
+  buckets_per_shelf: Int,
+  rates: [Int; 3],  // in cents, for a trolley, a shelf and a bucket
+  flowers: List<Flower>,
+  tolerances: List<Text>,
+  rows: List<SheetRow>,
+  is_dutch: Bool,
+}
+
+const buyers: List<Text> = ["Blumen Meyer", "Dupont"]
+
+pub fn DrawnSheets.sheets(self) -> Sheets {
+  // Each of two varieties comes in two lengths, and the other may have the same ones.
+  flowers = List.filled_by(4, at => Flower {
+    variety: if at % 2 == 0 { "Rose Red Naomi" } else { "Tulip" },
+    length_cm: @products[at].half_length * 2 + at / 2,
+    stems_per_bunch: @products[at].stems_per_bunch,
+    bunches_per_bucket: @products[at].bunches_per_bucket,
+  })
+
+  tallest = flowers.map(flower => flower.length_cm).max() else panic("there are four")
+  Sheets {
+    trolley_height_cm: max(tallest, @bucket_height_cm) + @clearance_cm + @spare_height_cm,
+    clearance_cm: @clearance_cm,
+    bucket_height_cm: @bucket_height_cm,
+    buckets_per_shelf: @buckets_per_shelf,
+    rates: [@rates[0], @rates[1], @rates[2]],
+    flowers,
+    tolerances: @tolerances.map(tolerance => Text(tolerance.text)),
+    rows: ([@first_row].list() + @other_rows).map(row => @sheet_row(row, flowers[row.product])),
+    is_dutch: @is_dutch,
+  }
+}
+
+fn DrawnSheets.sheet_row(self, row: DrawnRow, flower: Flower) -> SheetRow {
+  is_confirmed = @confirmed.has((row.order, row.product))
+  per_bunch = flower.stems_per_bunch
+
+  // Stems that would split a bunch are only accepted once another number is confirmed.
+  ordered_stems = match row.unit {
+    :stems => row.quantity * per_bunch + if is_confirmed { 1 } else { 0 }
+    :bunches => row.quantity * per_bunch
+    :buckets => row.quantity * flower.bunches_per_bucket * per_bunch
+  }
+
+  SheetRow {
+    order: "a-{row.order}",
+    buyer: buyers[row.order % 2],
+    tolerance_hundredths: @tolerances[row.order % 2].hundredths,
+    flower,
+    quantity: if row.unit is :stems { ordered_stems } else { row.quantity },
+    unit: row.unit.name,
+    ordered_stems,
+    confirmed_stems: if is_confirmed { row.confirmed_bunches * per_bunch } else { none },
+    is_upper_case: row.is_upper_case,
+  }
+}
+
+pub fn Flower.name(self) -> Text { "{@variety} {@length_cm} cm" }
+
+pub fn Sheets.flower(self, name: Str) -> Flower {
+  @flowers.first_where(flower => flower.name() == name) else panic("no product is called {name}")
+}
+
+// The orders' ids, as they first appear.
+pub fn Sheets.orders(self) -> List<Text> { Set.of(@rows.map(row => row.order)).keys() }
+
+// The stems of each product on the confirmed order.
+pub fn Sheets.stems_of(self, order: Str) -> Map<Text, Int> {
+  var stems = Map<Text, Int>()
+  for row in @rows.filter(row => row.order == order) {
+    stems.get_or_insert(row.flower.name(), 0) += (row.confirmed_stems else row.ordered_stems)
+  }
+
+  stems
+}
+
+// Returns each file's path and text.
+pub fn Sheets.files(self) -> List<(Text, Text)> {
+  rates = @rates.map(cents => "{cents / 100}.{(cents % 100).zero_pad(2)}").join(",")
+  equipment =
+    "{@trolley_height_cm},{@clearance_cm},{@bucket_height_cm},{@buckets_per_shelf},{rates}"
+  products = @flowers.map(
+    flower => "{flower.variety},{flower.length_cm},{flower.stems_per_bunch},{flower.bunches_per_bucket}"
+  )
+  [
+    ("setup/equipment.csv", @csv(equipment_sheet.lines()[0], [equipment])),
+    ("setup/products.csv", @csv(products_sheet.lines()[0], products)),
+    (
+      "setup/buyers.csv",
+      @csv(buyers_sheet.lines()[0], List.filled_by(2, at => "{buyers[at]},{@tolerances[at]}")),
+    ),
+    ("orders.csv", @csv(orders_header.trim(), @rows.map(row => row.text()))),
+  ]
+}
+
+fn Sheets.csv(self, header: Str, rows: [Text]) -> Text {
+  text = "{header}\n{rows.join("\n")}\n"
+  if @is_dutch {
+    text.replace(",", ";").replace(".", ",").replace("\n", "\r\n")
+  } else {
+    text
+  }
+}
+
+fn SheetRow.text(self) -> Text {
+  confirmed = @confirmed_stems.map(stems => "{stems}") else ""
+  text = "{@order},{@buyer},{@flower.variety},{@flower.length_cm},{@quantity},{@unit},{confirmed}"
+  if @is_upper_case { text.upper_ascii() } else { text }
+}
