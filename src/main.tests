@@ -1,7 +1,8 @@
 // These tests run the real main on a simulated machine.
 import server/scenarios { CommandResult, run_command, start_command, write_file }
 import ./drawn_sheets { DrawnSheets, Sheets }
-import ./printed_list { PrintedLoad, PrintedShelf, read_list }
+import ./printed_list { PrintedBucket, PrintedLoad, PrintedShelf, read_list }
+import ./printed_plan { PrintedOrder, Table, read_plan }
 import ./products { Unit }
 import ./samples { buyers_sheet, equipment_sheet, orders_header, products_sheet }
 
@@ -216,5 +217,70 @@ test "the printed loading list carries the stems on the sheet" (drawn: DrawnShee
     loads = read_list(output_of("load", sheets))
     expect loads.map(load => load.order) == sheets.orders()
     for load in loads { expect_sound_load(load, sheets) }
+  })
+}
+
+// The counts of trolleys, shelves and buckets on a loading list.
+fn containers_on(load: PrintedLoad) -> List<Int> {
+  [load.trolleys.size, load.shelves().size, load.buckets().size]
+}
+
+fn deposit_on(load: PrintedLoad, sheets: Sheets) -> Int {
+  counts = containers_on(load)
+  counts[0] * sheets.rates[0] + counts[1] * sheets.rates[1] + counts[2] * sheets.rates[2]
+}
+
+fn loose_buckets_on(load: PrintedLoad, sheets: Sheets) -> Int {
+  load.shelves()
+    .map(shelf => shelf.buckets.size)
+    .filter(count => count < sheets.buckets_per_shelf)
+    .sum()
+}
+
+fn stems_bunches_and_buckets(buckets: [PrintedBucket]) -> List<Int> {
+  [buckets.sum(bucket => bucket.stems), buckets.sum(bucket => bucket.bunches), buckets.size]
+}
+
+fn expect_plan_for(order: PrintedOrder, load: PrintedLoad, sheets: Sheets) {
+  var products = Table()
+  for name, buckets in load.buckets().group_by(bucket => bucket.product) {
+    products[name] = stems_bunches_and_buckets(buckets)
+  }
+
+  products["Total"] = stems_bunches_and_buckets(load.buckets())
+  expect order.products == products
+
+  var returnable = Table()
+  for at, name in ["Trolleys", "Shelves", "Buckets"] {
+    count = containers_on(load)[at]
+    returnable[name] = [count, sheets.rates[at], count * sheets.rates[at]]
+  }
+
+  returnable["Total"] = [deposit_on(load, sheets)]
+  expect order.returnable == returnable
+
+  last = load.trolleys[load.trolleys.size - 1]
+  expect order.last_trolley == [last.shelves.size, last.height_cm, last.limit_cm].list()
+  expect order.loose_buckets == loose_buckets_on(load, sheets)
+}
+
+test "the plan counts and charges for what's on the loading list" (drawn: DrawnSheets)
+    with scenarios {
+  sheets = drawn.sheets()
+  scenarios.run(main, autostart: false, () => {
+    plan = read_plan(output_of("plan", sheets))
+    expect plan.orders.map(order => order.id) == sheets.orders()
+
+    var summary = Table()
+    for at, load in read_list(output_of("load", sheets)) {
+      expect_plan_for(plan.orders[at], load, sheets)
+      summary[load.order] = [load.stems().values().sum()].list()
+        + containers_on(load)
+        + [loose_buckets_on(load, sheets), deposit_on(load, sheets)]
+    }
+
+    rows = summary.values()
+    summary["total"] = List.filled_by(6, column => rows.sum(row => row[column]))
+    expect plan.summary == summary
   })
 }

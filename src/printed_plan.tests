@@ -1,0 +1,50 @@
+// Reads a printed plan back. Money is in cents.
+import ./printed_list { cells_of, numbers_in, order_and_buyer }
+
+// From each row's first cell to the numbers in its others.
+pub type Table = Map<Text, List<Int>>
+
+pub data PrintedOrder {
+  id: Text,  // in lower case
+  products: Table = Map(),
+  returnable: Table = Map(),
+  loose_buckets: Int = 0,
+  last_trolley: List<Int> = [],  // its shelves, the height that they use, and its own
+}
+
+pub data PrintedPlan { orders: List<PrintedOrder> = [], summary: Table = Map() }
+
+pub fn read_plan(text: Str) -> PrintedPlan {
+  var plan = PrintedPlan {}
+  for section in text.split_text("\n\n") {
+    lines = section.lines()
+    if lines[0].strip_prefix("== Order ") is some(title) {
+      plan.orders.push(PrintedOrder { id: order_and_buyer(title).0 })
+    } else if lines[0].starts_with("Order ") {
+      plan.summary =
+        Map.of(read_table(lines[1..]).entry_list(), row => (row.key.lower_ascii(), row.value))
+    } else if lines[0] != "== Summary ==" {
+      plan.orders[plan.orders.size - 1].read(lines)
+    }
+  }
+
+  plan
+}
+
+fn PrintedOrder.read(edit self, lines: [Str]) {
+  if lines[0].starts_with("Product ") {
+    @products = read_table(lines[1..])
+  } else if lines[0].starts_with("Returnable ") {
+    @returnable = read_table(lines[1..])
+  } else if lines[0].contains("loose bucket") {
+    @loose_buckets = if lines[0].starts_with("No ") { 0 } else { numbers_in(lines[0])[0] }
+    @last_trolley = numbers_in(lines[1])
+  }
+}
+
+fn read_table(rows: [Str]) -> Table {
+  found =
+    Map.of(rows.map(row => cells_of(row)), cells => (cells[0], numbers_in(cells[1..].join(" "))))
+  expect found.size == rows.size
+  found
+}
