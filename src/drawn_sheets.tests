@@ -146,6 +146,25 @@ pub fn Sheets.stems_of(self, order: Str) -> Map<Text, Int> {
   stems
 }
 
+// Writes a product's stems in confirmed_stems, shared among its rows as README.md says.
+pub fn Sheets.confirm(edit self, order: Str, product: Str, stems: Int) {
+  per_bunch = @flower(product).stems_per_bunch
+  var rows_left = @rows.count(row => row.is_for(order, product)), stems_left = stems
+  for edit row in @rows {
+    if not row.is_for(order, product) { continue }
+    share = if rows_left == 1 { stems_left } else { min(stems_left, per_bunch) }
+    row.confirmed_stems = share
+    rows_left -= 1
+    stems_left -= share
+  }
+
+  @rows.retain(row => row.confirmed_stems != 0)
+}
+
+pub fn SheetRow.is_for(self, order: Str, product: Str) -> Bool {
+  @order == order and @flower.name() == product
+}
+
 // Returns each file's path and text.
 pub fn Sheets.files(self) -> List<(Text, Text)> {
   rates = @rates.map(cents => "{cents / 100}.{(cents % 100).zero_pad(2)}").join(",")

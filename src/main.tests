@@ -2,7 +2,7 @@
 import server/scenarios { CommandResult, run_command, start_command, write_file }
 import ./drawn_sheets { DrawnSheets, Sheets }
 import ./printed_list { PrintedBucket, PrintedLoad, PrintedShelf, read_list }
-import ./printed_plan { PrintedOrder, Table, read_plan }
+import ./printed_plan { PrintedOrder, PrintedSuggestion, Table, read_plan }
 import ./products { Unit }
 import ./samples { buyers_sheet, equipment_sheet, orders_header, products_sheet }
 
@@ -282,5 +282,65 @@ test "the plan counts and charges for what's on the loading list" (drawn: DrawnS
     rows = summary.values()
     summary["total"] = List.filled_by(6, column => rows.sum(row => row[column]))
     expect plan.summary == summary
+  })
+}
+
+// Returns the sheets with the suggestion confirmed, which the buyer's tolerance has to allow.
+fn confirmed(suggestion: PrintedSuggestion, order: Str, sheets: Sheets) -> Sheets {
+  var changed = copy sheets
+  for product, numbers in suggestion.changes {
+    [stems, suggested, change] = numbers else panic("a change has three numbers")
+    expect sheets.stems_of(order).get(product) == stems
+    expect change == suggested - stems and change != 0 and suggested > 0
+    for row in sheets.rows.filter(row => row.is_for(order, product)) {
+      expect row.confirmed_stems is none
+      expect change.abs() * 10_000 <= stems * row.tolerance_hundredths
+    }
+
+    changed.confirm(order, product, suggested)
+  }
+
+  changed
+}
+
+fn load_of(order: Str, sheets: Sheets) -> PrintedLoad {
+  read_list(output_of("load", sheets)).first_where(load => load.order == order)
+    else panic("order {order} is missing")
+}
+
+fn expect_promise_kept(suggestion: PrintedSuggestion, order: Str, sheets: Sheets) {
+  before = load_of(order, sheets)
+  changed = confirmed(suggestion, order, sheets)
+  after = load_of(order, changed)
+  expect_sound_load(after, changed)
+  expect after.trolleys.size == suggestion.trolleys
+  expect after.trolleys.size <= before.trolleys.size == suggestion.trolleys_before
+  expect deposit_on(after, sheets) == suggestion.deposit
+
+  summary = read_plan(output_of("plan", changed)).summary[order]
+  expect summary[1] == suggestion.trolleys and summary[5] == suggestion.deposit
+
+  buckets_saved = before.buckets().size - after.buckets().size
+  shelves_saved = before.shelves().size - after.shelves().size
+  loose = loose_buckets_on(after, sheets)
+  match suggestion.action {
+    "drop the last shelf by taking off" =>
+      expect buckets_saved == suggestion.buckets and shelves_saved == 1 and loose == 0
+    "drop the last trolley by taking off" =>
+      expect buckets_saved == suggestion.buckets and after.trolleys.size < before.trolleys.size
+    "fill the last shelf by adding" =>
+      expect buckets_saved == -suggestion.buckets and shelves_saved == 0 and loose == 0
+    else => panic("{suggestion.action} is no known action")
+  }
+}
+
+test "a confirmed suggestion takes the trolleys and the deposit that it promised" (
+  drawn: DrawnSheets,
+) with scenarios {
+  sheets = drawn.sheets()
+  scenarios.run(main, autostart: false, () => {
+    for order in read_plan(output_of("plan", sheets)).orders {
+      for suggestion in order.suggestions { expect_promise_kept(suggestion, order.id, sheets) }
+    }
   })
 }

@@ -1,8 +1,17 @@
 // Reads a printed plan back. Money is in cents.
-import ./printed_list { cells_of, numbers_in, order_and_buyer }
+import ./printed_list { cells_of, number_in, numbers_in, order_and_buyer }
 
 // From each row's first cell to the numbers in its others.
 pub type Table = Map<Text, List<Int>>
+
+pub data PrintedSuggestion {
+  action: Text,  // such as "drop the last shelf by taking off"
+  buckets: Int,
+  changes: Table,  // each product's stems, its suggested stems, and the difference
+  trolleys: Int,
+  trolleys_before: Int,
+  deposit: Int,
+}
 
 pub data PrintedOrder {
   id: Text,  // in lower case
@@ -10,6 +19,7 @@ pub data PrintedOrder {
   returnable: Table = Map(),
   loose_buckets: Int = 0,
   last_trolley: List<Int> = [],  // its shelves, the height that they use, and its own
+  suggestions: List<PrintedSuggestion> = [],
 }
 
 pub data PrintedPlan { orders: List<PrintedOrder> = [], summary: Table = Map() }
@@ -39,6 +49,23 @@ fn PrintedOrder.read(edit self, lines: [Str]) {
   } else if lines[0].contains("loose bucket") {
     @loose_buckets = if lines[0].starts_with("No ") { 0 } else { numbers_in(lines[0])[0] }
     @last_trolley = numbers_in(lines[1])
+  } else if lines[0].starts_with("Suggestion: ") {
+    @suggestions.push(read_suggestion(lines))
+  } else {
+    expect lines.size == 1 and lines[0].starts_with("Found no way to ")
+  }
+}
+
+fn read_suggestion(lines: [Str]) -> PrintedSuggestion {
+  (action, buckets) = lines[0].trim_prefix("Suggestion: ").cut_text(" bucket").0.cut_last(' ')
+  outcome = numbers_in(lines[lines.size - 1])
+  PrintedSuggestion {
+    action,
+    buckets: number_in(buckets else ""),
+    changes: read_table(lines[2..lines.size - 1]),
+    trolleys: outcome[0],
+    trolleys_before: outcome[outcome.size - 2],  // "That still takes" has just the one number.
+    deposit: outcome[outcome.size - 1],
   }
 }
 
