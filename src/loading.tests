@@ -1,4 +1,4 @@
-import ./samples { DrawnLine, Few, flowers, lines_of, small_trolley }
+import ./samples { DrawnEquipment, DrawnLine, flowers, lines_of, small_trolley }
 
 fn one_by_one<T: Copy + Owned>(lots: [Lot<T>]) -> List<T> {
   lots.flat_map(lot => List.filled(lot.count, lot.item))
@@ -38,9 +38,11 @@ test "a trolley carries flowers up to its height, less the clearance" {
 // The model handles one bunch, bucket and shelf at a time, as a packer would.
 data ModelBucket { variety: Text, length_cm: Int, bunches: Int }
 
-fn model_height(shelf: [ModelBucket]) -> Int { max(shelf[0].length_cm, 30) + 10 }
+fn model_height(shelf: [ModelBucket], equipment: Equipment) -> Int {
+  max(shelf[0].length_cm, equipment.bucket_height_cm) + equipment.shelf_clearance_cm
+}
 
-fn model_load(lines: [Line], buckets_per_shelf: Few) -> List<List<List<ModelBucket>>> {
+fn model_load(lines: [Line], equipment: Equipment) -> List<List<List<ModelBucket>>> {
   var buckets = List<ModelBucket>()
   for line in lines.sorted_by(line => -line.product.length_cm) {
     product = line.product
@@ -58,9 +60,10 @@ fn model_load(lines: [Line], buckets_per_shelf: Few) -> List<List<List<ModelBuck
   }
 
   var trolleys = List<List<List<ModelBucket>>>()
-  for shelf in buckets.chunks(buckets_per_shelf) {
+  for shelf in buckets.chunks(equipment.buckets_per_shelf) {
     fits = trolleys.find_where(
-      held => held.sum(other => model_height(other)) + model_height(shelf) <= 200
+      held => held.sum(other => model_height(other, equipment)) + model_height(shelf, equipment)
+        <= equipment.trolley_height_cm
     )
     if fits is some(at) { trolleys[at].push(copy shelf) } else { trolleys.push([copy shelf]) }
   }
@@ -76,11 +79,14 @@ fn as_model(shelf: Shelf) -> List<ModelBucket> {
   })
 }
 
-test "a load matches a packer's, bunch by bunch" (drawn: List<DrawnLine>, buckets_per_shelf: Few) {
+test "a load matches a packer's, bunch by bunch" (
+  drawn: List<DrawnLine>,
+  drawn_equipment: DrawnEquipment,
+) {
   lines = lines_of(drawn)
-  equipment = Equipment { ..small_trolley, buckets_per_shelf }
+  equipment = drawn_equipment.for_lines(lines)
   load = Load(lines, equipment)
-  expected = model_load(lines, buckets_per_shelf)
+  expected = model_load(lines, equipment)
   expect one_by_one(load.trolleys).map(trolley => one_by_one(trolley).map(shelf => as_model(shelf)))
     == expected
 
@@ -90,5 +96,5 @@ test "a load matches a packer's, bunch by bunch" (drawn: List<DrawnLine>, bucket
   expect load.bucket_count() == shelves.sum(shelf => shelf.size)
   expect load.bucket_count() == lines.sum(line => line.buckets())
   expect load.loose_buckets(equipment)
-    == shelves.filter(shelf => shelf.size < buckets_per_shelf).sum(shelf => shelf.size)
+    == shelves.filter(shelf => shelf.size < equipment.buckets_per_shelf).sum(shelf => shelf.size)
 }

@@ -43,6 +43,27 @@ pub fn lines_of(drawn: [DrawnLine]) -> List<Line> {
   })
 }
 
+pub type Centimeters = Int where 1 <= it <= 60
+pub type SpareHeight = Int where 0 <= it <= 400
+
+pub data DrawnEquipment {
+  spare_height_cm: SpareHeight,  // what's left of a trolley above the highest possible shelf
+  shelf_clearance_cm: Centimeters,
+  bucket_height_cm: Centimeters,
+  buckets_per_shelf: Few,
+}
+
+// The trolley is high enough for each of these lines, and may be only just.
+pub fn DrawnEquipment.for_lines(self, lines: [Line]) -> Equipment {
+  tallest = lines.map(line => line.product.length_cm).max() else 0
+  Equipment {
+    trolley_height_cm: max(tallest, @bucket_height_cm) + @shelf_clearance_cm + @spare_height_cm,
+    shelf_clearance_cm: @shelf_clearance_cm,
+    bucket_height_cm: @bucket_height_cm,
+    buckets_per_shelf: @buckets_per_shelf,
+  }
+}
+
 // This is `small_trolley`.
 pub const equipment_sheet = """
   trolley_height_cm,shelf_clearance_cm,bucket_height_cm,buckets_per_shelf,trolley_deposit,shelf_deposit,bucket_deposit

@@ -1,5 +1,5 @@
 import ./buyers { Percent }
-import ./samples { DrawnLine, Few, flowers, lines_of, order_of, small_trolley }
+import ./samples { DrawnEquipment, DrawnLine, flowers, lines_of, order_of, small_trolley }
 
 // Each goal, with the bunches that are suggested for each line and the trolleys that they take.
 fn advice_for(tolerance: Percent, lines: [Line]) -> Text {
@@ -46,10 +46,10 @@ test "a suggestion does what it says" (
   first: DrawnLine,
   rest: List<DrawnLine>,
   tolerance: Percent,
-  buckets_per_shelf: Few,
+  drawn_equipment: DrawnEquipment,
 ) {
   order = order_of(tolerance, lines_of([first].list() + rest))
-  equipment = Equipment { ..small_trolley, buckets_per_shelf }
+  equipment = drawn_equipment.for_lines(order.lines)
   before = Load(order.lines, equipment)
   for advice in advise(order, equipment) {
     suggestion = advice.suggestion else continue
