@@ -147,12 +147,6 @@ fn candidates(lines: [Line], direction: Direction, preference: Preference) -> Li
 
   var found = List<Candidate>()
   for at, line in lines {
-    invariant every candidate in found {
-      candidate.at < at and is_bucket_of(candidate, lines[candidate.at], direction)
-    }
-
-    invariant has_no_repeats(found)
-
     per_bucket = line.product.bunches_per_bucket
     left_over = line.bunches % per_bucket
     if direction is :fewer and left_over > 0 {

@@ -57,12 +57,6 @@ proof fn fewest_tall_shelves(shelves: [Lot<Shelf>], length_cm: Count, equipment:
   if tall == 0 {
     fewest_tall_shelves(before, length_cm, equipment)
   } else {
-    prove every shelf in before {
-      amount_in(shelf.item.buckets, :tall_buckets(length_cm)) == equipment.buckets_per_shelf
-    } by {
-      all_tall(shelf.item, last.item, length_cm)
-    }
-
     all_full_and_tall(before, length_cm, equipment)
     if last.count > 1 { all_tall(last.item, last.item, length_cm) }
   }

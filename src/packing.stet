@@ -114,9 +114,12 @@ pub fn pack<T: Cargo>(lots: [Lot<T>], capacity: Count) -> List<Lot<List<Lot<T>>>
   var waiting = copy lots, containers = List<Lot<List<Lot<T>>>>()
   for first in 0..lots.size {
     invariant waiting.size == lots.size and every at in 0..first { waiting[at].count == 0 }
-    invariant every container in containers {
-      room_for(container.item) <= capacity and comes_from(container.item, lots)
+    invariant every at in 0..lots.size {
+      waiting[at].item == lots[at].item and waiting[at].count <= lots[at].count
     }
+
+    invariant every container in containers { room_for(container.item) <= capacity }
+    invariant every container in containers { comes_from(container.item, lots) }
 
     invariant every measure: Measure {
       amount_packed(containers, measure) + amount_in(waiting, measure) == amount_in(lots, measure)
@@ -125,7 +128,6 @@ pub fn pack<T: Cargo>(lots: [Lot<T>], capacity: Count) -> List<Lot<List<Lot<T>>>
     invariant every container in containers { container.count >= 1 and is_occupied(container.item) }
     invariant every container in containers { has_no_room(container.item, waiting, capacity) }
     invariant is_first_fit(containers, capacity)
-    invariant every at in 0..lots.size { waiting[at].item == lots[at].item }
     invariant if is_tallest_first(lots) {
       is_packed_tallest_first(containers)
         and every container in containers { goes_ahead(container.item, waiting) }
@@ -165,6 +167,7 @@ fn fill<T: Cargo>(edit waiting: [Lot<T>], first: Size, capacity: Count) -> Lot<L
   copies = picks.map(next => waiting[next.at].count / next.count).min()
     else panic("the first waiting item fits an empty container")
 
+  // A container that uses up a lot can't be repeated.
   prove every next in picks { next.count < waiting[next.at].count or copies == 1 }
 
   var contents = List<Lot<T>>()
@@ -188,6 +191,12 @@ fn fill<T: Cargo>(edit waiting: [Lot<T>], first: Size, capacity: Count) -> Lot<L
 
     waiting[next.at].count -= copies * next.count
     contents.push(Lot { count: next.count, item: waiting[next.at].item })
+  }
+
+  // These two steps make the proof of `has_no_room` quick.
+  prove room_for(contents) == room_picked(old waiting, picks)
+  prove every at in 0..waiting.size {
+    if is_used_up(old waiting, picks, at) { waiting[at].count == 0 }
   }
 
   Lot { count: copies, item: contents }
@@ -228,28 +237,6 @@ fn pick<T: Cargo>(waiting: [Lot<T>], first: Size, capacity: Count) -> List<Pick>
     invariant every next in picks {
       first <= next.at < at and next.count <= waiting[next.at].count
     }
-
-    invariant every i in 0..picks.size {
-      every j in 0..i { picks[j].at < picks[i].at }
-    }
-
-    invariant every done in first..at {
-      is_used_up(waiting, picks, done) or waiting[done].item.room() > room
-    }
-
-    invariant every next in picks {
-      every done in first..next.at {
-        is_used_up(waiting, picks, done) or waiting[done].item.room() > waiting[next.at].item.room()
-      }
-    }
-
-    invariant if at > first
-        and waiting[first].count > 0
-        and waiting[first].item.room() <= capacity {
-      picks.size > 0 and picks[0].at == first
-    }
-
-    invariant if at == first { picks.size == 0 }
 
     if room == 0 { break }
     lot = waiting[at]
