@@ -37,6 +37,10 @@ test "a larger change is chosen if it saves a trolley" {
     .starts_with("drop_shelf: [20, 16] on 1")
 }
 
+test "the smallest change is chosen if a larger one saves no more trolleys" {
+  expect advice_for(25, [flowers(90, 25), flowers(40, 16)]).starts_with("drop_shelf: [25, 15] on 1")
+}
+
 test "a shelf isn't filled with flowers so tall that they need another trolley" {
   expect advice_for(25, [flowers(100, 20), flowers(40, 15)]).ends_with("fill_shelf: no way")
   expect advice_for(34, [flowers(100, 20), flowers(40, 15)]).ends_with("fill_shelf: [20, 20] on 1")
@@ -62,5 +66,24 @@ test "a suggestion does what it says" (
       :fill_shelf =>
         expect after.shelf_count() == before.shelf_count() and after.loose_buckets(equipment) == 0
     }
+  }
+}
+
+test "a change that's found is suggested: the smallest, unless the other takes fewer trolleys" (
+  first: DrawnLine,
+  rest: List<DrawnLine>,
+  tolerance: Percent,
+  drawn_equipment: DrawnEquipment,
+) {
+  order = order_of(tolerance, lines_of([first].list() + rest))
+  equipment = drawn_equipment.for_lines(order.lines)
+  before = Load(order.lines, equipment).trolley_count()
+  for advice in advise(order, equipment) {
+    limit = if advice.goal is :drop_trolley { before - 1 } else { before }
+    changes = [Preference.fewest_stems, Preference.lowest_shelves]
+      .filter_map(preference => adjust(order, advice.goal.direction, advice.buckets, preference))
+      .filter(lines => Load(lines, equipment).trolley_count() <= limit)
+    expect advice.suggestion?.lines
+      == changes.min_by(lines => Load(lines, equipment).trolley_count())
   }
 }
