@@ -25,6 +25,13 @@ test "a missing column is named" {
   expect read_pairs("") == "1: the header lacks name, count"
 }
 
+test "a cell is never taken from a column that may be the wrong one" {
+  expect read_pairs("name,count,{each("count", " Count")}\nAnn,3,4\n")
+    == "1: two columns have the same name"
+  expect read_pairs("name,count\n{each("Ann", "Ann,1,000")}\n")
+    == "2: a row has a different number of cells than the header"
+}
+
 test "every bad row is reported, with its line" {
   expect read_pairs("name,count\nAnn,0\nBo,1\n,2\nCy,1.000\nDi,99999999999999999999\nE\u{1b}d,1\n")
     == """
