@@ -31,6 +31,11 @@ test "a lone full shelf is dropped when the loose buckets are on an earlier trol
     == "drop_shelf: [55, 5] on 2, drop_trolley: [40, 5] on 1, fill_shelf: [75, 5] on 2"
 }
 
+test "a lone full shelf is left alone if dropping the loose buckets saves its trolley" {
+  expect advice_for(25, [flowers(100, 25), flowers(40, 16)])
+    == "drop_shelf: [20, 16] on 1, fill_shelf: no way"
+}
+
 test "a larger change is chosen if it saves a trolley" {
   // The smallest change is the short line's one left-over bunch, but that leaves two tall shelves.
   expect advice_for(25, [flowers(100, 25), flowers(40, 16)])
