@@ -22,6 +22,8 @@ SPEC.md is a short brief, so these were decided here. Each says what the program
 5. A suggested change stays within the buyer's tolerance.
 6. A suggested change does what it says, and never costs an extra trolley.
 7. The deposit is for exactly the trolleys, shelves and buckets that leave.
+8. Shelves are filled tallest first. None is higher than it has to be, and no shelf or trolley leaves
+   empty.
 
 ## Other rules
 - Each shelf, tallest first, goes on the first trolley with room for it. So the loose buckets may

@@ -19,7 +19,8 @@ For the example's first order, the plan ends:
 
 A suggestion changes nothing by itself, and an order's suggestions are alternatives. If the buyer
 agrees to one, write its stems in `confirmed_stems`, here 1700. The loading list then carries that
-number, and no later suggestion changes it.
+number, and no later suggestion changes it. If the product is on several rows of the order, share
+the suggested stems among them in whole bunches, and delete any row that's left with none.
 
 ## The sheets
 They are CSV files in UTF-8, with commas or semicolons. example/ has one of each.
@@ -38,23 +39,48 @@ The exit code is 1 for mistakes in a sheet, which are listed by line, 2 for a wr
 file that can't be read, and 3 if the output couldn't be written.
 
 ## What's proved
-- Quantities convert to stems exactly, and stems convert only to whole bunches.
-- The trolleys that are worked out for an order carry exactly its stems, for every variety and length.
-- No trolley is loaded above its height. Every shelf has the height for its flowers and buckets, and
-  no more buckets than it holds.
+The proofs start at the cells of a row, and stop at the loads, deposits and suggestions that are
+worked out, before they're printed. They cover the runs that finish, and don't rule out a crash.
+
+**Orders**
+- A row that's accepted is for the product and the buyer that it names. It counts for its
+  `confirmed_stems`, or if that's blank, for exactly its quantity, and only in whole bunches.
+- An order lists each product once, with the sum of that product's rows, and marks it as confirmed
+  if they are. A row that's refused stops the whole sheet.
+
+**Loads**
+- An order's trolleys carry exactly its stems, for every variety and length.
 - A bucket holds whole bunches of one variety and length, and no more than fit.
+- No trolley is loaded above its height. Every shelf has just the height that its flowers and
+  buckets need, and no more buckets than it holds. No trolley or shelf is empty.
+- A load takes the fewest buckets and shelves. At most one shelf isn't full, and the loose buckets
+  are those on it.
+- Shelves are filled tallest first: for any length, the flowers that are at least that tall are on
+  the fewest shelves that can hold them. Each trolley starts with the highest shelf that's left,
+  and none of its shelves is higher than the one below.
+- No shelf would have fitted on an earlier trolley. That isn't always the fewest trolleys possible.
+- The counts of trolleys, shelves and buckets are those of the load, and a deposit is those counts
+  times their rates, to the cent.
+
+**Suggestions**
 - A suggestion keeps each product's stems within the buyer's tolerance, and leaves confirmed ones
   alone. Its load follows the rules above, and takes no more trolleys than the order's own.
-- A deposit is the counts of containers times their rates, to the cent.
+- It takes off, or adds, exactly the buckets that it says. Dropping the last shelf leaves one shelf
+  fewer and no loose buckets, and filling it leaves as many shelves and no loose buckets. Dropping
+  the last trolley leaves fewer trolleys.
+- Whenever there are loose buckets, filling their shelf is tried, and so is dropping it, unless it's
+  the only one. That a way is found is only tested.
 
 ## What's only tested
-- Reading the sheets, adding up an order's rows, and printing. One test reads the printed loading
-  list back and compares its stems with the order's.
-- That shelves are filled tallest first, and the counts of trolleys, shelves and loose buckets, which
-  the deposits and the comparison of trolleys rely on. These are compared with a model that packs
-  one bunch at a time.
-- That a suggestion really drops or fills the shelf, and that buckets to take off, or full ones to
-  add, are found whenever the tolerance allows them.
+- Splitting a sheet into rows and cells, the words for the units, reading the setup's sheets, and
+  that a valid sheet is accepted.
+- Printing, and that each report prints the right order's load, counts and deposit. Tests generate
+  all four sheets, run both commands and read their output back. The loading list has to carry the
+  sheet's stems and fit the equipment, and the plan has to count and charge for what's on that list.
+- That a printed suggestion, written into `confirmed_stems`, gives the trolleys and the deposit that
+  it promised. The same generated sheets are used.
+- That buckets to take off, or full ones to add, are found whenever the tolerance allows them, and
+  which change is chosen. When dropping the last trolley is tried has only fixed examples.
 - That damaged sheets and the largest numbers get a report or a message, and not a crash.
 
 A million rows, in orders of 20 lines, take about 6 seconds to plan. One order of 100,000 different
