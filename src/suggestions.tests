@@ -36,6 +36,18 @@ test "a lone full shelf is left alone if dropping the loose buckets saves its tr
     == "drop_shelf: [20, 16] on 1, fill_shelf: no way"
 }
 
+test "a trolley is saved by taking off the one tall bucket that makes a shelf high" {
+  // Without the fifth tall bucket, the second shelf is 50 cm high, and not 110.
+  expect advice_for(5, [flowers(100, 21), flowers(40, each(10, 15))])
+    .contains("drop_trolley: [20, ")
+}
+
+test "a trolley is saved by taking off more than the loose buckets" {
+  // The loose bucket is a short one, and the shelf before it is high for the sake of two tall ones.
+  expect advice_for(25, [flowers(100, 26), flowers(40, 15)])
+    == "drop_shelf: [25, 15] on 2, drop_trolley: [20, 15] on 1, fill_shelf: no way"
+}
+
 test "a larger change is chosen if it saves a trolley" {
   // The smallest change is the short line's one left-over bunch, but that leaves two tall shelves.
   expect advice_for(25, [flowers(100, 25), flowers(40, 16)])
