@@ -104,3 +104,44 @@ test "a change that's found is suggested: the smallest, unless the other takes f
       == changes.min_by(lines => Load(lines, equipment).trolley_count())
   }
 }
+
+// Takes off the tallest bucket that the buyer allows, one at a time and up to a shelf's worth.
+// Returns how many are off when a trolley is first saved.
+fn buckets_off_by_hand(order: Order, equipment: Equipment) -> Int? {
+  trolleys = Load(order.lines, equipment).trolley_count()
+  var lines = copy order.lines
+  for taken in 1..=equipment.buckets_per_shelf {
+    var allowed = List<(Int, Int, Int, Int)>()
+    for at, line in lines {
+      ordered = order.lines[at].bunches
+      bunches = (line.bunches - 1) % line.product.bunches_per_bucket + 1
+      left = line.bunches - bunches
+      if left > 0 and (ordered - left) * 10_000 <= ordered * order.buyer.tolerance.units {
+        allowed.push((-line.product.length_cm, bunches * line.product.stems_per_bunch, at, left))
+      }
+    }
+
+    (_, _, at, left) = try allowed.min()
+    lines[at].bunches = left
+    if Load(lines, equipment).trolley_count() < trolleys { return taken }
+  }
+
+  none
+}
+
+test "no trolley leaves unremarked that a few of the tallest buckets would save" (
+  first: DrawnLine,
+  rest: List<DrawnLine>,
+  tolerance: Percent,
+  drawn_equipment: DrawnEquipment,
+) {
+  order = order_of(tolerance, lines_of([first].list() + rest))
+  equipment = drawn_equipment.for_lines(order.lines)
+  before = Load(order.lines, equipment).trolley_count()
+  buckets = buckets_off_by_hand(order, equipment) else return
+  expect advise(order, equipment).any(
+    advice => advice.buckets <= buckets
+      and advice.suggestion is some(suggestion)
+      and suggestion.load.trolley_count() < before
+  )
+}
