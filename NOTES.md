@@ -30,8 +30,10 @@ SPEC.md is a short brief, so these were decided here. Each says what the program
   fill a gap on an earlier trolley, and a cleverer arrangement could now and then save a trolley.
 - Dropping and filling the last shelf are both tried whenever there are loose buckets. An order's
   only shelf is never dropped.
-- If the last trolley carries just one full shelf, taking off a shelf's worth of buckets is tried
-  too, unless dropping the loose buckets already saves a trolley.
+- Dropping a trolley is suggested if taking off the tallest buckets that the tolerance allows, up to
+  a shelf's worth, saves one. It takes off as few as it can, and may only make a shelf lower. It's
+  left out if dropping the loose buckets saves a trolley with no more buckets. That no way was found
+  is only said if the last trolley carries just one full shelf.
 - A suggestion changes the fewest stems. If taking off the tallest flowers, or adding the shortest,
   needs fewer trolleys, it does that instead.
 - A suggestion takes off whole buckets, full or part-filled, and adds only full ones. It never adds

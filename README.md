@@ -80,8 +80,10 @@ worked out, before they're printed. They cover the runs that finish, and don't r
 - That a printed suggestion, written into `confirmed_stems`, gives the trolleys and the deposit that
   it promised. The same generated sheets are used.
 - That buckets to take off, or full ones to add, are found whenever the tolerance allows them, and
-  which change is chosen. When dropping the last trolley is tried has only fixed examples.
+  which change is chosen.
+- That dropping a trolley is suggested whenever taking off the tallest buckets that the tolerance
+  allows, up to a shelf's worth, would save one.
 - That damaged sheets and the largest numbers get a report or a message, and not a crash.
 
-A million rows, in orders of 20 lines, take about 6 seconds to plan. One order of 100,000 different
-products takes about 20.
+A million rows, in orders of 20 lines, take about 17 seconds to plan. An order's time grows with the
+square of its products: 10,000 different ones take about a second, and 100,000 about a minute.

@@ -25,7 +25,7 @@ spec fn is_reached(goal: Goal, before: Load, after: Load, equipment: Equipment) 
   loose = Measure.loose_buckets(equipment.buckets_per_shelf)
   match goal {
     :drop_shelf => shelves_saved == 1 and before.amount(loose) > 0 and after.amount(loose) == 0
-    :drop_trolley => shelves_saved == 1 and after.trolleys_used() < before.trolleys_used()
+    :drop_trolley => 0 <= shelves_saved <= 1 and after.trolleys_used() < before.trolleys_used()
     :fill_shelf => shelves_saved == 0 and before.amount(loose) > 0 and after.amount(loose) == 0
   }
 }
@@ -67,19 +67,9 @@ pub fn advise(order: Order, equipment: Equipment) -> List<Advice> {
     found.push(pursue(:drop_shelf, loose, order, equipment, max_trolleys: trolleys))
   }
 
-  // The last trolley may go for the sake of one full shelf, even while the loose buckets stand in a
-  // gap on an earlier trolley.
-  if ends_with_lone_full_shelf(load, equipment)
-      and not found.any(advice => advice.saves_trolley(trolleys)) {
-    found.push(
-      pursue(
-        :drop_trolley,
-        equipment.buckets_per_shelf,
-        order,
-        equipment,
-        max_trolleys: trolleys - 1,
-      )
-    )
+  if pursue_trolley(order, load, equipment) is some(advice)
+      and not found.any(earlier => earlier.supersedes(advice, trolleys)) {
+    found.push(advice)
   }
 
   if loose > 0 {
@@ -104,7 +94,10 @@ proof fn shelves_after_change(buckets: Int, equipment: Equipment) {
   spec per_shelf = equipment.buckets_per_shelf
   spec loose = buckets % per_shelf
   spec shelves = shelves_for(buckets, equipment)
-  claim if buckets >= per_shelf { shelves_for(buckets - per_shelf, equipment) == shelves - 1 }
+  claim every left in max(buckets - per_shelf, 0)..buckets {
+    shelves - 1 <= shelves_for(left, equipment) <= shelves
+  }
+
   claim if loose > 0 {
     shelves_for(buckets - loose, equipment) == shelves - 1 and (buckets - loose) % per_shelf == 0
   }
@@ -115,15 +108,52 @@ proof fn shelves_after_change(buckets: Int, equipment: Equipment) {
   }
 }
 
-fn ends_with_lone_full_shelf(load: Load, equipment: Equipment) -> Bool {
-  last = load.last_trolley()
-  load.trolley_count() > 1
-    and shelves_on(last) == 1
-    and last[0].item.bucket_count() == equipment.buckets_per_shelf
+// Looks for the fewest buckets, up to a shelf's worth, that save a trolley. Finding none is only
+// worth reporting if a full shelf has a trolley to itself.
+fn pursue_trolley(order: Order, load: Load, equipment: Equipment) -> Advice? {
+  max_trolleys = load.trolley_count() - 1
+  if max_trolleys == 0 { return none }
+
+  for buckets in lowering_counts(order.lines, equipment) {
+    lines = adjust(order, :fewer, buckets, :lowest_shelves) else break
+    if Load(lines, equipment).trolley_count() <= max_trolleys {
+      return pursue(:drop_trolley, buckets, order, equipment, max_trolleys)
+    }
+  }
+
+  if not ends_with_lone_full_shelf(load, equipment) { return none }
+  pursue(:drop_trolley, equipment.buckets_per_shelf, order, equipment, max_trolleys)
 }
 
-fn Advice.saves_trolley(self, trolleys: Int) -> Bool {
-  @suggestion is some(suggestion) and suggestion.load.trolley_count() < trolleys
+// Returns the numbers of buckets whose removal may lower a shelf or empty it, smallest first. That
+// happens when all the flowers of some length and above come to fill a whole number of shelves.
+fn lowering_counts(lines: [Line], equipment: Equipment) -> List<Count> {
+  claim every count in result { count <= equipment.buckets_per_shelf }
+
+  var by_length = Map<Int, Int>()
+  for line in lines {
+    by_length.get_or_insert(line.product.length_cm, 0) += line.buckets()
+  }
+
+  var counts = List<Count>(), tall_buckets = 0
+  for length_cm in reverse by_length.keys().sorted() {
+    tall_buckets += by_length[length_cm]
+    counts.push_unique((tall_buckets - 1).floor_mod(equipment.buckets_per_shelf) + 1)
+  }
+
+  counts.sorted()
+}
+
+fn ends_with_lone_full_shelf(load: Load, equipment: Equipment) -> Bool {
+  last = load.last_trolley()
+  shelves_on(last) == 1 and last[0].item.bucket_count() == equipment.buckets_per_shelf
+}
+
+// Advice on dropping a trolley adds nothing if this saves one already, and with no more buckets.
+fn Advice.supersedes(self, other: Advice, trolleys: Int) -> Bool {
+  @suggestion is some(suggestion)
+    and suggestion.load.trolley_count() < trolleys
+    and @buckets <= other.buckets
 }
 
 // Changes the fewest stems, unless keeping the shelves low takes fewer trolleys.
