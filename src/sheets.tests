@@ -20,6 +20,21 @@ test "a Dutch spreadsheet's export is read" {
   expect read_pairs("\u{feff}name;count\r\nMeyer, Köln;3\r\n") == "Meyer, Köln=3"
 }
 
+test "a blank row is ignored, whatever its width and wherever it is" {
+  blank = each(" ", "\t", ",", ",,,")
+  expect read_pairs("name,count\nAnn,3\n{blank}\n") == "Ann=3"
+  expect read_pairs("{blank}\nname,count\nAnn,3\n") == "Ann=3"
+}
+
+test "other columns are ignored even if they share a heading" {
+  expect read_pairs("name,count,{each("note,note", " , ")}\nAnn,3,,\n") == "Ann=3"
+}
+
+test "the commas in another column aren't taken for the separator" {
+  expect read_pairs("name;count;street, number, town, country\nAnn;3;Ring, 4, Köln, DE\n")
+    == "Ann=3"
+}
+
 test "a missing column is named" {
   expect read_pairs("name,amount\n") == "1: the header lacks count"
   expect read_pairs("") == "1: the header lacks name, count"
