@@ -70,3 +70,46 @@ test "a decimal has a point or a comma, and at most two places" {
   expect parse_hundredths("0") == 0
   expect parse_hundredths(each("", "-1", "1.000", "1,000", "1.000,00", "1e3", ".5", "5.")) is none
 }
+
+table Clutter | text: Str {
+  nothing     | ""
+  space       | " "
+  word        | "note"
+  commas      | "a, b, c, d, e, f, g"
+  semicolons  | "a; b; c; d; e; f; g"
+  bars        | "a | b | c | d | e | f | g"
+  quote       | "5\" pot"
+  two_lines   | "a\nb"
+}
+
+type Width = Int where 1 <= it <= 8
+
+data BlankRow { width: Width, has_spaces: Bool }
+
+// What surrounds a row's name and count.
+data Surroundings { above: List<BlankRow>, cells: [Clutter; 3] }
+
+// Writes a row as a spreadsheet does, with quotes only where they're needed.
+fn Surroundings.around(self, name: Str, count: Str, separator: Str) -> Text {
+  blanks = @above.map(row => {
+    cell: Text = if row.has_spaces { " " } else { "" }
+    List.filled(row.width, cell).join(separator) + "\n"
+  })
+
+  others = @cells.map(cell => if [separator, "\"", "\n"].any(mark => cell.text.contains(mark)) {
+    "\"" + cell.text.replace("\"", "\"\"") + "\""
+  } else {
+    Text(cell.text)
+  })
+
+  cells: List<Text> = [others[0], name, others[1], count, others[2]]
+  blanks.join("") + cells.join(separator) + "\n"
+}
+
+test "other columns and blank rows never change what's read" (rows: [Surroundings; 3]) {
+  separator = each(",", ";", "\t", "|")
+  text = rows[0].around("name", "count", separator)
+    + rows[1].around("Ann", "3", separator)
+    + rows[2].around("Bo", "4", separator)
+  expect read_pairs(text) == "Ann=3 Bo=4"
+}
