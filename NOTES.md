@@ -46,8 +46,8 @@ SPEC.md is a short brief, so these were decided here. Each says what the program
   mistake, as is a product or a buyer that's listed twice.
 - After any mistake nothing is printed but the mistakes, of the first sheet that has some.
 - Names and headings are matched whatever their case. Other columns and blank rows are ignored.
-- Two columns with the same heading are a mistake, as is a row with more or fewer cells than the
-  header.
+- It's a mistake to repeat a heading that the program reads, or for a row that isn't blank to have
+  more or fewer cells than the header.
 - Counts are plain digits, from 1 up, since 1.000 means different things in Dutch and English.
   Deposits, in euros, and tolerances take a decimal point or comma, and up to two places.
 - The only limit on size is the arithmetic's: about 4.6 × 10^18 stems in a sheet, and 9.2 × 10^16

@@ -23,7 +23,7 @@ number, and no later suggestion changes it. If the product is on several rows of
 the suggested stems among them in whole bunches, and delete any row that's left with none.
 
 ## The sheets
-They are CSV files in UTF-8, with commas or semicolons. example/ has one of each.
+They are CSV files in UTF-8, with commas, semicolons, tabs or bars. example/ has one of each.
 
 | File | Columns |
 |-|-|

@@ -22,21 +22,28 @@ pub fn each_row(text: Str, columns: [Str], handle: fn(Row) fails BadRow) {
 
   var mistakes = List<Mistake>()
   {
-    var reader = csv.named_reader(text, csv.guess_separator(text))
-    reader.rename_columns(name => unicode.name_key(name))
-    missing = columns.filter(column => not reader.names.any(name => name == column))
+    var reader = csv.reader(text, separator_of(text, columns))
+    headings = read_headings(edit reader)
+    missing = columns.filter(column => not headings.any(heading => heading == column))
     if not missing.is_empty() {
       fail Mistakes.one(reader.line, "the header lacks {missing.join(", ")}")
     }
 
-    while reader.next() {
+    if columns.any(column => headings.count(heading => heading == column) > 1) {
+      fail Mistakes.one(reader.line, "two columns have the same name")
+    }
+
+    while next_cells(edit reader) is some(cells) {
       invariant mistakes.size > 0 or handle_row never failed
 
-      cells = reader.row.map(cell => Text(unicode.trim(cell)))
-      if cells.all(cell => cell.is_empty()) { continue }
+      if cells.size != headings.size {
+        message = "a row has a different number of cells than the header"
+        mistakes.push(Mistake { line: reader.line, message })
+        continue
+      }
 
       var row = Row { cells: Map() }
-      for at, name in reader.names { row.cells[name] = cells[at] }
+      for at, heading in headings { row.cells[heading] = cells[at] }
       handle_row(row, handle) catch e {
         mistakes.push(Mistake { line: reader.line, message: e.message })
       }
@@ -46,6 +53,35 @@ pub fn each_row(text: Str, columns: [Str], handle: fn(Row) fails BadRow) {
   }
 
   if not mistakes.is_empty() { fail Mistakes { list: mistakes } }
+}
+
+const separators: List<csv.Separator> = [',', ';', '\t', '|']
+
+// The separator is the one that splits the header into these columns. If none does, the guess only
+// serves to say what's wrong.
+fn separator_of(text: Str, columns: [Str]) -> csv.Separator {
+  for separator in separators {
+    var reader = csv.reader(text, separator)
+    headings = read_headings(edit reader) catch csv.ParseError(_) { continue }
+    if columns.all(column => headings.any(heading => heading == column)) { return separator }
+  }
+
+  csv.guess_separator(text)
+}
+
+fn read_headings(edit reader: csv.Reader) -> List<Text> {
+  cells = next_cells(edit reader) else return []
+  cells.map(cell => unicode.name_key(cell))
+}
+
+// Returns the cells of the next row that isn't blank.
+fn next_cells(edit reader: csv.Reader) -> List<Text>? {
+  while reader.next() {
+    cells = reader.row.map(cell => Text(unicode.trim(cell)))
+    if cells.any(cell => not cell.is_empty()) { return cells }
+  }
+
+  none
 }
 
 // Claims can't name the calls of a closure, so they name this function's.

@@ -58,6 +58,13 @@ test "every bad row is reported, with its line" {
       """
 }
 
+test "a row of the wrong width doesn't hide the mistakes after it" {
+  expect read_pairs("\n,\nname,count\nAnn\n \nBo,0\n") == """
+    4: a row has a different number of cells than the header
+    6: count must be at least 1, but is "0"
+    """
+}
+
 test "broken CSV ends the reading, and keeps the earlier mistakes" {
   expect read_pairs("name,count\nAnn,-1\n\"Bo,1\n") == """
     2: count must be a whole number in plain digits, but is "-1"
