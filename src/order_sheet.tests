@@ -49,9 +49,14 @@ test "a split bunch is refused, with the choices that the buyer allows" {
   expect summary("A,Meyer,Rose,90,255,stems,")
     == "2: 255 stems of Rose 90 cm would split a bunch of 10: set confirmed_stems to 250 or 260"
   expect summary("A,Dupont,Rose,90,257,stems,").ends_with("set confirmed_stems to 260")
-  expect summary("A,Dupont,Rose,90,250,stems,291").ends_with("set confirmed_stems to 250")
   expect summary("A,Dupont,Rose,90,{each(5, 55)},stems,")
     .ends_with("ask Dupont, since no whole number of bunches is within their tolerance")
+}
+
+test "a confirmed number that splits a bunch is rounded, and not undone" {
+  expect summary("A,Meyer,Rose,90,250,stems,215").ends_with("set confirmed_stems to 210 or 220")
+  expect summary("A,Meyer,Rose,90,250,stems,305").ends_with("set confirmed_stems to 300")
+  expect summary("A,Dupont,Rose,90,250,stems,291").contains("ask Dupont")
 }
 
 test "each kind of mistake is reported" {
