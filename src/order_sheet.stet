@@ -77,7 +77,7 @@ fn read_line(row: Row, setup: Setup, buyer: Buyer) -> Line {
 
   bunches = product.whole_bunches(stems) else fail BadRow {
     message: "{stems.with_noun("stem")} of {product.name()} would split a bunch of {product.stems_per_bunch}: "
-      + split_bunch_advice(product, ordered, buyer),
+      + split_bunch_advice(product, stems, ordered, buyer),
   }
 
   Line { product, bunches, is_confirmed }
@@ -109,8 +109,8 @@ fn read_unit(row: Row) -> Unit {
   }
 }
 
-fn split_bunch_advice(product: Product, ordered: Count, buyer: Buyer) -> Text {
-  choices = nearest_whole_bunches(product, ordered, buyer).map(stems => "{stems}")
+fn split_bunch_advice(product: Product, stems: Count, ordered: Count, buyer: Buyer) -> Text {
+  choices = nearest_whole_bunches(product, stems, ordered, buyer).map(choice => "{choice}")
   if choices.is_empty() {
     return "ask {buyer.name}, since no whole number of bunches is within their tolerance"
   }
@@ -118,12 +118,20 @@ fn split_bunch_advice(product: Product, ordered: Count, buyer: Buyer) -> Text {
   "set confirmed_stems to {choices.join(" or ")}"
 }
 
-// Returns the stems in the whole bunches on either side of what was ordered, if the buyer allows
-// them.
-fn nearest_whole_bunches(product: Product, ordered: Count, buyer: Buyer) -> List<Int> {
-  claim every stems in result {
-    stems % product.stems_per_bunch == 0
-      and (stems - ordered).abs() * 10_000 <= ordered * buyer.tolerance.units
+// Returns the whole bunches on either side of these stems, as stems, if they're within the buyer's
+// tolerance of what was ordered.
+fn nearest_whole_bunches(
+  product: Product,
+  stems: Count,
+  ordered: Count,
+  buyer: Buyer,
+) -> List<Int> {
+  claim every choice: Int {
+    result.has(choice)
+      == (choice > 0
+        and choice % product.stems_per_bunch == 0
+        and (choice - stems).abs() < product.stems_per_bunch
+        and (choice - ordered).abs() * 10_000 <= ordered * buyer.tolerance.units)
   }
 
   per_bunch = product.stems_per_bunch
