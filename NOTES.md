@@ -40,6 +40,8 @@ SPEC.md is a short brief, so these were decided here. Each says what the program
   a product or cancels one.
 - A tolerance is from 0 to 100%, and is never rounded up. `confirmed_stems` may lie outside it, since
   the buyer agreed to that number.
+- A row that splits a bunch is offered the whole bunches on either side of its `confirmed_stems`, or
+  else of its quantity, if they're within the tolerance of its quantity.
 - An order's rows for one product are added up, and share buckets. Each row has to be whole bunches,
   and either all of them have `confirmed_stems` or none does.
 - An order has one buyer. An unknown buyer or product, or a flower too tall for the trolley, is a

@@ -112,7 +112,7 @@ fn read_unit(row: Row) -> Unit {
 fn split_bunch_advice(product: Product, stems: Count, ordered: Count, buyer: Buyer) -> Text {
   choices = nearest_whole_bunches(product, stems, ordered, buyer).map(choice => "{choice}")
   if choices.is_empty() {
-    return "ask {buyer.name}, since no whole number of bunches is within their tolerance"
+    return "ask {buyer.name}, since rounding it would be outside their tolerance"
   }
 
   "set confirmed_stems to {choices.join(" or ")}"
@@ -135,12 +135,12 @@ fn nearest_whole_bunches(
   }
 
   per_bunch = product.stems_per_bunch
-  extra = ordered % per_bunch
-  below = ordered - extra
+  below = stems - stems % per_bunch
+  above = below + per_bunch
   leeway = buyer.leeway(ordered)
 
   var choices = List<Int>()
-  if below > 0 and extra <= leeway { choices.push(below) }
-  if extra > 0 and per_bunch - extra <= leeway { choices.push(below + per_bunch) }
+  if below > 0 and (below - ordered).abs() <= leeway { choices.push(below) }
+  if below < stems and (above - ordered).abs() <= leeway { choices.push(above) }
   choices
 }

@@ -50,7 +50,7 @@ test "a split bunch is refused, with the choices that the buyer allows" {
     == "2: 255 stems of Rose 90 cm would split a bunch of 10: set confirmed_stems to 250 or 260"
   expect summary("A,Dupont,Rose,90,257,stems,").ends_with("set confirmed_stems to 260")
   expect summary("A,Dupont,Rose,90,{each(5, 55)},stems,")
-    .ends_with("ask Dupont, since no whole number of bunches is within their tolerance")
+    .ends_with("ask Dupont, since rounding it would be outside their tolerance")
 }
 
 test "a confirmed number that splits a bunch is rounded, and not undone" {
