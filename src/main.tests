@@ -73,6 +73,23 @@ test "a confirmed change isn't followed by another that would pass the tolerance
   })
 }
 
+test "the tolerance isn't blamed when confirmed stems are in the way" with scenarios {
+  // 400 stems would save a trolley, and are well within 20%.
+  with_orders("A,Meyer,Rose,90,405,stems,410", () => {
+    expect run_command("plan setup orders.csv").stdout.contains(
+      "by taking off 1 bucket, within the 20% tolerance, without changing confirmed stems."
+    )
+  })
+}
+
+test "the tolerance isn't blamed when only a part-filled bucket would fit in it" with scenarios {
+  // 160 stems would put a fourth bucket on the shelf, and are within 20%.
+  with_orders("A,Meyer,Rose,90,150,stems,", () => {
+    expect run_command("plan setup orders.csv").stdout
+      .contains("Found no way to fill the last shelf by adding 1 full bucket,")
+  })
+}
+
 test "a sheet with no orders has an empty summary" with scenarios {
   with_orders("", () => {
     expect run_command("plan setup orders.csv").stdout == """
