@@ -1,7 +1,7 @@
 // These tests run the real main on a simulated machine.
 import server/scenarios { CommandResult, run_command, start_command, write_file }
 import ./drawn_sheets { DrawnSheets, Sheets }
-import ./printed_list { PrintedBucket, PrintedLoad, PrintedShelf, read_list }
+import ./printed_list { PrintedBucket, PrintedLoad, PrintedShelf, numbers_in, read_list }
 import ./printed_plan { PrintedOrder, PrintedSuggestion, Table, read_plan }
 import ./products { Unit }
 import ./samples { buyers_sheet, equipment_sheet, orders_header, products_sheet }
@@ -369,6 +369,41 @@ test "a confirmed suggestion takes the trolleys and the deposit that it promised
   scenarios.run(main, autostart: false, () => {
     for order in read_plan(output_of("plan", sheets)).orders {
       for suggestion in order.suggestions { expect_promise_kept(suggestion, order.id, sheets) }
+    }
+  })
+}
+
+// The most buckets that can be moved on the terms that this line of the plan states.
+fn buckets_movable(dead_end: Str, order: Str, sheets: Sheets) -> Int {
+  var movable = 0
+  for product, stems in sheets.stems_of(order) {
+    row = sheets.rows.first_where(other => other.is_for(order, product)) else panic("it has a row")
+    if row.confirmed_stems is not none and dead_end.contains("confirmed stems") { continue }
+
+    per_bucket = row.flower.bunches_per_bucket
+    bunches = stems / row.flower.stems_per_bunch
+    leeway = bunches * row.tolerance_hundredths / 10_000
+    movable += if dead_end.contains("taking off") {
+      bunches.ceil_div(per_bucket) - max(bunches - leeway, 1).ceil_div(per_bucket)
+    } else if dead_end.contains("full bucket") {
+      leeway / per_bucket
+    } else {
+      (bunches + leeway).ceil_div(per_bucket) - bunches.ceil_div(per_bucket)
+    }
+  }
+
+  movable
+}
+
+test "where the plan finds no way, there's none on the terms that it states" (drawn: DrawnSheets)
+    with scenarios {
+  // Everything fits on one trolley, so that only the quantities can be in the way.
+  sheets = Sheets { ..drawn.sheets(), trolley_height_cm: 1_000_000_000 }
+  scenarios.run(main, autostart: false, () => {
+    for order in read_plan(output_of("plan", sheets)).orders {
+      for dead_end in order.dead_ends {
+        expect buckets_movable(dead_end, order.id, sheets) < numbers_in(dead_end)[0]
+      }
     }
   })
 }

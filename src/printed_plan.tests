@@ -20,6 +20,7 @@ pub data PrintedOrder {
   loose_buckets: Int = 0,
   last_trolley: List<Int> = [],  // its shelves, the height that they use, and its own
   suggestions: List<PrintedSuggestion> = [],
+  dead_ends: List<Text> = [],  // the lines that say that no way was found
 }
 
 pub data PrintedPlan { orders: List<PrintedOrder> = [], summary: Table = Map() }
@@ -53,6 +54,7 @@ fn PrintedOrder.read(edit self, lines: [Str]) {
     @suggestions.push(read_suggestion(lines))
   } else {
     expect lines.size == 1 and lines[0].starts_with("Found no way to ")
+    @dead_ends.push(lines[0])
   }
 }
 
