@@ -58,7 +58,7 @@ test "a suggestion changes nothing until it's confirmed" with scenarios {
 test "a suggestion that saves no trolley says so" with scenarios {
   with_orders("A,Meyer,Rose,90,750,stems,", () => {
     expect run_command("plan setup orders.csv").stdout.contains("""
-      Suggestion: fill the last shelf by adding 1 bucket, within the 20% tolerance.
+      Suggestion: fill the last shelf by adding 1 full bucket, within the 20% tolerance.
         Product     Stems  Suggested  Change
         Rose 90 cm    750        800     +50
       That still takes 2 trolleys, with a deposit of €251.60.

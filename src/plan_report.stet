@@ -102,13 +102,15 @@ fn describe_advice(advice: Advice, order: Order, now: Containers, rates: Rates) 
   action = match advice.goal {
     :drop_shelf => "drop the last shelf by taking off {buckets}"
     :drop_trolley => "drop the last trolley by taking off {buckets}"
-    :fill_shelf => "fill the last shelf by adding {buckets}"
+    :fill_shelf => "fill the last shelf by adding {advice.buckets.with_noun("full bucket")}"
   }
 
   tolerance = "the {order.buyer.tolerance.text().without_trailing_zeros()}% tolerance"
   suggestion = advice.suggestion else {
     proviso = if advice.goal is :fill_shelf { " and on the same trolleys" } else { "" }
-    return "Found no way to {action}, within {tolerance}{proviso}.\n"
+    has_confirmed = order.lines.any(line => line.is_confirmed)
+    untried = if has_confirmed { ", without changing confirmed stems" } else { "" }
+    return "Found no way to {action}, within {tolerance}{proviso}{untried}.\n"
   }
 
   then = Containers.of(suggestion.load)

@@ -59,7 +59,8 @@ fn PrintedOrder.read(edit self, lines: [Str]) {
 }
 
 fn read_suggestion(lines: [Str]) -> PrintedSuggestion {
-  (action, buckets) = lines[0].trim_prefix("Suggestion: ").cut_text(" bucket").0.cut_last(' ')
+  noun = if lines[0].contains("by adding") { " full bucket" } else { " bucket" }
+  (action, buckets) = lines[0].trim_prefix("Suggestion: ").cut_text(noun).0.cut_last(' ')
   outcome = numbers_in(lines[lines.size - 1])
   PrintedSuggestion {
     action,

@@ -19,7 +19,7 @@ Suggestion: drop the last shelf by taking off 1 bucket, within the 20% tolerance
   Rose 90 cm    400        350     -50
 That takes 1 trolley instead of 2, with a deposit of €125.80.
 
-Found no way to fill the last shelf by adding 3 buckets, within the 20% tolerance and on the same trolleys.
+Found no way to fill the last shelf by adding 3 full buckets, within the 20% tolerance and on the same trolleys.
 
 == Order B for Dupont ==
 
