@@ -55,6 +55,13 @@ test "a suggestion changes nothing until it's confirmed" with scenarios {
   })
 }
 
+test "a suggestion for a product on several rows says that they share it" with scenarios {
+  with_orders("A,Meyer,Rose,90,200,stems,\nA,Meyer,Rose,90,210,stems,", () => {
+    expect run_command("plan setup orders.csv").stdout
+      .contains("Rose 90 cm    410        400     -10  to share among its 2 rows\n")
+  })
+}
+
 test "a suggestion that saves no trolley says so" with scenarios {
   with_orders("A,Meyer,Rose,90,750,stems,", () => {
     expect run_command("plan setup orders.csv").stdout.contains("""
