@@ -324,10 +324,14 @@ test "the plan counts and charges for what's on the loading list" (drawn: DrawnS
 fn confirmed(suggestion: PrintedSuggestion, order: Str, sheets: Sheets) -> Sheets {
   var changed = copy sheets
   for product, numbers in suggestion.changes {
-    [stems, suggested, change] = numbers else panic("a change has three numbers")
+    [stems, suggested, change, ..] = numbers else panic("a change starts with three numbers")
     expect sheets.stems_of(order).get(product) == stems
     expect change == suggested - stems and change != 0 and suggested > 0
-    for row in sheets.rows.filter(row => row.is_for(order, product)) {
+
+    // Whoever confirms it is told how many rows share the stems, unless there's just one.
+    rows = sheets.rows.filter(row => row.is_for(order, product))
+    expect numbers[3..] == [rows.size].filter(count => count > 1)
+    for row in rows {
       expect row.confirmed_stems is none
       expect change.abs() * 10_000 <= stems * row.tolerance_hundredths
     }

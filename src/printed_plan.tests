@@ -7,7 +7,7 @@ pub type Table = Map<Text, List<Int>>
 pub data PrintedSuggestion {
   action: Text,  // such as "drop the last shelf by taking off"
   buckets: Int,
-  changes: Table,  // each product's stems, its suggested stems, and the difference
+  changes: Table,  // each product's stems, suggested stems, difference, and rows if it has several
   trolleys: Int,
   trolleys_before: Int,
   deposit: Int,
