@@ -19,8 +19,8 @@ For the example's first order, the plan ends:
 
 A suggestion changes nothing by itself, and an order's suggestions are alternatives. If the buyer
 agrees to one, write its stems in `confirmed_stems`, here 1700. The loading list then carries that
-number, and no later suggestion changes it. If the product is on several rows of the order, share
-the suggested stems among them in whole bunches, and delete any row that's left with none.
+number, and no later suggestion changes it. If the product is on several rows of the order, the plan
+says so. Share the stems among them in whole bunches, and delete any row that's left with none.
 
 ## The sheets
 They are CSV files in UTF-8, with commas, semicolons, tabs or bars. example/ has one of each.

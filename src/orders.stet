@@ -5,7 +5,12 @@ import ./products { Count, Product }
 pub data Order { id: Text, buyer: Buyer, lines: List<Line> }
 
 // All of an order's bunches of one product. Once the buyer has confirmed a number, it's settled.
-pub data Line { product: Product, bunches: Count, is_confirmed: Bool = false }
+pub data Line {
+  product: Product,
+  bunches: Count,
+  is_confirmed: Bool = false,
+  rows: Count = 1,  // the rows of the sheet that it adds up
+}
 
 pub spec fn stems_on_line(line: Line, product: Product) -> Int {
   if line.product == product { line.bunches * product.stems_per_bunch } else { 0 }

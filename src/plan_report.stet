@@ -134,6 +134,7 @@ fn changes_table(ordered: [Line], suggested: [Line]) -> Text {
 
     var row = counts_row("  {line.product.name()}", [line.stems(), stems])
     row.push("{if stems > line.stems() { "+" } else { "" }}{(stems - line.stems()).with_commas()}")
+    if line.rows > 1 { row.push("to share among its {line.rows.with_noun("row")}") }
     rows.push(row)
   }
 
