@@ -43,8 +43,9 @@ The proofs start at the cells of a row, and stop at the loads, deposits and sugg
 worked out, before they're printed. They cover the runs that finish, and don't rule out a crash.
 
 **Orders**
-- A row that's accepted is for the product and the buyer that it names. It counts for its
-  `confirmed_stems`, or if that's blank, for exactly its quantity, and only in whole bunches.
+- A row that's accepted is for the product and the buyer that it names, with the setup's counts and
+  tolerance for them, and its flowers fit a trolley. It counts for its `confirmed_stems`, or if
+  that's blank, for exactly its quantity, and only in whole bunches.
 - An order lists each product once, with the sum of that product's rows, and marks it as confirmed
   if they are. A row that's refused stops the whole sheet.
 

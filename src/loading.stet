@@ -48,6 +48,11 @@ Shelf is Cargo {
   }
 }
 
+// The claims about packing measure a shelf as the code does, so that has to be by its real height.
+claim every shelf: Shelf {
+  shelf.room() == shelf.height_cm and shelf.tallness() == shelf.height_cm
+}
+
 pub spec fn buckets_on(shelf: Shelf) -> Int { shelf.buckets.sum(lot => lot.count) }
 
 // The fewest shelves that can hold this many buckets.
@@ -196,7 +201,11 @@ fn Shelf.new(buckets: [Lot<Bucket>], equipment: Equipment) -> Shelf {
   Shelf { height_cm: equipment.shelf_height_cm(tallest.item.product.length_cm), buckets }
 }
 
-pub fn Bucket.stems(self) -> Count { @bunches * @product.stems_per_bunch }
+pub fn Bucket.stems(self) -> Count {
+  claim result == @amount(:stems(@product))
+
+  @bunches * @product.stems_per_bunch
+}
 
 pub fn Shelf.bucket_count(self) -> Int { @buckets.sum(lot => lot.count) }
 

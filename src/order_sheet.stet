@@ -44,6 +44,7 @@ fn read_entry(row: Row, setup: Setup) -> Entry {
 fn read_buyer(row: Row, setup: Setup) -> Buyer {
   claim if succeeds {
     unicode.name_key(result.name) == unicode.name_key(row.text("buyer"))
+      and setup.buyers.find(row.text("buyer")) == result
   }
 
   name = row.name("buyer")
@@ -87,6 +88,8 @@ fn read_product(row: Row, setup: Setup) -> Product {
   claim if succeeds {
     row.says("length_cm", result.length_cm)
       and unicode.name_key(result.variety) == unicode.name_key(row.text("variety"))
+      and setup.catalog.find(row.text("variety"), result.length_cm) == result
+      and setup.equipment.can_carry(result)
   }
 
   variety = row.name("variety")

@@ -31,7 +31,11 @@ pub spec fn buckets_ordered(lines: [Line]) -> Int {
   lines.sum(line => buckets_on_line(line))
 }
 
-pub fn Line.stems(self) -> Count { @bunches * @product.stems_per_bunch }
+pub fn Line.stems(self) -> Count {
+  claim result == stems_on_line(self, @product)
+
+  @bunches * @product.stems_per_bunch
+}
 
 pub fn Line.buckets(self) -> Count {
   claim result == buckets_on_line(self)
