@@ -36,7 +36,8 @@ A shelf takes the length of its tallest stem, or the bucket's height if that's m
 clearance. A trolley's shelves have to fit in its height together.
 
 The exit code is 1 for mistakes in a sheet, which are listed by line, 2 for a wrong command or a
-file that can't be read, and 3 if the output couldn't be written.
+file that can't be read, 3 if the output couldn't be written, and 141 if its pipe was closed. A sheet
+in SETUP can't be a link to a file outside that folder.
 
 ## What's proved
 The proofs start at the cells of a row, and stop at the loads, deposits and suggestions that are
@@ -84,6 +85,8 @@ worked out, before they're printed. They cover the runs that finish, and don't r
   which change is chosen.
 - That dropping a trolley is suggested whenever taking off the tallest buckets that the tolerance
   allows, up to a shelf's worth, would save one.
+- The advice on a split bunch. Choosing the whole bunches beside a number is proved, but not that
+  the advice starts from the right number.
 - That damaged sheets and the largest numbers get a report or a message, and not a crash.
 
 A million rows, in orders of 20 lines, take about 17 seconds to plan. An order's time grows with the
