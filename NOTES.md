@@ -1,45 +1,30 @@
 # Notes
 
 ## Open questions
-SPEC.md is a short brief, so these were decided here. Each says what the program does today.
-
-- **May shelves be rearranged to save a trolley?** Today each shelf, tallest first, goes on the first
-  trolley with room. So shelves of 80, 80, 70, 70, 70 and 70 cm take three trolleys of 220 cm, though
-  two would hold 80, 70 and 70 each. The best arrangement would save a trolley on about 3% of random
-  orders for the example's setup, but shelves would no longer be loaded strictly tallest first.
-- **May a suggestion change confirmed stems?** Today it never does, even if they were only confirmed
-  to round a split bunch. So 2,790 stems of the example's 50 cm roses, confirmed as 2,780, leave with
-  one bucket on a second trolley, and 2,700 isn't suggested. The alternative is to go on suggesting,
-  within the tolerance of what was first ordered.
-- **May a shelf be filled with a part-filled bucket?** Today only full ones are added, since a bucket
-  with one bunch costs a whole deposit. Allowing it would fill about one in six of the shelves for
-  which no way is found, on those random orders.
-- **How large may a change be that saves a trolley?** Today it's at most a shelf's worth of buckets,
-  even if the tolerance allows more.
-- **What if an order in stems isn't a whole number of bunches?** Rounding would load something that
-  nobody confirmed, so the row is refused until a whole number of bunches is confirmed. That holds
-  even if a product's rows add up to whole bunches.
-- **What is a loose bucket?** One on the last shelf, when that shelf isn't full. It still travels on
-  that shelf, which counts toward the trolleys and the deposits.
-- **What does a tolerance apply to?** To the stems of each variety and length in an order, up or
-  down, and not to the order's total. So one variety is never traded away for another.
-- **Is there more than one size of bucket or trolley?** No. Every bucket takes one place on a shelf
-  and has the same deposit.
-- **May orders share a trolley?** No, not even two orders of one buyer.
+None.
 
 ## Rules that must always hold
 1. The stems on the loading list equal the stems on the confirmed order, for every variety and
-   length.
+   length, however the shelves are stacked.
 2. A bunch is never split.
 3. No trolley is loaded above its height, and no shelf gets more buckets than it holds.
 4. A bucket holds one variety of one length, and no more bunches than fit, in a suggestion too.
-5. A suggested change stays within the buyer's tolerance.
+5. Every quantity that a suggestion changes ends within the buyer's tolerance of the ordered stems.
 6. A suggested change does what it says, and never costs an extra trolley.
 7. The deposit is for exactly the trolleys, shelves and buckets that leave.
 8. Shelves are filled tallest first. None is higher than it has to be, and no shelf or trolley leaves
    empty.
+9. An order of up to 24 shelves never leaves on more trolleys than its shelves need.
 
 ## Other rules
+- Among the stackings with the fewest trolleys, each shelf, in the order that they were filled, goes
+  on the earliest trolley that still lets all the rest fit. In an order of more than 24 shelves, each
+  goes on the first trolley with room. A suggestion is judged by the same stacking, before and after.
+- Orders don't share trolleys, not even two orders of one buyer.
+- There's one size of bucket and of trolley. Every bucket takes one place on a shelf and has the same
+  deposit.
+- A loose bucket is one on the last shelf, when that shelf isn't full. It still travels on that
+  shelf, which counts toward the trolleys and the deposits.
 - The shelf with the loose buckets may fill a gap on an earlier trolley.
 - Dropping and filling the last shelf are both tried whenever there are loose buckets. An order's
   only shelf is never dropped.
@@ -51,10 +36,18 @@ SPEC.md is a short brief, so these were decided here. Each says what the program
   needs fewer trolleys, it does that instead.
 - A suggestion takes off whole buckets, full or part-filled, and adds only full ones. It never adds
   a product or cancels one.
-- A tolerance is from 0 to 100%, and is never rounded up. `confirmed_stems` may lie outside it, since
-  the buyer agreed to that number.
-- A row that splits a bunch is offered the whole bunches on either side of its `confirmed_stems`, or
-  else of its quantity, if they're within the tolerance of its quantity.
+- A product's *ordered stems* are the quantities of all its rows in the order, in stems. It's *only
+  rounded* if one of those quantities splits a bunch, and every row's `confirmed_stems` is less than
+  a bunch from its quantity. Any other confirmed product is *fixed*, even at exactly its quantity.
+- A suggestion may change a product that's only rounded, starting from its confirmed stems, but never
+  a fixed one. The plan says "without changing confirmed stems" only if the order has a fixed product.
+- A tolerance is from 0 to 100%, and is never rounded up. Exactly on it is inside it. It applies to
+  each product's ordered stems, up or down, and not to the order's total.
+- `confirmed_stems` may lie outside the tolerance, since the buyer agreed to that number. The plan
+  then has a "Check:" line for the product, even if it's only rounded. The loading list has none.
+- A row that splits a bunch is refused, even if its product's rows add up to whole bunches. It's
+  offered the whole bunches on either side of its `confirmed_stems`, or else of its quantity, if
+  they're within the tolerance of its quantity.
 - An order's rows for one product are added up, and share buckets. Each row has to be whole bunches,
   and either all of them have `confirmed_stems` or none does.
 - An order has one buyer. An unknown buyer or product, or a flower too tall for the trolley, is a
