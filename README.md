@@ -35,6 +35,9 @@ They are CSV files in UTF-8, with commas, semicolons, tabs or bars. example/ has
 A shelf takes the length of its tallest stem, or the bucket's height if that's more, plus the
 clearance. A trolley's shelves have to fit in its height together.
 
+An order of up to 24 shelves takes the fewest trolleys that can hold them. In a larger order, each
+shelf, highest first, goes on the first trolley with room, which may take more trolleys.
+
 The exit code is 1 for mistakes in a sheet, which are listed by line, 2 for a wrong command or a
 file that can't be read, 3 if the output couldn't be written, and 141 if its pipe was closed. A sheet
 in SETUP can't be a link to a file outside that folder.

@@ -8,6 +8,7 @@ import ./packing {
   is_packed_tallest_first, is_tallest_first, pack, room_for,
 }
 import ./products { Count, Product }
+import ./stacking { stack }
 
 // A bucket names one product and counts whole bunches, so it can't mix varieties or split a bunch.
 pub type Bucket { pub readonly product: Product, pub readonly bunches: Count }
@@ -34,7 +35,7 @@ Bucket is Cargo {
   }
 }
 
-Shelf is Cargo {
+pub Shelf is Cargo {
   fn room(self) -> Count { @height_cm }
   spec fn tallness(self) -> Int { @height_cm }
 
@@ -82,8 +83,8 @@ pub spec fn wastes_no_height(shelf: Shelf, equipment: Equipment) -> Bool {
   }
 }
 
-// Fills shelves with the tallest flowers first, and puts each shelf on the first trolley that has
-// room for it. The equipment has to be able to carry every line's product.
+// Fills shelves with the tallest flowers first, and stacks them on trolleys. The equipment has to
+// be able to carry every line's product.
 pub fn Load.new(lines: [Line], equipment: Equipment) -> Load {
   // No stem is lost, added or swapped for another product's.
   claim every product: Product {
@@ -133,7 +134,7 @@ pub fn Load.new(lines: [Line], equipment: Equipment) -> Load {
     fewest_tall_shelves(shelves, length_cm, equipment)
   }
 
-  Load { trolleys: pack(shelves, equipment.trolley_height_cm) }
+  Load { trolleys: stack(shelves, equipment.trolley_height_cm) }
 }
 
 // Returns the buckets, tallest first.

@@ -1,4 +1,5 @@
-import ./samples { DrawnEquipment, DrawnLine, flowers, lines_of, small_trolley }
+import ./samples { Bunches, DrawnEquipment, DrawnLine, flowers, lines_of, small_trolley }
+import ./stacking_model { fewest_by_hand }
 
 fn one_by_one<T: Copy + Owned>(lots: [Lot<T>]) -> List<T> {
   lots.flat_map(lot => List.filled(lot.count, lot.item))
@@ -59,8 +60,19 @@ fn model_load(lines: [Line], equipment: Equipment) -> List<List<List<ModelBucket
     }
   }
 
+  shelves = buckets.chunks(equipment.buckets_per_shelf).list()
   var trolleys = List<List<List<ModelBucket>>>()
-  for shelf in buckets.chunks(equipment.buckets_per_shelf) {
+  if shelves.size <= 24 {
+    shelf_heights = shelves.map(shelf => model_height(shelf, equipment))
+    for at, place in fewest_by_hand(shelf_heights, equipment.trolley_height_cm) {
+      if place == trolleys.size { trolleys.push([]) }
+      trolleys[place].push(copy shelves[at])
+    }
+
+    return trolleys
+  }
+
+  for shelf in shelves {
     fits = trolleys.find_where(
       held => held.sum(other => model_height(other, equipment)) + model_height(shelf, equipment)
         <= equipment.trolley_height_cm
@@ -79,12 +91,7 @@ fn as_model(shelf: Shelf) -> List<ModelBucket> {
   })
 }
 
-test "a load matches a packer's, bunch by bunch" (
-  drawn: List<DrawnLine>,
-  drawn_equipment: DrawnEquipment,
-) {
-  lines = lines_of(drawn)
-  equipment = drawn_equipment.for_lines(lines)
+fn expect_packers_load(lines: [Line], equipment: Equipment) {
   load = Load(lines, equipment)
   expected = model_load(lines, equipment)
   expect one_by_one(load.trolleys).map(trolley => one_by_one(trolley).map(shelf => as_model(shelf)))
@@ -97,4 +104,21 @@ test "a load matches a packer's, bunch by bunch" (
   expect load.bucket_count() == lines.sum(line => line.buckets())
   expect load.loose_buckets(equipment)
     == shelves.filter(shelf => shelf.size < equipment.buckets_per_shelf).sum(shelf => shelf.size)
+}
+
+test "a load matches a packer's, bunch by bunch" (
+  drawn: List<DrawnLine>,
+  drawn_equipment: DrawnEquipment,
+) {
+  lines = lines_of(drawn)
+  expect_packers_load(lines, drawn_equipment.for_lines(lines))
+}
+
+// Two to four shelves of these lengths fill a trolley, so it often matters how they're stacked.
+type AwkwardLength = Int where 35 <= it <= 80
+
+test "a load of up to 24 awkward shelves matches a packer's" (
+  drawn: [(AwkwardLength, Bunches); 4],
+) {
+  expect_packers_load(drawn.map(((length, bunches)) => flowers(length, 2 * bunches)), small_trolley)
 }

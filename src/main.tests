@@ -97,6 +97,63 @@ test "the tolerance isn't blamed when only a part-filled bucket would fit in it"
   })
 }
 
+const example_setup = embed "../example/setup/"
+
+// Runs a command on these rows with the example's setup.
+fn expect_example(command: Str, rows: Str, output: Str) {
+  with_orders(rows, () => {
+    for (name, bytes) in example_setup { write_file("setup/{name}", bytes) }
+    expect run_command("{command} setup orders.csv") == CommandResult { stdout: output }
+  })
+}
+
+const rearranged: Str = embed "../test/rearranged.list"
+
+test "shelves are rearranged to save a trolley" with scenarios {
+  rows = """
+    B-1,Blumen Meyer,Rose Red Naomi,70,18,buckets,
+    B-1,Blumen Meyer,Rose Avalanche,60,36,buckets,
+    """
+  expect_example("load", rows, rearranged)
+}
+
+const earliest_trolley: Str = embed "../test/earliest_trolley.list"
+
+test "each shelf goes on the earliest trolley that lets the rest fit" with scenarios {
+  rows = """
+    B-4,Nordic Flora,Lily Siberia,90,27,buckets,
+    B-4,Nordic Flora,Rose Red Naomi,70,9,buckets,
+    B-4,Nordic Flora,Rose Avalanche,60,18,buckets,
+    B-4,Nordic Flora,Rose Red Naomi,50,9,buckets,
+    B-4,Nordic Flora,Gerbera Kimsey,45,4,buckets,
+    """
+  expect_example("load", rows, earliest_trolley)
+}
+
+const rearranging_limit: Str = embed "../test/rearranging_limit.list"
+
+test "24 shelves are rearranged, but 25 aren't" with scenarios {
+  rows = """
+    B-5,Nordic Flora,Rose Red Naomi,70,72,buckets,
+    B-5,Nordic Flora,Rose Avalanche,60,144,buckets,
+    B-6,Nordic Flora,Rose Red Naomi,70,72,buckets,
+    B-6,Nordic Flora,Rose Avalanche,60,153,buckets,
+    """
+  expect_example("load", rows, rearranging_limit)
+}
+
+const rearranged_advice: Str = embed "../test/rearranged_advice.plan"
+
+test "a suggestion is judged by rearranged shelves, before and after" with scenarios {
+  rows = """
+    B-2,Blumen Meyer,Rose Red Naomi,70,18,buckets,
+    B-2,Blumen Meyer,Rose Avalanche,60,28,buckets,
+    B-3,Blumen Meyer,Rose Red Naomi,70,18,buckets,
+    B-3,Blumen Meyer,Rose Avalanche,60,37,buckets,
+    """
+  expect_example("plan", rows, rearranged_advice)
+}
+
 test "a sheet with no orders has an empty summary" with scenarios {
   with_orders("", () => {
     expect run_command("plan setup orders.csv").stdout == """

@@ -37,6 +37,10 @@ check_stems() {
 write_orders 5000 20
 check_stems
 
+# These orders have about 24 shelves, so many of them are searched for their fewest trolleys.
+write_orders 2000 8
+check_stems
+
 write_orders 1 5000
 check_stems
 
