@@ -22,6 +22,9 @@ agrees to one, write its stems in `confirmed_stems`, here 1700. The loading list
 number, and no later suggestion changes it. If the product is on several rows of the order, the plan
 says so. Share the stems among them in whole bunches, and delete any row that's left with none.
 
+A buyer may agree to anything, so any whole bunches can be confirmed. But if a product's confirmed
+stems are outside the tolerance of what was ordered, the plan points that out in a `Check:` line.
+
 ## The sheets
 They are CSV files in UTF-8, with commas, semicolons, tabs or bars. example/ has one of each.
 

@@ -122,7 +122,7 @@ pub fn adjust(
 // A line always keeps a bunch, so that even a tolerance of 100% doesn't cancel it.
 fn movable_bunches(line: Line, buyer: Buyer, direction: Direction) -> Int {
   if line.is_confirmed { return 0 }
-  leeway = buyer.leeway(line.bunches)
+  leeway = Int(buyer.leeway(line.bunches))
   match direction {
     :fewer => min(leeway, line.bunches - 1)
     :more => leeway

@@ -146,6 +146,16 @@ pub fn Sheets.stems_of(self, order: Str) -> Map<Text, Int> {
   stems
 }
 
+pub fn Sheets.rows_for(self, order: Str, product: Str) -> List<SheetRow> {
+  @rows.filter(row => row.is_for(order, product))
+}
+
+// Whether these stems are within the tolerance of what a product's rows ordered.
+pub fn is_tolerated(stems: Int, rows: [SheetRow]) -> Bool {
+  ordered = rows.sum(row => row.ordered_stems)
+  (stems - ordered).abs() * 10_000 <= ordered * rows[0].tolerance_hundredths
+}
+
 // Writes a product's stems in confirmed_stems, shared among its rows as README.md says.
 pub fn Sheets.confirm(edit self, order: Str, product: Str, stems: Int) {
   per_bunch = @flower(product).stems_per_bunch

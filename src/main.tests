@@ -1,6 +1,6 @@
 // These tests run the real main on a simulated machine.
 import server/scenarios { CommandResult, run_command, start_command, write_file }
-import ./drawn_sheets { DrawnSheets, Sheets }
+import ./drawn_sheets { DrawnSheets, Sheets, is_tolerated }
 import ./printed_list { PrintedBucket, PrintedLoad, PrintedShelf, numbers_in, read_list }
 import ./printed_plan { PrintedOrder, PrintedSuggestion, Table, read_plan }
 import ./products { Unit }
@@ -152,6 +152,34 @@ test "a suggestion is judged by rearranged shelves, before and after" with scena
     B-3,Blumen Meyer,Rose Avalanche,60,37,buckets,
     """
   expect_example("plan", rows, rearranged_advice)
+}
+
+test "the plan points out a confirmation outside the tolerance, and the list doesn't"
+    with scenarios {
+  with_orders("A,Meyer,Rose,90,500,stems,1000\n".repeat(2), () => {
+    expect run_command("plan setup orders.csv").stdout.contains("""
+      Total       2,000      200       40
+
+      Check: Rose 90 cm is confirmed as 2,000 stems, outside the 20% tolerance of the 1,000 ordered.
+
+      Returnable
+      """)
+    expect not run_command("load setup orders.csv").stdout.contains("Check")
+  })
+}
+
+test "a confirmation exactly on the tolerance is inside it" with scenarios {
+  (stems, is_outside) = each((790, true), (800, false), (1200, false), (1210, true))
+  with_orders("A,Meyer,Rose,90,100,bunches,{stems}", () => {
+    expect run_command("plan setup orders.csv").stdout.contains("Check: ") == is_outside
+  })
+}
+
+test "confirmed rows may have ordered more stems than could be loaded" with scenarios {
+  with_orders("A,Meyer,Rose,90,4000000000000000000,stems,10\n".repeat(3), () => {
+    expect run_command("plan setup orders.csv").stdout
+      .contains("30 stems, outside the 20% tolerance of the 12,000,000,000,000,000,000 ordered.")
+  })
 }
 
 test "a sheet with no orders has an empty summary" with scenarios {
@@ -377,6 +405,27 @@ test "the plan counts and charges for what's on the loading list" (drawn: DrawnS
   })
 }
 
+test "the plan checks just the products that are confirmed outside the tolerance" (
+  drawn: DrawnSheets,
+) with scenarios {
+  sheets = drawn.sheets()
+  scenarios.run(main, autostart: false, () => {
+    for order in read_plan(output_of("plan", sheets)).orders {
+      var outside = sheets.stems_of(order.id)
+      outside.retain(
+        (product, stems) => not is_tolerated(stems, sheets.rows_for(order.id, product))
+      )
+      expect order.checks.size == outside.size
+      for at, product in outside.keys() {
+        stems = outside[product].with_noun("stem")
+        ordered = sheets.rows_for(order.id, product).sum(row => row.ordered_stems)
+        expect order.checks[at].starts_with("Check: {product} is confirmed as {stems}, outside ")
+        expect order.checks[at].ends_with("% tolerance of the {ordered.with_commas()} ordered.")
+      }
+    }
+  })
+}
+
 // Returns the sheets with the suggestion confirmed, which the buyer's tolerance has to allow.
 fn confirmed(suggestion: PrintedSuggestion, order: Str, sheets: Sheets) -> Sheets {
   var changed = copy sheets
@@ -386,7 +435,7 @@ fn confirmed(suggestion: PrintedSuggestion, order: Str, sheets: Sheets) -> Sheet
     expect change == suggested - stems and change != 0 and suggested > 0
 
     // Whoever confirms it is told how many rows share the stems, unless there's just one.
-    rows = sheets.rows.filter(row => row.is_for(order, product))
+    rows = sheets.rows_for(order, product)
     expect numbers[3..] == [rows.size].filter(count => count > 1)
     for row in rows {
       expect row.confirmed_stems is none

@@ -129,6 +129,7 @@ fn Draft.add(edit self, line: Line) {
     }
 
     earlier.bunches += line.bunches
+    earlier.ordered_stems += line.ordered_stems
     earlier.rows += line.rows
   } else {
     @lines[line.product] = line

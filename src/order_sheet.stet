@@ -81,7 +81,7 @@ fn read_line(row: Row, setup: Setup, buyer: Buyer) -> Line {
       + split_bunch_advice(product, stems, ordered, buyer),
   }
 
-  Line { product, bunches, is_confirmed }
+  Line { product, bunches, ordered_stems: ordered, is_confirmed }
 }
 
 fn read_product(row: Row, setup: Setup) -> Product {
@@ -140,10 +140,9 @@ fn nearest_whole_bunches(
   per_bunch = product.stems_per_bunch
   below = stems - stems % per_bunch
   above = below + per_bunch
-  leeway = buyer.leeway(ordered)
 
   var choices = List<Int>()
-  if below > 0 and (below - ordered).abs() <= leeway { choices.push(below) }
-  if below < stems and (above - ordered).abs() <= leeway { choices.push(above) }
+  if below > 0 and buyer.tolerates(below, ordered) { choices.push(below) }
+  if below < stems and buyer.tolerates(above, ordered) { choices.push(above) }
   choices
 }

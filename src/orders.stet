@@ -4,10 +4,14 @@ import ./products { Count, Product }
 
 pub data Order { id: Text, buyer: Buyer, lines: List<Line> }
 
+// Only the stems that are loaded have a limit on their total, so this may not fit an Int.
+pub type OrderedStems = i128 where it >= 1
+
 // All of an order's bunches of one product. Once the buyer has confirmed a number, it's settled.
 pub data Line {
   product: Product,
   bunches: Count,
+  ordered_stems: OrderedStems,  // the quantities on its rows, whatever was confirmed
   is_confirmed: Bool = false,
   rows: Count = 1,  // the rows of the sheet that it adds up
 }

@@ -1,5 +1,6 @@
 // Writes the plan: what each order converts to, what it takes to ship, and what could change.
 import unicode
+import ./buyers { Buyer }
 import ./deposits { Containers, Euros, Rates }
 import ./equipment { Equipment }
 import ./loading { Load, height_cm, shelves_on }
@@ -26,6 +27,7 @@ pub fn plan_report(orders: [Order], setup: Setup) -> Text {
 
     sections.push("== Order {order.id} for {order.buyer.name} ==\n")
     sections.push(lines_table(order.lines))
+    if checks(order) is some(section) { sections.push(section) }
     sections.push(deposit_table(totals.containers, setup.rates))
     sections.push(describe_end(load, setup.equipment))
     for advice in advise(order, setup.equipment) {
@@ -70,6 +72,24 @@ fn lines_table(lines: [Line]) -> Text {
   unicode.format_table(rows, [:left, :right, :right, :right])
 }
 
+// Points out the confirmed stems that may be a slip. A line that isn't confirmed has its ordered
+// stems.
+fn checks(order: Order) -> Text? {
+  var text = ""
+  for line in order.lines {
+    if order.buyer.tolerates(line.stems(), line.ordered_stems) { continue }
+    text.add("Check: {line.product.name()} is confirmed as {line.stems().with_noun("stem")}, ")
+    text.add("outside {tolerance_of(order.buyer)} ")
+    text.add("of the {line.ordered_stems.text().with_commas()} ordered.\n")
+  }
+
+  if text.is_empty() { none } else { text }
+}
+
+fn tolerance_of(buyer: Buyer) -> Text {
+  "the {buyer.tolerance.text().without_trailing_zeros()}% tolerance"
+}
+
 fn deposit_table(containers: Containers, rates: Rates) -> Text {
   deposit = rates.deposit_on(containers)
   rows: List<List<Text>> = [
@@ -105,7 +125,7 @@ fn describe_advice(advice: Advice, order: Order, now: Containers, rates: Rates) 
     :fill_shelf => "fill the last shelf by adding {advice.buckets.with_noun("full bucket")}"
   }
 
-  tolerance = "the {order.buyer.tolerance.text().without_trailing_zeros()}% tolerance"
+  tolerance = tolerance_of(order.buyer)
   suggestion = advice.suggestion else {
     proviso = if advice.goal is :fill_shelf { " and on the same trolleys" } else { "" }
     has_confirmed = order.lines.any(line => line.is_confirmed)

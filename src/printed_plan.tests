@@ -16,6 +16,7 @@ pub data PrintedSuggestion {
 pub data PrintedOrder {
   id: Text,  // in lower case
   products: Table = Map(),
+  checks: List<Text> = [],
   returnable: Table = Map(),
   loose_buckets: Int = 0,
   last_trolley: List<Int> = [],  // its shelves, the height that they use, and its own
@@ -45,6 +46,9 @@ pub fn read_plan(text: Str) -> PrintedPlan {
 fn PrintedOrder.read(edit self, lines: [Str]) {
   if lines[0].starts_with("Product ") {
     @products = read_table(lines[1..])
+  } else if lines[0].starts_with("Check: ") {
+    expect @products.size > 0 and @checks.is_empty() and @returnable.size == 0
+    @checks = lines.map(line => Text(line))
   } else if lines[0].starts_with("Returnable ") {
     @returnable = read_table(lines[1..])
   } else if lines[0].contains("loose bucket") {

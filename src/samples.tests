@@ -16,7 +16,7 @@ pub const small_trolley = Equipment {
 // A line of flowers that come in bunches of 10, with 5 bunches to a bucket.
 pub fn flowers(length_cm: Count, bunches: Count) -> Line {
   product = Product { variety: "Rose", length_cm, stems_per_bunch: 10, bunches_per_bucket: 5 }
-  Line { product, bunches }
+  Line { product, bunches, ordered_stems: bunches * 10 }
 }
 
 pub type Few = Int where 1 <= it <= 6
@@ -40,6 +40,7 @@ pub fn lines_of(drawn: [DrawnLine]) -> List<Line> {
       bunches_per_bucket: drawn[at].bunches_per_bucket,
     },
     bunches: drawn[at].bunches,
+    ordered_stems: drawn[at].bunches * drawn[at].stems_per_bunch,
   })
 }
 
