@@ -19,8 +19,11 @@ For the example's first order, the plan ends:
 
 A suggestion changes nothing by itself, and an order's suggestions are alternatives. If the buyer
 agrees to one, write its stems in `confirmed_stems`, here 1700. The loading list then carries that
-number, and no later suggestion changes it. If the product is on several rows of the order, the plan
-says so. Share the stems among them in whole bunches, and delete any row that's left with none.
+number. If the product is on several rows of the order, the plan says so. Share the stems among them
+in whole bunches, and delete any row that's left with none.
+
+No suggestion changes confirmed stems, unless they only round a quantity that splits a bunch. Then
+it starts from the confirmed stems, and ends within the tolerance of what was ordered.
 
 A buyer may agree to anything, so any whole bunches can be confirmed. But if a product's confirmed
 stems are outside the tolerance of what was ordered, the plan points that out in a `Check:` line.

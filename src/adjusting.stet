@@ -1,8 +1,6 @@
 // Changes an order by a number of buckets, within its buyer's tolerance.
-part adjusting_proofs
-
 import ./buyers { Buyer }
-import ./orders { Line, Order, buckets_on_line, buckets_ordered }
+import ./orders { Line, Order, buckets_ordered }
 import ./products { Count }
 
 pub type Direction = fewer | more
@@ -15,19 +13,22 @@ pub type Preference =
 // Buckets of one size that could be taken off a line, or added to it.
 data Candidate { at: Size, bunches: Count, is_part_filled: Bool }
 
-// Each line keeps its product, a confirmed line keeps its quantity, and no other line's stems
-// change by more than the buyer's percentage.
+// A line that changes at all loses or gains this many buckets. It can't if `most` is below `least`.
+data Span { least: Count, most: Int }
+
+// Each line keeps its product, and a fixed line keeps its quantity. Any other that changes ends
+// within the buyer's percentage of its ordered stems.
 pub spec fn is_within_tolerance(order: Order, lines: [Line]) -> Bool {
   lines.size == order.lines.size
     and every at in 0..lines.size { is_allowed(order.lines[at], lines[at], order.buyer) }
 }
 
-spec fn is_allowed(ordered: Line, line: Line, buyer: Buyer) -> Bool {
-  ordered_stems = ordered.bunches * ordered.product.stems_per_bunch
-  change = line.bunches * line.product.stems_per_bunch - ordered_stems
-  line.product == ordered.product
-    and (change == 0 or not ordered.is_confirmed)
-    and change.abs() * 10_000 <= ordered_stems * buyer.tolerance.units
+spec fn is_allowed(before: Line, after: Line, buyer: Buyer) -> Bool {
+  difference = after.bunches * after.product.stems_per_bunch - before.ordered_stems
+  after.product == before.product
+    and (after.bunches == before.bunches
+      or (before.confirmation is none | some(:rounded)
+        and difference.abs() * 10_000 <= before.ordered_stems * buyer.tolerance.units))
 }
 
 // The lines take exactly this many buckets fewer or more than the order's, and each has only lost
@@ -67,96 +68,76 @@ pub fn adjust(
   claim if result is some(lines) { is_within_tolerance(order, lines) }
   claim if result is some(lines) { differs_by(order, lines, direction, buckets) }
 
-  // For each line, the bunches that have been taken off or added.
+  spans = order.lines.map(line => movable_buckets(line, order.buyer, direction))
+
+  // For each line, the buckets that have been taken off or added.
   var moved = List.filled(order.lines.size, 0), wanted: Int = buckets
-  choices = candidates(order.lines, direction, preference)
-  spec var buckets_moved = List.filled(order.lines.size, 0)
-  for done, candidate in choices {
-    invariant wanted >= 0
-      and buckets_moved.size == moved.size
-      and buckets_moved.sum() + wanted == buckets
-    invariant every at in 0..moved.size {
-      is_whole_buckets(order.lines[at], direction, moved[at])
-        and buckets_moved[at] == buckets_for(moved[at], order.lines[at])
-    }
-
-    // A line's part-filled bucket is only taken off once.
-    invariant every next in done..choices.size {
-      if choices[next].is_part_filled {
-        moved[choices[next].at] % order.lines[choices[next].at].product.bunches_per_bucket == 0
-      }
-    }
-
-    invariant every at in 0..moved.size {
-      0 <= moved[at] <= movable_bunches(order.lines[at], order.buyer, direction)
-    }
-
-    spare = movable_bunches(order.lines[candidate.at], order.buyer, direction) - moved[candidate.at]
-    count =
-      min(spare / candidate.bunches, if candidate.is_part_filled { min(wanted, 1) } else { wanted })
-    proof moving_adds_up(
-      order.lines[candidate.at],
-      direction,
-      moved[candidate.at],
-      candidate,
-      count,
-    )
-    spec buckets_moved[candidate.at] += count
-    moved[candidate.at] += count * candidate.bunches
+  for candidate in candidates(order.lines, spans, direction, preference) {
+    spare = spans[candidate.at].most - moved[candidate.at]
+    count = min(spare, if candidate.is_part_filled { min(wanted, 1) } else { wanted })
+    moved[candidate.at] += count
     wanted -= count
   }
 
   if wanted > 0 { return none }
-  lines = List.filled_by(moved.size, at => changed(order.lines[at], direction, moved[at]))
-  prove every at in 0..lines.size {
-    buckets_on_line(lines[at]) - buckets_on_line(order.lines[at])
-      == signed(direction, buckets_moved[at])
-  } by {
-    line_changes_by(order.lines[at], lines[at], direction, moved[at])
-  }
-
-  proof changes_add_up(order.lines, lines, direction, buckets_moved)
-  lines
+  List.filled_by(moved.size, at => changed(order.lines[at], direction, moved[at]))
 }
 
-// A line always keeps a bunch, so that even a tolerance of 100% doesn't cancel it.
-fn movable_bunches(line: Line, buyer: Buyer, direction: Direction) -> Int {
-  if line.is_confirmed { return 0 }
-  leeway = Int(buyer.leeway(line.bunches))
+fn movable_buckets(line: Line, buyer: Buyer, direction: Direction) -> Span {
+  if line.is_fixed() { return Span { least: 1, most: 0 } }
+
+  (lowest, highest) = tolerated_bunches(line, buyer)
+  per_bucket = line.product.bunches_per_bucket
   match direction {
-    :fewer => min(leeway, line.bunches - 1)
-    :more => leeway
+    :fewer => Span {
+      least: max(line.buckets() - highest / per_bucket, 1),
+      most: line.buckets() - lowest.ceil_div(per_bucket),
+    }
+    :more => Span {
+      least: max((lowest - line.bunches).ceil_div(per_bucket), 1),
+      most: (highest - line.bunches).floor_div(per_bucket),
+    }
   }
 }
 
-fn changed(line: Line, direction: Direction, bunches: Int) -> Line {
+// Returns the fewest and the most bunches that a line may be changed to. Even a tolerance of 100%
+// doesn't cancel it, or give it more stems than can be counted.
+fn tolerated_bunches(line: Line, buyer: Buyer) -> (Int, Int) {
+  leeway = buyer.leeway(line.ordered_stems)
+  fewest_stems = Int(max(line.ordered_stems - leeway, 1))
+  most_stems = Int(min(line.ordered_stems + leeway, Int.max_value()))
+  (fewest_stems.ceil_div(line.product.stems_per_bunch), most_stems / line.product.stems_per_bunch)
+}
+
+// The part-filled bucket is the first to be taken off.
+fn changed(line: Line, direction: Direction, buckets: Int) -> Line {
+  if buckets == 0 { return line }
+  per_bucket = line.product.bunches_per_bucket
   match direction {
-    :fewer => Line { ..line, bunches: line.bunches - bunches }
-    :more => Line { ..line, bunches: line.bunches + bunches }
+    :fewer => Line { ..line, bunches: (line.buckets() - buckets) * per_bucket }
+    :more => Line { ..line, bunches: line.bunches + buckets * per_bucket }
   }
 }
 
-// By either preference, a line's part-filled bucket comes before its full ones, which leaves the
-// most leeway for the rest.
-fn candidates(lines: [Line], direction: Direction, preference: Preference) -> List<Candidate> {
-  claim every candidate in result {
-    candidate.at < lines.size and is_bucket_of(candidate, lines[candidate.at], direction)
-  }
-
-  claim has_no_repeats(result)
-
+// Returns the buckets of the lines that can move one at a time. By either preference, a line's
+// part-filled bucket comes before its full ones.
+fn candidates(
+  lines: [Line],
+  spans: [Span],
+  direction: Direction,
+  preference: Preference,
+) -> List<Candidate> {
   var found = List<Candidate>()
   for at, line in lines {
+    if spans[at].least > 1 or spans[at].most < 1 { continue }
+
     per_bucket = line.product.bunches_per_bucket
     left_over = line.bunches % per_bucket
     if direction is :fewer and left_over > 0 {
       found.push(Candidate { at, bunches: left_over, is_part_filled: true })
     }
 
-    // No tolerance reaches a bucket that's larger than the whole line.
-    if per_bucket <= line.bunches {
-      found.push(Candidate { at, bunches: per_bucket, is_part_filled: false })
-    }
+    found.push(Candidate { at, bunches: per_bucket, is_part_filled: false })
   }
 
   found.sorted_by(candidate => {

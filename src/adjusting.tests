@@ -1,5 +1,7 @@
 import ./buyers { Percent }
-import ./samples { DrawnLine, Few, flowers, lines_of, order_of }
+import ./orders { Confirmation }
+import ./products { Product }
+import ./samples { DrawnLine, Few, flowers, lines_of, order_of, rounded }
 
 fn bunches_after(
   order: Order,
@@ -28,9 +30,40 @@ test "for low shelves, the tallest go and the shortest are added" {
   expect bunches_after(order, :more, 1, :lowest_shelves) == "[51, 50, 55]"
 }
 
-test "a confirmed line is left alone" {
-  order = order_of(50, [Line { ..flowers(50, 51), is_confirmed: true }, flowers(90, 50)])
+test "a fixed line is left alone" {
+  confirmation = each(Confirmation.exact, Confirmation.changed)
+  order = order_of(50, [Line { ..flowers(50, 51), confirmation }, flowers(90, 50)])
   expect bunches_after(order, :fewer, 1) == "[51, 45]"
+}
+
+test "a rounded line changes from its confirmed stems, within the tolerance of the ordered ones" {
+  expect bunches_after(order_of(10, [rounded(flowers(50, 50), 499)]), :fewer, 1) == "[45]"
+  expect bunches_after(order_of(10, [rounded(flowers(50, 50), 499)]), :more, 1) == "refused"
+  expect bunches_after(order_of(10, [rounded(flowers(50, 50), 501)]), :fewer, 1) == "refused"
+  expect bunches_after(order_of(10, [rounded(flowers(50, 50), 501)]), :more, 1) == "[55]"
+}
+
+test "a line that was rounded out of the tolerance may stay as it is" {
+  expect bunches_after(order_of(10, [rounded(flowers(50, 1), 5), flowers(90, 50)]), :fewer, 1)
+    == "[1, 45]"
+}
+
+test "a line that was rounded down may gain a bucket that's larger than itself" {
+  expect bunches_after(order_of(100, [rounded(flowers(50, 4), 45)]), :more, 1) == "[9]"
+}
+
+test "no line gains more stems than can be counted" {
+  bunch = 2_000_000_000_000_000_000
+  product = Product {
+    variety: "Rose",
+    length_cm: 50,
+    stems_per_bunch: bunch,
+    bunches_per_bucket: 1,
+  }
+
+  order = order_of(100, [rounded(Line { ..flowers(50, 2), product }, 4 * bunch - 2)])
+  expect bunches_after(order, :more, 2) == "[4]"
+  expect bunches_after(order, :more, 3) == "refused"
 }
 
 test "no line is canceled" {

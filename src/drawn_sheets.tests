@@ -14,6 +14,7 @@ type OrderNumber = Int where 0 <= it <= 2
 type ProductNumber = Int where 0 <= it <= 3
 
 type DrawnUnit = stems | bunches | buckets
+type DrawnConfirmation = rounded_down | rounded_up | bunches(Quantity)
 
 table Tolerance | text: Str | hundredths: Int {
   wide          | "33.33"   | 3333
@@ -34,7 +35,7 @@ data DrawnRow {
   product: ProductNumber,
   quantity: Quantity,
   unit: DrawnUnit,
-  confirmed_bunches: Quantity,
+  confirmation: DrawnConfirmation,
   is_upper_case: Bool,
 }
 
@@ -114,6 +115,12 @@ fn DrawnSheets.sheet_row(self, row: DrawnRow, flower: Flower) -> SheetRow {
     :buckets => row.quantity * flower.bunches_per_bucket * per_bunch
   }
 
+  confirmed_bunches = match row.confirmation {
+    :rounded_down => ordered_stems / per_bunch
+    :rounded_up => ordered_stems.ceil_div(per_bunch)
+    :bunches(count) => count
+  }
+
   SheetRow {
     order: "a-{row.order}",
     buyer: buyers[row.order % 2],
@@ -122,7 +129,7 @@ fn DrawnSheets.sheet_row(self, row: DrawnRow, flower: Flower) -> SheetRow {
     quantity: if row.unit is :stems { ordered_stems } else { row.quantity },
     unit: row.unit.name,
     ordered_stems,
-    confirmed_stems: if is_confirmed { row.confirmed_bunches * per_bunch } else { none },
+    confirmed_stems: if is_confirmed { confirmed_bunches * per_bunch } else { none },
     is_upper_case: row.is_upper_case,
   }
 }
@@ -148,6 +155,16 @@ pub fn Sheets.stems_of(self, order: Str) -> Map<Text, Int> {
 
 pub fn Sheets.rows_for(self, order: Str, product: Str) -> List<SheetRow> {
   @rows.filter(row => row.is_for(order, product))
+}
+
+// Whether a product's rows are confirmed, and not only rounded.
+pub fn is_fixed(rows: [SheetRow]) -> Bool {
+  per_bunch = rows[0].flower.stems_per_bunch
+  is_only_rounded = rows.any(row => row.ordered_stems % per_bunch != 0)
+    and rows.all(
+      row => row.confirmed_stems is some(stems) and (stems - row.ordered_stems).abs() < per_bunch
+    )
+  rows[0].confirmed_stems is not none and not is_only_rounded
 }
 
 // Whether these stems are within the tolerance of what a product's rows ordered.

@@ -1,6 +1,6 @@
 // These tests run the real main on a simulated machine.
 import server/scenarios { CommandResult, run_command, start_command, write_file }
-import ./drawn_sheets { DrawnSheets, Sheets, is_tolerated }
+import ./drawn_sheets { DrawnSheets, Sheets, is_fixed, is_tolerated }
 import ./printed_list { PrintedBucket, PrintedLoad, PrintedShelf, numbers_in, read_list }
 import ./printed_plan { PrintedOrder, PrintedSuggestion, Table, read_plan }
 import ./products { Unit }
@@ -82,7 +82,7 @@ test "a confirmed change isn't followed by another that would pass the tolerance
 
 test "the tolerance isn't blamed when confirmed stems are in the way" with scenarios {
   // 400 stems would save a trolley, and are well within 20%.
-  with_orders("A,Meyer,Rose,90,405,stems,410", () => {
+  with_orders("A,Meyer,Rose,90,395,stems,410", () => {
     expect run_command("plan setup orders.csv").stdout.contains(
       "by taking off 1 bucket, within the 20% tolerance, without changing confirmed stems."
     )
@@ -180,6 +180,41 @@ test "confirmed rows may have ordered more stems than could be loaded" with scen
     expect run_command("plan setup orders.csv").stdout
       .contains("30 stems, outside the 20% tolerance of the 12,000,000,000,000,000,000 ordered.")
   })
+}
+
+const only_rounded: Str = embed "../test/only_rounded.plan"
+
+test "a product that is only rounded gets a suggestion, and a fixed one doesn't" with scenarios {
+  rows = """
+    C-1,Blumen Meyer,Rose Red Naomi,50,2790,stems,2780
+    C-2,Blumen Meyer,Rose Red Naomi,50,2790,stems,2760
+    C-3,Blumen Meyer,Rose Red Naomi,50,2780,stems,2780
+    """
+  expect_example("plan", rows, only_rounded)
+}
+
+const rounded_tolerance: Str = embed "../test/rounded_tolerance.plan"
+
+test "a suggestion is within the tolerance of what all the rows ordered" with scenarios {
+  rows = """
+    C-4,Fleurs Dupont,Rose Red Naomi,50,2850,stems,2840
+    C-5,Fleurs Dupont,Rose Red Naomi,50,1841,stems,1860
+    C-5,Fleurs Dupont,Rose Red Naomi,50,10,buckets,1000
+    """
+  expect_example("plan", rows, rounded_tolerance)
+}
+
+const checks: Str = embed "../test/checks.plan"
+
+test "the checks stand together, and cover a product that is only rounded" with scenarios {
+  rows = """
+    D-1,Blumen Meyer,Rose Red Naomi,50,1400,stems,2700
+    D-1,Blumen Meyer,Lily Siberia,90,40,bunches,360
+    D-1,Blumen Meyer,Rose Red Naomi,50,1400,stems,2700
+    D-1,Blumen Meyer,Rose Avalanche,60,90,bunches,80
+    D-2,Nordic Flora,Gerbera Kimsey,45,195,stems,200
+    """
+  expect_example("plan", rows, checks)
 }
 
 test "a sheet with no orders has an empty summary" with scenarios {
@@ -437,10 +472,7 @@ fn confirmed(suggestion: PrintedSuggestion, order: Str, sheets: Sheets) -> Sheet
     // Whoever confirms it is told how many rows share the stems, unless there's just one.
     rows = sheets.rows_for(order, product)
     expect numbers[3..] == [rows.size].filter(count => count > 1)
-    for row in rows {
-      expect row.confirmed_stems is none
-      expect change.abs() * 10_000 <= stems * row.tolerance_hundredths
-    }
+    expect not is_fixed(rows) and is_tolerated(suggested, rows)
 
     changed.confirm(order, product, suggested)
   }
@@ -490,26 +522,29 @@ test "a confirmed suggestion takes the trolleys and the deposit that it promised
   })
 }
 
-// The most buckets that can be moved on the terms that this line of the plan states.
-fn buckets_movable(dead_end: Str, order: Str, sheets: Sheets) -> Int {
-  var movable = 0
+// Whether the buckets that this line of the plan names can be moved, on the terms that it states.
+fn can_be_moved(dead_end: Str, order: Str, sheets: Sheets) -> Bool {
+  wanted = numbers_in(dead_end)[0]
+  sign = if dead_end.contains("taking off") { -1 } else { 1 }
+  var totals = Set.of([0])
   for product, stems in sheets.stems_of(order) {
-    row = sheets.rows.first_where(other => other.is_for(order, product)) else panic("it has a row")
-    if row.confirmed_stems is not none and dead_end.contains("confirmed stems") { continue }
+    rows = sheets.rows_for(order, product)
+    if is_fixed(rows) and dead_end.contains("confirmed stems") { continue }
 
-    per_bucket = row.flower.bunches_per_bucket
-    bunches = stems / row.flower.stems_per_bunch
-    leeway = bunches * row.tolerance_hundredths / 10_000
-    movable += if dead_end.contains("taking off") {
-      bunches.ceil_div(per_bucket) - max(bunches - leeway, 1).ceil_div(per_bucket)
-    } else if dead_end.contains("full bucket") {
-      leeway / per_bucket
-    } else {
-      (bunches + leeway).ceil_div(per_bucket) - bunches.ceil_div(per_bucket)
+    per_bunch = rows[0].flower.stems_per_bunch
+    per_bucket = rows[0].flower.bunches_per_bucket * per_bunch
+    step = if dead_end.contains("full bucket") { per_bucket } else { per_bunch }
+    earlier = totals.keys()
+    for steps in 1..=wanted * per_bucket / step {
+      after = stems + sign * steps * step
+      if after <= 0 or not is_tolerated(after, rows) { continue }
+      if sign < 0 and after % per_bucket != 0 { continue }  // Only whole buckets are taken off.
+      moved = (after.ceil_div(per_bucket) - stems.ceil_div(per_bucket)).abs()
+      totals.extend(earlier.map(total => total + moved))
     }
   }
 
-  movable
+  totals.has(wanted)
 }
 
 test "where the plan finds no way, there's none on the terms that it states" (drawn: DrawnSheets)
@@ -519,7 +554,10 @@ test "where the plan finds no way, there's none on the terms that it states" (dr
   scenarios.run(main, autostart: false, () => {
     for order in read_plan(output_of("plan", sheets)).orders {
       for dead_end in order.dead_ends {
-        expect buckets_movable(dead_end, order.id, sheets) < numbers_in(dead_end)[0]
+        expect not can_be_moved(dead_end, order.id, sheets)
+        expect dead_end.contains("without changing confirmed stems")
+          == sheets.stems_of(order.id)
+            .any((product, _) => is_fixed(sheets.rows_for(order.id, product)))
       }
     }
   })

@@ -1,7 +1,7 @@
 // Adds up the rows of a sheet into orders.
 import unicode
 import ./buyers { Buyer }
-import ./orders { Line, Order }
+import ./orders { Line, Order, furthest }
 import ./products { Product }
 import ./sheets { BadRow }
 
@@ -35,7 +35,7 @@ pub type OrderBook {
     @drafts.get(entry.key) is some(draft)
       and draft.buyer == entry.buyer
       and draft.lines.get(entry.line.product) is some(line)
-      and line.is_confirmed == entry.line.is_confirmed
+      and (line.confirmation is none) == (entry.line.confirmation is none)
   }
 
 spec fn bunches_in(drafts: Map<Text, Draft>, key: Text, product: Product) -> Int {
@@ -114,16 +114,19 @@ spec fn has_line_for(order: Order, entry: Entry) -> Bool {
   unicode.name_key(order.id) == entry.key
     and order.buyer == entry.buyer
     and any line in order.lines {
-      line.product == entry.line.product and line.is_confirmed == entry.line.is_confirmed
+      line.product == entry.line.product
+        and (line.confirmation is none) == (entry.line.confirmation is none)
     }
 }
 
 fn Draft.add(edit self, line: Line) {
   if edit @lines.get(line.product) is some(earlier) {
-    // A suggestion gives a line's total. Confirmed on just one row, it would be added to the
-    // others.
-    if earlier.is_confirmed != line.is_confirmed {
-      fail BadRow {
+    earlier.confirmation = match (earlier.confirmation, line.confirmation) {
+      (none, none) => none
+      (some(one), some(other)) => furthest(one, other)
+      // A suggestion gives a line's total. Confirmed on just one row, it would be added to the
+      // others.
+      else => fail BadRow {
         message: "{line.product.name()} is on several rows of order {@id}: confirm each row's share, or none",
       }
     }

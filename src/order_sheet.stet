@@ -2,7 +2,7 @@
 import unicode
 import ./buyers { Buyer }
 import ./order_book { Entry, OrderBook, max_stems, too_many_stems }
-import ./orders { Line, Order }
+import ./orders { Confirmation, Line, Order }
 import ./products { Count, Product, Unit }
 import ./setup { Setup }
 import ./sheets { BadRow, Row, each_row, handle_row }
@@ -55,7 +55,7 @@ fn read_line(row: Row, setup: Setup, buyer: Buyer) -> Line {
   claim if succeeds {
     read_product(row, setup) returns product
       and result.product == product
-      and result.is_confirmed == not row.is_blank("confirmed_stems")
+      and (result.confirmation is none) == row.is_blank("confirmed_stems")
   }
 
   // The line has the confirmed stems, or if that cell is blank, the quantity in its unit.
@@ -81,7 +81,8 @@ fn read_line(row: Row, setup: Setup, buyer: Buyer) -> Line {
       + split_bunch_advice(product, stems, ordered, buyer),
   }
 
-  Line { product, bunches, ordered_stems: ordered, is_confirmed }
+  confirmation = if is_confirmed { Confirmation.of(stems, ordered, product) } else { none }
+  Line { product, bunches, ordered_stems: ordered, confirmation }
 }
 
 fn read_product(row: Row, setup: Setup) -> Product {

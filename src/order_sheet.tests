@@ -45,6 +45,22 @@ test "a product's rows are confirmed together or not at all" {
     == "3: Rose 90 cm is on several rows of order A: confirm each row's share, or none"
 }
 
+// Whether roses in bunches of 10 are fixed by these rows, each a quantity and its confirmed stems.
+fn is_fixed_by(rows: [(Int, Int)]) -> Bool {
+  text = rows.map(((quantity, stems)) => "A,Meyer,Rose,90,{quantity},stems,{stems}\n").join("")
+  read_orders(orders_header + text, sample_setup())[0].lines[0].is_fixed()
+}
+
+test "a product is only rounded if a row splits a bunch, and every row is less than a bunch off" {
+  expect not is_fixed_by([(each(91, 99, 101, 109), 100)])
+  expect is_fixed_by([(each(89, 90, 100, 110, 111), 100)])
+
+  expect not is_fixed_by([(100, 100), (95, 100), (100, 100)])
+  expect not is_fixed_by([(95, 100), (95, each(90, 100))])
+  expect is_fixed_by([(100, 100), (100, 100)])
+  expect is_fixed_by([(95, 100), (100, 90), (95, 100)])
+}
+
 test "a split bunch is refused, with the choices that the buyer allows" {
   expect summary("A,Meyer,Rose,90,255,stems,")
     == "2: 255 stems of Rose 90 cm would split a bunch of 10: set confirmed_stems to 250 or 260"

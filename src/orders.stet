@@ -7,12 +7,19 @@ pub data Order { id: Text, buyer: Buyer, lines: List<Line> }
 // Only the stems that are loaded have a limit on their total, so this may not fit an Int.
 pub type OrderedStems = i128 where it >= 1
 
-// All of an order's bunches of one product. Once the buyer has confirmed a number, it's settled.
+// How confirmed stems compare with the quantity. Several rows count as the one that strays
+// furthest.
+pub type Confirmation =
+  | exact
+  | rounded  // less than a bunch from the quantity, which therefore splits a bunch
+  | changed  // a bunch or more from it
+
+// All of an order's bunches of one product.
 pub data Line {
   product: Product,
   bunches: Count,
   ordered_stems: OrderedStems,  // the quantities on its rows, whatever was confirmed
-  is_confirmed: Bool = false,
+  confirmation: Confirmation? = none,
   rows: Count = 1,  // the rows of the sheet that it adds up
 }
 
@@ -45,4 +52,19 @@ pub fn Line.buckets(self) -> Count {
   claim result == buckets_on_line(self)
 
   @bunches.ceil_div(@product.bunches_per_bucket)
+}
+
+// No suggestion changes a confirmed line, unless it's only rounded.
+pub fn Line.is_fixed(self) -> Bool { @confirmation is some(:exact | :changed) }
+
+pub fn Confirmation.of(stems: Count, ordered: Count, product: Product) -> Confirmation {
+  if stems == ordered { return :exact }
+  if (stems - ordered).abs() < product.stems_per_bunch { :rounded } else { :changed }
+}
+
+pub table furthest(one: Confirmation, other: Confirmation) -> Confirmation {
+  :changed | _        => :changed
+  _        | :changed => :changed
+  :exact   | :exact   => :exact
+  _        | _        => :rounded
 }

@@ -128,8 +128,8 @@ fn describe_advice(advice: Advice, order: Order, now: Containers, rates: Rates) 
   tolerance = tolerance_of(order.buyer)
   suggestion = advice.suggestion else {
     proviso = if advice.goal is :fill_shelf { " and on the same trolleys" } else { "" }
-    has_confirmed = order.lines.any(line => line.is_confirmed)
-    untried = if has_confirmed { ", without changing confirmed stems" } else { "" }
+    has_fixed = order.lines.any(line => line.is_fixed())
+    untried = if has_fixed { ", without changing confirmed stems" } else { "" }
     return "Found no way to {action}, within {tolerance}{proviso}{untried}.\n"
   }
 

@@ -19,6 +19,11 @@ pub fn flowers(length_cm: Count, bunches: Count) -> Line {
   Line { product, bunches, ordered_stems: bunches * 10 }
 }
 
+// The same line, confirmed only to round these stems.
+pub fn rounded(line: Line, ordered_stems: Count) -> Line {
+  Line { ..line, ordered_stems, confirmation: :rounded }
+}
+
 pub type Few = Int where 1 <= it <= 6
 pub type Decimeters = Int where 1 <= it <= 19
 pub type Bunches = Int where 1 <= it <= 60
