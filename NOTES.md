@@ -41,6 +41,8 @@ None.
   a bunch from its quantity. Any other confirmed product is *fixed*, even at exactly its quantity.
 - A suggestion may change a product that's only rounded, starting from its confirmed stems, but never
   a fixed one. The plan says "without changing confirmed stems" only if the order has a fixed product.
+- A product that rounding took outside the tolerance may stay there. If a suggestion changes it, that's
+  by enough whole buckets to bring it inside.
 - A tolerance is from 0 to 100%, and is never rounded up. Exactly on it is inside it. It applies to
   each product's ordered stems, up or down, and not to the order's total.
 - `confirmed_stems` may lie outside the tolerance, since the buyer agreed to that number. The plan

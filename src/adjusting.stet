@@ -1,7 +1,7 @@
 // Changes an order by a number of buckets, within its buyer's tolerance.
 import ./buyers { Buyer }
 import ./orders { Line, Order, buckets_ordered }
-import ./products { Count }
+import ./products { Count, Product }
 
 pub type Direction = fewer | more
 
@@ -15,6 +15,20 @@ data Candidate { at: Size, bunches: Count, is_part_filled: Bool }
 
 // A line that changes at all loses or gains this many buckets. It can't if `most` is below `least`.
 data Span { least: Count, most: Int }
+
+// For each line, the buckets that are taken off or added.
+type Moves = List<Int>
+
+// Of two ways to move as many buckets, the one with the lower rank is preferred. Counts of buckets
+// are negated, so that more of them rank lower.
+data Rank {
+  stems_first: i128,          // the stems, if they matter more than the heights
+  heights: List<(Int, Int)>,  // the buckets of each height, the preferred height first
+  stems: i128,
+  lines: List<Int>,  // the buckets of each line, so that the earlier line wins a tie
+}
+
+Rank is Ordered
 
 // Each line keeps its product, and a fixed line keeps its quantity. Any other that changes ends
 // within the buyer's percentage of its ordered stems.
@@ -69,18 +83,72 @@ pub fn adjust(
   claim if result is some(lines) { differs_by(order, lines, direction, buckets) }
 
   spans = order.lines.map(line => movable_buckets(line, order.buyer, direction))
+  choices = candidates(order.lines, spans, direction, preference)
+  moves = try jumps(spans, buckets, way => rank(way, order.lines, direction, preference))
+    .filter_map(start => top_up(start, buckets, choices, spans))
+    .min_by(way => rank(way, order.lines, direction, preference))
+  List.filled_by(moves.size, at => changed(order.lines[at], direction, moves[at]))
+}
 
-  // For each line, the buckets that have been taken off or added.
-  var moved = List.filled(order.lines.size, 0), wanted: Int = buckets
-  for candidate in candidates(order.lines, spans, direction, preference) {
-    spare = spans[candidate.at].most - moved[candidate.at]
+// The most buckets that one of the order's lines has to move at once, to move any at all.
+pub fn longest_jump(order: Order, direction: Direction) -> Count {
+  spans = order.lines.map(line => movable_buckets(line, order.buyer, direction))
+  spans.filter(span => span.least <= span.most).map(span => span.least).max() else 1
+}
+
+// Rounding on many rows can leave a line so far outside the tolerance that it has to jump back by
+// several buckets. Returns the best jumps for each number of buckets, from none up to this many.
+fn jumps(spans: [Span], buckets: Count, rank_of: fn(Moves) -> Rank) -> List<Moves> {
+  var best = Map<Int, Moves>()
+  best[0] = List.filled(spans.size, 0)
+  for at, span in spans {
+    if span.least == 1 { continue }
+    for earlier in best.values() {
+      total = earlier.sum()
+      for count in span.least..=min(span.most, buckets - total) {
+        var moves = copy earlier
+        moves[at] = count
+        if best.get(total + count) is some(other) and rank_of(other) <= rank_of(moves) { continue }
+        best[total + count] = moves
+      }
+    }
+  }
+
+  best.values()
+}
+
+// Moves the first of the choices, until this many buckets are moved. Returns none if they run out.
+fn top_up(take moves: Moves, buckets: Count, choices: [Candidate], spans: [Span]) -> Moves? {
+  var wanted = buckets - moves.sum()
+  for candidate in choices {
+    spare = spans[candidate.at].most - moves[candidate.at]
     count = min(spare, if candidate.is_part_filled { min(wanted, 1) } else { wanted })
-    moved[candidate.at] += count
+    moves[candidate.at] += count
     wanted -= count
   }
 
-  if wanted > 0 { return none }
-  List.filled_by(moved.size, at => changed(order.lines[at], direction, moved[at]))
+  if wanted > 0 { none } else { moves }
+}
+
+// Ranks whole changes as `candidates` ranks single buckets.
+fn rank(moves: Moves, lines: [Line], direction: Direction, preference: Preference) -> Rank {
+  var stems: i128 = 0, by_height = Map<Int, Int>()
+  for at, line in lines {
+    if moves[at] == 0 { continue }
+    stems += (changed(line, direction, moves[at]).stems() - line.stems()).abs()
+    by_height.get_or_insert(height_rank(line.product, direction), 0) -= moves[at]
+  }
+
+  Rank {
+    stems_first: if preference is :fewest_stems { stems } else { 0 },
+    heights: by_height.map((height, count) => (height, count)).sorted(),
+    stems,
+    lines: moves.map(count => -count),
+  }
+}
+
+fn height_rank(product: Product, direction: Direction) -> Int {
+  if direction is :fewer { -product.length_cm } else { product.length_cm }
 }
 
 fn movable_buckets(line: Line, buyer: Buyer, direction: Direction) -> Span {
@@ -143,7 +211,7 @@ fn candidates(
   found.sorted_by(candidate => {
     product = lines[candidate.at].product
     stems = candidate.bunches * product.stems_per_bunch
-    height = if direction is :fewer { -product.length_cm } else { product.length_cm }
+    height = height_rank(product, direction)
     match preference {
       :fewest_stems => (stems, height)
       :lowest_shelves => (height, stems)

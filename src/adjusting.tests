@@ -1,7 +1,8 @@
 import ./buyers { Percent }
 import ./orders { Confirmation }
-import ./products { Product }
-import ./samples { DrawnLine, Few, flowers, lines_of, order_of, rounded }
+import ./samples {
+  DrawnLine, Drift, Few, NarrowTolerance, flowers, lines_of, order_of, rounded, rounded_lines_of,
+}
 
 fn bunches_after(
   order: Order,
@@ -50,6 +51,20 @@ test "a line that was rounded out of the tolerance may stay as it is" {
 
 test "a line that was rounded down may gain a bucket that's larger than itself" {
   expect bunches_after(order_of(100, [rounded(flowers(50, 4), 45)]), :more, 1) == "[9]"
+}
+
+test "a line that's several buckets outside the tolerance moves all of them, or none" {
+  // Only 500 or 450 stems are within 10% of 480.
+  order = order_of(10, [rounded(flowers(50, 56), 480), flowers(90, 50)])
+  expect [1, 2, 3, 4, 5].map(buckets => bunches_after(order, :fewer, buckets)).join(" ")
+    == "[56, 45] [50, 50] [50, 45] [45, 45] refused"
+}
+
+test "a smaller jump is passed over if only a larger one moves the right number of buckets" {
+  order = order_of(1, [rounded(flowers(50, 40), 501), rounded(flowers(90, 35), 501)])
+  expect bunches_after(order, :more, 3, each(Preference.all)) == "[40, 50]"
+  expect bunches_after(order, :more, 4, each(Preference.all)) == "refused"
+  expect bunches_after(order, :more, 5, each(Preference.all)) == "[50, 50]"
 }
 
 test "no line gains more stems than can be counted" {
@@ -116,4 +131,58 @@ test "a change is found if there is one, and moves the fewest stems" (
     == ordered.sum(line => bucket_count(line, line.bunches)) + wanted
   stems = (lines.sum(line => line.stems()) - ordered.sum(line => line.stems())).abs()
   if preference is :fewest_stems { expect least == stems }
+}
+
+// The bunches that a line may have once it has lost or gained 0, 1, 2 or more buckets.
+fn allowed_steps(line: Line, tolerance: Percent, direction: Direction, buckets: Int) -> List<Int> {
+  per_bucket = line.product.bunches_per_bucket
+  var bunches: Int = line.bunches, allowed: List<Int> = [line.bunches]
+  for _ in 0..buckets {
+    bunches += if direction is :more { per_bucket } else { -((bunches - 1) % per_bucket + 1) }
+    if bunches == 0 { break }
+    difference = bunches * line.product.stems_per_bunch - line.ordered_stems
+    if difference.abs() * 10_000 <= line.ordered_stems * tolerance.units { allowed.push(bunches) }
+  }
+
+  allowed
+}
+
+// The stems that a change moves, and the length of each bucket, lowest shelves first.
+data Tried { bunches: List<Int> = [], stems: Int = 0, lengths: List<Int> = [] }
+
+fn every_change(order: Order, direction: Direction, buckets: Int) -> List<Tried> {
+  var changes: List<Tried> = [Tried {}]
+  for line in order.lines {
+    length = line.product.length_cm * if direction is :fewer { -1 } else { 1 }
+    steps = allowed_steps(line, order.buyer.tolerance, direction, buckets)
+    changes = changes.flat_map(earlier => steps.map(bunches => {
+      moved = (bucket_count(line, bunches) - bucket_count(line, line.bunches)).abs()
+      Tried {
+        bunches: earlier.bunches + [bunches],
+        stems: earlier.stems + (bunches - line.bunches).abs() * line.product.stems_per_bunch,
+        lengths: (earlier.lengths + List.filled(moved, length)).sorted(),
+      }
+    }))
+  }
+
+  changes.filter(change => change.lengths.size == buckets)
+}
+
+test "with rounded lines, a change is found if there is one, and is the preferred one" (
+  drawn: [(DrawnLine, Drift); 4],
+  tolerance: NarrowTolerance,
+) {
+  order = order_of(tolerance, rounded_lines_of(drawn))
+  for direction in Direction.all {
+    for buckets in 1..=6 {
+      // Reversed, the changes to the earlier lines come first, and win a tie.
+      changes = every_change(order, direction, buckets).reversed()
+      fewest = changes.min_by(change => (change.stems, change.lengths))
+      lowest = changes.min_by(change => (change.lengths, change.stems))
+      expect bunches_after(order, direction, buckets, :fewest_stems)
+        == (fewest.map(change => "{change.bunches}") else "refused")
+      expect bunches_after(order, direction, buckets, :lowest_shelves)
+        == (lowest.map(change => "{change.bunches}") else "refused")
+    }
+  }
 }

@@ -49,6 +49,22 @@ pub fn lines_of(drawn: [DrawnLine]) -> List<Line> {
   })
 }
 
+// How far rounding, perhaps on many rows, took a line from its ordered stems.
+pub type Drift = Int where -40 <= it <= 40
+
+pub fn rounded_lines_of(drawn: [(DrawnLine, Drift)]) -> List<Line> {
+  var lines = lines_of(drawn.map(((line, _)) => line))
+  for at, (_, drift) in drawn {
+    if drift != 0 and drift < lines[at].stems() {
+      lines[at] = rounded(lines[at], lines[at].stems() - drift)
+    }
+  }
+
+  lines
+}
+
+pub type NarrowTolerance = Percent where it <= 15
+
 pub type Centimeters = Int where 1 <= it <= 60
 pub type SpareHeight = Int where 0 <= it <= 400
 

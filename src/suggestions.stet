@@ -1,5 +1,5 @@
 // Decides which changes to an order are worth suggesting.
-import ./adjusting { Direction, Preference, adjust, differs_by, is_within_tolerance }
+import ./adjusting { Direction, Preference, adjust, differs_by, is_within_tolerance, longest_jump }
 import ./equipment { Equipment }
 import ./loading { Load, shelves_for, shelves_on }
 import ./orders { Line, Order, buckets_ordered }
@@ -114,8 +114,8 @@ fn pursue_trolley(order: Order, load: Load, equipment: Equipment) -> Advice? {
   max_trolleys = load.trolley_count() - 1
   if max_trolleys == 0 { return none }
 
-  for buckets in lowering_counts(order.lines, equipment) {
-    lines = adjust(order, :fewer, buckets, :lowest_shelves) else break
+  for buckets in counts_to_try(order, equipment) {
+    lines = adjust(order, :fewer, buckets, :lowest_shelves) else continue
     if Load(lines, equipment).trolley_count() <= max_trolleys {
       return pursue(:drop_trolley, buckets, order, equipment, max_trolleys)
     }
@@ -125,7 +125,22 @@ fn pursue_trolley(order: Order, load: Load, equipment: Equipment) -> Advice? {
   pursue(:drop_trolley, equipment.buckets_per_shelf, order, equipment, max_trolleys)
 }
 
-// Returns the numbers of buckets whose removal may lower a shelf or empty it, smallest first. That
+// A line that has to lose several buckets at once may overshoot a count that lowers a shelf.
+fn counts_to_try(order: Order, equipment: Equipment) -> List<Count> {
+  claim every count in result { count <= equipment.buckets_per_shelf }
+
+  max_extra = longest_jump(order, :fewer) - 1
+  var counts = List<Count>()
+  for count in lowering_counts(order.lines, equipment) {
+    for extra in 0..=min(max_extra, equipment.buckets_per_shelf - count) {
+      counts.push_unique(count + extra)
+    }
+  }
+
+  counts.sorted()
+}
+
+// Returns the numbers of buckets whose removal may lower a shelf or empty it. That
 // happens when all the flowers of some length and above come to fill a whole number of shelves.
 fn lowering_counts(lines: [Line], equipment: Equipment) -> List<Count> {
   claim every count in result { count <= equipment.buckets_per_shelf }
@@ -141,7 +156,7 @@ fn lowering_counts(lines: [Line], equipment: Equipment) -> List<Count> {
     counts.push_unique((tall_buckets - 1).floor_mod(equipment.buckets_per_shelf) + 1)
   }
 
-  counts.sorted()
+  counts
 }
 
 fn ends_with_lone_full_shelf(load: Load, equipment: Equipment) -> Bool {

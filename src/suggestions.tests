@@ -1,5 +1,8 @@
 import ./buyers { Percent }
-import ./samples { DrawnEquipment, DrawnLine, flowers, lines_of, order_of, small_trolley }
+import ./samples {
+  DrawnEquipment, DrawnLine, Drift, NarrowTolerance, flowers, lines_of, order_of, rounded,
+  rounded_lines_of, small_trolley,
+}
 
 // Each goal, with the bunches that are suggested for each line and the trolleys that they take.
 fn advice_for(tolerance: Percent, lines: [Line]) -> Text {
@@ -46,6 +49,12 @@ test "a trolley is saved by taking off more than the loose buckets" {
   // The loose bucket is a short one, and the shelf before it is high for the sake of two tall ones.
   expect advice_for(25, [flowers(100, 26), flowers(40, 15)])
     == "drop_shelf: [25, 15] on 2, drop_trolley: [20, 15] on 1, fill_shelf: no way"
+}
+
+test "a trolley is saved by a rounded line that has to lose more than the loose bucket" {
+  // Without the loose bucket, 400 stems would still be more than 5% above the 360 ordered.
+  expect advice_for(5, [rounded(flowers(90, 41), 360)])
+    == "drop_shelf: no way, drop_trolley: [35] on 1, fill_shelf: no way"
 }
 
 test "a larger change is chosen if it saves a trolley" {
@@ -144,4 +153,23 @@ test "no trolley leaves unremarked that a few of the tallest buckets would save"
       and advice.suggestion is some(suggestion)
       and suggestion.load.trolley_count() < before
   )
+}
+
+test "with rounded lines, no number of the tallest buckets that would save a trolley is skipped" (
+  drawn: [(DrawnLine, Drift); 2],
+  tolerance: NarrowTolerance,
+  drawn_equipment: DrawnEquipment,
+) {
+  order = order_of(tolerance, rounded_lines_of(drawn))
+  equipment = drawn_equipment.for_lines(order.lines)
+  before = Load(order.lines, equipment).trolley_count()
+  saving = advise(order, equipment).filter(
+    advice => advice.suggestion is some(suggestion) and suggestion.load.trolley_count() < before
+  )
+  for buckets in 1..=equipment.buckets_per_shelf {
+    lines = adjust(order, :fewer, buckets, :lowest_shelves) else continue
+    if Load(lines, equipment).trolley_count() < before {
+      expect saving.any(advice => advice.buckets <= buckets)
+    }
+  }
 }
