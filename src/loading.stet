@@ -7,8 +7,9 @@ import ./packing {
   Cargo, Lot, Measure, amount_in, amount_packed, comes_before, is_first_fit, is_occupied,
   is_packed_tallest_first, is_tallest_first, pack, room_for,
 }
+import ./placing { needs_trolleys }
 import ./products { Count, Product }
-import ./stacking { stack }
+import ./stacking { heights_of, stack, unrolled }
 
 // A bucket names one product and counts whole bunches, so it can't mix varieties or split a bunch.
 pub type Bucket { pub readonly product: Product, pub readonly bunches: Count }
@@ -124,6 +125,12 @@ pub fn Load.new(lines: [Line], equipment: Equipment) -> Load {
 
   // No shelf would have fitted on an earlier trolley.
   claim is_first_fit(result.trolleys, equipment.trolley_height_cm)
+
+  // There's no way to stack up to 24 shelves on fewer trolleys.
+  claim if result.amount(:shelves) <= 24 {
+    heights = heights_of(unrolled(fill_shelves(fill_buckets(lines), equipment)))
+    needs_trolleys(heights, equipment.trolley_height_cm, result.trolleys_used())
+  }
 
   shelves = fill_shelves(fill_buckets(lines), equipment)
   proof fewest_shelves(shelves, equipment)
