@@ -1,6 +1,8 @@
 // Changes an order by a number of buckets, within its buyer's tolerance.
+part adjusting_proofs
+
 import ./buyers { Buyer }
-import ./orders { Line, Order, buckets_ordered }
+import ./orders { Line, Order, buckets_on_line, buckets_ordered }
 import ./products { Count, Product }
 
 pub type Direction = fewer | more
@@ -38,11 +40,14 @@ pub spec fn is_within_tolerance(order: Order, lines: [Line]) -> Bool {
 }
 
 spec fn is_allowed(before: Line, after: Line, buyer: Buyer) -> Bool {
-  difference = after.bunches * after.product.stems_per_bunch - before.ordered_stems
   after.product == before.product
-    and (after.bunches == before.bunches
-      or (before.confirmation is none | some(:rounded)
-        and difference.abs() * 10_000 <= before.ordered_stems * buyer.tolerance.units))
+    and (after.bunches == before.bunches or may_change_to(after.bunches, before, buyer))
+}
+
+spec fn may_change_to(bunches: Int, line: Line, buyer: Buyer) -> Bool {
+  difference = bunches * line.product.stems_per_bunch - line.ordered_stems
+  line.confirmation is none | some(:rounded)
+    and difference.abs() * 10_000 <= line.ordered_stems * buyer.tolerance.units
 }
 
 // The lines take exactly this many buckets fewer or more than the order's, and each has only lost
@@ -87,7 +92,24 @@ pub fn adjust(
   moves = try jumps(spans, buckets, way => rank(way, order.lines, direction, preference))
     .filter_map(start => top_up(start, buckets, choices, spans))
     .min_by(way => rank(way, order.lines, direction, preference))
-  List.filled_by(moves.size, at => changed(order.lines[at], direction, moves[at]))
+  prove keeps_to(moves, spans) and moves.sum() == buckets
+
+  lines = List.filled_by(moves.size, at => changed(order.lines[at], direction, moves[at]))
+  prove every at in 0..lines.size {
+    buckets_on_line(lines[at]) - buckets_on_line(order.lines[at]) == signed(direction, moves[at])
+      and is_whole_buckets(
+        order.lines[at],
+        direction,
+        signed(direction, lines[at].bunches - order.lines[at].bunches),
+      )
+  } by {
+    line_changes_by(order.lines[at], lines[at], direction, moves[at])
+  }
+
+  proof changes_add_up(order.lines, lines, direction, moves)
+  prove every at in 0..lines.size { is_allowed(order.lines[at], lines[at], order.buyer) }
+  prove differs_by(order, lines, direction, buckets)
+  lines
 }
 
 // The most buckets that one of the order's lines has to move at once, to move any at all.
@@ -99,15 +121,24 @@ pub fn longest_jump(order: Order, direction: Direction) -> Count {
 // Rounding on many rows can leave a line so far outside the tolerance that it has to jump back by
 // several buckets. Returns the best jumps for each number of buckets, from none up to this many.
 fn jumps(spans: [Span], buckets: Count, rank_of: fn(Moves) -> Rank) -> List<Moves> {
+  claim every moves in result { keeps_to(moves, spans) and moves.sum() <= buckets }
+
   var best = Map<Int, Moves>()
   best[0] = List.filled(spans.size, 0)
   for at, span in spans {
+    invariant every _, way in best { keeps_to(way, spans) and way.sum() <= buckets }
+
     if span.least == 1 { continue }
     for earlier in best.values() {
+      invariant every _, way in best { keeps_to(way, spans) and way.sum() <= buckets }
+
       total = earlier.sum()
       for count in span.least..=min(span.most, buckets - total) {
+        invariant every _, way in best { keeps_to(way, spans) and way.sum() <= buckets }
+
         var moves = copy earlier
         moves[at] = count
+        prove keeps_to(moves, spans) and moves.sum() <= buckets
         if best.get(total + count) is some(other) and rank_of(other) <= rank_of(moves) { continue }
         best[total + count] = moves
       }
@@ -119,8 +150,17 @@ fn jumps(spans: [Span], buckets: Count, rank_of: fn(Moves) -> Rank) -> List<Move
 
 // Moves the first of the choices, until this many buckets are moved. Returns none if they run out.
 fn top_up(take moves: Moves, buckets: Count, choices: [Candidate], spans: [Span]) -> Moves? {
+  spec starts_well = keeps_to(old moves, spans)
+    and (old moves).sum() <= buckets
+    and every candidate in choices { moves_singly(candidate, spans) }
+  claim if starts_well and result is some(all) { keeps_to(all, spans) and all.sum() == buckets }
+
   var wanted = buckets - moves.sum()
   for candidate in choices {
+    invariant if starts_well {
+      wanted >= 0 and keeps_to(moves, spans) and moves.sum() + wanted == buckets
+    }
+
     spare = spans[candidate.at].most - moves[candidate.at]
     count = min(spare, if candidate.is_part_filled { min(wanted, 1) } else { wanted })
     moves[candidate.at] += count
@@ -152,6 +192,10 @@ fn height_rank(product: Product, direction: Direction) -> Int {
 }
 
 fn movable_buckets(line: Line, buyer: Buyer, direction: Direction) -> Span {
+  claim every buckets in result.least..=result.most {
+    may_change_to(bunches_after_moving(line, direction, buckets), line, buyer)
+  }
+
   if line.is_fixed() { return Span { least: 1, most: 0 } }
 
   (lowest, highest) = tolerated_bunches(line, buyer)
@@ -171,6 +215,9 @@ fn movable_buckets(line: Line, buyer: Buyer, direction: Direction) -> Span {
 // Returns the fewest and the most bunches that a line may be changed to. Even a tolerance of 100%
 // doesn't cancel it, or give it more stems than can be counted.
 fn tolerated_bunches(line: Line, buyer: Buyer) -> (Int, Int) {
+  claim line.is_fixed()
+    or every bunches in result.0..=result.1 { may_change_to(bunches, line, buyer) }
+
   leeway = buyer.leeway(line.ordered_stems)
   fewest_stems = Int(max(line.ordered_stems - leeway, 1))
   most_stems = Int(min(line.ordered_stems + leeway, Int.max_value()))
@@ -179,6 +226,9 @@ fn tolerated_bunches(line: Line, buyer: Buyer) -> (Int, Int) {
 
 // The part-filled bucket is the first to be taken off.
 fn changed(line: Line, direction: Direction, buckets: Int) -> Line {
+  claim result.product == line.product
+  claim result.bunches == bunches_after_moving(line, direction, buckets)
+
   if buckets == 0 { return line }
   per_bucket = line.product.bunches_per_bucket
   match direction {
@@ -195,6 +245,8 @@ fn candidates(
   direction: Direction,
   preference: Preference,
 ) -> List<Candidate> {
+  claim every candidate in result { moves_singly(candidate, spans) }
+
   var found = List<Candidate>()
   for at, line in lines {
     if spans[at].least > 1 or spans[at].most < 1 { continue }

@@ -1,0 +1,36 @@
+// Shows that moves within their spans are tolerated, and add up to the buckets that were asked for.
+part of adjusting
+
+spec fn keeps_to(moves: [Int], spans: [Span]) -> Bool {
+  moves.size == spans.size and every at in 0..moves.size {
+    moves[at] == 0 or spans[at].least <= moves[at] <= spans[at].most
+  }
+}
+
+spec fn moves_singly(candidate: Candidate, spans: [Span]) -> Bool {
+  spans.get(candidate.at) is some(span) and span.least == 1 and span.most >= 1
+}
+
+spec fn bunches_after_moving(line: Line, direction: Direction, buckets: Int) -> Int {
+  if buckets == 0 { return line.bunches }
+  match direction {
+    :fewer => (buckets_on_line(line) - buckets) * line.product.bunches_per_bucket
+    :more => line.bunches + buckets * line.product.bunches_per_bucket
+  }
+}
+
+proof fn line_changes_by(before: Line, after: Line, direction: Direction, buckets: Int) {
+  require buckets >= 0, after.product == before.product
+  require after.bunches == bunches_after_moving(before, direction, buckets)
+  claim buckets_on_line(after) - buckets_on_line(before) == signed(direction, buckets)
+  claim is_whole_buckets(before, direction, signed(direction, after.bunches - before.bunches))
+}
+
+proof fn changes_add_up(ordered: [Line], lines: [Line], direction: Direction, moved: [Int]) {
+  require lines.size == ordered.size, moved.size == ordered.size
+  require every at in 0..lines.size {
+    buckets_on_line(lines[at]) - buckets_on_line(ordered[at]) == signed(direction, moved[at])
+  }
+
+  claim buckets_ordered(lines) - buckets_ordered(ordered) == signed(direction, moved.sum())
+}
