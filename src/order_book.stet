@@ -1,7 +1,7 @@
 // Adds up the rows of a sheet into orders.
 import unicode
 import ./buyers { Buyer }
-import ./orders { Line, Order, furthest }
+import ./orders { Confirmation, Line, Order, furthest }
 import ./products { Product }
 import ./sheets { BadRow }
 
@@ -31,6 +31,9 @@ pub type OrderBook {
       bunches_in(@drafts, key, product) == bunches_entered(@entries, key, product)
     }
   }
+  claim every key, draft in @drafts {
+    every _, line in draft.lines { keeps_what_was_ordered(line, key, @entries) }
+  }
   claim every entry in @entries {
     @drafts.get(entry.key) is some(draft)
       and draft.buyer == entry.buyer
@@ -52,6 +55,20 @@ spec fn bunches_entered(entries: [Entry], key: Text, product: Product) -> Int {
   } else {
     0
   })
+}
+
+// The line has the ordered stems of all its rows. It's only rounded if one of them is, and none is
+// changed.
+spec fn keeps_what_was_ordered(line: Line, key: Text, entries: [Entry]) -> Bool {
+  rows = entries.filter(entry => entry.key == key and entry.line.product == line.product)
+  line.ordered_stems == rows.sum(row => row.line.ordered_stems)
+    and (line.confirmation is some(:changed)) == has_row(:changed, rows)
+    and (line.confirmation is some(:rounded))
+      == (has_row(:rounded, rows) and not has_row(:changed, rows))
+}
+
+spec fn has_row(confirmation: Confirmation, rows: [Entry]) -> Bool {
+  rows.count(row => row.line.confirmation == confirmation) > 0
 }
 
 pub fn Entry.new(take id: Text, take buyer: Buyer, take line: Line) -> Entry {
@@ -84,6 +101,12 @@ pub fn OrderBook.orders(self) -> List<Order> {
   claim every order in result {
     every line in order.lines {
       line.bunches == bunches_entered(@entries, unicode.name_key(order.id), line.product)
+    }
+  }
+
+  claim every order in result {
+    every line in order.lines {
+      keeps_what_was_ordered(line, unicode.name_key(order.id), @entries)
     }
   }
 

@@ -70,6 +70,22 @@ fn read_line(row: Row, setup: Setup, buyer: Buyer) -> Line {
     }
   }
 
+  // Its ordered stems are the quantity, whatever is confirmed.
+  claim if succeeds {
+    read_unit(row) returns unit and any quantity: Count {
+      row.says("quantity", quantity)
+        and result.ordered_stems == quantity * result.product.stems_per(unit)
+    }
+  }
+
+  // It's rounded if the quantity splits a bunch, and less than a bunch from it is confirmed.
+  claim if succeeds and result.confirmation is some(confirmation) {
+    per_bunch = result.product.stems_per_bunch
+    is_near = (result.bunches * per_bunch - result.ordered_stems).abs() < per_bunch
+    (confirmation is :changed) == (not is_near)
+      and (confirmation is :rounded) == (is_near and result.ordered_stems % per_bunch != 0)
+  }
+
   product = read_product(row, setup)
   ordered = product.stems_in(row.count("quantity"), read_unit(row)) else fail too_many_stems()
   is_confirmed = not row.text("confirmed_stems").is_empty()
