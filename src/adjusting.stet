@@ -108,7 +108,6 @@ pub fn adjust(
 
   proof changes_add_up(order.lines, lines, direction, moves)
   prove every at in 0..lines.size { is_allowed(order.lines[at], lines[at], order.buyer) }
-  prove differs_by(order, lines, direction, buckets)
   lines
 }
 

@@ -103,13 +103,10 @@ pub fn place_on_fewest(heights: [Count], capacity: Count, to_beat: Int) -> Placi
     invariant needs_trolleys(heights, capacity, trolleys)
 
     rooms: List<Int> = List.filled(trolleys, capacity)
-    prove identical(rooms, empty_trolleys(trolleys, capacity))
     if not may_fit(heights, rooms) { continue }  // This spares most orders the search.
 
     var search = Search { heights, capacity, totals: totals_from_each(heights, capacity) }
     if search.fits(0, rooms) {
-      prove trolleys == 0
-        or identical(rooms[..trolleys - 1], empty_trolleys(trolleys - 1, capacity))
       return Placing { trolleys, places: search.earliest_places(rooms) }
     }
   }
@@ -124,8 +121,10 @@ fn Search.earliest_places(edit self, take rooms: List<Int>) -> List<Size> {
 
   var places = List<Size>()
   for shelf in 0..@heights.size {
-    invariant @heights == old @heights and @capacity == old @capacity
     invariant places.size == shelf and rooms.size == old rooms.size and are_rooms(rooms, @capacity)
+
+    // No shelf so far could move to an earlier trolley and still let the rest fit. Once there's no
+    // rest, that says that none would have fitted earlier.
     invariant is_under_way(places, @heights, @capacity, rooms)
 
     at = @earliest_place(shelf, rooms) else panic("each shelf left room for the rest")
@@ -146,9 +145,6 @@ fn Search.earliest_place(edit self, shelf: Size, rooms: [Int]) -> Size? {
   claim every at in 0..(result else rooms.size) { not can_start_on(at, @heights[shelf..], rooms) }
 
   for at, room in rooms {
-    invariant @heights == old @heights and @capacity == old @capacity
-    invariant every earlier in 0..at { not can_start_on(earlier, @heights[shelf..], rooms) }
-
     if room < @heights[shelf] { continue }
     var left = copy rooms
     left[at] -= @heights[shelf]
@@ -177,9 +173,7 @@ fn Search.fits(edit self, first: Size, rooms: [Int]) -> Bool {
 
   prove can_stack(@heights[first..], usable) == can_stack(@heights[first..], rooms) by {
     best_fill_is_enough(@heights[first..], rooms, trimmed)
-    best_fill_is_enough(@heights[first..], trimmed, rooms)
     order_is_ignored(@heights[first..], trimmed, usable)
-    order_is_ignored(@heights[first..], usable, trimmed)
   }
 
   if @known.get((first, usable)) is some(answer) { return answer }
@@ -195,13 +189,11 @@ fn totals_from_each(heights: [Count], capacity: Count) -> List<List<Int>> {
 
   var totals: List<List<Int>> = List.filled(heights.size + 1, [0])
   for at in reverse 0..heights.size {
-    invariant totals.size == heights.size + 1
     invariant every first in at..=heights.size {
       are_totals_of(totals[first], heights[first..], capacity)
     }
 
     totals[at] = totals_with(heights[at], totals[at + 1], capacity)
-    prove are_totals_of(totals[at], heights[at..], capacity)
   }
 
   totals
@@ -258,9 +250,7 @@ fn most_shelves(heights: [Count], room: Int) -> Size {
   claim result == lowest_that_fit(heights, room)
 
   var left = room, count = 0
-  for at, height in reverse heights {
-    invariant count + lowest_that_fit(heights[..at], left) == lowest_that_fit(heights, room)
-
+  for height in reverse heights {
     if height > left { break }
     left -= height
     count += 1

@@ -14,8 +14,6 @@ proof fn order_is_ignored(heights: [Count], rooms: [Int], others: [Int]) {
     if can_start_on(at, heights, rooms) { can_stack(heights, others) }
   } by {
     spec other = others.find_where(room => room == rooms[at]) else 0
-    prove other < others.size and others[other] == rooms[at]
-    prove is_permutation(loaded(rooms, at, heights[0]), loaded(others, other, heights[0]))
     order_is_ignored(heights[1..], loaded(rooms, at, heights[0]), loaded(others, other, heights[0]))
   }
 }
@@ -43,6 +41,7 @@ proof fn best_fill_is_enough(heights: [Count], rooms: [Int], others: [Int]) {
   }
 }
 
+// The totals are in order, and include the best fill of every room.
 spec fn are_totals_of(totals: [Int], heights: [Count], capacity: Int) -> Bool {
   (every later in 0..totals.size {
     totals[later] >= 0 and every earlier in 0..later { totals[earlier] <= totals[later] }
@@ -72,6 +71,7 @@ proof fn first_shelf_takes_a_place(heights: [Count], room: Int) {
   }
 }
 
+// No trolley takes more shelves than it could of the lowest ones.
 proof fn needs_places(heights: [Count], rooms: [Int]) {
   require is_highest_first(heights)
   claim if can_stack(heights, rooms) {
@@ -100,14 +100,6 @@ proof fn fewer_places_are_left(heights: [Count], rooms: [Int], at: Int) {
   } by {
     first_shelf_takes_a_place(heights, room)
   }
-
-  sum_le(
-    rooms.without(at),
-    room => lowest_that_fit(heights[1..], room),
-    room => lowest_that_fit(heights, room),
-  )
-  sum_without(rooms, at, room => lowest_that_fit(heights[1..], room))
-  sum_without(rooms, at, room => lowest_that_fit(heights, room))
 }
 
 proof fn needs_height(heights: [Count], rooms: [Int]) {
@@ -173,22 +165,10 @@ spec fn none_can_move(places: [Size], heights: [Count], rooms: [Int]) -> Bool {
   }
 }
 
-proof fn could_have_moved(height: Int, from: Int, to: Int, rest: [Count], rooms: [Int], at: Int) {
+// A move that was impossible stays so when the next shelf is placed.
+proof fn still_cannot_move(height: Int, from: Int, to: Int, rest: [Count], rooms: [Int], at: Int) {
   require height >= 0, can_start_on(at, rest, rooms), not can_move(height, from, to, rest, rooms)
   claim not can_move(height, from, to, rest[1..], loaded(rooms, at, rest[0]))
-
-  if not (0 <= to < from < rooms.size) { return }
-  moved = loaded(loaded(rooms, from, -height), to, height)
-  prove identical(
-    loaded(moved, at, rest[0]),
-    loaded(loaded(loaded(rooms, at, rest[0]), from, -height), to, height),
-  )
-  prove if can_start_on(at, rest, moved) { can_stack(rest, moved) }
-}
-
-proof fn height_shows_use(trolley: Size, places: [Size], heights: [Count]) {
-  require places.size <= heights.size
-  claim places.has(trolley) or height_on(trolley, places, heights) == 0
 }
 
 proof fn equal_rooms_serve_alike(heights: [Count], rooms: [Int], at: Int, other: Int) {
@@ -206,8 +186,6 @@ proof fn stays_in_order(places: [Size], heights: [Count], capacity: Int, rooms: 
   claim starts_in_order(places + [at])
 
   prove every earlier in 0..at { places.has(earlier) } by {
-    height_shows_use(earlier, places, heights)
-    height_shows_use(at, places, heights)
     equal_rooms_serve_alike(heights[places.size..], rooms, at, earlier)
   }
 }
@@ -220,38 +198,19 @@ proof fn stays_under_way(places: [Size], heights: [Count], capacity: Int, rooms:
 
   rest = heights[places.size..]
   left = loaded(rooms, at, rest[0])
-  last = rooms.size - 1
-  prove leaves_rooms(places + [at], heights, capacity, left)
   stays_in_order(places, heights, capacity, rooms, at)
-  prove needs_last_trolley(places + [at], heights, left) by {
-    prove at == last or identical(left[..last], loaded(rooms[..last], at, rest[0]))
-  }
 
   prove every shelf in 0..places.size {
     every to in 0..places[shelf] {
       not can_move(heights[shelf], places[shelf], to, rest[1..], left)
     }
   } by {
-    could_have_moved(heights[shelf], places[shelf], to, rest, rooms, at)
+    still_cannot_move(heights[shelf], places[shelf], to, rest, rooms, at)
   }
-
-  prove every to in 0..at { not can_move(rest[0], at, to, rest[1..], left) } by {
-    prove identical(loaded(left, at, -rest[0]), rooms)
-    prove not can_start_on(to, rest, rooms)
-  }
-
-  prove none_can_move(places + [at], heights, left)
 }
 
 proof fn ends_sound(places: [Size], heights: [Count], capacity: Int, rooms: [Int], trolleys: Size) {
   require places.size == heights.size, rooms.size == trolleys, are_rooms(rooms, capacity)
   require is_under_way(places, heights, capacity, rooms)
   claim is_sound(places, heights, capacity, trolleys)
-
-  prove every trolley in 0..trolleys { places.has(trolley) }
-  prove every shelf in 0..places.size {
-    every to in 0..places[shelf] { height_on(to, places, heights) + heights[shelf] > capacity }
-  } by {
-    prove not can_move(heights[shelf], places[shelf], to, heights[places.size..], rooms)
-  }
 }

@@ -86,8 +86,6 @@ fn placed_on(trolley: Size, shelves: [Shelf], places: [Size]) -> List<Shelf> {
 
   var placed = List<Shelf>()
   for at, shelf in shelves {
-    invariant identical(placed, shelves_placed(trolley, shelves, places[..at]))
-
     if places[at] == trolley { placed.push(shelf) }
   }
 

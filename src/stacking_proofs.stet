@@ -37,7 +37,6 @@ proof fn runs_keep_order<T: Copy + Owned>(lots: [Lot<T>], items: [T], earlier: I
 
   find_run(lots, earlier)
   find_run(lots, later)
-  if earlier < later { find_run(lots[..later], earlier) }
 }
 
 spec fn shelves_placed(trolley: Int, shelves: [Shelf], places: [Size]) -> [Shelf] {

@@ -72,6 +72,13 @@ pub fn advise(order: Order, equipment: Equipment) -> List<Advice> {
     found.push(advice)
   }
 
+  // Taking the goals that drop something first makes the proof of `is_reached` quick.
+  prove every advice in found {
+    if advice.suggestion is some(suggestion) {
+      is_reached(advice.goal, load, suggestion.load, equipment)
+    }
+  }
+
   if loose > 0 {
     found.push(
       pursue(
@@ -111,6 +118,12 @@ proof fn shelves_after_change(buckets: Int, equipment: Equipment) {
 // Looks for the fewest buckets, up to a shelf's worth, that save a trolley. Finding none is only
 // worth reporting if a full shelf has a trolley to itself.
 fn pursue_trolley(order: Order, load: Load, equipment: Equipment) -> Advice? {
+  claim if result is some(advice) {
+    advice.buckets <= equipment.buckets_per_shelf
+      and advice
+        == pursue(:drop_trolley, advice.buckets, order, equipment, load.trolley_count() - 1)
+  }
+
   max_trolleys = load.trolley_count() - 1
   if max_trolleys == 0 { return none }
 
