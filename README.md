@@ -58,6 +58,8 @@ worked out, before they're printed. They cover the runs that finish, and don't r
   that's blank, for exactly its quantity, and only in whole bunches.
 - An order lists each product once, with the sum of that product's rows, and marks it as confirmed
   if they are. A row that's refused stops the whole sheet.
+- A product's ordered stems are the sum of its rows' quantities, whatever is confirmed. It counts as
+  only rounded just when one of them splits a bunch, and each is confirmed less than a bunch away.
 
 **Loads**
 - An order's trolleys carry exactly its stems, for every variety and length.
@@ -69,13 +71,15 @@ worked out, before they're printed. They cover the runs that finish, and don't r
 - Shelves are filled tallest first: for any length, the flowers that are at least that tall are on
   the fewest shelves that can hold them. Each trolley starts with the highest shelf that's left,
   and none of its shelves is higher than the one below.
-- No shelf would have fitted on an earlier trolley. That isn't always the fewest trolleys possible.
+- No shelf would have fitted on an earlier trolley.
+- If an order has up to 24 shelves, there's no way to stack them on fewer trolleys.
 - The counts of trolleys, shelves and buckets are those of the load, and a deposit is those counts
   times their rates, to the cent.
 
 **Suggestions**
-- A suggestion keeps each product's stems within the buyer's tolerance, and leaves confirmed ones
-  alone. Its load follows the rules above, and takes no more trolleys than the order's own.
+- Every quantity that a suggestion changes ends within the buyer's tolerance of the ordered stems.
+  It leaves a confirmed product alone, unless that's only rounded. Its load follows the rules above,
+  and takes no more trolleys than the order's own.
 - It takes off, or adds, exactly the buckets that it says. Dropping the last shelf leaves one shelf
   fewer and no loose buckets, and filling it leaves as many shelves and no loose buckets. Dropping
   the last trolley leaves fewer trolleys.
@@ -88,6 +92,9 @@ worked out, before they're printed. They cover the runs that finish, and don't r
 - Printing, and that each report prints the right order's load, counts and deposit. Tests generate
   all four sheets, run both commands and read their output back. The loading list has to carry the
   sheet's stems and fit the equipment, and the plan has to count and charge for what's on that list.
+- Which of the stackings with the fewest trolleys is chosen. Tests compare it with trial and error.
+- That the plan has a `Check:` line for just the products that are confirmed outside the tolerance.
+  Only the comparison with the tolerance is proved.
 - That a printed suggestion, written into `confirmed_stems`, gives the trolleys and the deposit that
   it promised. The same generated sheets are used.
 - That buckets to take off, or full ones to add, are found whenever the tolerance allows them, and
@@ -98,5 +105,7 @@ worked out, before they're printed. They cover the runs that finish, and don't r
   the advice starts from the right number.
 - That damaged sheets and the largest numbers get a report or a message, and not a crash.
 
-A million rows, in orders of 20 lines, take about 17 seconds to plan. An order's time grows with the
-square of its products: 10,000 different ones take about a second, and 100,000 about a minute.
+2,000 orders of about 24 shelves take under a second to plan, or 2 to 8 seconds if every shelf in
+each has a different height. A million rows, in orders of 20 lines, take about 12 seconds. An order's
+time grows with the square of its products: 10,000 different ones take about a second, and 100,000
+about a minute.
