@@ -244,6 +244,11 @@ fn candidates(
   direction: Direction,
   preference: Preference,
 ) -> List<Candidate> {
+  claim every candidate in result {
+    candidate.at < lines.size and is_bucket_of(candidate, lines[candidate.at], direction)
+  }
+
+  claim has_no_repeats(result)
   claim every candidate in result { moves_singly(candidate, spans) }
 
   var found = List<Candidate>()

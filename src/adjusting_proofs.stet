@@ -7,6 +7,21 @@ spec fn keeps_to(moves: [Int], spans: [Span]) -> Bool {
   }
 }
 
+spec fn has_no_repeats(choices: [Candidate]) -> Bool {
+  every i in 0..choices.size {
+    every j in 0..choices.size { i == j or choices[i] != choices[j] }
+  }
+}
+
+spec fn is_bucket_of(candidate: Candidate, line: Line, direction: Direction) -> Bool {
+  per_bucket = line.product.bunches_per_bucket
+  if candidate.is_part_filled {
+    direction is :fewer and candidate.bunches == line.bunches % per_bucket
+  } else {
+    candidate.bunches == per_bucket
+  }
+}
+
 spec fn moves_singly(candidate: Candidate, spans: [Span]) -> Bool {
   spans.get(candidate.at) is some(span) and span.least == 1 and span.most >= 1
 }
