@@ -105,7 +105,7 @@ worked out, before they're printed. They cover the runs that finish, and don't r
   the advice starts from the right number.
 - That damaged sheets and the largest numbers get a report or a message, and not a crash.
 
-2,000 orders of about 24 shelves take under a second to plan, or 2 to 8 seconds if every shelf in
-each has a different height. A million rows, in orders of 20 lines, take about 12 seconds. An order's
+2,000 orders of about 24 shelves take under a second to plan, or 2 to 10 seconds if every shelf in
+each has a different height. A million rows, in orders of 20 lines, take about 15 seconds. An order's
 time grows with the square of its products: 10,000 different ones take about a second, and 100,000
 about a minute.
