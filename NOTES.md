@@ -5,22 +5,31 @@ None.
 
 ## Rules that must always hold
 1. The stems on the loading list equal the stems on the confirmed order, for every variety and
-   length, however the shelves are stacked.
+   length, however the shelves are stacked. In a shipment, each order's are under its own id.
 2. A bunch is never split.
 3. No trolley is loaded above its height, and no shelf gets more buckets than it holds.
-4. A bucket holds one variety of one length, and no more bunches than fit, in a suggestion too.
-5. Every quantity that a suggestion changes ends within the buyer's tolerance of the ordered stems.
+4. A bucket holds one variety of one length for one order, and no more bunches than fit, in a
+   suggestion too.
+5. Every quantity that a suggestion changes ends within the buyer's tolerance of the stems that its
+   own order asked for.
 6. A suggested change does what it says, and never costs an extra trolley.
 7. The deposit is for exactly the trolleys, shelves and buckets that leave.
 8. Shelves are filled tallest first. None is higher than it has to be, and no shelf or trolley leaves
    empty.
-9. An order of up to 24 shelves never leaves on more trolleys than its shelves need.
+9. An order or a shipment of up to 24 shelves never leaves on more trolleys than its shelves need.
+10. A shipment never takes more trolleys than its orders would apart.
 
 ## Other rules
 - Among the stackings with the fewest trolleys, each shelf, in the order that they were filled, goes
   on the earliest trolley that still lets all the rest fit. In an order of more than 24 shelves, each
   goes on the first trolley with room. A suggestion is judged by the same stacking, before and after.
-- Orders don't share trolleys, not even two orders of one buyer.
+- Orders share shelves and trolleys only if they name the same shipment. It's one load with one
+  deposit, and what's said here of an order's shelves, trolleys and suggestions holds for it as a
+  whole. Among flowers of one length, the order that appears first in the sheet goes first.
+- A shipment of more than 24 shelves is stacked another way just when the first trolley with room
+  would take more trolleys than its orders apart. That way needn't take the fewest.
+- A shipment is printed where its first row appears, and as a shipment even if it has one order.
+  What its orders would take apart is only said if it has two or more.
 - There's one size of bucket and of trolley. Every bucket takes one place on a shelf and has the same
   deposit.
 - A loose bucket is one on the last shelf, when that shelf isn't full. It still travels on that
@@ -34,13 +43,17 @@ None.
   is only said if the last trolley carries just one full shelf.
 - A suggestion changes the fewest stems. If taking off the tallest flowers, or adding the shortest,
   needs fewer trolleys, it does that instead.
+- A suggestion may change several orders of a shipment. Each product of each order has its own
+  ordered stems and tolerance, and is fixed or only rounded by its own rows. Of changes that are
+  equally good, the one to the earlier line of the product table is chosen.
 - A suggestion takes off whole buckets, full or part-filled, and adds only full ones. It never adds
   a product or cancels one.
 - A product's *ordered stems* are the quantities of all its rows in the order, in stems. It's *only
   rounded* if one of those quantities splits a bunch, and every row's `confirmed_stems` is less than
   a bunch from its quantity. Any other confirmed product is *fixed*, even at exactly its quantity.
 - A suggestion may change a product that's only rounded, starting from its confirmed stems, but never
-  a fixed one. The plan says "without changing confirmed stems" only if the order has a fixed product.
+  a fixed one. The plan says "without changing confirmed stems" only if the order, or one in its
+  shipment, has a fixed product.
 - A product that rounding took outside the tolerance may stay there. If a suggestion changes it, that's
   by enough whole buckets to bring it inside.
 - A tolerance is from 0 to 100%, and is never rounded up. Exactly on it is inside it. It applies to
@@ -54,6 +67,10 @@ None.
   and either all of them have `confirmed_stems` or none does.
 - An order has one buyer. An unknown buyer or product, or a flower too tall for the trolley, is a
   mistake, as is a product or a buyer that's listed twice.
+- A shipment has one buyer, and an order's rows all name the same shipment or are all blank. A row
+  that disagrees with an earlier one is a mistake. Later rows aren't compared with a refused one.
+- A shipment's id is matched as an order's is, is printed as first spelled, and has nothing to do
+  with an order of the same id.
 - After any mistake nothing is printed but the mistakes, of the first sheet that has some.
 - Names and headings are matched whatever their case. Spaces inside them and invisible characters
   count, so two ids that only look alike are two orders. Other columns and blank rows are ignored.
