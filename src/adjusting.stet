@@ -32,15 +32,16 @@ data Rank {
 
 Rank is Ordered
 
-// Each line keeps its product, and a fixed line keeps its quantity. Any other that changes ends
-// within the buyer's percentage of its ordered stems.
+// Each line keeps its order and product, and a fixed line keeps its quantity. Any other that
+// changes ends within the buyer's percentage of its ordered stems.
 pub spec fn is_within_tolerance(order: Order, lines: [Line]) -> Bool {
   lines.size == order.lines.size
     and every at in 0..lines.size { is_allowed(order.lines[at], lines[at], order.buyer) }
 }
 
 spec fn is_allowed(before: Line, after: Line, buyer: Buyer) -> Bool {
-  after.product == before.product
+  after.order == before.order
+    and after.product == before.product
     and (after.bunches == before.bunches or may_change_to(after.bunches, before, buyer))
 }
 
@@ -225,7 +226,7 @@ fn tolerated_bunches(line: Line, buyer: Buyer) -> (Int, Int) {
 
 // The part-filled bucket is the first to be taken off.
 fn changed(line: Line, direction: Direction, buckets: Int) -> Line {
-  claim result.product == line.product
+  claim result.order == line.order and result.product == line.product
   claim result.bunches == bunches_after_moving(line, direction, buckets)
 
   if buckets == 0 { return line }

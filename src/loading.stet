@@ -2,7 +2,7 @@
 part loading_proofs
 
 import ./equipment { Equipment }
-import ./orders { Line, buckets_on_line, buckets_ordered, stems_on_line, stems_ordered }
+import ./orders { Line, OrderId, buckets_on_line, buckets_ordered, stems_on_line, stems_ordered }
 import ./packing {
   Cargo, Lot, Measure, amount_in, amount_packed, comes_before, is_first_fit, is_occupied,
   is_packed_tallest_first, is_tallest_first, pack, room_for,
@@ -11,8 +11,13 @@ import ./placing { needs_trolleys }
 import ./products { Count, Product }
 import ./stacking { heights_of, stack, unrolled }
 
-// A bucket names one product and counts whole bunches, so it can't mix varieties or split a bunch.
-pub type Bucket { pub readonly product: Product, pub readonly bunches: Count }
+// A bucket names one order and one product, and counts whole bunches. So it can't mix orders or
+// varieties, or split a bunch.
+pub type Bucket {
+  pub readonly order: OrderId,
+  pub readonly product: Product,
+  pub readonly bunches: Count,
+}
   claim @bunches <= @product.bunches_per_bucket
 
 pub data Shelf { height_cm: Count, buckets: List<Lot<Bucket>> }
@@ -28,7 +33,11 @@ Bucket is Cargo {
 
   spec fn amount(self, measure: Measure) -> Int {
     match measure {
-      :stems(product) => if @product == product { @bunches * product.stems_per_bunch } else { 0 }
+      :stems(order, product) => if @order == order and @product == product {
+        @bunches * product.stems_per_bunch
+      } else {
+        0
+      }
       :buckets => 1
       :tall_buckets(length_cm) => if @product.length_cm >= length_cm { 1 } else { 0 }
       :shelves | :loose_buckets(_) | :tall_shelves(_) => 0
@@ -42,7 +51,7 @@ pub Shelf is Cargo {
 
   spec fn amount(self, measure: Measure) -> Int {
     match measure {
-      :stems(_) | :buckets | :tall_buckets(_) => amount_in(@buckets, measure)
+      :stems(_, _) | :buckets | :tall_buckets(_) => amount_in(@buckets, measure)
       :shelves => 1
       :tall_shelves(length_cm) => min(amount_in(@buckets, :tall_buckets(length_cm)), 1)
       :loose_buckets(per_shelf) => if buckets_on(self) < per_shelf { buckets_on(self) } else { 0 }
@@ -87,9 +96,11 @@ pub spec fn wastes_no_height(shelf: Shelf, equipment: Equipment) -> Bool {
 // Fills shelves with the tallest flowers first, and stacks them on trolleys. The equipment has to
 // be able to carry every line's product.
 pub fn Load.new(lines: [Line], equipment: Equipment) -> Load {
-  // No stem is lost, added or swapped for another product's.
-  claim every product: Product {
-    result.amount(:stems(product)) == stems_ordered(lines, product)
+  // No stem is lost, added or swapped for another order's or another product's.
+  claim every order: OrderId {
+    every product: Product {
+      result.amount(:stems(order, product)) == stems_ordered(lines, order, product)
+    }
   }
 
   // It takes the fewest buckets and shelves, and so at most one shelf isn't full.
@@ -144,10 +155,12 @@ pub fn Load.new(lines: [Line], equipment: Equipment) -> Load {
   Load { trolleys: stack(shelves, equipment.trolley_height_cm) }
 }
 
-// Returns the buckets, tallest first.
+// Returns the buckets, tallest first. Those of one length keep the order of their lines.
 fn fill_buckets(lines: [Line]) -> List<Lot<Bucket>> {
-  claim every product: Product {
-    amount_in(result, :stems(product)) == stems_ordered(lines, product)
+  claim every order: OrderId {
+    every product: Product {
+      amount_in(result, :stems(order, product)) == stems_ordered(lines, order, product)
+    }
   }
 
   claim amount_in(result, :buckets) == buckets_ordered(lines)
@@ -161,8 +174,10 @@ fn fill_buckets(lines: [Line]) -> List<Lot<Bucket>> {
 
 // Returns the line's full buckets, and then one for the bunches that are left over.
 fn buckets_for(line: Line) -> List<Lot<Bucket>> {
-  claim every other: Product {
-    amount_in(result, :stems(other)) == stems_on_line(line, other)
+  claim every order: OrderId {
+    every other: Product {
+      amount_in(result, :stems(order, other)) == stems_on_line(line, order, other)
+    }
   }
 
   claim amount_in(result, :buckets) == buckets_on_line(line)
@@ -174,19 +189,24 @@ fn buckets_for(line: Line) -> List<Lot<Bucket>> {
 
   var buckets = List<Lot<Bucket>>()
   if full > 0 {
-    buckets.push(Lot { count: full, item: Bucket { product, bunches: per_bucket } })
+    buckets.push(Lot {
+      count: full,
+      item: Bucket { order: line.order, product, bunches: per_bucket },
+    })
   }
 
   if left_over > 0 {
-    buckets.push(Lot { count: 1, item: Bucket { product, bunches: left_over } })
+    buckets.push(Lot { count: 1, item: Bucket { order: line.order, product, bunches: left_over } })
   }
 
   buckets
 }
 
 fn fill_shelves(buckets: [Lot<Bucket>], equipment: Equipment) -> List<Lot<Shelf>> {
-  claim every product: Product {
-    amount_in(result, :stems(product)) == amount_in(buckets, :stems(product))
+  claim every order: OrderId {
+    every product: Product {
+      amount_in(result, :stems(order, product)) == amount_in(buckets, :stems(order, product))
+    }
   }
 
   claim amount_in(result, :buckets) == amount_in(buckets, :buckets)
@@ -210,7 +230,7 @@ fn Shelf.new(buckets: [Lot<Bucket>], equipment: Equipment) -> Shelf {
 }
 
 pub fn Bucket.stems(self) -> Count {
-  claim result == @amount(:stems(@product))
+  claim result == @amount(:stems(@order, @product))
 
   @bunches * @product.stems_per_bunch
 }

@@ -1,4 +1,4 @@
-import ./samples { Bunches, DrawnEquipment, DrawnLine, flowers, lines_of, small_trolley }
+import ./samples { Bunches, DrawnEquipment, DrawnLine, flowers, in_order, lines_of, small_trolley }
 import ./stacking_model { fewest_by_hand }
 
 fn one_by_one<T: Copy + Owned>(lots: [Lot<T>]) -> List<T> {
@@ -31,13 +31,26 @@ test "left-over bunches of two products don't share a bucket" {
   expect Load([flowers(40, 1), flowers(50, 1)], small_trolley).bucket_count() == 2
 }
 
+test "two orders share a shelf but not a bucket, and the earlier order goes first" {
+  lines = [
+    in_order("B", flowers(40, 6)),
+    in_order("A", flowers(40, 1)),
+    in_order("A", flowers(50, 1)),
+  ]
+  [shelf] = Load(lines, small_trolley).last_trolley() else panic("four buckets take one shelf")
+  expect as_model(shelf.item)
+      .map(bucket => "{bucket.order}: {bucket.bunches} x {bucket.length_cm}")
+      .join(", ")
+    == "A: 1 x 50, B: 5 x 40, B: 1 x 40, A: 1 x 40"
+}
+
 test "a trolley carries flowers up to its height, less the clearance" {
   expect small_trolley.can_carry(flowers(190, 1).product)
   expect not small_trolley.can_carry(flowers(each(191, Int.max_value()), 1).product)
 }
 
 // The model handles one bunch, bucket and shelf at a time, as a packer would.
-data ModelBucket { variety: Text, length_cm: Int, bunches: Int }
+data ModelBucket { order: Text, variety: Text, length_cm: Int, bunches: Int }
 
 fn model_height(shelf: [ModelBucket], equipment: Equipment) -> Int {
   max(shelf[0].length_cm, equipment.bucket_height_cm) + equipment.shelf_clearance_cm
@@ -50,6 +63,7 @@ fn model_load(lines: [Line], equipment: Equipment) -> List<List<List<ModelBucket
     for bunch in 0..line.bunches {
       if bunch % product.bunches_per_bucket == 0 {
         buckets.push(ModelBucket {
+          order: line.order,
           variety: product.variety,
           length_cm: product.length_cm,
           bunches: 0,
@@ -85,6 +99,7 @@ fn model_load(lines: [Line], equipment: Equipment) -> List<List<List<ModelBucket
 
 fn as_model(shelf: Shelf) -> List<ModelBucket> {
   one_by_one(shelf.buckets).map(bucket => ModelBucket {
+    order: bucket.order,
     variety: bucket.product.variety,
     length_cm: bucket.product.length_cm,
     bunches: bucket.bunches,

@@ -1,7 +1,7 @@
 // Adds up the rows of a sheet into orders.
 import unicode
 import ./buyers { Buyer }
-import ./orders { Confirmation, Line, Order, furthest }
+import ./orders { Confirmation, Line, Order, OrderId, furthest }
 import ./products { Product }
 import ./sheets { BadRow }
 
@@ -9,16 +9,11 @@ import ./sheets { BadRow }
 pub const max_stems = Int.max_value() / 2
 
 // One row of the sheet. Rows whose ids have the same key belong to one order.
-pub type Entry {
-  pub readonly key: Text,
-  id: Text,
-  pub readonly buyer: Buyer,
-  pub readonly line: Line,
-}
-  claim @key == unicode.name_key(@id)
+pub type Entry { pub readonly key: Text, pub readonly buyer: Buyer, pub readonly line: Line }
+  claim @key == unicode.name_key(@line.order)
 
-type Draft { id: Text, buyer: Buyer, lines: Map<Product, Line> = Map() }
-  claim every product, line in @lines { line.product == product }
+type Draft { id: OrderId, buyer: Buyer, lines: Map<Product, Line> = Map() }
+  claim every product, line in @lines { line.order == @id and line.product == product }
 
 pub type OrderBook {
   drafts: Map<Text, Draft> = Map(),
@@ -71,8 +66,8 @@ spec fn has_row(confirmation: Confirmation, rows: [Entry]) -> Bool {
   rows.count(row => row.line.confirmation == confirmation) > 0
 }
 
-pub fn Entry.new(take id: Text, take buyer: Buyer, take line: Line) -> Entry {
-  Entry { key: unicode.name_key(id), id, buyer, line }
+pub fn Entry.new(take buyer: Buyer, take line: Line) -> Entry {
+  Entry { key: unicode.name_key(line.order), buyer, line }
 }
 
 pub fn OrderBook.new() -> OrderBook { OrderBook {} }
@@ -84,7 +79,7 @@ pub fn OrderBook.add(edit self, entry: Entry) {
   if entry.line.stems() > max_stems - @total_stems { fail too_many_stems() }
   @total_stems += entry.line.stems()
 
-  edit draft = @drafts.get_or_insert(entry.key, Draft { id: entry.id, buyer: entry.buyer })
+  edit draft = @drafts.get_or_insert(entry.key, Draft { id: entry.line.order, buyer: entry.buyer })
   if draft.buyer != entry.buyer {
     fail BadRow {
       message: "order {draft.id} is for {draft.buyer.name}, and not {entry.buyer.name}",
@@ -115,6 +110,11 @@ pub fn OrderBook.orders(self) -> List<Order> {
     every entry in @entries {
       any order in result { has_line_for(order, entry) }
     }
+  }
+
+  // A line names its order, as the first row spelled it.
+  claim every order in result {
+    every line in order.lines { line.order == order.id }
   }
 
   // No order is listed twice, and no order lists a product twice.
@@ -158,7 +158,7 @@ fn Draft.add(edit self, line: Line) {
     earlier.ordered_stems += line.ordered_stems
     earlier.rows += line.rows
   } else {
-    @lines[line.product] = line
+    @lines[line.product] = Line { ..line, order: @id }
   }
 }
 

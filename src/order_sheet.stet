@@ -32,13 +32,13 @@ fn read_entry(row: Row, setup: Setup) -> Entry {
   claim if succeeds {
     result.key == unicode.name_key(row.text("order"))
       and result.buyer == read_buyer(row, setup)
-      and result.line == read_line(row, setup, result.buyer)
+      and result.line == read_line(row, setup, row.name("order"), result.buyer)
   }
 
-  id = row.name("order")
+  order = row.name("order")
   buyer = read_buyer(row, setup)
-  line = read_line(row, setup, buyer)
-  Entry(id, buyer, line)
+  line = read_line(row, setup, order, buyer)
+  Entry(buyer, line)
 }
 
 fn read_buyer(row: Row, setup: Setup) -> Buyer {
@@ -51,7 +51,7 @@ fn read_buyer(row: Row, setup: Setup) -> Buyer {
   setup.buyers.find(name) else fail BadRow { message: "{name} isn't among the buyers" }
 }
 
-fn read_line(row: Row, setup: Setup, buyer: Buyer) -> Line {
+fn read_line(row: Row, setup: Setup, take order: Text, buyer: Buyer) -> Line {
   claim if succeeds {
     read_product(row, setup) returns product
       and result.product == product
@@ -98,7 +98,7 @@ fn read_line(row: Row, setup: Setup, buyer: Buyer) -> Line {
   }
 
   confirmation = if is_confirmed { Confirmation.of(stems, ordered, product) } else { none }
-  Line { product, bunches, ordered_stems: ordered, confirmation }
+  Line { order: Frozen.of(order), product, bunches, ordered_stems: ordered, confirmation }
 }
 
 fn read_product(row: Row, setup: Setup) -> Product {

@@ -33,6 +33,14 @@ test "an order's rows needn't be together, and those for one product add up" {
     == "A for Meyer: 8 x Rose 90 cm, 1 x Tulip 40 cm\nB for Meyer: 1 x Rose 90 cm"
 }
 
+test "each line names its order as it was first spelled" {
+  rows = "Ab,Meyer,Rose,90,1,bunch,\naB,Meyer,Tulip,40,1,bunch,"
+  expect read_orders(orders_header + rows, sample_setup())[0].lines
+      .map(line => "{line.order}")
+      .join(" ")
+    == "Ab Ab"
+}
+
 test "the confirmed stems replace the quantity" {
   expect summary("A,Meyer,Rose,90,{each("255,stems", "9,buckets")},260")
     == "A for Meyer: 26 x Rose 90 cm"

@@ -2,7 +2,10 @@
 import ./buyers { Buyer }
 import ./products { Count, Product }
 
-pub data Order { id: Text, buyer: Buyer, lines: List<Line> }
+// Every line and bucket names its order. Copying the text for each would slow the plan down.
+pub type OrderId = Frozen<Text>
+
+pub data Order { id: OrderId, buyer: Buyer, lines: List<Line> }
 
 // Only the stems that are loaded have a limit on their total, so this may not fit an Int.
 pub type OrderedStems = i128 where it >= 1
@@ -16,6 +19,7 @@ pub type Confirmation =
 
 // All of an order's bunches of one product.
 pub data Line {
+  order: OrderId,
   product: Product,
   bunches: Count,
   ordered_stems: OrderedStems,  // the quantities on its rows, whatever was confirmed
@@ -23,12 +27,16 @@ pub data Line {
   rows: Count = 1,  // the rows of the sheet that it adds up
 }
 
-pub spec fn stems_on_line(line: Line, product: Product) -> Int {
-  if line.product == product { line.bunches * product.stems_per_bunch } else { 0 }
+pub spec fn stems_on_line(line: Line, order: OrderId, product: Product) -> Int {
+  if line.order == order and line.product == product {
+    line.bunches * product.stems_per_bunch
+  } else {
+    0
+  }
 }
 
-pub spec fn stems_ordered(lines: [Line], product: Product) -> Int {
-  lines.sum(line => stems_on_line(line, product))
+pub spec fn stems_ordered(lines: [Line], order: OrderId, product: Product) -> Int {
+  lines.sum(line => stems_on_line(line, order, product))
 }
 
 pub spec fn buckets_on_line(line: Line) -> Int {
@@ -43,7 +51,7 @@ pub spec fn buckets_ordered(lines: [Line]) -> Int {
 }
 
 pub fn Line.stems(self) -> Count {
-  claim result == stems_on_line(self, @product)
+  claim result == stems_on_line(self, @order, @product)
 
   @bunches * @product.stems_per_bunch
 }

@@ -1,9 +1,10 @@
 // Packs items into containers: buckets onto shelves, and then shelves onto trolleys.
+import ./orders { OrderId }
 import ./products { Count, Product }
 
 // What the claims can count in a load. Packing changes none of these totals.
 pub type Measure =
-  | stems(Product)
+  | stems(OrderId, Product)
   | buckets
   | shelves
   | loose_buckets(per_shelf: Count)  // those on a shelf that isn't full

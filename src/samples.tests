@@ -16,13 +16,15 @@ pub const small_trolley = Equipment {
 // A line of flowers that come in bunches of 10, with 5 bunches to a bucket.
 pub fn flowers(length_cm: Count, bunches: Count) -> Line {
   product = Product { variety: "Rose", length_cm, stems_per_bunch: 10, bunches_per_bucket: 5 }
-  Line { product, bunches, ordered_stems: bunches * 10 }
+  Line { order: Frozen.of("A"), product, bunches, ordered_stems: bunches * 10 }
 }
 
 // The same line, confirmed only to round these stems.
 pub fn rounded(line: Line, ordered_stems: Count) -> Line {
   Line { ..line, ordered_stems, confirmation: :rounded }
 }
+
+pub fn in_order(order: Str, line: Line) -> Line { Line { ..line, order: Frozen.of(Text(order)) } }
 
 pub type Few = Int where 1 <= it <= 6
 pub type Decimeters = Int where 1 <= it <= 19
@@ -38,6 +40,7 @@ pub data DrawnLine {
 // Gives each line a variety of its own.
 pub fn lines_of(drawn: [DrawnLine]) -> List<Line> {
   List.filled_by(drawn.size, at => Line {
+    order: Frozen.of("A"),
     product: Product {
       variety: "Variety {at}",
       length_cm: drawn[at].length * 10,
@@ -115,5 +118,5 @@ pub fn sample_setup() -> Setup {
 }
 
 pub fn order_of(tolerance: Percent, lines: [Line]) -> Order {
-  Order { id: "A", buyer: Buyer { name: "Meyer", tolerance }, lines: copy lines }
+  Order { id: Frozen.of("A"), buyer: Buyer { name: "Meyer", tolerance }, lines: copy lines }
 }
