@@ -4,7 +4,7 @@ import ./drawn_sheets { DrawnSheets, Sheets, is_fixed, is_tolerated }
 import ./printed_list { PrintedBucket, PrintedLoad, PrintedShelf, numbers_in, read_list }
 import ./printed_plan { PrintedOrder, PrintedSuggestion, Table, read_plan }
 import ./products { Unit }
-import ./samples { buyers_sheet, equipment_sheet, orders_header, products_sheet }
+import ./samples { buyers_sheet, equipment_sheet, orders_header, products_sheet, shipments_header }
 
 // Runs a test's commands on a machine with the sample setup, and with these rows in orders.csv.
 fn with_orders(rows: Str, scene: fn()) {
@@ -215,6 +215,38 @@ test "the checks stand together, and cover a product that is only rounded" with 
     D-2,Nordic Flora,Gerbera Kimsey,45,195,stems,200
     """
   expect_example("plan", rows, checks)
+}
+
+// Runs a command on these rows, which have a shipment column, with the example's setup.
+fn expect_shipments(command: Str, rows: Str, result: CommandResult) {
+  with_orders("", () => {
+    for (name, bytes) in example_setup { write_file("setup/{name}", bytes) }
+    write_file("orders.csv", shipments_header + rows)
+    expect run_command("{command} setup orders.csv") == result
+  })
+}
+
+test "a shipment has one buyer" with scenarios {
+  rows = """
+    K-1,Blumen Meyer,Rose Red Naomi,50,900,stems,,Tue
+    K-2,Fleurs Dupont,Rose Red Naomi,50,900,stems,,TUE
+    """
+  expect_shipments("plan", rows, CommandResult {
+    exit_code: 1,
+    stderr: "trolleys: orders.csv:3: shipment Tue is for Blumen Meyer, and not Fleurs Dupont\n",
+  })
+}
+
+test "an order's rows all name the same shipment" with scenarios {
+  rows = """
+    L-1,Blumen Meyer,Rose Red Naomi,50,900,stems,,Tue
+    L-2,Blumen Meyer,Rose Red Naomi,50,900,stems,,Tue
+    L-1,Blumen Meyer,Lily Siberia,90,9,buckets,,
+    """
+  expect_shipments("plan", rows, CommandResult {
+    exit_code: 1,
+    stderr: "trolleys: orders.csv:4: order L-1 is in shipment Tue, but this row names no shipment\n",
+  })
 }
 
 test "a sheet with no orders has an empty summary" with scenarios {

@@ -1,7 +1,7 @@
 // Adds up the rows of a sheet into orders.
 import unicode
 import ./buyers { Buyer }
-import ./orders { Confirmation, Line, Order, OrderId, furthest }
+import ./orders { Confirmation, Line, Order, OrderId, furthest, shipment_key }
 import ./products { Product }
 import ./sheets { BadRow }
 
@@ -9,18 +9,30 @@ import ./sheets { BadRow }
 pub const max_stems = Int.max_value() / 2
 
 // One row of the sheet. Rows whose ids have the same key belong to one order.
-pub type Entry { pub readonly key: Text, pub readonly buyer: Buyer, pub readonly line: Line }
+pub type Entry {
+  pub readonly key: Text,
+  pub readonly buyer: Buyer,
+  pub readonly shipment: Text?,
+  pub readonly line: Line,
+}
   claim @key == unicode.name_key(@line.order)
 
-type Draft { id: OrderId, buyer: Buyer, lines: Map<Product, Line> = Map() }
+type Draft { id: OrderId, buyer: Buyer, shipment: Text?, lines: Map<Product, Line> = Map() }
   claim every product, line in @lines { line.order == @id and line.product == product }
+
+// A shipment as its first row has it.
+data Booking { id: Text, buyer: Buyer }
 
 pub type OrderBook {
   drafts: Map<Text, Draft> = Map(),
+  bookings: Map<Text, Booking> = Map(),
   total_stems: Int = 0,
   entries: ProofOnly<List<Entry>> = proof_only([]),  // all that were added
 }
   claim every key, draft in @drafts { key == unicode.name_key(draft.id) }
+  claim every _, draft in @drafts {
+    if shipment_key(draft.shipment) is some(key) { @bookings.get(key)?.buyer == draft.buyer }
+  }
   claim every key: Text {
     every product: Product {
       bunches_in(@drafts, key, product) == bunches_entered(@entries, key, product)
@@ -32,6 +44,7 @@ pub type OrderBook {
   claim every entry in @entries {
     @drafts.get(entry.key) is some(draft)
       and draft.buyer == entry.buyer
+      and shipment_key(draft.shipment) == shipment_key(entry.shipment)
       and draft.lines.get(entry.line.product) is some(line)
       and (line.confirmation is none) == (entry.line.confirmation is none)
   }
@@ -66,8 +79,8 @@ spec fn has_row(confirmation: Confirmation, rows: [Entry]) -> Bool {
   rows.count(row => row.line.confirmation == confirmation) > 0
 }
 
-pub fn Entry.new(take buyer: Buyer, take line: Line) -> Entry {
-  Entry { key: unicode.name_key(line.order), buyer, line }
+pub fn Entry.new(take buyer: Buyer, take shipment: Text?, take line: Line) -> Entry {
+  Entry { key: unicode.name_key(line.order), buyer, shipment, line }
 }
 
 pub fn OrderBook.new() -> OrderBook { OrderBook {} }
@@ -79,12 +92,22 @@ pub fn OrderBook.add(edit self, entry: Entry) {
   if entry.line.stems() > max_stems - @total_stems { fail too_many_stems() }
   @total_stems += entry.line.stems()
 
-  edit draft = @drafts.get_or_insert(entry.key, Draft { id: entry.line.order, buyer: entry.buyer })
-  if draft.buyer != entry.buyer {
-    fail BadRow {
-      message: "order {draft.id} is for {draft.buyer.name}, and not {entry.buyer.name}",
+  if @drafts.get(entry.key) is some(earlier) {
+    earlier.check_agrees_with(entry)
+  } else if entry.shipment is some(id) {
+    booking = @bookings.get_or_insert(unicode.name_key(id), Booking { id, buyer: entry.buyer })
+    if booking.buyer != entry.buyer {
+      fail BadRow {
+        message: "shipment {booking.id} is for {booking.buyer.name}, and not {entry.buyer.name}",
+      }
     }
   }
+
+  edit draft = @drafts.get_or_insert(entry.key, Draft {
+    id: entry.line.order,
+    buyer: entry.buyer,
+    shipment: entry.shipment,
+  })
 
   draft.add(entry.line)
   @entries = proof_only(@entries + [entry])
@@ -105,7 +128,8 @@ pub fn OrderBook.orders(self) -> List<Order> {
     }
   }
 
-  // Every row is on a line, which is confirmed if the row is, in an order for the row's buyer.
+  // Every row is on a line, which is confirmed if the row is, in an order for the row's buyer and
+  // shipment.
   claim if every order in result { unicode.name_key(order.id) returns _ } {
     every entry in @entries {
       any order in result { has_line_for(order, entry) }
@@ -115,6 +139,15 @@ pub fn OrderBook.orders(self) -> List<Order> {
   // A line names its order, as the first row spelled it.
   claim every order in result {
     every line in order.lines { line.order == order.id }
+  }
+
+  // A shipment has one buyer.
+  claim every one in result {
+    every other in result {
+      if one.shipment is not none and shipment_key(one.shipment) == shipment_key(other.shipment) {
+        one.buyer == other.buyer
+      }
+    }
   }
 
   // No order is listed twice, and no order lists a product twice.
@@ -130,17 +163,37 @@ pub fn OrderBook.orders(self) -> List<Order> {
     }
   }
 
-  @drafts.map((_, draft) => Order { id: draft.id, buyer: draft.buyer, lines: draft.lines.values() })
+  @drafts.map((_, draft) => Order {
+    id: draft.id,
+    buyer: draft.buyer,
+    shipment: draft.shipment,
+    lines: draft.lines.values(),
+  })
 }
 
 spec fn has_line_for(order: Order, entry: Entry) -> Bool {
   unicode.name_key(order.id) == entry.key
     and order.buyer == entry.buyer
+    and shipment_key(order.shipment) == shipment_key(entry.shipment)
     and any line in order.lines {
       line.product == entry.line.product
         and (line.confirmation is none) == (entry.line.confirmation is none)
     }
 }
+
+fn Draft.check_agrees_with(self, entry: Entry) {
+  if @buyer != entry.buyer {
+    fail BadRow { message: "order {@id} is for {@buyer.name}, and not {entry.buyer.name}" }
+  }
+
+  if shipment_key(@shipment) != shipment_key(entry.shipment) {
+    fail BadRow {
+      message: "order {@id} is in {name_of(@shipment)}, but this row names {name_of(entry.shipment)}",
+    }
+  }
+}
+
+fn name_of(shipment: Text?) -> Text { shipment.map(id => "shipment {id}") else "no shipment" }
 
 fn Draft.add(edit self, line: Line) {
   if edit @lines.get(line.product) is some(earlier) {

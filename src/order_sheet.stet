@@ -24,7 +24,7 @@ pub fn read_orders(text: Str, setup: Setup) -> List<Order> {
   claim if succeeds { handle_row never failed }
 
   var book = OrderBook()
-  each_row(text, columns, row => book.add(read_entry(row, setup)))
+  each_row(text, columns, row => book.add(read_entry(row, setup)), optional_columns: ["shipment"])
   book.orders()
 }
 
@@ -35,10 +35,19 @@ fn read_entry(row: Row, setup: Setup) -> Entry {
       and result.line == read_line(row, setup, row.name("order"), result.buyer)
   }
 
+  claim if succeeds {
+    if result.shipment is some(id) {
+      id == row.text("shipment") and not id.is_empty()
+    } else {
+      row.is_blank("shipment")
+    }
+  }
+
   order = row.name("order")
   buyer = read_buyer(row, setup)
   line = read_line(row, setup, order, buyer)
-  Entry(buyer, line)
+  shipment = if row.text("shipment").is_empty() { none } else { row.name("shipment") }
+  Entry(buyer, shipment, line)
 }
 
 fn read_buyer(row: Row, setup: Setup) -> Buyer {

@@ -1,16 +1,17 @@
-import ./samples { orders_header, sample_setup }
+import ./samples { orders_header, sample_setup, shipments_header }
 
 // Returns each order with the bunches on its lines, or else the mistakes.
-fn summary(rows: Str) -> Text {
+fn summary(rows: Str, header: Str = orders_header) -> Text {
   setup = sample_setup()
-  found = read_orders(orders_header + rows, setup) catch e {
+  found = read_orders(header + rows, setup) catch e {
     return e.list.map(mistake => "{mistake.line}: {mistake.message}").join("\n")
   }
 
   found
     .map(order => {
       lines = order.lines.map(line => "{line.bunches} x {line.product.name()}")
-      "{order.id} for {order.buyer.name}: {lines.join(", ")}"
+      shipment = order.shipment.map(id => " in {id}") else ""
+      "{order.id} for {order.buyer.name}{shipment}: {lines.join(", ")}"
     })
     .join("\n")
 }
@@ -108,4 +109,38 @@ test "stems that would overflow are refused, on one row or over several" {
     == "2: there are too many stems to count"
   expect summary("A,Meyer,Rose,90,4000000000000000000,stems,\n".repeat(2))
     == "3: there are too many stems to count"
+}
+
+test "an order may name a shipment, in any case, or leave it blank" {
+  rows = """
+    A,Meyer,Rose,90,1,bunch,,Tue
+    Tue,Dupont,Rose,90,1,bunch,,
+    A,Meyer,Rose,90,1,bunch,,TUE
+    """
+  expect summary(rows, shipments_header)
+    == "A for Meyer in Tue: 2 x Rose 90 cm\nTue for Dupont: 1 x Rose 90 cm"
+}
+
+test "a row that disagrees with an earlier one about a shipment is a mistake" {
+  rows = """
+    A,Meyer,Rose,90,1,bunch,,Tue
+    B,Meyer,Rose,90,1,bunch,,
+    C,Dupont,Rose,90,1,bunch,,TUE
+    A,Meyer,Rose,90,1,bunch,,Wed
+    A,Meyer,Rose,90,1,bunch,,
+    B,Meyer,Rose,90,1,bunch,,Tue
+    C,Dupont,Rose,90,1,bunch,,Wed
+    """
+  expect summary(rows, shipments_header) == """
+    4: shipment Tue is for Meyer, and not Dupont
+    5: order A is in shipment Tue, but this row names shipment Wed
+    6: order A is in shipment Tue, but this row names no shipment
+    7: order B is in no shipment, but this row names shipment Tue
+    """
+}
+
+test "a shipment has one column, and an id on one line" {
+  expect summary("", "Shipment," + shipments_header) == "1: two columns have the same name"
+  expect summary("A,Meyer,Rose,90,1,bunch,,\"Tue\nWed\"", shipments_header)
+    .starts_with("2: shipment must be a name on one line")
 }

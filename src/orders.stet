@@ -1,11 +1,15 @@
 // What a buyer has ordered.
+import unicode
 import ./buyers { Buyer }
 import ./products { Count, Product }
 
 // Every line and bucket names its order. Copying the text for each would slow the plan down.
 pub type OrderId = Frozen<Text>
 
-pub data Order { id: OrderId, buyer: Buyer, lines: List<Line> }
+pub data Order { id: OrderId, buyer: Buyer, shipment: Text? = none, lines: List<Line> }
+
+// Two ids name the same shipment if they have the same key.
+pub fn shipment_key(id: Text?) -> Text? { id.map(name => unicode.name_key(name)) }
 
 // Only the stems that are loaded have a limit on their total, so this may not fit an Int.
 pub type OrderedStems = i128 where it >= 1

@@ -107,6 +107,9 @@ pub const buyers_sheet = "buyer,tolerance_percent\nMeyer,20\nDupont,2\n"
 
 pub const orders_header = "order,buyer,variety,length_cm,quantity,unit,confirmed_stems\n"
 
+pub const shipments_header =
+  "order,buyer,variety,length_cm,quantity,unit,confirmed_stems,shipment\n"
+
 pub fn sample_setup() -> Setup {
   (equipment, rates) = read_equipment(equipment_sheet)
   Setup {

@@ -16,7 +16,13 @@ pub type Row { cells: Map<Text, Text> }
 pub type Hundredths = Decimal(2)
 
 // Passes each row that isn't blank to `handle`. The header needs all of `columns`, in any order.
-pub fn each_row(text: Str, columns: [Str], handle: fn(Row) fails BadRow) {
+// If it lacks one of `optional_columns`, that's blank in every row.
+pub fn each_row(
+  text: Str,
+  columns: [Str],
+  handle: fn(Row) fails BadRow,
+  optional_columns: [Str] = [],
+) {
   // A row that's refused is never just left out.
   claim if succeeds { handle_row never failed }
 
@@ -29,7 +35,9 @@ pub fn each_row(text: Str, columns: [Str], handle: fn(Row) fails BadRow) {
       fail Mistakes.one(reader.line, "the header lacks {missing.join(", ")}")
     }
 
-    if columns.any(column => headings.count(heading => heading == column) > 1) {
+    if (columns + optional_columns).any(
+      column => headings.count(heading => heading == column) > 1
+    ) {
       fail Mistakes.one(reader.line, "two columns have the same name")
     }
 
@@ -43,6 +51,7 @@ pub fn each_row(text: Str, columns: [Str], handle: fn(Row) fails BadRow) {
       }
 
       var row = Row { cells: Map() }
+      for column in optional_columns { row.cells[column] = "" }
       for at, heading in headings { row.cells[heading] = cells[at] }
       handle_row(row, handle) catch e {
         mistakes.push(Mistake { line: reader.line, message: e.message })
@@ -92,7 +101,7 @@ pub fn Mistakes.one(line: Size, message: Str) -> Mistakes {
 }
 
 pub fn Row.text(self, column: Str) -> Str {
-  @cells.get(column) else panic("only the required columns are read")
+  @cells.get(column) else panic("only the columns that were asked for are read")
 }
 
 // The failure for a cell that isn't what its column needs.
