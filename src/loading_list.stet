@@ -2,49 +2,113 @@
 import unicode
 import ./equipment { Equipment }
 import ./loading { Load, Trolley, height_cm }
-import ./orders { Order }
+import ./orders { OrderId }
+import ./shipments { Shipment }
 
-pub fn loading_list(orders: [Order], equipment: Equipment) -> Text {
+const order_column = 2  // in a shipment's tables, just before the product
+
+// Where to find one order of a shipment.
+data Whereabouts { stems: Int = 0, buckets: Int = 0, trolleys: List<Run> = [] }
+
+// Consecutive trolleys, by their numbers.
+data Run { first: Int, last: Int }
+
+pub fn loading_list(shipments: [Shipment], equipment: Equipment) -> Text {
   var sections = List<Text>()
-  for order in orders {
-    load = Load(order.lines, equipment)
-    sections.push("== Loading list: order {order.id} for {order.buyer.name} ==\n")
+  for shipment in shipments {
+    load = Load(shipment.lines, equipment)
+    sections.push(
+      "== Loading list: {shipment.kind.name} {shipment.id} for {shipment.buyer.name} ==\n"
+    )
 
     var done = 0
     for trolley in load.trolleys {
       label = numbered("Trolley", "trolleys", done, trolley.count)
       height = "{height_cm(trolley.item)} of {equipment.trolley_height_cm} cm"
-      sections.push("{label} ({height}), from the bottom up:\n{shelves_table(trolley.item)}")
+      sections.push(
+        "{label} ({height}), from the bottom up:\n{shelves_table(trolley.item, shipment)}"
+      )
       done += trolley.count
     }
 
     stems = load.stem_count().with_noun("stem")
     buckets = load.bucket_count().with_noun("bucket")
-    sections.push("In all: {stems} in {buckets} on {done.with_noun("trolley")}.\n")
+    orders = if shipment.kind is :shipment { describe_orders(load, shipment) } else { "" }
+    sections.push("{orders}In all: {stems} in {buckets} on {done.with_noun("trolley")}.\n")
   }
 
   sections.join("\n")
 }
 
-fn shelves_table(trolley: Trolley) -> Text {
-  var rows: List<List<Text>> = [["Where", "Height", "Product", "Buckets", "Bunches each", "Stems"]]
+fn shelves_table(trolley: Trolley, shipment: Shipment) -> Text {
+  var header: List<Text> = ["Where", "Height", "Product", "Buckets", "Bunches each", "Stems"]
+  var alignments: List<unicode.Align> = [:left, :right, :left, :right, :right, :right]
+  if shipment.kind is :shipment {
+    header.insert(order_column, "Order")
+    alignments.insert(order_column, :left)
+  }
+
+  var rows: List<List<Text>> = [header]
   var done = 0
   for shelf in trolley {
     for at, lot in shelf.item.buckets {
-      rows.push([
+      var row: List<Text> = [
         if at == 0 { numbered("Shelf", "shelves", done, shelf.count) } else { "" },
         if at == 0 { "{shelf.item.height_cm} cm" } else { "" },
         lot.item.product.name(),
         lot.count.with_commas(),
         lot.item.bunches.with_commas(),
         (lot.count * lot.item.stems()).with_commas(),
-      ])
+      ]
+      if shipment.kind is :shipment { row.insert(order_column, lot.item.order.value) }
+      rows.push(row)
     }
 
     done += shelf.count
   }
 
-  unicode.format_table(rows, [:left, :right, :left, :right, :right, :right])
+  unicode.format_table(rows, alignments)
+}
+
+// Adds up each order from the trolleys, so that its line agrees with the tables above it.
+fn describe_orders(load: Load, shipment: Shipment) -> Text {
+  var orders: Map<OrderId, Whereabouts> =
+    Map.of(shipment.lines, line => (line.order, Whereabouts {}))
+  var done = 0
+  for trolley in load.trolleys {
+    for shelf in trolley.item {
+      for lot in shelf.item.buckets {
+        buckets = trolley.count * shelf.count * lot.count
+        edit order = orders[lot.item.order]
+        order.buckets += buckets
+        order.stems += buckets * lot.item.stems()
+        order.include(Run { first: done + 1, last: done + trolley.count })
+      }
+    }
+
+    done += trolley.count
+  }
+
+  orders.map((id, order) => "Order {id}: {order.text()}.\n").join("")
+}
+
+fn Whereabouts.include(edit self, run: Run) {
+  if @trolleys.last() is some(latest) and latest.last + 1 >= run.first {
+    @trolleys[@trolleys.size - 1].last = run.last
+  } else {
+    @trolleys.push(run)
+  }
+}
+
+fn Whereabouts.text(self) -> Text {
+  numbers = @trolleys.map(run => if run.first == run.last {
+    "{run.first}"
+  } else {
+    "{run.first}-{run.last}"
+  })
+
+  noun = if @trolleys.sum(run => run.last - run.first + 1) == 1 { "trolley" } else { "trolleys" }
+  "{@stems.with_noun("stem")} in {@buckets.with_noun("bucket")}, on {noun} {numbers.join(", ")}"
 }
 
 // Names the next `count` shelves or trolleys, which are all loaded alike.

@@ -1,7 +1,10 @@
 import ./orders { Line }
-import ./samples { DrawnLine, flowers, lines_of, order_of, small_trolley }
+import ./shipments { shipments_of }
+import ./samples { DrawnLine, flowers, in_order, lines_of, order_of, shipment_of, small_trolley }
 
-fn list_for(lines: [Line]) -> Text { loading_list([order_of(0, lines)], small_trolley) }
+fn list_for(lines: [Line]) -> Text {
+  loading_list(shipments_of([order_of(0, lines)]), small_trolley)
+}
 
 test "shelves and trolleys that are loaded alike are listed once" {
   expect list_for([flowers(40, 12), flowers(90, 87)]) == """
@@ -21,6 +24,18 @@ test "shelves and trolleys that are loaded alike are listed once" {
     In all: 990 stems in 21 buckets on 3 trolleys.
 
     """
+}
+
+test "a shipment says where each order is, even if it has one order, or very many trolleys" {
+  expect loading_list([shipment_of(0, [flowers(40, 1)])], small_trolley).ends_with(
+    "\n\nOrder A: 10 stems in 1 bucket, on trolley 1.\nIn all: 10 stems in 1 bucket on 1 trolley.\n"
+  )
+
+  lines = [flowers(40, 1), in_order("B", flowers(90, 40_000_000_000))]
+  expect loading_list([shipment_of(0, lines)], small_trolley).contains("""
+    Order A: 10 stems in 1 bucket, on trolley 1000000001.
+    Order B: 400,000,000,000 stems in 8,000,000,000 buckets, on trolleys 1-1000000000.
+    """)
 }
 
 // How many trolleys or shelves a line such as "Each of shelves 2-4" stands for.

@@ -9,6 +9,7 @@ import ./order_sheet { read_orders }
 import ./plan_report { plan_report }
 import ./setup { Setup, read_buyers, read_catalog, read_equipment }
 import ./sheets { Mistakes }
+import ./shipments { shipments_of }
 
 // Converts flower orders to bunches, buckets, shelves and trolleys.
 //
@@ -39,7 +40,7 @@ fn make_report(command: Command) -> Text {
   orders = read_sheet(file.path(), text => read_orders(text, setup))
   match command {
     :plan(_, _) => plan_report(orders, setup)
-    :load(_, _) => loading_list(orders, setup.equipment)
+    :load(_, _) => loading_list(shipments_of(orders), setup.equipment)
   }
 }
 

@@ -226,6 +226,35 @@ fn expect_shipments(command: Str, rows: Str, result: CommandResult) {
   })
 }
 
+const shared_rows = """
+  E-1,Blumen Meyer,Rose Red Naomi,50,1100,stems,,Tue
+  E-2,Fleurs Dupont,Gerbera Kimsey,45,9,buckets,,
+  E-3,Blumen Meyer,Lily Siberia,90,5,buckets,,TUE
+  E-4,Blumen Meyer,Rose Red Naomi,50,640,stems,,tue
+  E-1,Blumen Meyer,Lily Siberia,90,3,buckets,,Tue
+  E-3,Blumen Meyer,Tulip Strong Gold,40,16,bunches,,Tue
+  """
+
+const shared_list: Str = embed "../test/shared.list"
+
+test "a shipment's orders share shelves and trolleys, but no bucket" with scenarios {
+  expect_shipments("load", shared_rows, CommandResult { stdout: shared_list })
+}
+
+const whereabouts_list: Str = embed "../test/whereabouts.list"
+
+test "a shipment is only listed as alike where its orders match too" with scenarios {
+  rows = """
+    F-1,Nordic Flora,Rose Avalanche,60,54,buckets,,Oslo
+    F-2,Nordic Flora,Rose Avalanche,60,18,buckets,,Oslo
+    F-2,Nordic Flora,Gerbera Kimsey,45,20,stems,,Oslo
+    F-3,Nordic Flora,Rose Avalanche,60,18,buckets,,Oslo
+    F-3,Nordic Flora,Lily Siberia,90,18,buckets,,Oslo
+    F-1,Nordic Flora,Gerbera Kimsey,45,30,stems,,Oslo
+    """
+  expect_shipments("load", rows, CommandResult { stdout: whereabouts_list })
+}
+
 test "a shipment has one buyer" with scenarios {
   rows = """
     K-1,Blumen Meyer,Rose Red Naomi,50,900,stems,,Tue

@@ -3,6 +3,7 @@ import ./buyers { Buyer, Percent }
 import ./equipment { Equipment }
 import ./orders { Line, Order }
 import ./products { Count, Product }
+import ./shipments { Shipment }
 import ./setup { Setup, read_buyers, read_catalog, read_equipment }
 
 // A shelf of 90 cm flowers takes half of this trolley's height.
@@ -122,4 +123,13 @@ pub fn sample_setup() -> Setup {
 
 pub fn order_of(tolerance: Percent, lines: [Line]) -> Order {
   Order { id: Frozen.of("A"), buyer: Buyer { name: "Meyer", tolerance }, lines: copy lines }
+}
+
+pub fn shipment_of(tolerance: Percent, lines: [Line]) -> Shipment {
+  Shipment {
+    kind: :shipment,
+    id: "Tue",
+    buyer: Buyer { name: "Meyer", tolerance },
+    lines: copy lines,
+  }
 }
