@@ -1,9 +1,10 @@
-// Changes an order by a number of buckets, within its buyer's tolerance.
+// Changes a shipment by a number of buckets, within its buyer's tolerance.
 part adjusting_proofs
 
 import ./buyers { Buyer }
-import ./orders { Line, Order, buckets_on_line, buckets_ordered }
+import ./orders { Line, buckets_on_line, buckets_ordered }
 import ./products { Count, Product }
+import ./shipments { Shipment }
 
 pub type Direction = fewer | more
 
@@ -34,9 +35,9 @@ Rank is Ordered
 
 // Each line keeps its order and product, and a fixed line keeps its quantity. Any other that
 // changes ends within the buyer's percentage of its ordered stems.
-pub spec fn is_within_tolerance(order: Order, lines: [Line]) -> Bool {
-  lines.size == order.lines.size
-    and every at in 0..lines.size { is_allowed(order.lines[at], lines[at], order.buyer) }
+pub spec fn is_within_tolerance(shipment: Shipment, lines: [Line]) -> Bool {
+  lines.size == shipment.lines.size
+    and every at in 0..lines.size { is_allowed(shipment.lines[at], lines[at], shipment.buyer) }
 }
 
 spec fn is_allowed(before: Line, after: Line, buyer: Buyer) -> Bool {
@@ -51,16 +52,21 @@ spec fn may_change_to(bunches: Int, line: Line, buyer: Buyer) -> Bool {
     and difference.abs() * 10_000 <= line.ordered_stems * buyer.tolerance.units
 }
 
-// The lines take exactly this many buckets fewer or more than the order's, and each has only lost
-// or only gained whole buckets.
-pub spec fn differs_by(order: Order, lines: [Line], direction: Direction, buckets: Int) -> Bool {
-  buckets_ordered(lines) - buckets_ordered(order.lines) == signed(direction, buckets)
-    and lines.size == order.lines.size
+// The lines take exactly this many buckets fewer or more than the shipment's, and each has only
+// lost or only gained whole buckets.
+pub spec fn differs_by(
+  shipment: Shipment,
+  lines: [Line],
+  direction: Direction,
+  buckets: Int,
+) -> Bool {
+  buckets_ordered(lines) - buckets_ordered(shipment.lines) == signed(direction, buckets)
+    and lines.size == shipment.lines.size
     and every at in 0..lines.size {
       is_whole_buckets(
-        order.lines[at],
+        shipment.lines[at],
         direction,
-        signed(direction, lines[at].bunches - order.lines[at].bunches),
+        signed(direction, lines[at].bunches - shipment.lines[at].bunches),
       )
     }
 }
@@ -77,44 +83,44 @@ spec fn is_whole_buckets(line: Line, direction: Direction, bunches: Int) -> Bool
       or (direction is :fewer and bunches % per_bucket == line.bunches % per_bucket))
 }
 
-// Returns the order's lines with exactly this many buckets fewer or more, or none if the buyer
+// Returns the shipment's lines with exactly this many buckets fewer or more, or none if the buyer
 // doesn't allow that. It adds only full buckets.
 pub fn adjust(
-  order: Order,
+  shipment: Shipment,
   direction: Direction,
   buckets: Count,
   preference: Preference,
 ) -> List<Line>? {
-  claim if result is some(lines) { is_within_tolerance(order, lines) }
-  claim if result is some(lines) { differs_by(order, lines, direction, buckets) }
+  claim if result is some(lines) { is_within_tolerance(shipment, lines) }
+  claim if result is some(lines) { differs_by(shipment, lines, direction, buckets) }
 
-  spans = order.lines.map(line => movable_buckets(line, order.buyer, direction))
-  choices = candidates(order.lines, spans, direction, preference)
-  moves = try jumps(spans, buckets, way => rank(way, order.lines, direction, preference))
+  spans = shipment.lines.map(line => movable_buckets(line, shipment.buyer, direction))
+  choices = candidates(shipment.lines, spans, direction, preference)
+  moves = try jumps(spans, buckets, way => rank(way, shipment.lines, direction, preference))
     .filter_map(start => top_up(start, buckets, choices, spans))
-    .min_by(way => rank(way, order.lines, direction, preference))
+    .min_by(way => rank(way, shipment.lines, direction, preference))
   prove keeps_to(moves, spans) and moves.sum() == buckets
 
-  lines = List.filled_by(moves.size, at => changed(order.lines[at], direction, moves[at]))
+  lines = List.filled_by(moves.size, at => changed(shipment.lines[at], direction, moves[at]))
   prove every at in 0..lines.size {
-    buckets_on_line(lines[at]) - buckets_on_line(order.lines[at]) == signed(direction, moves[at])
+    buckets_on_line(lines[at]) - buckets_on_line(shipment.lines[at]) == signed(direction, moves[at])
       and is_whole_buckets(
-        order.lines[at],
+        shipment.lines[at],
         direction,
-        signed(direction, lines[at].bunches - order.lines[at].bunches),
+        signed(direction, lines[at].bunches - shipment.lines[at].bunches),
       )
   } by {
-    line_changes_by(order.lines[at], lines[at], direction, moves[at])
+    line_changes_by(shipment.lines[at], lines[at], direction, moves[at])
   }
 
-  proof changes_add_up(order.lines, lines, direction, moves)
-  prove every at in 0..lines.size { is_allowed(order.lines[at], lines[at], order.buyer) }
+  proof changes_add_up(shipment.lines, lines, direction, moves)
+  prove every at in 0..lines.size { is_allowed(shipment.lines[at], lines[at], shipment.buyer) }
   lines
 }
 
-// The most buckets that one of the order's lines has to move at once, to move any at all.
-pub fn longest_jump(order: Order, direction: Direction) -> Count {
-  spans = order.lines.map(line => movable_buckets(line, order.buyer, direction))
+// The most buckets that one of the shipment's lines has to move at once, to move any at all.
+pub fn longest_jump(shipment: Shipment, direction: Direction) -> Count {
+  spans = shipment.lines.map(line => movable_buckets(line, shipment.buyer, direction))
   spans.filter(span => span.least <= span.most).map(span => span.least).max() else 1
 }
 

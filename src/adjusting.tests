@@ -5,7 +5,7 @@ import ./samples {
 }
 
 fn bunches_after(
-  order: Order,
+  order: Shipment,
   direction: Direction,
   buckets: Count,
   preference: Preference = :fewest_stems,
@@ -150,7 +150,7 @@ fn allowed_steps(line: Line, tolerance: Percent, direction: Direction, buckets: 
 // The stems that a change moves, and the length of each bucket, lowest shelves first.
 data Tried { bunches: List<Int> = [], stems: Int = 0, lengths: List<Int> = [] }
 
-fn every_change(order: Order, direction: Direction, buckets: Int) -> List<Tried> {
+fn every_change(order: Shipment, direction: Direction, buckets: Int) -> List<Tried> {
   var changes: List<Tried> = [Tried {}]
   for line in order.lines {
     length = line.product.length_cm * if direction is :fewer { -1 } else { 1 }

@@ -155,6 +155,16 @@ pub fn Load.new(lines: [Line], equipment: Equipment) -> Load {
   Load { trolleys: stack(shelves, equipment.trolley_height_cm) }
 }
 
+// All the trolleys that the orders would take if each were loaded by itself.
+pub fn Load.apart(lines: [Line], equipment: Equipment) -> Load {
+  var trolleys = List<Lot<Trolley>>()
+  for _, order in lines.group_by(line => line.order) {
+    trolleys.append(Load(order, equipment).trolleys)
+  }
+
+  Load { trolleys }
+}
+
 // Returns the buckets, tallest first. Those of one length keep the order of their lines.
 fn fill_buckets(lines: [Line]) -> List<Lot<Bucket>> {
   claim every order: OrderId {

@@ -1,10 +1,7 @@
 import ./orders { Line }
-import ./shipments { shipments_of }
 import ./samples { DrawnLine, flowers, in_order, lines_of, order_of, shipment_of, small_trolley }
 
-fn list_for(lines: [Line]) -> Text {
-  loading_list(shipments_of([order_of(0, lines)]), small_trolley)
-}
+fn list_for(lines: [Line]) -> Text { loading_list([order_of(0, lines)], small_trolley) }
 
 test "shelves and trolleys that are loaded alike are listed once" {
   expect list_for([flowers(40, 12), flowers(90, 87)]) == """

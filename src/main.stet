@@ -37,10 +37,10 @@ fn read_setup(folder: Path) -> Setup {
 fn make_report(command: Command) -> Text {
   (:plan(folder, file) | :load(folder, file)) = command
   setup = read_setup(folder.path())
-  orders = read_sheet(file.path(), text => read_orders(text, setup))
+  shipments = shipments_of(read_sheet(file.path(), text => read_orders(text, setup)))
   match command {
-    :plan(_, _) => plan_report(orders, setup)
-    :load(_, _) => loading_list(shipments_of(orders), setup.equipment)
+    :plan(_, _) => plan_report(shipments, setup)
+    :load(_, _) => loading_list(shipments, setup.equipment)
   }
 }
 

@@ -255,6 +255,40 @@ test "a shipment is only listed as alike where its orders match too" with scenar
   expect_shipments("load", rows, CommandResult { stdout: whereabouts_list })
 }
 
+const shared_plan: Str = embed "../test/shared.plan"
+
+test "a shipment is planned as one load, beside what its orders would take apart" with scenarios {
+  expect_shipments("plan", shared_rows, CommandResult { stdout: shared_plan })
+}
+
+const own_tolerance_plan: Str = embed "../test/own_tolerance.plan"
+
+test "each order of a shipment has its own tolerance and its own fixed products" with scenarios {
+  rows = """
+    G-1,Blumen Meyer,Rose Red Naomi,50,900,stems,,Wed
+    G-2,Blumen Meyer,Rose Red Naomi,50,900,stems,,Wed
+    G-3,Blumen Meyer,Rose Red Naomi,50,900,stems,1000,Wed
+    G-4,Blumen Meyer,Rose Red Naomi,50,900,stems,900,Thu
+    G-5,Blumen Meyer,Rose Red Naomi,50,600,stems,,Thu
+    G-5,Blumen Meyer,Rose Red Naomi,50,400,stems,,Thu
+    G-6,Blumen Meyer,Rose Red Naomi,50,990,stems,1000,Thu
+    """
+  expect_shipments("plan", rows, CommandResult { stdout: own_tolerance_plan })
+}
+
+const shipment_of_one_plan: Str = embed "../test/shipment_of_one.plan"
+
+test "a shipment may have one order, or an order's id, and its earlier line changes"
+    with scenarios {
+  rows = """
+    J-1,Fleurs Dupont,Rose Avalanche,60,1700,stems,,J-2
+    J-2,Fleurs Dupont,Rose Avalanche,60,9,buckets,,
+    J-3,Fleurs Dupont,Rose Red Naomi,50,2200,stems,,Fri
+    J-4,Fleurs Dupont,Rose Red Naomi,50,2200,stems,,Fri
+    """
+  expect_shipments("plan", rows, CommandResult { stdout: shipment_of_one_plan })
+}
+
 test "a shipment has one buyer" with scenarios {
   rows = """
     K-1,Blumen Meyer,Rose Red Naomi,50,900,stems,,Tue

@@ -54,6 +54,8 @@ pub spec fn buckets_ordered(lines: [Line]) -> Int {
   lines.sum(line => buckets_on_line(line))
 }
 
+pub fn is_one_order(lines: [Line]) -> Bool { lines.all(line => line.order == lines[0].order) }
+
 pub fn Line.stems(self) -> Count {
   claim result == stems_on_line(self, @order, @product)
 

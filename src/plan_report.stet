@@ -1,40 +1,43 @@
-// Writes the plan: what each order converts to, what it takes to ship, and what could change.
+// Writes the plan: what each load converts to, what it takes to ship, and what could change.
 import unicode
 import ./buyers { Buyer }
 import ./deposits { Containers, Euros, Rates }
 import ./equipment { Equipment }
 import ./loading { Load, height_cm, shelves_on }
-import ./orders { Line, Order }
+import ./orders { Line, is_one_order }
 import ./setup { Setup }
+import ./shipments { Shipment }
 import ./suggestions { Advice, advise }
 
 // One row of the summary.
 data Totals { stems: Int = 0, containers: Containers = Containers {}, loose_buckets: Int = 0 }
 
-pub fn plan_report(orders: [Order], setup: Setup) -> Text {
+pub fn plan_report(shipments: [Shipment], setup: Setup) -> Text {
   var sections = List<Text>(), all = Totals {}
   var summary: List<List<Text>> = [
     ["Order", "Buyer", "Stems", "Trolleys", "Shelves", "Buckets", "Loose", "Deposit"],
   ]
 
-  for order in orders {
-    load = Load(order.lines, setup.equipment)
+  for shipment in shipments {
+    load = Load(shipment.lines, setup.equipment)
     totals = Totals {
-      stems: order.lines.sum(line => line.stems()),
+      stems: shipment.lines.sum(line => line.stems()),
       containers: Containers.of(load),
       loose_buckets: load.loose_buckets(setup.equipment),
     }
 
-    sections.push("== Order {order.id} for {order.buyer.name} ==\n")
-    sections.push(lines_table(order.lines))
-    if checks(order) is some(section) { sections.push(section) }
+    title = "{shipment.kind.title} {shipment.id}"
+    sections.push("== {title} for {shipment.buyer.name} ==\n")
+    sections.push(lines_table(shipment))
+    if checks(shipment) is some(section) { sections.push(section) }
     sections.push(deposit_table(totals.containers, setup.rates))
-    sections.push(describe_end(load, setup.equipment))
-    for advice in advise(order, setup.equipment) {
-      sections.push(describe_advice(advice, order, totals.containers, setup.rates))
+    sections.push(describe_end(load, setup.equipment) + describe_apart(shipment, setup))
+    for advice in advise(shipment, setup.equipment) {
+      sections.push(describe_advice(advice, shipment, totals.containers, setup.rates))
     }
 
-    summary.push(summary_row(order.id, order.buyer.name, totals, setup.rates))
+    label = if shipment.kind is :shipment { title } else { shipment.id }
+    summary.push(summary_row(label, shipment.buyer.name, totals, setup.rates))
     all.add(totals)
   }
 
@@ -59,27 +62,48 @@ fn Totals.add(edit self, other: Totals) {
   @loose_buckets += other.loose_buckets
 }
 
-fn lines_table(lines: [Line]) -> Text {
-  var rows: List<List<Text>> = [["Product", "Stems", "Bunches", "Buckets"]]
+// The first cells of a line's row. Only a shipment's tables have a column for the order.
+fn line_cells(shipment: Shipment, order: Str, take product: Text) -> List<Text> {
+  if shipment.kind is :shipment { [order, product] } else { [product] }
+}
+
+// Lines up rows that have `line_cells` and then three numbers.
+fn format_lines(shipment: Shipment, rows: [List<Text>]) -> Text {
+  if shipment.kind is :shipment {
+    unicode.format_table(rows, [:left, :left, :right, :right, :right])
+  } else {
+    unicode.format_table(rows, [:left, :right, :right, :right])
+  }
+}
+
+fn lines_table(shipment: Shipment) -> Text {
+  lines = shipment.lines
+  var rows: List<List<Text>> = [
+    line_cells(shipment, "Order", "Product") + ["Stems", "Bunches", "Buckets"],
+  ]
   for line in lines {
-    rows.push(counts_row(line.product.name(), [line.stems(), line.bunches, line.buckets()]))
+    cells = line_cells(shipment, line.order, line.product.name())
+    rows.push(counts_row(cells, [line.stems(), line.bunches, line.buckets()]))
   }
 
   stems = lines.sum(line => line.stems())
   bunches = lines.sum(line => line.bunches)
   buckets = lines.sum(line => line.buckets())
-  rows.push(counts_row("Total", [stems, bunches, buckets]))
-  unicode.format_table(rows, [:left, :right, :right, :right])
+  total: List<Text> = if shipment.kind is :shipment { ["Total", ""] } else { ["Total"] }
+  rows.push(counts_row(total, [stems, bunches, buckets]))
+  format_lines(shipment, rows)
 }
 
 // Points out the confirmed stems that may be a slip. A line that isn't confirmed has its ordered
 // stems.
-fn checks(order: Order) -> Text? {
+fn checks(shipment: Shipment) -> Text? {
   var text = ""
-  for line in order.lines {
-    if order.buyer.tolerates(line.stems(), line.ordered_stems) { continue }
-    text.add("Check: {line.product.name()} is confirmed as {line.stems().with_noun("stem")}, ")
-    text.add("outside {tolerance_of(order.buyer)} ")
+  for line in shipment.lines {
+    if shipment.buyer.tolerates(line.stems(), line.ordered_stems) { continue }
+    text.add("Check: ")
+    if shipment.kind is :shipment { text.add("in order {line.order}, ") }
+    text.add("{line.product.name()} is confirmed as {line.stems().with_noun("stem")}, ")
+    text.add("outside {tolerance_of(shipment.buyer)} ")
     text.add("of the {line.ordered_stems.text().with_commas()} ordered.\n")
   }
 
@@ -117,7 +141,14 @@ fn describe_end(load: Load, equipment: Equipment) -> Text {
   "{shelf}\nThe last trolley has {shelves}, and uses {height_cm(trolley)} of {equipment.trolley_height_cm} cm.\n"
 }
 
-fn describe_advice(advice: Advice, order: Order, now: Containers, rates: Rates) -> Text {
+fn describe_apart(shipment: Shipment, setup: Setup) -> Text {
+  if is_one_order(shipment.lines) { return "" }
+  apart = Containers.of(Load.apart(shipment.lines, setup.equipment))
+  deposit = money(setup.rates.deposit_on(apart).total)
+  "Apart, these orders would take {apart.trolleys.with_noun("trolley")}, with a deposit of {deposit}.\n"
+}
+
+fn describe_advice(advice: Advice, shipment: Shipment, now: Containers, rates: Rates) -> Text {
   buckets = advice.buckets.with_noun("bucket")
   action = match advice.goal {
     :drop_shelf => "drop the last shelf by taking off {buckets}"
@@ -125,10 +156,10 @@ fn describe_advice(advice: Advice, order: Order, now: Containers, rates: Rates) 
     :fill_shelf => "fill the last shelf by adding {advice.buckets.with_noun("full bucket")}"
   }
 
-  tolerance = tolerance_of(order.buyer)
+  tolerance = tolerance_of(shipment.buyer)
   suggestion = advice.suggestion else {
     proviso = if advice.goal is :fill_shelf { " and on the same trolleys" } else { "" }
-    has_fixed = order.lines.any(line => line.is_fixed())
+    has_fixed = shipment.lines.any(line => line.is_fixed())
     untried = if has_fixed { ", without changing confirmed stems" } else { "" }
     return "Found no way to {action}, within {tolerance}{proviso}{untried}.\n"
   }
@@ -142,23 +173,27 @@ fn describe_advice(advice: Advice, order: Order, now: Containers, rates: Rates) 
   }
 
   "Suggestion: {action}, within {tolerance}.\n"
-    + changes_table(order.lines, suggestion.lines)
+    + changes_table(shipment, suggestion.lines)
     + "{outcome}, with a deposit of {money(rates.deposit_on(then).total)}.\n"
 }
 
-fn changes_table(ordered: [Line], suggested: [Line]) -> Text {
-  var rows: List<List<Text>> = [["  Product", "Stems", "Suggested", "Change"]]
-  for at, line in ordered {
+fn changes_table(shipment: Shipment, suggested: [Line]) -> Text {
+  var rows: List<List<Text>> = [
+    line_cells(shipment, "Order", "Product") + ["Stems", "Suggested", "Change"],
+  ]
+  for at, line in shipment.lines {
     stems = suggested[at].stems()
     if stems == line.stems() { continue }
 
-    var row = counts_row("  {line.product.name()}", [line.stems(), stems])
+    var row =
+      counts_row(line_cells(shipment, line.order, line.product.name()), [line.stems(), stems])
     row.push("{if stems > line.stems() { "+" } else { "" }}{(stems - line.stems()).with_commas()}")
     if line.rows > 1 { row.push("to share among its {line.rows.with_noun("row")}") }
     rows.push(row)
   }
 
-  unicode.format_table(rows, [:left, :right, :right, :right])
+  for edit row in rows { row[0].insert(0, "  ") }
+  format_lines(shipment, rows)
 }
 
 fn summary_row(id: Str, buyer: Str, totals: Totals, rates: Rates) -> List<Text> {
@@ -171,16 +206,13 @@ fn summary_row(id: Str, buyer: Str, totals: Totals, rates: Rates) -> List<Text> 
     totals.loose_buckets,
   ]
 
-  var row = counts_row(buyer, counts)
-  row.insert(0, id)
+  var row = counts_row([id, buyer], counts)
   row.push(money(rates.deposit_on(containers).total))
   row
 }
 
-fn counts_row(label: Str, counts: [Int]) -> List<Text> {
-  var row = counts.map(count => count.with_commas())
-  row.insert(0, label)
-  row
+fn counts_row(take labels: List<Text>, counts: [Int]) -> List<Text> {
+  labels + counts.map(count => count.with_commas())
 }
 
 fn money(amount: Euros) -> Text { "€{amount.text().with_commas()}" }

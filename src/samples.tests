@@ -1,7 +1,7 @@
 // Sheets, equipment and generated orders that several modules' tests share.
 import ./buyers { Buyer, Percent }
 import ./equipment { Equipment }
-import ./orders { Line, Order }
+import ./orders { Line }
 import ./products { Count, Product }
 import ./shipments { Shipment }
 import ./setup { Setup, read_buyers, read_catalog, read_equipment }
@@ -121,15 +121,10 @@ pub fn sample_setup() -> Setup {
   }
 }
 
-pub fn order_of(tolerance: Percent, lines: [Line]) -> Order {
-  Order { id: Frozen.of("A"), buyer: Buyer { name: "Meyer", tolerance }, lines: copy lines }
+pub fn order_of(tolerance: Percent, lines: [Line]) -> Shipment {
+  Shipment { kind: :order, id: "A", buyer: Buyer { name: "Meyer", tolerance }, lines: copy lines }
 }
 
 pub fn shipment_of(tolerance: Percent, lines: [Line]) -> Shipment {
-  Shipment {
-    kind: :shipment,
-    id: "Tue",
-    buyer: Buyer { name: "Meyer", tolerance },
-    lines: copy lines,
-  }
+  Shipment { ..order_of(tolerance, lines), kind: :shipment, id: "Tue" }
 }

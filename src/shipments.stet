@@ -4,7 +4,10 @@ import ./buyers { Buyer }
 import ./orders { Line, Order, shipment_key }
 
 // An order that names no shipment is loaded like a shipment of one, but is printed as an order.
-pub type Kind = order | shipment
+pub table Kind | title: Str {
+  order        | "Order"
+  shipment     | "Shipment"
+}
 
 // All that goes in one load. The lines come order by order, as the orders first appear.
 pub data Shipment { kind: Kind, id: Text, buyer: Buyer, lines: List<Line> }

@@ -1,10 +1,11 @@
-// Decides which changes to an order are worth suggesting.
+// Decides which changes to a shipment are worth suggesting.
 import ./adjusting { Direction, Preference, adjust, differs_by, is_within_tolerance, longest_jump }
 import ./equipment { Equipment }
 import ./loading { Load, shelves_for, shelves_on }
-import ./orders { Line, Order, buckets_ordered }
+import ./orders { Line, buckets_ordered }
 import ./packing { Measure }
 import ./products { Count }
+import ./shipments { Shipment }
 
 pub table Goal | direction: Direction {
   drop_shelf   | :fewer
@@ -12,11 +13,11 @@ pub table Goal | direction: Direction {
   fill_shelf   | :more
 }
 
-// The order's lines as they would be, and their load.
+// The shipment's lines as they would be, and their load.
 pub data Suggestion { lines: List<Line>, load: Load }
 
-// A goal that suits the order, and the buckets that it takes. There's no suggestion if no way was
-// found to reach it.
+// A goal that suits the shipment, and the buckets that it takes. There's no suggestion if no way
+// was found to reach it.
 pub data Advice { goal: Goal, buckets: Count, suggestion: Suggestion? }
 
 // A goal is judged by the loads before and after, and not by how its buckets were worked out.
@@ -30,13 +31,13 @@ spec fn is_reached(goal: Goal, before: Load, after: Load, equipment: Equipment) 
   }
 }
 
-pub fn advise(order: Order, equipment: Equipment) -> List<Advice> {
-  spec before = Load(order.lines, equipment)
+pub fn advise(shipment: Shipment, equipment: Equipment) -> List<Advice> {
+  spec before = Load(shipment.lines, equipment)
 
   // A suggestion does no harm.
   claim every advice in result {
     if advice.suggestion is some(suggestion) {
-      is_within_tolerance(order, suggestion.lines)
+      is_within_tolerance(shipment, suggestion.lines)
         and suggestion.load == Load(suggestion.lines, equipment)
         and suggestion.load.trolleys_used() <= before.trolleys_used()
     }
@@ -45,29 +46,29 @@ pub fn advise(order: Order, equipment: Equipment) -> List<Advice> {
   // It does what it says.
   claim every advice in result {
     if advice.suggestion is some(suggestion) {
-      differs_by(order, suggestion.lines, advice.goal.direction, advice.buckets)
+      differs_by(shipment, suggestion.lines, advice.goal.direction, advice.buckets)
         and is_reached(advice.goal, before, suggestion.load, equipment)
     }
   }
 
-  // Loose buckets always get advice, though an order's only shelf is never dropped.
+  // Loose buckets always get advice, though a load's only shelf is never dropped.
   spec has_loose = before.amount(:loose_buckets(equipment.buckets_per_shelf)) > 0
   claim result.any(advice => advice.goal is :fill_shelf) == has_loose
   claim result.any(advice => advice.goal is :drop_shelf)
     == (has_loose and before.amount(:shelves) > 1)
 
-  load = Load(order.lines, equipment)
+  load = Load(shipment.lines, equipment)
   trolleys = load.trolley_count()
   loose = load.loose_buckets(equipment)
 
-  proof shelves_after_change(buckets_ordered(order.lines), equipment)
+  proof shelves_after_change(buckets_ordered(shipment.lines), equipment)
 
   var found = List<Advice>()
   if loose > 0 and load.shelf_count() > 1 {
-    found.push(pursue(:drop_shelf, loose, order, equipment, max_trolleys: trolleys))
+    found.push(pursue(:drop_shelf, loose, shipment, equipment, max_trolleys: trolleys))
   }
 
-  if pursue_trolley(order, load, equipment) is some(advice)
+  if pursue_trolley(shipment, load, equipment) is some(advice)
       and not found.any(earlier => earlier.supersedes(advice, trolleys)) {
     found.push(advice)
   }
@@ -84,7 +85,7 @@ pub fn advise(order: Order, equipment: Equipment) -> List<Advice> {
       pursue(
         :fill_shelf,
         equipment.buckets_per_shelf - loose,
-        order,
+        shipment,
         equipment,
         max_trolleys: trolleys,
       )
@@ -117,34 +118,34 @@ proof fn shelves_after_change(buckets: Int, equipment: Equipment) {
 
 // Looks for the fewest buckets, up to a shelf's worth, that save a trolley. Finding none is only
 // worth reporting if a full shelf has a trolley to itself.
-fn pursue_trolley(order: Order, load: Load, equipment: Equipment) -> Advice? {
+fn pursue_trolley(shipment: Shipment, load: Load, equipment: Equipment) -> Advice? {
   claim if result is some(advice) {
     advice.buckets <= equipment.buckets_per_shelf
       and advice
-        == pursue(:drop_trolley, advice.buckets, order, equipment, load.trolley_count() - 1)
+        == pursue(:drop_trolley, advice.buckets, shipment, equipment, load.trolley_count() - 1)
   }
 
   max_trolleys = load.trolley_count() - 1
   if max_trolleys == 0 { return none }
 
-  for buckets in counts_to_try(order, equipment) {
-    lines = adjust(order, :fewer, buckets, :lowest_shelves) else continue
+  for buckets in counts_to_try(shipment, equipment) {
+    lines = adjust(shipment, :fewer, buckets, :lowest_shelves) else continue
     if Load(lines, equipment).trolley_count() <= max_trolleys {
-      return pursue(:drop_trolley, buckets, order, equipment, max_trolleys)
+      return pursue(:drop_trolley, buckets, shipment, equipment, max_trolleys)
     }
   }
 
   if not ends_with_lone_full_shelf(load, equipment) { return none }
-  pursue(:drop_trolley, equipment.buckets_per_shelf, order, equipment, max_trolleys)
+  pursue(:drop_trolley, equipment.buckets_per_shelf, shipment, equipment, max_trolleys)
 }
 
 // A line that has to lose several buckets at once may overshoot a count that lowers a shelf.
-fn counts_to_try(order: Order, equipment: Equipment) -> List<Count> {
+fn counts_to_try(shipment: Shipment, equipment: Equipment) -> List<Count> {
   claim every count in result { count <= equipment.buckets_per_shelf }
 
-  max_extra = longest_jump(order, :fewer) - 1
+  max_extra = longest_jump(shipment, :fewer) - 1
   var counts = List<Count>()
-  for count in lowering_counts(order.lines, equipment) {
+  for count in lowering_counts(shipment.lines, equipment) {
     for extra in 0..=min(max_extra, equipment.buckets_per_shelf - count) {
       counts.push_unique(count + extra)
     }
@@ -188,21 +189,21 @@ fn Advice.supersedes(self, other: Advice, trolleys: Int) -> Bool {
 fn pursue(
   goal: Goal,
   buckets: Count,
-  order: Order,
+  shipment: Shipment,
   equipment: Equipment,
   max_trolleys: Int,
 ) -> Advice {
   claim result.goal == goal and result.buckets == buckets
   claim if result.suggestion is some(suggestion) {
-    is_within_tolerance(order, suggestion.lines)
-      and differs_by(order, suggestion.lines, goal.direction, buckets)
+    is_within_tolerance(shipment, suggestion.lines)
+      and differs_by(shipment, suggestion.lines, goal.direction, buckets)
       and suggestion.load == Load(suggestion.lines, equipment)
       and suggestion.load.trolleys_used() <= max_trolleys
   }
 
   var best: Suggestion? = none, limit = max_trolleys
   for preference in [Preference.fewest_stems, Preference.lowest_shelves] {
-    lines = adjust(order, goal.direction, buckets, preference) else continue
+    lines = adjust(shipment, goal.direction, buckets, preference) else continue
     load = Load(lines, equipment)
     if load.trolley_count() <= limit {
       limit = load.trolley_count() - 1

@@ -116,7 +116,7 @@ test "a change that's found is suggested: the smallest, unless the other takes f
 
 // Takes off the tallest bucket that the buyer allows, one at a time and up to a shelf's worth.
 // Returns how many are off when a trolley is first saved.
-fn buckets_off_by_hand(order: Order, equipment: Equipment) -> Int? {
+fn buckets_off_by_hand(order: Shipment, equipment: Equipment) -> Int? {
   trolleys = Load(order.lines, equipment).trolley_count()
   var lines = copy order.lines
   for taken in 1..=equipment.buckets_per_shelf {
