@@ -1,14 +1,17 @@
-// Loads an order: bunches into buckets, buckets onto shelves, and shelves onto trolleys.
+// Loads a shipment: bunches into buckets, buckets onto shelves, and shelves onto trolleys.
 part loading_proofs
 
 import ./equipment { Equipment }
-import ./orders { Line, OrderId, buckets_on_line, buckets_ordered, stems_on_line, stems_ordered }
+import ./orders {
+  Line, OrderId, buckets_on_line, buckets_ordered, is_one_order, stems_on_line, stems_ordered,
+}
 import ./packing {
   Cargo, Lot, Measure, amount_in, amount_packed, comes_before, is_first_fit, is_occupied,
   is_packed_tallest_first, is_tallest_first, pack, room_for,
 }
 import ./placing { needs_trolleys }
 import ./products { Count, Product }
+import ./restacking { restack }
 import ./stacking { heights_of, stack, unrolled }
 
 // A bucket names one order and one product, and counts whole bunches. So it can't mix orders or
@@ -93,9 +96,29 @@ pub spec fn wastes_no_height(shelf: Shelf, equipment: Equipment) -> Bool {
   }
 }
 
-// Fills shelves with the tallest flowers first, and stacks them on trolleys. The equipment has to
-// be able to carry every line's product.
+// Loads one order's lines, or a shipment's. The equipment has to be able to carry every line's
+// product.
 pub fn Load.new(lines: [Line], equipment: Equipment) -> Load {
+  load = Load.stacked(lines, equipment)
+  if is_one_order(lines) { return load }
+
+  apart = Load.apart(lines, equipment)
+  if load.trolley_count() <= apart.trolley_count() { return load }
+  Load { trolleys: restack(fill_shelves(fill_buckets(lines), equipment), apart.trolleys) }
+}
+
+// All the trolleys that the orders would take if each were loaded by itself.
+pub fn Load.apart(lines: [Line], equipment: Equipment) -> Load {
+  var trolleys = List<Lot<Trolley>>()
+  for _, order in lines.group_by(line => line.order) {
+    trolleys.append(Load.stacked(order, equipment).trolleys)
+  }
+
+  Load { trolleys }
+}
+
+// Fills shelves with the tallest flowers first, and stacks them as one order's are.
+fn Load.stacked(lines: [Line], equipment: Equipment) -> Load {
   // No stem is lost, added or swapped for another order's or another product's.
   claim every order: OrderId {
     every product: Product {
@@ -153,16 +176,6 @@ pub fn Load.new(lines: [Line], equipment: Equipment) -> Load {
   }
 
   Load { trolleys: stack(shelves, equipment.trolley_height_cm) }
-}
-
-// All the trolleys that the orders would take if each were loaded by itself.
-pub fn Load.apart(lines: [Line], equipment: Equipment) -> Load {
-  var trolleys = List<Lot<Trolley>>()
-  for _, order in lines.group_by(line => line.order) {
-    trolleys.append(Load(order, equipment).trolleys)
-  }
-
-  Load { trolleys }
 }
 
 // Returns the buckets, tallest first. Those of one length keep the order of their lines.

@@ -1,4 +1,7 @@
-import ./samples { Bunches, DrawnEquipment, DrawnLine, flowers, in_order, lines_of, small_trolley }
+import ./samples {
+  Bunches, DrawnEquipment, DrawnTightOrder, DrawnLine, flowers, in_order, lines_of, small_trolley,
+  tight_orders,
+}
 import ./stacking_model { fewest_by_hand }
 
 fn one_by_one<T: Copy + Owned>(lots: [Lot<T>]) -> List<T> {
@@ -56,7 +59,9 @@ fn model_height(shelf: [ModelBucket], equipment: Equipment) -> Int {
   max(shelf[0].length_cm, equipment.bucket_height_cm) + equipment.shelf_clearance_cm
 }
 
-fn model_load(lines: [Line], equipment: Equipment) -> List<List<List<ModelBucket>>> {
+type ModelShelf = List<ModelBucket>
+
+fn model_shelves(lines: [Line], equipment: Equipment) -> List<ModelShelf> {
   var buckets = List<ModelBucket>()
   for line in lines.sorted_by(line => -line.product.length_cm) {
     product = line.product
@@ -74,8 +79,11 @@ fn model_load(lines: [Line], equipment: Equipment) -> List<List<List<ModelBucket
     }
   }
 
-  shelves = buckets.chunks(equipment.buckets_per_shelf).list()
-  var trolleys = List<List<List<ModelBucket>>>()
+  buckets.chunks(equipment.buckets_per_shelf).map(shelf => copy shelf)
+}
+
+fn model_stack(shelves: [ModelShelf], equipment: Equipment) -> List<List<ModelShelf>> {
+  var trolleys = List<List<ModelShelf>>()
   if shelves.size <= 24 {
     shelf_heights = shelves.map(shelf => model_height(shelf, equipment))
     for at, place in fewest_by_hand(shelf_heights, equipment.trolley_height_cm) {
@@ -97,6 +105,36 @@ fn model_load(lines: [Line], equipment: Equipment) -> List<List<List<ModelBucket
   trolleys
 }
 
+fn model_apart(lines: [Line], equipment: Equipment) -> List<List<ModelShelf>> {
+  Set.of(lines.map(line => line.order))
+    .keys()
+    .flat_map(
+      order => model_stack(
+        model_shelves(lines.filter(line => line.order == order), equipment),
+        equipment,
+      )
+    )
+}
+
+fn model_load(lines: [Line], equipment: Equipment) -> List<List<ModelShelf>> {
+  shelves = model_shelves(lines, equipment)
+  usual = model_stack(shelves, equipment)
+  apart = model_apart(lines, equipment)
+  if shelves.size <= 24 or usual.size <= apart.size { return usual }
+
+  // As README.md says, each shelf takes the first free place that's high enough.
+  var free = copy apart, trolleys = List.filled(apart.size, List<ModelShelf>())
+  for shelf in shelves {
+    height = model_height(shelf, equipment)
+    at = free.find_where(places => places.size > 0 and model_height(places[0], equipment) >= height)
+      else panic("every shelf has a place")
+    _ = free[at].remove(0)
+    trolleys[at].push(shelf)
+  }
+
+  trolleys.filter(trolley => trolley.size > 0)
+}
+
 fn as_model(shelf: Shelf) -> List<ModelBucket> {
   one_by_one(shelf.buckets).map(bucket => ModelBucket {
     order: bucket.order,
@@ -114,6 +152,9 @@ fn expect_packers_load(lines: [Line], equipment: Equipment) {
 
   shelves = expected.flat_map(trolley => copy trolley)
   expect load.trolley_count() == expected.size
+  expect load.trolley_count()
+    <= Load.apart(lines, equipment).trolley_count()
+    == model_apart(lines, equipment).size
   expect load.shelf_count() == shelves.size
   expect load.bucket_count() == shelves.sum(shelf => shelf.size)
   expect load.bucket_count() == lines.sum(line => line.buckets())
@@ -136,4 +177,28 @@ test "a load of up to 24 awkward shelves matches a packer's" (
   drawn: [(AwkwardLength, Bunches); 4],
 ) {
   expect_packers_load(drawn.map(((length, bunches)) => flowers(length, 2 * bunches)), small_trolley)
+}
+
+test "a shipment's load matches a packer's" (
+  drawn: [List<DrawnLine>; 3],
+  drawn_equipment: DrawnEquipment,
+) {
+  lines = [0, 1, 2].flat_map(at => lines_of(drawn[at]).map(line => in_order("{at}", line)))
+  expect_packers_load(lines, drawn_equipment.for_lines(lines))
+}
+
+test "a shipment of orders that stack well apart matches a packer's" (drawn: [DrawnTightOrder; 5]) {
+  expect_packers_load(tight_orders(drawn), small_trolley)
+}
+
+test "a huge shipment is restacked without counting out its shelves" {
+  // Apart, A's trolleys have shelves of 110, 45 and 45 cm, and B's four of 50. Together, a shelf of
+  // 50 cm would take the first room beside each of 110, and leave 40 cm unused.
+  many = 1_000_000_000_000
+  lines = [flowers(100, 20 * many), flowers(35, 40 * many), in_order("B", flowers(40, 80 * many))]
+  trolleys = Load(lines, small_trolley).trolleys
+  expect trolleys
+      .map(lot => "{lot.count} x {one_by_one(lot.item).map(shelf => shelf.height_cm)}")
+      .join(", ")
+    == "{many} x [110, 45, 45], {many} x [50, 50, 50, 50]"
 }

@@ -289,6 +289,25 @@ test "a shipment may have one order, or an order's id, and its earlier line chan
   expect_shipments("plan", rows, CommandResult { stdout: shipment_of_one_plan })
 }
 
+const restacked_plan: Str = embed "../test/restacked.plan"
+
+test "a shipment of more than 24 shelves takes no more trolleys than its orders apart"
+    with scenarios {
+  rows = """
+    H-1,Nordic Flora,Rose Red Naomi,70,18,buckets,,Bergen
+    H-1,Nordic Flora,Rose Avalanche,60,36,buckets,,Bergen
+    H-2,Nordic Flora,Rose Red Naomi,70,18,buckets,,Bergen
+    H-2,Nordic Flora,Rose Avalanche,60,36,buckets,,Bergen
+    H-3,Nordic Flora,Rose Red Naomi,70,18,buckets,,Bergen
+    H-3,Nordic Flora,Rose Avalanche,60,36,buckets,,Bergen
+    H-4,Nordic Flora,Rose Red Naomi,70,18,buckets,,Bergen
+    H-4,Nordic Flora,Rose Avalanche,60,36,buckets,,Bergen
+    H-5,Nordic Flora,Rose Red Naomi,70,18,buckets,,Bergen
+    H-5,Nordic Flora,Rose Avalanche,60,36,buckets,,Bergen
+    """
+  expect_shipments("plan", rows, CommandResult { stdout: restacked_plan })
+}
+
 test "a shipment has one buyer" with scenarios {
   rows = """
     K-1,Blumen Meyer,Rose Red Naomi,50,900,stems,,Tue

@@ -67,6 +67,22 @@ pub fn rounded_lines_of(drawn: [(DrawnLine, Drift)]) -> List<Line> {
   lines
 }
 
+pub type Extra = Int where -7 <= it <= 2
+
+pub data DrawnTightOrder { trolleys: Few, tall_extra: Extra, short_extra: Extra }
+
+// Each order about fills small trolleys with shelves of 80, 60 and 60 cm. On the first trolley with
+// room, those of 80 cm pair up instead, so a shipment of these often has to be restacked.
+pub fn tight_orders(drawn: [DrawnTightOrder]) -> List<Line> {
+  var lines = List<Line>()
+  for at, order in drawn {
+    lines.push(in_order("{at}", flowers(70, 20 * order.trolleys + order.tall_extra)))
+    lines.push(in_order("{at}", flowers(50, 40 * order.trolleys + order.short_extra)))
+  }
+
+  lines
+}
+
 pub type NarrowTolerance = Percent where it <= 15
 
 pub type Centimeters = Int where 1 <= it <= 60
