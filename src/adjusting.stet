@@ -2,7 +2,8 @@
 part adjusting_proofs
 
 import ./buyers { Buyer }
-import ./orders { Line, buckets_on_line, buckets_ordered }
+import ./orders { Line, OrderId, buckets_on_line, buckets_ordered }
+import ./packing { Lot }
 import ./products { Count, Product }
 import ./shipments { Shipment }
 
@@ -122,6 +123,25 @@ pub fn adjust(
 pub fn longest_jump(shipment: Shipment, direction: Direction) -> Count {
   spans = shipment.lines.map(line => movable_buckets(line, shipment.buyer, direction))
   spans.filter(span => span.least <= span.most).map(span => span.least).max() else 1
+}
+
+// The most buckets that all such lines can move together.
+pub fn total_jump(shipment: Shipment, direction: Direction) -> Int {
+  spans = shipment.lines.map(line => movable_buckets(line, shipment.buyer, direction))
+  spans.filter(span => 1 < span.least <= span.most).sum(span => span.most)
+}
+
+// The orders of the buckets that can be taken off one at a time, as `:lowest_shelves` takes them.
+pub fn taking_order(shipment: Shipment) -> List<Lot<OrderId>> {
+  spans = shipment.lines.map(line => movable_buckets(line, shipment.buyer, :fewer))
+  var spare = spans.map(span => span.most), runs = List<Lot<OrderId>>()
+  for candidate in candidates(shipment.lines, spans, :fewer, :lowest_shelves) {
+    count = if candidate.is_part_filled { 1 } else { spare[candidate.at] }
+    spare[candidate.at] -= count
+    runs.push(Lot { count, item: shipment.lines[candidate.at].order })
+  }
+
+  runs
 }
 
 // Rounding on many rows can leave a line so far outside the tolerance that it has to jump back by

@@ -1,8 +1,11 @@
 // Decides which changes to a shipment are worth suggesting.
-import ./adjusting { Direction, Preference, adjust, differs_by, is_within_tolerance, longest_jump }
+import ./adjusting {
+  Direction, Preference, adjust, differs_by, is_within_tolerance, longest_jump, taking_order,
+  total_jump,
+}
 import ./equipment { Equipment }
 import ./loading { Load, shelves_for, shelves_on }
-import ./orders { Line, buckets_ordered }
+import ./orders { Line, OrderId, buckets_ordered, is_one_order }
 import ./packing { Measure }
 import ./products { Count }
 import ./shipments { Shipment }
@@ -143,9 +146,15 @@ fn pursue_trolley(shipment: Shipment, load: Load, equipment: Equipment) -> Advic
 fn counts_to_try(shipment: Shipment, equipment: Equipment) -> List<Count> {
   claim every count in result { count <= equipment.buckets_per_shelf }
 
-  max_extra = longest_jump(shipment, :fewer) - 1
+  var lowering = lowering_counts(shipment.lines, equipment)
+  var max_extra: Int = longest_jump(shipment, :fewer) - 1
+  if not is_one_order(shipment.lines) {
+    lowering.append(lowering_counts_apart(shipment, equipment))
+    max_extra = total_jump(shipment, :fewer)
+  }
+
   var counts = List<Count>()
-  for count in lowering_counts(shipment.lines, equipment) {
+  for count in lowering {
     for extra in 0..=min(max_extra, equipment.buckets_per_shelf - count) {
       counts.push_unique(count + extra)
     }
@@ -168,6 +177,29 @@ fn lowering_counts(lines: [Line], equipment: Equipment) -> List<Count> {
   for length_cm in reverse by_length.keys().sorted() {
     tall_buckets += by_length[length_cm]
     counts.push_unique((tall_buckets - 1).floor_mod(equipment.buckets_per_shelf) + 1)
+  }
+
+  counts
+}
+
+// A shipment takes no more trolleys than its orders apart, so lowering a shelf that one of them
+// would have by itself may save a trolley too. Returns the numbers of the shipment's tallest
+// buckets that do that, and those at which another line takes its turn, since a jump may come in
+// there.
+fn lowering_counts_apart(shipment: Shipment, equipment: Equipment) -> List<Count> {
+  orders = shipment.lines.group_by(line => line.order)
+  var counts: List<Count> = [1], taken_from = Map<OrderId, Int>(), done = 0
+  for run in taking_order(shipment) {
+    if done >= equipment.buckets_per_shelf { break }
+
+    edit taken = taken_from.get_or_insert(run.item, 0)
+    for count in lowering_counts(orders[run.item], equipment) {
+      if taken < count <= taken + run.count { counts.push(done + count - taken) }
+    }
+
+    taken += run.count
+    done += run.count
+    counts.push(done)
   }
 
   counts

@@ -1,7 +1,7 @@
 import ./buyers { Percent }
 import ./samples {
-  DrawnEquipment, DrawnLine, Drift, NarrowTolerance, flowers, lines_of, order_of, rounded,
-  rounded_lines_of, small_trolley,
+  DrawnEquipment, DrawnLine, DrawnTightOrder, Drift, NarrowTolerance, flowers, in_order, lines_of,
+  order_of, rounded, rounded_lines_of, shipment_of, small_trolley, tight_orders,
 }
 
 // Each goal, with the bunches that are suggested for each line and the trolleys that they take.
@@ -155,21 +155,51 @@ test "no trolley leaves unremarked that a few of the tallest buckets would save"
   )
 }
 
+fn expect_no_count_skipped(shipment: Shipment, equipment: Equipment) {
+  before = Load(shipment.lines, equipment).trolley_count()
+  saving = advise(shipment, equipment).filter(
+    advice => advice.suggestion is some(suggestion) and suggestion.load.trolley_count() < before
+  )
+  for buckets in 1..=equipment.buckets_per_shelf {
+    lines = adjust(shipment, :fewer, buckets, :lowest_shelves) else continue
+    if Load(lines, equipment).trolley_count() < before {
+      expect saving.any(advice => advice.buckets <= buckets)
+    }
+  }
+}
+
 test "with rounded lines, no number of the tallest buckets that would save a trolley is skipped" (
   drawn: [(DrawnLine, Drift); 2],
   tolerance: NarrowTolerance,
   drawn_equipment: DrawnEquipment,
 ) {
   order = order_of(tolerance, rounded_lines_of(drawn))
-  equipment = drawn_equipment.for_lines(order.lines)
-  before = Load(order.lines, equipment).trolley_count()
-  saving = advise(order, equipment).filter(
-    advice => advice.suggestion is some(suggestion) and suggestion.load.trolley_count() < before
-  )
-  for buckets in 1..=equipment.buckets_per_shelf {
-    lines = adjust(order, :fewer, buckets, :lowest_shelves) else continue
-    if Load(lines, equipment).trolley_count() < before {
-      expect saving.any(advice => advice.buckets <= buckets)
+  expect_no_count_skipped(order, drawn_equipment.for_lines(order.lines))
+}
+
+test "a shipment's trolley is saved by a change that only lowers a shelf of one order apart" {
+  // Apart, A takes 7 trolleys for the sake of one tall bucket, and B takes 6. Together, it would
+  // take two buckets to lower a shelf, and the first trolley with room takes 14.
+  lines = [
+    flowers(70, 121),
+    flowers(50, 235),
+    in_order("B", flowers(70, 105)),
+    in_order("B", flowers(50, 255)),
+  ]
+  expect advice_for(1, lines) == "drop_trolley: [120, 235, 105, 255] on 12"
+}
+
+test "in a shipment, no number of the tallest buckets that would save a trolley is skipped" (
+  drawn: [DrawnTightOrder; 4],
+  drifts: [Drift?; 8],
+  tolerance: NarrowTolerance,
+) {
+  var lines = tight_orders(drawn)
+  for at, drift in drifts {
+    if drift is some(stems) {
+      lines[at] = rounded(lines[at], lines[at].stems() - 3 * stems)
     }
   }
+
+  expect_no_count_skipped(shipment_of(tolerance, lines), small_trolley)
 }
