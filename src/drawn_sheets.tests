@@ -1,6 +1,6 @@
 // Generates the text of all four sheets, and says what they order. It uses none of the program's
 // code.
-import ./samples { buyers_sheet, equipment_sheet, orders_header, products_sheet }
+import ./samples { buyers_sheet, equipment_sheet, orders_header, products_sheet, shipments_header }
 
 type Few = Int where 1 <= it <= 6
 type Centimeters = Int where 1 <= it <= 60
@@ -11,6 +11,7 @@ type Quantity = Int where 1 <= it <= 40
 
 // There are few of each, so that rows often share an order and a product.
 type OrderNumber = Int where 0 <= it <= 2
+type ShipmentNumber = Int where 0 <= it <= 1
 type ProductNumber = Int where 0 <= it <= 3
 
 type DrawnUnit = stems | bunches | buckets
@@ -47,6 +48,7 @@ pub type DrawnSheets {
   rates: [Cents; 3],
   products: [DrawnProduct; 4],
   tolerances: [Tolerance; 2],
+  shipments: [ShipmentNumber?; 3],  // one for each order
   first_row: DrawnRow,
   other_rows: List<DrawnRow>,
   confirmed: [(OrderNumber, ProductNumber); 3],  // the lines whose rows have confirmed_stems
@@ -57,6 +59,7 @@ pub data Flower { variety: Text, length_cm: Int, stems_per_bunch: Int, bunches_p
 
 pub data SheetRow {
   order: Text,
+  shipment: Text?,
   buyer: Text,
   tolerance_hundredths: Int,
   flower: Flower,
@@ -121,10 +124,13 @@ fn DrawnSheets.sheet_row(self, row: DrawnRow, flower: Flower) -> SheetRow {
     :bunches(count) => count
   }
 
+  shipment = @shipments[row.order]
+  buyer = (shipment else row.order) % 2
   SheetRow {
     order: "a-{row.order}",
-    buyer: buyers[row.order % 2],
-    tolerance_hundredths: @tolerances[row.order % 2].hundredths,
+    shipment: shipment.map(number => "a-{number}"),  // An order may have the same id.
+    buyer: buyers[buyer],
+    tolerance_hundredths: @tolerances[buyer].hundredths,
     flower,
     quantity: if row.unit is :stems { ordered_stems } else { row.quantity },
     unit: row.unit.name,
@@ -136,25 +142,44 @@ fn DrawnSheets.sheet_row(self, row: DrawnRow, flower: Flower) -> SheetRow {
 
 pub fn Flower.name(self) -> Text { "{@variety} {@length_cm} cm" }
 
-pub fn Sheets.flower(self, name: Str) -> Flower {
-  @flowers.first_where(flower => flower.name() == name) else panic("no product is called {name}")
+// What the row travels in: an order's id, or "shipment" and its id.
+pub fn SheetRow.load(self) -> Text { @shipment.map(id => "shipment {id}") else @order }
+
+// In a shipment, each order's products stand alone, so their names start with its id.
+pub fn SheetRow.product(self) -> Text {
+  if @shipment is none { @flower.name() } else { "{@order}: {@flower.name()}" }
 }
 
-// The orders' ids, as they first appear.
-pub fn Sheets.orders(self) -> List<Text> { Set.of(@rows.map(row => row.order)).keys() }
+pub fn Sheets.flower(self, name: Str) -> Flower {
+  @flowers.first_where(flower => name.ends_with(flower.name()))
+    else panic("no product is called {name}")
+}
 
-// The stems of each product on the confirmed order.
-pub fn Sheets.stems_of(self, order: Str) -> Map<Text, Int> {
+// The loads, as they first appear.
+pub fn Sheets.loads(self) -> List<Text> { Set.of(@rows.map(row => row.load())).keys() }
+
+// A load's orders, as they first appear.
+pub fn Sheets.orders_in(self, load: Str) -> List<Text> {
+  Set.of(@rows.filter(row => row.load() == load).map(row => row.order)).keys()
+}
+
+// The same sheets with no shipments.
+pub fn Sheets.apart(self) -> Sheets {
+  Sheets { ..self, rows: @rows.map(row => SheetRow { ..row, shipment: none }) }
+}
+
+// The confirmed stems of each product, order by order.
+pub fn Sheets.stems_of(self, load: Str) -> Map<Text, Int> {
   var stems = Map<Text, Int>()
-  for row in @rows.filter(row => row.order == order) {
-    stems.get_or_insert(row.flower.name(), 0) += (row.confirmed_stems else row.ordered_stems)
+  for row in @orders_in(load).flat_map(order => @rows.filter(row => row.order == order)) {
+    stems.get_or_insert(row.product(), 0) += (row.confirmed_stems else row.ordered_stems)
   }
 
   stems
 }
 
-pub fn Sheets.rows_for(self, order: Str, product: Str) -> List<SheetRow> {
-  @rows.filter(row => row.is_for(order, product))
+pub fn Sheets.rows_for(self, load: Str, product: Str) -> List<SheetRow> {
+  @rows.filter(row => row.is_for(load, product))
 }
 
 // Whether a product's rows are confirmed, and not only rounded.
@@ -174,11 +199,11 @@ pub fn is_tolerated(stems: Int, rows: [SheetRow]) -> Bool {
 }
 
 // Writes a product's stems in confirmed_stems, shared among its rows as README.md says.
-pub fn Sheets.confirm(edit self, order: Str, product: Str, stems: Int) {
+pub fn Sheets.confirm(edit self, load: Str, product: Str, stems: Int) {
   per_bunch = @flower(product).stems_per_bunch
-  var rows_left = @rows.count(row => row.is_for(order, product)), stems_left = stems
+  var rows_left = @rows.count(row => row.is_for(load, product)), stems_left = stems
   for edit row in @rows {
-    if not row.is_for(order, product) { continue }
+    if not row.is_for(load, product) { continue }
     share = if rows_left == 1 { stems_left } else { min(stems_left, per_bunch) }
     row.confirmed_stems = share
     rows_left -= 1
@@ -188,8 +213,8 @@ pub fn Sheets.confirm(edit self, order: Str, product: Str, stems: Int) {
   @rows.retain(row => row.confirmed_stems != 0)
 }
 
-pub fn SheetRow.is_for(self, order: Str, product: Str) -> Bool {
-  @order == order and @flower.name() == product
+pub fn SheetRow.is_for(self, load: Str, product: Str) -> Bool {
+  @load() == load and @product() == product
 }
 
 // Returns each file's path and text.
@@ -200,6 +225,8 @@ pub fn Sheets.files(self) -> List<(Text, Text)> {
   products = @flowers.map(
     flower => "{flower.variety},{flower.length_cm},{flower.stems_per_bunch},{flower.bunches_per_bucket}"
   )
+  has_shipments = @rows.any(row => row.shipment is not none)
+  header = if has_shipments { shipments_header } else { orders_header }
   [
     ("setup/equipment.csv", @csv(equipment_sheet.lines()[0], [equipment])),
     ("setup/products.csv", @csv(products_sheet.lines()[0], products)),
@@ -207,7 +234,7 @@ pub fn Sheets.files(self) -> List<(Text, Text)> {
       "setup/buyers.csv",
       @csv(buyers_sheet.lines()[0], List.filled_by(2, at => "{buyers[at]},{@tolerances[at]}")),
     ),
-    ("orders.csv", @csv(orders_header.trim(), @rows.map(row => row.text()))),
+    ("orders.csv", @csv(header.trim(), @rows.map(row => row.text(has_shipments)))),
   ]
 }
 
@@ -220,8 +247,10 @@ fn Sheets.csv(self, header: Str, rows: [Text]) -> Text {
   }
 }
 
-fn SheetRow.text(self) -> Text {
+fn SheetRow.text(self, has_shipments: Bool) -> Text {
   confirmed = @confirmed_stems.map(stems => "{stems}") else ""
-  text = "{@order},{@buyer},{@flower.variety},{@flower.length_cm},{@quantity},{@unit},{confirmed}"
+  var text =
+    "{@order},{@buyer},{@flower.variety},{@flower.length_cm},{@quantity},{@unit},{confirmed}"
+  if has_shipments { text.add(",{@shipment else ""}") }
   if @is_upper_case { text.upper_ascii() } else { text }
 }

@@ -410,6 +410,30 @@ test "no number is too large to be answered" (sizes: [Magnitude; 8], unit: Unit)
   )
 }
 
+test "no number is too large for a shipment" (sizes: [Magnitude; 7]) with scenarios {
+  [trolley, places, length, bunches, quantity, other_length, other_quantity] = sizes
+  with_orders("", () => {
+    write_file(
+      "orders.csv",
+      shipments_header + """
+        A,Meyer,Rose,{length.text},{quantity.text},stems,,Tue
+        B,Meyer,Iris,{other_length.text},{other_quantity.text},stems,,Tue
+        B,Meyer,Rose,{length.text},50,stems,,Tue
+        """,
+    )
+    write_file(
+      "setup/equipment.csv",
+      "{equipment_sheet.lines()[0]}\n{trolley.text},1,1,{places.text},0,0,0.01",
+    )
+    write_file(
+      "setup/products.csv",
+      "{products_sheet.lines()[0]}\nRose,{length.text},1,{bunches.text}\nIris,{other_length.text},1,1",
+    )
+    write_file("setup/buyers.csv", "buyer,tolerance_percent\nMeyer,100")
+    expect_report_or_refusal()
+  })
+}
+
 // Changes one byte of the orders, or cuts them off there.
 test "damaged orders are answered" (position: u16, new_byte: u8?) with scenarios {
   var sheet = (orders_header + two_orders).into_bytes()
@@ -464,12 +488,39 @@ fn expect_sound_shelf(shelf: PrintedShelf, sheets: Sheets) {
   expect shelf.height_cm == tallest + sheets.clearance_cm
 }
 
+// The line that says where an order is, as the trolleys above it have it.
+fn whereabouts(order: Str, load: PrintedLoad) -> Text {
+  var stems = 0, buckets = 0, numbers = List<Int>()
+  for at, trolley in load.trolleys {
+    for bucket in trolley.shelves.flat_map(shelf => copy shelf.buckets) {
+      if not bucket.product.starts_with("{order}: ") { continue }
+      stems += bucket.stems
+      buckets += 1
+      numbers.push_unique(at + 1)
+    }
+  }
+
+  var places = if numbers.size == 1 { "trolley " } else { "trolleys " }
+  for at, number in numbers {
+    if not numbers.has(number - 1) {
+      places.add(if at == 0 { "{number}" } else { ", {number}" })
+    } else if not numbers.has(number + 1) {
+      places.add("-{number}")
+    }
+  }
+
+  "order {order}: {stems.with_noun("stem")} in {buckets.with_noun("bucket")}, on {places}."
+}
+
 // The printed list has the confirmed order's stems, and can be loaded as it says.
 fn expect_sound_load(load: PrintedLoad, sheets: Sheets) {
-  expect load.stems() == sheets.stems_of(load.order)
+  expect load.stems() == sheets.stems_of(load.id)
   expect load.in_all
     == [load.stems().values().sum(), load.buckets().size, load.trolleys.size].list()
-  expect sheets.rows.all(row => row.order != load.order or row.buyer == load.buyer)
+  expect sheets.rows.all(row => row.load() != load.id or row.buyer == load.buyer)
+
+  orders = if load.id.starts_with("shipment ") { sheets.orders_in(load.id) } else { [] }
+  expect load.orders == orders.map(order => whereabouts(order, load))
 
   for trolley in load.trolleys {
     expect trolley.limit_cm == sheets.trolley_height_cm
@@ -484,7 +535,7 @@ test "the printed loading list carries the stems on the sheet" (drawn: DrawnShee
   sheets = drawn.sheets()
   scenarios.run(main, autostart: false, () => {
     loads = read_list(output_of("load", sheets))
-    expect loads.map(load => load.order) == sheets.orders()
+    expect loads.map(load => load.id) == sheets.loads()
     for load in loads { expect_sound_load(load, sheets) }
   })
 }
@@ -518,6 +569,7 @@ fn expect_plan_for(order: PrintedOrder, load: PrintedLoad, sheets: Sheets) {
 
   products["Total"] = stems_bunches_and_buckets(load.buckets())
   expect order.products == products
+  expect order.products.keys() == sheets.stems_of(load.id).keys() + ["Total"]
 
   var returnable = Table()
   for at, name in ["Trolleys", "Shelves", "Buckets"] {
@@ -538,12 +590,12 @@ test "the plan counts and charges for what's on the loading list" (drawn: DrawnS
   sheets = drawn.sheets()
   scenarios.run(main, autostart: false, () => {
     plan = read_plan(output_of("plan", sheets))
-    expect plan.orders.map(order => order.id) == sheets.orders()
+    expect plan.orders.map(order => order.id) == sheets.loads()
 
     var summary = Table()
     for at, load in read_list(output_of("load", sheets)) {
       expect_plan_for(plan.orders[at], load, sheets)
-      summary[load.order] = [load.stems().values().sum()].list()
+      summary[load.id] = [load.stems().values().sum()].list()
         + containers_on(load)
         + [loose_buckets_on(load, sheets), deposit_on(load, sheets)]
     }
@@ -551,6 +603,26 @@ test "the plan counts and charges for what's on the loading list" (drawn: DrawnS
     rows = summary.values()
     summary["total"] = List.filled_by(6, column => rows.sum(row => row[column]))
     expect plan.summary == summary
+  })
+}
+
+test "a shipment says what its orders take apart, and takes no more trolleys" (drawn: DrawnSheets)
+    with scenarios {
+  sheets = drawn.sheets()
+  scenarios.run(main, autostart: false, () => {
+    plan = read_plan(output_of("plan", sheets))
+    alone = read_list(output_of("load", sheets.apart()))
+    for shipment in plan.orders {
+      loads = alone.filter(load => sheets.orders_in(shipment.id).has(load.id))
+      trolleys = loads.sum(load => load.trolleys.size)
+      expect shipment.returnable["Trolleys"][0] <= trolleys
+      expect shipment.apart
+        == if loads.size == 1 {
+          List<Int>()
+        } else {
+          [trolleys, loads.sum(load => deposit_on(load, sheets))].list()
+        }
+    }
   })
 }
 
@@ -568,7 +640,9 @@ test "the plan checks just the products that are confirmed outside the tolerance
       for at, product in outside.keys() {
         stems = outside[product].with_noun("stem")
         ordered = sheets.rows_for(order.id, product).sum(row => row.ordered_stems)
-        expect order.checks[at].starts_with("Check: {product} is confirmed as {stems}, outside ")
+        name = if product.contains(": ") { "in order {product.replace(":", ",")}" } else { product }
+        expect order.checks[at].replace("order A-", "order a-")
+          .starts_with("Check: {name} is confirmed as {stems}, outside ")
         expect order.checks[at].ends_with("% tolerance of the {ordered.with_commas()} ordered.")
       }
     }
@@ -576,39 +650,39 @@ test "the plan checks just the products that are confirmed outside the tolerance
 }
 
 // Returns the sheets with the suggestion confirmed, which the buyer's tolerance has to allow.
-fn confirmed(suggestion: PrintedSuggestion, order: Str, sheets: Sheets) -> Sheets {
+fn confirmed(suggestion: PrintedSuggestion, id: Str, sheets: Sheets) -> Sheets {
   var changed = copy sheets
   for product, numbers in suggestion.changes {
     [stems, suggested, change, ..] = numbers else panic("a change starts with three numbers")
-    expect sheets.stems_of(order).get(product) == stems
+    expect sheets.stems_of(id).get(product) == stems
     expect change == suggested - stems and change != 0 and suggested > 0
 
     // Whoever confirms it is told how many rows share the stems, unless there's just one.
-    rows = sheets.rows_for(order, product)
+    rows = sheets.rows_for(id, product)
     expect numbers[3..] == [rows.size].filter(count => count > 1)
     expect not is_fixed(rows) and is_tolerated(suggested, rows)
 
-    changed.confirm(order, product, suggested)
+    changed.confirm(id, product, suggested)
   }
 
   changed
 }
 
-fn load_of(order: Str, sheets: Sheets) -> PrintedLoad {
-  read_list(output_of("load", sheets)).first_where(load => load.order == order)
-    else panic("order {order} is missing")
+fn load_of(id: Str, sheets: Sheets) -> PrintedLoad {
+  read_list(output_of("load", sheets)).first_where(load => load.id == id)
+    else panic("{id} is missing")
 }
 
-fn expect_promise_kept(suggestion: PrintedSuggestion, order: Str, sheets: Sheets) {
-  before = load_of(order, sheets)
-  changed = confirmed(suggestion, order, sheets)
-  after = load_of(order, changed)
+fn expect_promise_kept(suggestion: PrintedSuggestion, id: Str, sheets: Sheets) {
+  before = load_of(id, sheets)
+  changed = confirmed(suggestion, id, sheets)
+  after = load_of(id, changed)
   expect_sound_load(after, changed)
   expect after.trolleys.size == suggestion.trolleys
   expect after.trolleys.size <= before.trolleys.size == suggestion.trolleys_before
   expect deposit_on(after, sheets) == suggestion.deposit
 
-  summary = read_plan(output_of("plan", changed)).summary[order]
+  summary = read_plan(output_of("plan", changed)).summary[id]
   expect summary[1] == suggestion.trolleys and summary[5] == suggestion.deposit
 
   buckets_saved = before.buckets().size - after.buckets().size
@@ -637,12 +711,12 @@ test "a confirmed suggestion takes the trolleys and the deposit that it promised
 }
 
 // Whether the buckets that this line of the plan names can be moved, on the terms that it states.
-fn can_be_moved(dead_end: Str, order: Str, sheets: Sheets) -> Bool {
+fn can_be_moved(dead_end: Str, id: Str, sheets: Sheets) -> Bool {
   wanted = numbers_in(dead_end)[0]
   sign = if dead_end.contains("taking off") { -1 } else { 1 }
   var totals = Set.of([0])
-  for product, stems in sheets.stems_of(order) {
-    rows = sheets.rows_for(order, product)
+  for product, stems in sheets.stems_of(id) {
+    rows = sheets.rows_for(id, product)
     if is_fixed(rows) and dead_end.contains("confirmed stems") { continue }
 
     per_bunch = rows[0].flower.stems_per_bunch

@@ -6,41 +6,42 @@ pub data PrintedShelf { height_cm: Int, buckets: List<PrintedBucket> }
 pub data PrintedTrolley { height_cm: Int, limit_cm: Int, shelves: List<PrintedShelf> }
 
 pub data PrintedLoad {
-  order: Text,  // in lower case
+  id: Text,  // an order's, or "shipment" and its id, in lower case
   buyer: Text,
   trolleys: List<PrintedTrolley> = [],
-  in_all: List<Int> = [],  // the stems, buckets and trolleys on the last line
+  orders: List<Text> = [],  // the lines that say where a shipment's orders are, in lower case
+  in_all: List<Int> = [],   // the stems, buckets and trolleys on the last line
 }
 
 pub fn read_list(text: Str) -> List<PrintedLoad> {
   var loads = List<PrintedLoad>()
   for section in text.split_text("\n\n") {
     lines = section.lines()
-    if lines[0].strip_prefix("== Loading list: order ") is some(title) {
-      (order, buyer) = order_and_buyer(title)
-      loads.push(PrintedLoad { order, buyer })
+    if lines[0].strip_prefix("== Loading list: ") is some(title) {
+      (id, buyer) = id_and_buyer(title)
+      loads.push(PrintedLoad { id, buyer })
       continue
     }
 
     edit load = loads[loads.size - 1]
-    if lines[0].starts_with("In all: ") {
-      load.in_all = numbers_in(lines[0])
+    if lines[lines.size - 1].starts_with("In all: ") {
+      load.orders = lines[..lines.size - 1].map(line => line.lower_ascii())
+      load.in_all = numbers_in(lines[lines.size - 1])
       continue
     }
 
     (label, some(heights)) = lines[0].cut('(') else panic("{lines[0]} isn't a trolley")
     [height_cm, limit_cm] = numbers_in(heights) else panic("{heights} isn't two heights")
-    trolley = PrintedTrolley { height_cm, limit_cm, shelves: read_shelves(lines[2..]) }
+    trolley = PrintedTrolley { height_cm, limit_cm, shelves: read_shelves(rows_of(lines[1..])) }
     load.trolleys.grow_by(repeats(label, load.trolleys.size), trolley)
   }
 
   loads
 }
 
-fn read_shelves(rows: [Str]) -> List<PrintedShelf> {
+fn read_shelves(rows: [List<Text>]) -> List<PrintedShelf> {
   var shelves = List<PrintedShelf>(), first_alike = 0
-  for row in rows {
-    cells = cells_of(row)
+  for cells in rows {
     if cells is [label, height, _, _, _, _] {
       first_alike = shelves.size
       shelves.grow_by(repeats(label, shelves.size), PrintedShelf {
@@ -49,7 +50,7 @@ fn read_shelves(rows: [Str]) -> List<PrintedShelf> {
       })
     }
 
-    [product, count, bunches, stems] = cells.last_items(4) else panic("{row} is too short")
+    [product, count, bunches, stems] = cells.last_items(4) else panic("{cells} is too short")
     buckets = number_in(count)
     expect number_in(stems) % buckets == 0
     bucket = PrintedBucket {
@@ -85,11 +86,27 @@ pub fn PrintedLoad.stems(self) -> Map<Text, Int> {
   stems
 }
 
-// Reads the end of a title, such as "A-1 for Meyer ==".
-pub fn order_and_buyer(title: Str) -> (Text, Text) {
-  (order, some(buyer)) =
-    title.trim_suffix(" ==").cut_text(" for ") else panic("{title} has no buyer")
-  (order.lower_ascii(), buyer)
+// Reads the end of a title, such as "order A-1 for Meyer ==".
+pub fn id_and_buyer(title: Str) -> (Text, Text) {
+  (id, some(buyer)) = title.trim_suffix(" ==").cut_text(" for ") else panic("{title} has no buyer")
+  (id.lower_ascii().trim_prefix("order "), buyer)
+}
+
+// Returns the cells of each row below the header. If there's an order before the product, it
+// becomes the start of the product's name.
+pub fn rows_of(lines: [Str]) -> List<List<Text>> {
+  header = cells_of(lines[0])
+  var rows = lines[1..].map(line => cells_of(line))
+  if not (header.has("Order") and header.has("Product")) { return rows }
+
+  for edit cells in rows {
+    at = cells.find_where(cell => cell.starts_with("Rose") or cell.starts_with("Tulip"))
+      else continue
+    order = cells.remove(at - 1)
+    cells[at - 1] = "{order.lower_ascii()}: {cells[at - 1]}"
+  }
+
+  rows
 }
 
 // A table's cells are at least two spaces apart. Blank ones are left out.

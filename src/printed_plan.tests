@@ -1,5 +1,5 @@
 // Reads a printed plan back. Money is in cents.
-import ./printed_list { cells_of, number_in, numbers_in, order_and_buyer }
+import ./printed_list { id_and_buyer, number_in, numbers_in, rows_of }
 
 // From each row's first cell to the numbers in its others.
 pub type Table = Map<Text, List<Int>>
@@ -13,13 +13,15 @@ pub data PrintedSuggestion {
   deposit: Int,
 }
 
+// The plan for an order, or for a whole shipment.
 pub data PrintedOrder {
-  id: Text,  // in lower case
+  id: Text,  // an order's, or "shipment" and its id, in lower case
   products: Table = Map(),
   checks: List<Text> = [],
   returnable: Table = Map(),
   loose_buckets: Int = 0,
   last_trolley: List<Int> = [],  // its shelves, the height that they use, and its own
+  apart: List<Int> = [],         // the trolleys and the deposit that a shipment's orders would take
   suggestions: List<PrintedSuggestion> = [],
   dead_ends: List<Text> = [],  // the lines that say that no way was found
 }
@@ -30,12 +32,13 @@ pub fn read_plan(text: Str) -> PrintedPlan {
   var plan = PrintedPlan {}
   for section in text.split_text("\n\n") {
     lines = section.lines()
-    if lines[0].strip_prefix("== Order ") is some(title) {
-      plan.orders.push(PrintedOrder { id: order_and_buyer(title).0 })
-    } else if lines[0].starts_with("Order ") {
+    if lines[0] == "== Summary ==" { continue }
+    if lines[0].strip_prefix("== ") is some(title) {
+      plan.orders.push(PrintedOrder { id: id_and_buyer(title).0 })
+    } else if lines[0].starts_with("Order ") and lines[0].contains(" Buyer ") {
       plan.summary =
-        Map.of(read_table(lines[1..]).entry_list(), row => (row.key.lower_ascii(), row.value))
-    } else if lines[0] != "== Summary ==" {
+        Map.of(read_table(lines).entry_list(), row => (row.key.lower_ascii(), row.value))
+    } else {
       plan.orders[plan.orders.size - 1].read(lines)
     }
   }
@@ -44,16 +47,17 @@ pub fn read_plan(text: Str) -> PrintedPlan {
 }
 
 fn PrintedOrder.read(edit self, lines: [Str]) {
-  if lines[0].starts_with("Product ") {
-    @products = read_table(lines[1..])
+  if lines[0].ends_with(" Buckets") {
+    @products = read_table(lines)
   } else if lines[0].starts_with("Check: ") {
     expect @products.size > 0 and @checks.is_empty() and @returnable.size == 0
     @checks = lines.map(line => Text(line))
   } else if lines[0].starts_with("Returnable ") {
-    @returnable = read_table(lines[1..])
+    @returnable = read_table(lines)
   } else if lines[0].contains("loose bucket") {
     @loose_buckets = if lines[0].starts_with("No ") { 0 } else { numbers_in(lines[0])[0] }
     @last_trolley = numbers_in(lines[1])
+    @apart = lines[2..].flat_map(line => numbers_in(line))
   } else if lines[0].starts_with("Suggestion: ") {
     @suggestions.push(read_suggestion(lines))
   } else {
@@ -69,16 +73,16 @@ fn read_suggestion(lines: [Str]) -> PrintedSuggestion {
   PrintedSuggestion {
     action,
     buckets: number_in(buckets else ""),
-    changes: read_table(lines[2..lines.size - 1]),
+    changes: read_table(lines[1..lines.size - 1]),
     trolleys: outcome[0],
     trolleys_before: outcome[outcome.size - 2],  // "That still takes" has just the one number.
     deposit: outcome[outcome.size - 1],
   }
 }
 
-fn read_table(rows: [Str]) -> Table {
-  found =
-    Map.of(rows.map(row => cells_of(row)), cells => (cells[0], numbers_in(cells[1..].join(" "))))
+fn read_table(lines: [Str]) -> Table {
+  rows = rows_of(lines)
+  found = Map.of(rows, cells => (cells[0], numbers_in(cells[1..].join(" "))))
   expect found.size == rows.size
   found
 }
