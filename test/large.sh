@@ -1,6 +1,6 @@
 #!/bin/sh
-# Runs the built program, $PROGRAM, on many orders, on one order of many lines, and on a huge
-# quantity. Each loading list has to carry the stems that were ordered.
+# Runs the built program, $PROGRAM, on many orders, on one order of many lines, on a huge quantity,
+# and on shipments. Each loading list has to carry the stems that were ordered.
 set -eu
 
 mkdir setup
@@ -11,13 +11,14 @@ awk 'BEGIN {
   for (i = 0; i < 5000; i++) print "Variety " i "," 30 + i % 91 ",10," 2 + i % 11
 }' > setup/products.csv
 
-# Writes this many orders, of this many lines each.
+# Writes this many orders, of this many lines each. A third number puts that many in each shipment.
 write_orders() {
-  awk -v orders="$1" -v lines="$2" 'BEGIN {
-    print "order,buyer,variety,length_cm,quantity,unit,confirmed_stems"
+  awk -v orders="$1" -v lines="$2" -v together="${3:-0}" 'BEGIN {
+    print "order,buyer,variety,length_cm,quantity,unit,confirmed_stems,shipment"
     for (row = 0; row < orders * lines; row++) {
       i = row % 5000
-      print int(row / lines) ",Meyer,Variety " i "," 30 + i % 91 "," 10 + row % 197 * 10 ",stems,"
+      shipment = together ? int(row / lines / together) : ""
+      print int(row / lines) ",Meyer,Variety " i "," 30 + i % 91 "," 10 + row % 197 * 10 ",stems,," shipment
     }
   }' > orders.csv
 }
@@ -44,5 +45,13 @@ check_stems
 write_orders 1 5000
 check_stems
 
-echo '0,Meyer,Variety 0,30,1000000000000000,stems,' >> orders.csv
+echo '0,Meyer,Variety 0,30,1000000000000000,stems,,' >> orders.csv
+check_stems
+
+# A few seconds are allowed for 2,000 orders in shipments of five.
+write_orders 2000 8 5
+timeout 10 "$PROGRAM" plan setup orders.csv > plan
+check_stems
+
+write_orders 2000 8 2000
 check_stems

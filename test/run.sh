@@ -20,7 +20,8 @@ expect_text() {
 }
 
 expect_exit 0 "$PROGRAM" plan "$example/setup" "$example/orders.csv"
-expect_text out 'Total                 4,460         3        7       54      9  €661.70'
+expect_text out 'Shipment Oslo  Nordic Flora   5,040         1        3       27      0  €249.60'
+expect_text out 'Total                         9,500         4       10       81      9  €911.30'
 
 expect_exit 2 "$PROGRAM" plan "$example/setup" missing
 expect_text err 'no such file or folder'
