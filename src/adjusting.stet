@@ -37,6 +37,7 @@ Rank is Ordered
 // Each line keeps its order and product, and a fixed line keeps its quantity. Any other that
 // changes ends within the buyer's percentage of its ordered stems.
 pub spec fn is_within_tolerance(shipment: Shipment, lines: [Line]) -> Bool {
+  opaque
   lines.size == shipment.lines.size
     and every at in 0..lines.size { is_allowed(shipment.lines[at], lines[at], shipment.buyer) }
 }
@@ -61,6 +62,7 @@ pub spec fn differs_by(
   direction: Direction,
   buckets: Int,
 ) -> Bool {
+  opaque
   buckets_ordered(lines) - buckets_ordered(shipment.lines) == signed(direction, buckets)
     and lines.size == shipment.lines.size
     and every at in 0..lines.size {

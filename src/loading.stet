@@ -3,7 +3,8 @@ part loading_proofs
 
 import ./equipment { Equipment }
 import ./orders {
-  Line, OrderId, buckets_on_line, buckets_ordered, is_one_order, stems_on_line, stems_ordered,
+  Line, OrderId, buckets_on_line, buckets_ordered, by_order, is_one_order, stems_on_line,
+  stems_ordered,
 }
 import ./packing {
   Cargo, Lot, Measure, amount_in, amount_packed, comes_before, is_first_fit, is_occupied,
@@ -43,7 +44,7 @@ Bucket is Cargo {
       }
       :buckets => 1
       :tall_buckets(length_cm) => if @product.length_cm >= length_cm { 1 } else { 0 }
-      :shelves | :loose_buckets(_) | :tall_shelves(_) => 0
+      :shelves | :high_shelves(_) | :loose_buckets(_) | :tall_shelves(_) => 0
     }
   }
 }
@@ -56,6 +57,7 @@ pub Shelf is Cargo {
     match measure {
       :stems(_, _) | :buckets | :tall_buckets(_) => amount_in(@buckets, measure)
       :shelves => 1
+      :high_shelves(height_cm) => if @height_cm >= height_cm { 1 } else { 0 }
       :tall_shelves(length_cm) => min(amount_in(@buckets, :tall_buckets(length_cm)), 1)
       :loose_buckets(per_shelf) => if buckets_on(self) < per_shelf { buckets_on(self) } else { 0 }
     }
@@ -96,29 +98,9 @@ pub spec fn wastes_no_height(shelf: Shelf, equipment: Equipment) -> Bool {
   }
 }
 
-// Loads one order's lines, or a shipment's. The equipment has to be able to carry every line's
-// product.
+// Fills shelves with the tallest flowers first, and stacks them on trolleys. The lines are one
+// order's or a shipment's, and the equipment has to be able to carry every line's product.
 pub fn Load.new(lines: [Line], equipment: Equipment) -> Load {
-  load = Load.stacked(lines, equipment)
-  if is_one_order(lines) { return load }
-
-  apart = Load.apart(lines, equipment)
-  if load.trolley_count() <= apart.trolley_count() { return load }
-  Load { trolleys: restack(fill_shelves(fill_buckets(lines), equipment), apart.trolleys) }
-}
-
-// All the trolleys that the orders would take if each were loaded by itself.
-pub fn Load.apart(lines: [Line], equipment: Equipment) -> Load {
-  var trolleys = List<Lot<Trolley>>()
-  for _, order in lines.group_by(line => line.order) {
-    trolleys.append(Load.stacked(order, equipment).trolleys)
-  }
-
-  Load { trolleys }
-}
-
-// Fills shelves with the tallest flowers first, and stacks them as one order's are.
-fn Load.stacked(lines: [Line], equipment: Equipment) -> Load {
   // No stem is lost, added or swapped for another order's or another product's.
   claim every order: OrderId {
     every product: Product {
@@ -154,11 +136,17 @@ fn Load.stacked(lines: [Line], equipment: Equipment) -> Load {
       == shelves_for(result.amount(:tall_buckets(length_cm)), equipment)
   }
 
-  // Each trolley starts with the highest shelf that's left, and its shelves get lower going up.
-  claim is_packed_tallest_first(result.trolleys)
+  // A trolley's shelves get lower going up.
+  claim every trolley in result.trolleys { is_tallest_first(trolley.item) }
 
-  // No shelf would have fitted on an earlier trolley.
-  claim is_first_fit(result.trolleys, equipment.trolley_height_cm)
+  // It never takes more trolleys than its orders would apart, and is only restacked to keep to
+  // that.
+  spec usual = Load.stacked(lines, equipment)
+  spec trolleys_apart = Load.apart(lines, equipment).trolleys_used()
+  claim is_one_order(lines) or result.trolleys_used() <= trolleys_apart
+  claim if is_one_order(lines) or usual.trolleys_used() <= trolleys_apart {
+    identical(result, usual)
+  }
 
   // There's no way to stack up to 24 shelves on fewer trolleys.
   claim if result.amount(:shelves) <= 24 {
@@ -166,7 +154,7 @@ fn Load.stacked(lines: [Line], equipment: Equipment) -> Load {
     needs_trolleys(heights, equipment.trolley_height_cm, result.trolleys_used())
   }
 
-  shelves = fill_shelves(fill_buckets(lines), equipment)
+  spec shelves = fill_shelves(fill_buckets(lines), equipment)
   proof fewest_shelves(shelves, equipment)
   prove every length_cm: Count {
     amount_in(shelves, :tall_shelves(length_cm))
@@ -175,7 +163,91 @@ fn Load.stacked(lines: [Line], equipment: Equipment) -> Load {
     fewest_tall_shelves(shelves, length_cm, equipment)
   }
 
-  Load { trolleys: stack(shelves, equipment.trolley_height_cm) }
+  load = Load.stacked(lines, equipment)
+  if is_one_order(lines) { return load }
+
+  apart = Load.apart(lines, equipment)
+  if load.trolley_count() <= apart.trolley_count() { return load }
+  Load { trolleys: restack(shelves_of(lines, equipment), apart.trolleys) }
+}
+
+// Stacks the shelves as one order's are.
+fn Load.stacked(lines: [Line], equipment: Equipment) -> Load {
+  // Each trolley starts with the highest shelf that's left, and its shelves get lower going up.
+  claim is_packed_tallest_first(result.trolleys)
+
+  // No shelf would have fitted on an earlier trolley.
+  claim is_first_fit(result.trolleys, equipment.trolley_height_cm)
+
+  Load { trolleys: stack(shelves_of(lines, equipment), equipment.trolley_height_cm) }
+}
+
+// All the trolleys that the orders would take if each were loaded by itself.
+pub fn Load.apart(lines: [Line], equipment: Equipment) -> Load {
+  spec each_order = by_order(lines).values()
+  claim if every order in each_order { Load.stacked(order, equipment) returns _ } {
+    identical(
+      result.trolleys,
+      each_order.flat_map(order => Load.stacked(order, equipment).trolleys),
+    )
+  }
+
+  claim every trolley in result.trolleys {
+    trolley.count >= 1 and room_for(trolley.item) <= equipment.trolley_height_cm
+  }
+
+  // Sharing shelves never makes more of them high.
+  claim every height_cm: Count {
+    shelves_for(high_buckets(lines, height_cm, equipment), equipment)
+      <= result.amount(:high_shelves(height_cm))
+  }
+
+  groups = by_order(lines)
+  orders = groups.values()
+  var trolleys = List<Lot<Trolley>>()
+  for at, order in orders {
+    invariant every done in orders[..at] { Load.stacked(done, equipment) returns _ }
+    invariant identical(
+      trolleys,
+      orders[..at].flat_map(done => Load.stacked(done, equipment).trolleys),
+    )
+    invariant every trolley in trolleys {
+      trolley.count >= 1 and room_for(trolley.item) <= equipment.trolley_height_cm
+    }
+
+    invariant every height_cm: Count {
+      orders[..at].sum(done => high_buckets(done, height_cm, equipment))
+        <= amount_packed(trolleys, :high_shelves(height_cm)) * equipment.buckets_per_shelf
+    }
+
+    trolleys.append(Load.stacked(order, equipment).trolleys)
+  }
+
+  prove every height_cm: Count {
+    orders.sum(order => high_buckets(order, height_cm, equipment))
+      == high_buckets(lines, height_cm, equipment)
+  } by {
+    sum_by_groups(
+      lines,
+      line => line.order,
+      groups,
+      line => tall_buckets_on(line, length_for(height_cm, equipment)),
+    )
+  }
+
+  Load { trolleys }
+}
+
+fn shelves_of(lines: [Line], equipment: Equipment) -> List<Lot<Shelf>> {
+  claim every height_cm: Count {
+    amount_in(result, :high_shelves(height_cm))
+      == shelves_for(high_buckets(lines, height_cm, equipment), equipment)
+  } by {
+    fewest_tall_shelves(result, length_for(height_cm, equipment), equipment)
+    high_shelves_are_tall(result, height_cm, equipment)
+  }
+
+  fill_shelves(fill_buckets(lines), equipment)
 }
 
 // Returns the buckets, tallest first. Those of one length keep the order of their lines.
@@ -187,6 +259,11 @@ fn fill_buckets(lines: [Line]) -> List<Lot<Bucket>> {
   }
 
   claim amount_in(result, :buckets) == buckets_ordered(lines)
+  claim every length_cm: Count {
+    amount_in(result, :tall_buckets(length_cm))
+      == lines.sum(line => tall_buckets_on(line, length_cm))
+  }
+
   claim is_tallest_first(result)
 
   var buckets = List<Lot<Bucket>>()
@@ -204,6 +281,9 @@ fn buckets_for(line: Line) -> List<Lot<Bucket>> {
   }
 
   claim amount_in(result, :buckets) == buckets_on_line(line)
+  claim every length_cm: Count {
+    amount_in(result, :tall_buckets(length_cm)) == tall_buckets_on(line, length_cm)
+  }
 
   product = line.product
   per_bucket = product.bunches_per_bucket
@@ -233,6 +313,10 @@ fn fill_shelves(buckets: [Lot<Bucket>], equipment: Equipment) -> List<Lot<Shelf>
   }
 
   claim amount_in(result, :buckets) == amount_in(buckets, :buckets)
+  claim every length_cm: Count {
+    amount_in(result, :tall_buckets(length_cm)) == amount_in(buckets, :tall_buckets(length_cm))
+  }
+
   claim only_last_has_room(result, equipment)
   claim if is_tallest_first(buckets) {
     is_tallest_first(result) and is_filled_tallest_first(result)

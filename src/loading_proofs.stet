@@ -75,3 +75,29 @@ proof fn all_full_and_tall(shelves: [Lot<Shelf>], length_cm: Count, equipment: E
   claim amount_in(shelves, :tall_buckets(length_cm))
     == amount_in(shelves, :tall_shelves(length_cm)) * equipment.buckets_per_shelf
 }
+
+spec fn tall_buckets_on(line: Line, length_cm: Int) -> Int {
+  if line.product.length_cm >= length_cm { buckets_on_line(line) } else { 0 }
+}
+
+// The shortest flowers that need a shelf of at least this height.
+spec fn length_for(height_cm: Count, equipment: Equipment) -> Count {
+  length_cm = height_cm - equipment.shelf_clearance_cm
+  if length_cm <= equipment.bucket_height_cm { 1 } else { length_cm }
+}
+
+// The buckets that need a shelf of at least this height.
+spec fn high_buckets(lines: [Line], height_cm: Count, equipment: Equipment) -> Int {
+  lines.sum(line => tall_buckets_on(line, length_for(height_cm, equipment)))
+}
+
+proof fn high_shelves_are_tall(shelves: [Lot<Shelf>], height_cm: Count, equipment: Equipment) {
+  require every shelf in shelves {
+    holds_its_buckets(shelf.item, equipment)
+      and is_occupied(shelf.item.buckets)
+      and wastes_no_height(shelf.item, equipment)
+  }
+
+  claim amount_in(shelves, :high_shelves(height_cm))
+    == amount_in(shelves, :tall_shelves(length_for(height_cm, equipment)))
+}

@@ -1,7 +1,7 @@
 // Adds up the rows of a sheet into orders.
 import unicode
 import ./buyers { Buyer }
-import ./orders { Confirmation, Line, Order, OrderId, furthest, shipment_key }
+import ./orders { Confirmation, Line, Order, OrderId, ShipmentId, furthest }
 import ./products { Product }
 import ./sheets { BadRow }
 
@@ -12,12 +12,12 @@ pub const max_stems = Int.max_value() / 2
 pub type Entry {
   pub readonly key: Text,
   pub readonly buyer: Buyer,
-  pub readonly shipment: Text?,
+  pub readonly shipment: ShipmentId?,
   pub readonly line: Line,
 }
   claim @key == unicode.name_key(@line.order)
 
-type Draft { id: OrderId, buyer: Buyer, shipment: Text?, lines: Map<Product, Line> = Map() }
+type Draft { id: OrderId, buyer: Buyer, shipment: ShipmentId?, lines: Map<Product, Line> = Map() }
   claim every product, line in @lines { line.order == @id and line.product == product }
 
 // A shipment as its first row has it.
@@ -31,7 +31,7 @@ pub type OrderBook {
 }
   claim every key, draft in @drafts { key == unicode.name_key(draft.id) }
   claim every _, draft in @drafts {
-    if shipment_key(draft.shipment) is some(key) { @bookings.get(key)?.buyer == draft.buyer }
+    if draft.shipment?.key is some(key) { @bookings.get(key)?.buyer == draft.buyer }
   }
   claim every key: Text {
     every product: Product {
@@ -44,7 +44,7 @@ pub type OrderBook {
   claim every entry in @entries {
     @drafts.get(entry.key) is some(draft)
       and draft.buyer == entry.buyer
-      and shipment_key(draft.shipment) == shipment_key(entry.shipment)
+      and draft.shipment?.key == entry.shipment?.key
       and draft.lines.get(entry.line.product) is some(line)
       and (line.confirmation is none) == (entry.line.confirmation is none)
   }
@@ -68,18 +68,39 @@ spec fn bunches_entered(entries: [Entry], key: Text, product: Product) -> Int {
 // The line has the ordered stems of all its rows. It's only rounded if one of them is, and none is
 // changed.
 spec fn keeps_what_was_ordered(line: Line, key: Text, entries: [Entry]) -> Bool {
-  rows = entries.filter(entry => entry.key == key and entry.line.product == line.product)
+  rows = rows_for(entries, key, line.product)
   line.ordered_stems == rows.sum(row => row.line.ordered_stems)
     and (line.confirmation is some(:changed)) == has_row(:changed, rows)
     and (line.confirmation is some(:rounded))
       == (has_row(:rounded, rows) and not has_row(:changed, rows))
 }
 
+spec fn rows_for(entries: [Entry], key: Text, product: Product) -> [Entry] {
+  entries.filter(entry => entry.key == key and entry.line.product == product)
+}
+
+proof fn one_more_row(line: Line, earlier: Line?, entries: [Entry], entry: Entry) {
+  require if earlier is some(before) {
+    before.product == line.product
+      and keeps_what_was_ordered(before, entry.key, entries)
+      and if line.product == entry.line.product {
+        is_sum_of(line, before, entry.line)
+      } else {
+        identical(line, before)
+      }
+  } else {
+    rows_for(entries, entry.key, line.product).size == 0
+      and identical(line, Line { ..entry.line, order: line.order })
+  }
+
+  claim keeps_what_was_ordered(line, entry.key, entries + [entry])
+}
+
 spec fn has_row(confirmation: Confirmation, rows: [Entry]) -> Bool {
   rows.count(row => row.line.confirmation == confirmation) > 0
 }
 
-pub fn Entry.new(take buyer: Buyer, take shipment: Text?, take line: Line) -> Entry {
+pub fn Entry.new(take buyer: Buyer, take shipment: ShipmentId?, take line: Line) -> Entry {
   Entry { key: unicode.name_key(line.order), buyer, shipment, line }
 }
 
@@ -92,25 +113,48 @@ pub fn OrderBook.add(edit self, entry: Entry) {
   if entry.line.stems() > max_stems - @total_stems { fail too_many_stems() }
   @total_stems += entry.line.stems()
 
-  if @drafts.get(entry.key) is some(earlier) {
-    earlier.check_agrees_with(entry)
-  } else if entry.shipment is some(id) {
-    booking = @bookings.get_or_insert(unicode.name_key(id), Booking { id, buyer: entry.buyer })
-    if booking.buyer != entry.buyer {
-      fail BadRow {
-        message: "shipment {booking.id} is for {booking.buyer.name}, and not {entry.buyer.name}",
-      }
-    }
-  }
-
+  @admit(entry)
+  spec earlier = @drafts.get(entry.key)?.lines.get(entry.line.product)
+  prove earlier is not none or rows_for(@entries, entry.key, entry.line.product).size == 0
   edit draft = @drafts.get_or_insert(entry.key, Draft {
     id: entry.line.order,
     buyer: entry.buyer,
     shipment: entry.shipment,
   })
 
+  prove every _, line in draft.lines { keeps_what_was_ordered(line, entry.key, @entries) }
+  spec before = draft.lines
   draft.add(entry.line)
+  prove every product, line in draft.lines {
+    keeps_what_was_ordered(line, entry.key, @entries + [entry])
+  } by {
+    one_more_row(line, before.get(product), @entries, entry)
+  }
+
   @entries = proof_only(@entries + [entry])
+}
+
+// Refuses a row that disagrees with its order or its shipment, and books a shipment that's new.
+fn OrderBook.admit(edit self, entry: Entry) {
+  claim identical(self, OrderBook { ..old self, bookings: @bookings })
+  claim if succeeds {
+    if @drafts.get(entry.key) is some(draft) {
+      draft.buyer == entry.buyer and draft.shipment?.key == entry.shipment?.key
+    } else {
+      entry.shipment is not some(id) or @bookings.get(id.key)?.buyer == entry.buyer
+    }
+  }
+
+  if @drafts.get(entry.key) is some(earlier) {
+    earlier.check_agrees_with(entry)
+  } else if entry.shipment is some(id) {
+    booking = @bookings.get_or_insert(id.key, Booking { id: id.text, buyer: entry.buyer })
+    if booking.buyer != entry.buyer {
+      fail BadRow {
+        message: "shipment {booking.id} is for {booking.buyer.name}, and not {entry.buyer.name}",
+      }
+    }
+  }
 }
 
 // Returns the orders as they first appear.
@@ -144,7 +188,7 @@ pub fn OrderBook.orders(self) -> List<Order> {
   // A shipment has one buyer.
   claim every one in result {
     every other in result {
-      if one.shipment is not none and shipment_key(one.shipment) == shipment_key(other.shipment) {
+      if one.shipment is not none and one.shipment?.key == other.shipment?.key {
         one.buyer == other.buyer
       }
     }
@@ -174,10 +218,20 @@ pub fn OrderBook.orders(self) -> List<Order> {
 spec fn has_line_for(order: Order, entry: Entry) -> Bool {
   unicode.name_key(order.id) == entry.key
     and order.buyer == entry.buyer
-    and shipment_key(order.shipment) == shipment_key(entry.shipment)
+    and order.shipment?.key == entry.shipment?.key
     and any line in order.lines {
       line.product == entry.line.product
         and (line.confirmation is none) == (entry.line.confirmation is none)
+    }
+}
+
+spec fn is_sum_of(sum: Line, one: Line, other: Line) -> Bool {
+  sum.bunches == one.bunches + other.bunches
+    and sum.ordered_stems == one.ordered_stems + other.ordered_stems
+    and match (one.confirmation, other.confirmation) {
+      (none, none) => sum.confirmation is none
+      (some(a), some(b)) => sum.confirmation == furthest(a, b)
+      else => false
     }
 }
 
@@ -186,16 +240,33 @@ fn Draft.check_agrees_with(self, entry: Entry) {
     fail BadRow { message: "order {@id} is for {@buyer.name}, and not {entry.buyer.name}" }
   }
 
-  if shipment_key(@shipment) != shipment_key(entry.shipment) {
+  if @shipment?.key != entry.shipment?.key {
     fail BadRow {
       message: "order {@id} is in {name_of(@shipment)}, but this row names {name_of(entry.shipment)}",
     }
   }
 }
 
-fn name_of(shipment: Text?) -> Text { shipment.map(id => "shipment {id}") else "no shipment" }
+fn name_of(shipment: ShipmentId?) -> Text {
+  shipment.map(id => "shipment {id.text}") else "no shipment"
+}
 
 fn Draft.add(edit self, line: Line) {
+  claim identical(self, Draft { ..old self, lines: @lines })
+  claim if fails { identical(@lines, old @lines) }
+  claim every other: Product {
+    other == line.product or identical(@lines.get(other), (old @lines).get(other))
+  }
+
+  claim if succeeds {
+    @lines.get(line.product) is some(now)
+      and if (old @lines).get(line.product) is some(earlier) {
+        is_sum_of(now, earlier, line)
+      } else {
+        identical(now, Line { ..line, order: @id })
+      }
+  }
+
   if edit @lines.get(line.product) is some(earlier) {
     earlier.confirmation = match (earlier.confirmation, line.confirmation) {
       (none, none) => none

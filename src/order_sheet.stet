@@ -2,7 +2,7 @@
 import unicode
 import ./buyers { Buyer }
 import ./order_book { Entry, OrderBook, max_stems, too_many_stems }
-import ./orders { Confirmation, Line, Order }
+import ./orders { Confirmation, Line, Order, ShipmentId }
 import ./products { Count, Product, Unit }
 import ./setup { Setup }
 import ./sheets { BadRow, Row, each_row, handle_row }
@@ -37,7 +37,7 @@ fn read_entry(row: Row, setup: Setup) -> Entry {
 
   claim if succeeds {
     if result.shipment is some(id) {
-      id == row.text("shipment") and not id.is_empty()
+      id.text == row.text("shipment") and not id.text.is_empty()
     } else {
       row.is_blank("shipment")
     }
@@ -46,7 +46,7 @@ fn read_entry(row: Row, setup: Setup) -> Entry {
   order = row.name("order")
   buyer = read_buyer(row, setup)
   line = read_line(row, setup, order, buyer)
-  shipment = if row.text("shipment").is_empty() { none } else { row.name("shipment") }
+  shipment = if row.text("shipment").is_empty() { none } else { ShipmentId(row.name("shipment")) }
   Entry(buyer, shipment, line)
 }
 

@@ -10,7 +10,7 @@ fn summary(rows: Str, header: Str = orders_header) -> Text {
   found
     .map(order => {
       lines = order.lines.map(line => "{line.bunches} x {line.product.name()}")
-      shipment = order.shipment.map(id => " in {id}") else ""
+      shipment = order.shipment.map(id => " in {id.text}") else ""
       "{order.id} for {order.buyer.name}{shipment}: {lines.join(", ")}"
     })
     .join("\n")

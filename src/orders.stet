@@ -6,10 +6,15 @@ import ./products { Count, Product }
 // Every line and bucket names its order. Copying the text for each would slow the plan down.
 pub type OrderId = Frozen<Text>
 
-pub data Order { id: OrderId, buyer: Buyer, shipment: Text? = none, lines: List<Line> }
+pub data Order { id: OrderId, buyer: Buyer, shipment: ShipmentId?, lines: List<Line> }
 
 // Two ids name the same shipment if they have the same key.
-pub fn shipment_key(id: Text?) -> Text? { id.map(name => unicode.name_key(name)) }
+pub type ShipmentId { pub readonly key: Text, pub readonly text: Text }
+  claim @key == unicode.name_key(@text)
+
+pub fn ShipmentId.new(take text: Text) -> ShipmentId {
+  ShipmentId { key: unicode.name_key(text), text }
+}
 
 // Only the stems that are loaded have a limit on their total, so this may not fit an Int.
 pub type OrderedStems = i128 where it >= 1
@@ -54,7 +59,23 @@ pub spec fn buckets_ordered(lines: [Line]) -> Int {
   lines.sum(line => buckets_on_line(line))
 }
 
-pub fn is_one_order(lines: [Line]) -> Bool { lines.all(line => line.order == lines[0].order) }
+// Returns each order's lines, as the orders first appear.
+pub fn by_order(lines: [Line]) -> Map<OrderId, List<Line>> {
+  claim every line in lines { result.has(line.order) }
+  claim every id, order in result {
+    order.size > 0 and identical(order, lines.filter(line => line.order == id))
+  }
+
+  lines.group_by(line => line.order)
+}
+
+pub fn is_one_order(lines: [Line]) -> Bool {
+  claim result == every one in lines {
+    every other in lines { one.order == other.order }
+  }
+
+  lines.all(line => line.order == lines[0].order)
+}
 
 pub fn Line.stems(self) -> Count {
   claim result == stems_on_line(self, @order, @product)

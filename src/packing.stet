@@ -7,6 +7,7 @@ pub type Measure =
   | stems(OrderId, Product)
   | buckets
   | shelves
+  | high_shelves(height_cm: Count)   // those of at least this height
   | loose_buckets(per_shelf: Count)  // those on a shelf that isn't full
   | tall_buckets(length_cm: Count)   // those with flowers of at least this length
   | tall_shelves(length_cm: Count)   // those with such a bucket

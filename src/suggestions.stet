@@ -5,7 +5,7 @@ import ./adjusting {
 }
 import ./equipment { Equipment }
 import ./loading { Load, shelves_for, shelves_on }
-import ./orders { Line, OrderId, buckets_ordered, is_one_order }
+import ./orders { Line, OrderId, buckets_ordered, by_order, is_one_order }
 import ./packing { Measure }
 import ./products { Count }
 import ./shipments { Shipment }
@@ -80,6 +80,15 @@ pub fn advise(shipment: Shipment, equipment: Equipment) -> List<Advice> {
   prove every advice in found {
     if advice.suggestion is some(suggestion) {
       is_reached(advice.goal, load, suggestion.load, equipment)
+    }
+  }
+
+  prove every advice in found {
+    if advice.suggestion is some(suggestion) {
+      is_within_tolerance(shipment, suggestion.lines)
+        and differs_by(shipment, suggestion.lines, advice.goal.direction, advice.buckets)
+        and suggestion.load == Load(suggestion.lines, equipment)
+        and suggestion.load.trolleys_used() <= trolleys
     }
   }
 
@@ -187,7 +196,7 @@ fn lowering_counts(lines: [Line], equipment: Equipment) -> List<Count> {
 // buckets that do that, and those at which another line takes its turn, since a jump may come in
 // there.
 fn lowering_counts_apart(shipment: Shipment, equipment: Equipment) -> List<Count> {
-  orders = shipment.lines.group_by(line => line.order)
+  orders = by_order(shipment.lines)
   var counts: List<Count> = [1], taken_from = Map<OrderId, Int>(), done = 0
   for run in taking_order(shipment) {
     if done >= equipment.buckets_per_shelf { break }
