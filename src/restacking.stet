@@ -38,7 +38,6 @@ pub fn restack(shelves: [Lot<Shelf>], apart: [Lot<Trolley>]) -> List<Lot<Trolley
   var frames = apart.map(lot => Lot { count: lot.count, item: Frame { places: lot.item } })
   var first_free: Size = 0
   for at, lot in shelves {
-    invariant are_frames_of(frames, apart)
     invariant every frame in frames { is_stacked_from(frame.item.shelves, shelves[..at]) }
     invariant every measure: Measure {
       amount_framed(frames, measure) == amount_in(shelves[..at], measure)

@@ -68,17 +68,6 @@ proof fn takes_free_places(frame: Frame, lot: Lot<Shelf>) {
   claim if has_places_for(frame.places, frame.shelves) {
     has_places_for(frame.places, frame.shelves + [lot])
   }
-
-  prove every height_cm: Count {
-    amount_in(frame.shelves, :high_shelves(height_cm)) <= amount_in(frame.shelves, :shelves)
-  }
-
-  prove every height_cm: Count {
-    if height_cm <= lot.item.height_cm {
-      amount_in(frame.places, :high_shelves(lot.item.height_cm))
-        <= amount_in(frame.places, :high_shelves(height_cm))
-    }
-  }
 }
 
 proof fn has_free_place(frames: [Lot<Frame>], shelves: [Lot<Shelf>], at: Int) {
@@ -105,8 +94,10 @@ proof fn no_higher_up_to(shelves: Trolley, places: Trolley, limit: Int) {
 
   if limit == 0 { return }
   no_higher_up_to(shelves, places, limit - 1)
+
+  // Raising the limit adds a centimeter for each shelf, and each place, that reaches it.
   one_more_cm(shelves, limit)
-  one_more_cm(places, limit)
+  one_more_cm(places, limit)  // There are no fewer of these.
 }
 
 proof fn one_more_cm(shelves: Trolley, limit: Count) {
