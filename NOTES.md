@@ -27,7 +27,8 @@ None.
   deposit, and what's said here of an order's shelves, trolleys and suggestions holds for it as a
   whole. Among flowers of one length, the order that appears first in the sheet goes first.
 - A shipment of more than 24 shelves is stacked another way just when the first trolley with room
-  would take more trolleys than its orders apart. That way needn't take the fewest.
+  would take more trolleys than its orders apart. That way needn't take the fewest, and may
+  leave a shelf on a later trolley than the first with room.
 - A shipment is printed where its first row appears, and as a shipment even if it has one order.
   What its orders would take apart is only said if it has two or more.
 - There's one size of bucket and of trolley. Every bucket takes one place on a shelf and has the same

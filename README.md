@@ -28,12 +28,25 @@ it starts from the confirmed stems, and ends within the tolerance of what was or
 A buyer may agree to anything, so any whole bunches can be confirmed. But if a product's confirmed
 stems are outside the tolerance of what was ordered, the plan points that out in a `Check:` line.
 
+## Shipments
+Orders with the same `shipment` travel together, as A-103 and A-104 do in the example. A shipment has
+one buyer, and an order's rows all name the same shipment, or are all blank.
+
+It's one load with one deposit. Its orders share shelves and trolleys, but never a bucket. The plan
+says what they would take apart, and the loading list says where each one is:
+
+    Order A-103: 960 stems in 12 buckets, on trolley 1.
+    Order A-104: 4,080 stems in 15 buckets, on trolley 1.
+
+Suggestions are for the whole shipment, and one may change several orders. But each product of each
+order keeps its own tolerance.
+
 ## The sheets
 They are CSV files in UTF-8, with commas, semicolons, tabs or bars. example/ has one of each.
 
 | File | Columns |
 |-|-|
-| the orders | `order`, `buyer`, `variety`, `length_cm`, `quantity`, `unit` (stems, bunches or buckets), `confirmed_stems` (blank if the quantity stands) |
+| the orders | `order`, `buyer`, `variety`, `length_cm`, `quantity`, `unit` (stems, bunches or buckets), `confirmed_stems` (blank if the quantity stands), and if you like, `shipment` (blank if the order travels alone) |
 | SETUP/products.csv | `variety`, `length_cm`, `stems_per_bunch`, `bunches_per_bucket` |
 | SETUP/buyers.csv | `buyer`, `tolerance_percent` |
 | SETUP/equipment.csv, with one row | `trolley_height_cm`, `shelf_clearance_cm`, `bucket_height_cm`, `buckets_per_shelf`, `trolley_deposit`, `shelf_deposit`, `bucket_deposit` |
@@ -43,6 +56,13 @@ clearance. A trolley's shelves have to fit in its height together.
 
 An order of up to 24 shelves takes the fewest trolleys that can hold them. In a larger order, each
 shelf, highest first, goes on the first trolley with room, which may take more trolleys.
+
+A shipment is stacked the same way, unless that takes more trolleys than its orders would apart,
+which only happens above 24 shelves. Then it's *restacked* on the trolleys that the orders would
+have had, order by order. Each of their shelves leaves a place of its height. Each shared shelf,
+highest first, goes on the first of those trolleys with a free place that's high enough, and a
+trolley that gets none stays behind. There's always such a place, since for any height, sharing
+never takes more shelves that high.
 
 The exit code is 1 for mistakes in a sheet, which are listed by line, 2 for a wrong command or a
 file that can't be read, 3 if the output couldn't be written, and 141 if its pipe was closed. A sheet
@@ -60,26 +80,31 @@ worked out, before they're printed. They cover the runs that finish, and don't r
   if they are. A row that's refused stops the whole sheet.
 - A product's ordered stems are the sum of its rows' quantities, whatever is confirmed. It counts as
   only rounded just when one of them splits a bunch, and each is confirmed less than a bunch away.
+- An order's accepted rows all name one shipment, or none, and a shipment's orders have one buyer.
+  A load has the lines of just the orders that travel together, and no stem is left out or in two.
 
-**Loads**
-- An order's trolleys carry exactly its stems, for every variety and length.
-- A bucket holds whole bunches of one variety and length, and no more than fit.
+**Loads**, of an order or of a shipment
+- A load's trolleys carry exactly each order's stems under that order's id, for every variety and
+  length.
+- A bucket holds whole bunches of one variety and length for one order, and no more than fit.
 - No trolley is loaded above its height. Every shelf has just the height that its flowers and
   buckets need, and no more buckets than it holds. No trolley or shelf is empty.
 - A load takes the fewest buckets and shelves. At most one shelf isn't full, and the loose buckets
   are those on it.
 - Shelves are filled tallest first: for any length, the flowers that are at least that tall are on
-  the fewest shelves that can hold them. Each trolley starts with the highest shelf that's left,
-  and none of its shelves is higher than the one below.
-- No shelf would have fitted on an earlier trolley.
-- If an order has up to 24 shelves, there's no way to stack them on fewer trolleys.
+  the fewest shelves that can hold them. No shelf is higher than the one below it.
+- A shipment never takes more trolleys than its orders would apart. It's only restacked if it
+  otherwise would, and then every shelf finds a place.
+- Unless a load is restacked, each trolley starts with the highest shelf that's left, and no shelf
+  would have fitted on an earlier trolley.
+- If a load has up to 24 shelves, there's no way to stack them on fewer trolleys.
 - The counts of trolleys, shelves and buckets are those of the load, and a deposit is those counts
   times their rates, to the cent.
 
 **Suggestions**
-- Every quantity that a suggestion changes ends within the buyer's tolerance of the ordered stems.
-  It leaves a confirmed product alone, unless that's only rounded. Its load follows the rules above,
-  and takes no more trolleys than the order's own.
+- Every quantity that a suggestion changes ends within the buyer's tolerance of the stems that
+  its own order asked for. It leaves a confirmed product alone, unless that's only rounded. Its load
+  follows the rules above, and takes no more trolleys than the load that it would replace.
 - It takes off, or adds, exactly the buckets that it says. Dropping the last shelf leaves one shelf
   fewer and no loose buckets, and filling it leaves as many shelves and no loose buckets. Dropping
   the last trolley leaves fewer trolleys.
@@ -89,10 +114,12 @@ worked out, before they're printed. They cover the runs that finish, and don't r
 ## What's only tested
 - Splitting a sheet into rows and cells, the words for the units, reading the setup's sheets, and
   that a valid sheet is accepted.
-- Printing, and that each report prints the right order's load, counts and deposit. Tests generate
+- Printing, and that each report prints the right load, counts and deposit. Tests generate
   all four sheets, run both commands and read their output back. The loading list has to carry the
   sheet's stems and fit the equipment, and the plan has to count and charge for what's on that list.
 - Which of the stackings with the fewest trolleys is chosen. Tests compare it with trial and error.
+- In a shipment, that the earlier order's flowers go first, which place a restacked shelf takes, and
+  the lines that say where each order is and what the orders would take apart.
 - That the plan has a `Check:` line for just the products that are confirmed outside the tolerance.
   Only the comparison with the tolerance is proved.
 - That a printed suggestion, written into `confirmed_stems`, gives the trolleys and the deposit that
@@ -109,3 +136,7 @@ worked out, before they're printed. They cover the runs that finish, and don't r
 each has a different height. A million rows, in orders of 20 lines, take about 15 seconds. An order's
 time grows with the square of its products: 10,000 different ones take about a second, and 100,000
 about a minute.
+
+In shipments of five, the 2,000 orders still take under a second, and the million rows about 25
+seconds. A shipment's time also grows with the square of its size: one of 2,000 orders takes about 2
+seconds, and one of 10,000 about 20.
