@@ -1,7 +1,11 @@
 # Notes
 
 ## Open questions
-None.
+- **May a share differ from the nearest cent, so that the invoices add up to the deposit?** The ticket
+  on shares asks for the nearest cent, but three equal orders would then be charged €99.99 of a €100.00
+  deposit, or €200.01 of €200.00. The deposit is charged only on those invoices, so that would break
+  rule 7. The rule is kept: in just such shipments, as few shares as possible are rounded the other way,
+  as in €33.34, €33.33 and €33.33. So two orders with as many buckets can differ by a cent.
 
 ## Rules that must always hold
 1. The stems on the loading list equal the stems on the confirmed order, for every variety and
@@ -13,11 +17,14 @@ None.
 5. Every quantity that a suggestion changes ends within the buyer's tolerance of the stems that its
    own order asked for.
 6. A suggested change does what it says, and never costs an extra trolley.
-7. The deposit is for exactly the trolleys, shelves and buckets that leave.
+7. The deposit is for exactly the trolleys, shelves and buckets that leave. A shipment's is charged
+   as its orders' shares, so they add up to it.
 8. Shelves are filled tallest first. None is higher than it has to be, and no shelf or trolley leaves
    empty.
 9. An order or a shipment of up to 24 shelves never leaves on more trolleys than its shelves need.
 10. A shipment never takes more trolleys than its orders would apart.
+11. A share is less than a cent from the order's exact part of the deposit.
+12. In a shipment, an order with more buckets never has a smaller share than one with fewer.
 
 ## Other rules
 - Among the stackings with the fewest trolleys, each shelf, in the order that they were filled, goes
@@ -31,6 +38,11 @@ None.
   leave a shelf on a later trolley than the first with room.
 - A shipment is printed where its first row appears, and as a shipment even if it has one order.
   What its orders would take apart is only said if it has two or more.
+- An order's exact part of a shipment's deposit goes by the buckets that it leaves in. Its share is
+  that to the nearest cent, with half a cent rounded up, whenever those add up to the deposit. If they
+  don't, the parts with the largest fractions of a cent are rounded up, the earlier order's first on a
+  tie, and the rest down.
+- Only the plan for a shipment of two or more orders shows shares, and its suggestions show none.
 - There's one size of bucket and of trolley. Every bucket takes one place on a shelf and has the same
   deposit.
 - A loose bucket is one on the last shelf, when that shelf isn't full. It still travels on that
