@@ -217,10 +217,15 @@ test "the checks stand together, and cover a product that is only rounded" with 
   expect_example("plan", rows, checks)
 }
 
-// Runs a command on these rows, which have a shipment column, with the example's setup.
-fn expect_shipments(command: Str, rows: Str, result: CommandResult) {
+// Runs a command on these rows, which have a shipment column, with the example's setup. Its row of
+// equipment can be replaced.
+fn expect_shipments(command: Str, rows: Str, result: CommandResult, equipment: Str? = none) {
   with_orders("", () => {
     for (name, bytes) in example_setup { write_file("setup/{name}", bytes) }
+    if equipment is some(row) {
+      write_file("setup/equipment.csv", "{equipment_sheet.lines()[0]}\n{row}")
+    }
+
     write_file("orders.csv", shipments_header + rows)
     expect run_command("{command} setup orders.csv") == result
   })
@@ -306,6 +311,100 @@ test "a shipment of more than 24 shelves takes no more trolleys than its orders 
     H-5,Nordic Flora,Rose Avalanche,60,36,buckets,,Bergen
     """
   expect_shipments("plan", rows, CommandResult { stdout: restacked_plan })
+}
+
+const shares_plan: Str = embed "../test/shares.plan"
+
+test "only a shipment of two or more orders shows their shares" with scenarios {
+  rows = """
+    M-1,Nordic Flora,Chrysanthemum Baltica,70,12,buckets,,Oslo
+    M-2,Nordic Flora,Rose Avalanche,60,6,buckets,,Oslo
+    M-2,Nordic Flora,Tulip Strong Gold,40,72,bunches,,Oslo
+    M-3,Fleurs Dupont,Gerbera Kimsey,45,9,buckets,,
+    M-4,Fleurs Dupont,Lily Siberia,90,9,buckets,,Lyon
+    """
+  expect_shipments("plan", rows, CommandResult { stdout: shares_plan })
+}
+
+const confirmed_shares_plan: Str = embed "../test/confirmed_shares.plan"
+
+test "shares go by confirmed buckets, in the sheet's order, and no suggestion has any"
+    with scenarios {
+  rows = """
+    N-20,Blumen Meyer,Rose Red Naomi,50,240,stems,,Tue
+    N-3,Blumen Meyer,Lily Siberia,90,9,buckets,,Tue
+    N-20,Blumen Meyer,Gerbera Kimsey,45,100,stems,160,Tue
+    N-1,Blumen Meyer,Rose Red Naomi,50,1220,stems,,Tue
+    N-20,Blumen Meyer,Rose Red Naomi,50,40,stems,,Tue
+    """
+  expect_shipments("plan", rows, CommandResult { stdout: confirmed_shares_plan })
+}
+
+const half_cent_plan: Str = embed "../test/half_cent.plan"
+
+test "half a cent of a share is rounded up" with scenarios {
+  rows = """
+    P-1,Nordic Flora,Rose Red Naomi,50,9,buckets,,Bergen
+    P-2,Nordic Flora,Rose Red Naomi,50,10,buckets,,Bergen
+    P-3,Nordic Flora,Rose Red Naomi,50,5,buckets,,Bergen
+    """
+  expect_shipments("plan", rows, CommandResult { stdout: half_cent_plan })
+}
+
+const uneven_shares_plan: Str = embed "../test/uneven_shares.plan"
+
+test "an order of one bunch has a bucket's share" with scenarios {
+  rows = """
+    Q-1,Nordic Flora,Rose Red Naomi,50,1205,buckets,,Oslo
+    Q-2,Nordic Flora,Gerbera Kimsey,45,1,bunches,,Oslo
+    """
+  expect_shipments("plan", rows, CommandResult { stdout: uneven_shares_plan })
+}
+
+const no_deposit_plan: Str = embed "../test/no_deposit.plan"
+
+test "with no deposit, every share is nothing" with scenarios {
+  rows = """
+    R-1,Nordic Flora,Lily Siberia,90,4,buckets,,Oslo
+    R-2,Nordic Flora,Lily Siberia,90,5,buckets,,Oslo
+    """
+  expect_shipments(
+    "plan",
+    rows,
+    CommandResult { stdout: no_deposit_plan },
+    equipment: "220,10,30,9,0,0,0",
+  )
+}
+
+const huge_deposit_plan: Str = embed "../test/huge_deposit.plan"
+
+test "a huge deposit is shared to the cent" with scenarios {
+  rows = """
+    S-1,Nordic Flora,Rose Red Naomi,50,16,buckets,,Oslo
+    S-2,Nordic Flora,Rose Red Naomi,50,11,buckets,,Oslo
+    """
+  expect_shipments(
+    "plan",
+    rows,
+    CommandResult { stdout: huge_deposit_plan },
+    equipment: "220,10,30,9,10000000000000000.00,12.50,2.30",
+  )
+}
+
+test "the invoices add up to the deposit where the nearest cents wouldn't" with scenarios {
+  // A third of €111.55 is €37.183.
+  with_orders("", () => {
+    rows = ["A", "B", "C"].map(order => "{order},Meyer,Rose,90,1,bucket,,Tue\n").join("")
+    write_file("orders.csv", shipments_header + rows)
+    expect run_command("plan setup orders.csv").stdout.contains("""
+      Total                       €111.55
+
+      Order  Buckets  Share of deposit
+      A            1            €37.19
+      B            1            €37.18
+      C            1            €37.18
+      """)
+  })
 }
 
 test "a shipment has one buyer" with scenarios {
@@ -585,6 +684,27 @@ fn expect_plan_for(order: PrintedOrder, load: PrintedLoad, sheets: Sheets) {
   expect order.loose_buckets == loose_buckets_on(load, sheets)
 }
 
+// The orders' invoices charge for just what's on the loading list, each by its own buckets there.
+fn expect_shares_for(shipment: PrintedOrder, load: PrintedLoad, sheets: Sheets) {
+  orders = sheets.orders_in(load.id)
+  if orders.size == 1 {
+    expect shipment.shares.is_empty()
+    return
+  }
+
+  expect shipment.shares.keys() == orders
+  deposit = deposit_on(load, sheets)
+  expect shipment.shares.values().sum(row => row[1]) == deposit
+
+  whole = load.buckets().size
+  for order, row in shipment.shares {
+    [buckets, share] = row else panic("a share's row has two numbers")
+    expect buckets == load.buckets().count(bucket => bucket.product.starts_with("{order}: "))
+    expect (share * whole - deposit * buckets).abs() < whole
+    expect shipment.shares.all((_, other) => buckets <= other[0] or share >= other[1])
+  }
+}
+
 test "the plan counts and charges for what's on the loading list" (drawn: DrawnSheets)
     with scenarios {
   sheets = drawn.sheets()
@@ -595,6 +715,7 @@ test "the plan counts and charges for what's on the loading list" (drawn: DrawnS
     var summary = Table()
     for at, load in read_list(output_of("load", sheets)) {
       expect_plan_for(plan.orders[at], load, sheets)
+      expect_shares_for(plan.orders[at], load, sheets)
       summary[load.id] = [load.stems().values().sum()].list()
         + containers_on(load)
         + [loose_buckets_on(load, sheets), deposit_on(load, sheets)]

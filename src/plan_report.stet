@@ -6,6 +6,7 @@ import ./equipment { Equipment }
 import ./loading { Load, height_cm, shelves_on }
 import ./orders { Line, is_one_order }
 import ./setup { Setup }
+import ./shares { shares_of }
 import ./shipments { Shipment }
 import ./suggestions { Advice, advise }
 
@@ -31,6 +32,10 @@ pub fn plan_report(shipments: [Shipment], setup: Setup) -> Text {
     sections.push(lines_table(shipment))
     if checks(shipment) is some(section) { sections.push(section) }
     sections.push(deposit_table(totals.containers, setup.rates))
+    if not is_one_order(shipment.lines) {
+      sections.push(shares_table(shipment, setup.rates.deposit_on(totals.containers).total))
+    }
+
     sections.push(describe_end(load, setup.equipment) + describe_apart(shipment, setup))
     for advice in advise(shipment, setup.equipment) {
       sections.push(describe_advice(advice, shipment, totals.containers, setup.rates))
@@ -125,6 +130,15 @@ fn deposit_table(containers: Containers, rates: Rates) -> Text {
   ]
 
   unicode.format_table(rows, [:left, :right, :right, :right])
+}
+
+fn shares_table(shipment: Shipment, deposit: Euros) -> Text {
+  var rows: List<List<Text>> = [["Order", "Buckets", "Share of deposit"]]
+  for share in shares_of(deposit, shipment.lines) {
+    rows.push([share.order.value, share.buckets.with_commas(), money(share.amount)])
+  }
+
+  unicode.format_table(rows, [:left, :right, :right])
 }
 
 // Says how full the last shelf and the last trolley are.

@@ -19,6 +19,7 @@ pub data PrintedOrder {
   products: Table = Map(),
   checks: List<Text> = [],
   returnable: Table = Map(),
+  shares: Table = Map(),  // each order's buckets and share, by its id in lower case
   loose_buckets: Int = 0,
   last_trolley: List<Int> = [],  // its shelves, the height that they use, and its own
   apart: List<Int> = [],         // the trolleys and the deposit that a shipment's orders would take
@@ -36,8 +37,7 @@ pub fn read_plan(text: Str) -> PrintedPlan {
     if lines[0].strip_prefix("== ") is some(title) {
       plan.orders.push(PrintedOrder { id: id_and_buyer(title).0 })
     } else if lines[0].starts_with("Order ") and lines[0].contains(" Buyer ") {
-      plan.summary =
-        Map.of(read_table(lines).entry_list(), row => (row.key.lower_ascii(), row.value))
+      plan.summary = read_table_of_ids(lines)
     } else {
       plan.orders[plan.orders.size - 1].read(lines)
     }
@@ -54,6 +54,9 @@ fn PrintedOrder.read(edit self, lines: [Str]) {
     @checks = lines.map(line => Text(line))
   } else if lines[0].starts_with("Returnable ") {
     @returnable = read_table(lines)
+  } else if lines[0].ends_with(" Share of deposit") {
+    expect @returnable.size > 0 and @shares.is_empty() and @last_trolley.is_empty()
+    @shares = read_table_of_ids(lines)
   } else if lines[0].contains("loose bucket") {
     @loose_buckets = if lines[0].starts_with("No ") { 0 } else { numbers_in(lines[0])[0] }
     @last_trolley = numbers_in(lines[1])
@@ -85,4 +88,8 @@ fn read_table(lines: [Str]) -> Table {
   found = Map.of(rows, cells => (cells[0], numbers_in(cells[1..].join(" "))))
   expect found.size == rows.size
   found
+}
+
+fn read_table_of_ids(lines: [Str]) -> Table {
+  Map.of(read_table(lines).entry_list(), row => (row.key.lower_ascii(), row.value))
 }

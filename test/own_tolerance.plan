@@ -14,6 +14,11 @@ Shelves         4   €12.50   €50.00
 Buckets        28    €2.30   €64.40
 Total                       €414.40
 
+Order  Buckets  Share of deposit
+G-1          9           €133.20
+G-2          9           €133.20
+G-3         10           €148.00
+
 1 loose bucket on the last shelf, which holds 9.
 The last trolley has 1 shelf, and uses 60 of 220 cm.
 Apart, these orders would take 3 trolleys, with a deposit of €564.40.
@@ -35,6 +40,11 @@ Trolleys        2  €150.00  €300.00
 Shelves         4   €12.50   €50.00
 Buckets        29    €2.30   €66.70
 Total                       €416.70
+
+Order  Buckets  Share of deposit
+G-4          9           €129.32
+G-5         10           €143.69
+G-6         10           €143.69
 
 2 loose buckets on the last shelf, which holds 9.
 The last trolley has 1 shelf, and uses 60 of 220 cm.

@@ -19,6 +19,13 @@ Shelves        30   €12.50    €375.00
 Buckets       270    €2.30    €621.00
 Total                       €2,496.00
 
+Order  Buckets  Share of deposit
+H-1         54           €499.20
+H-2         54           €499.20
+H-3         54           €499.20
+H-4         54           €499.20
+H-5         54           €499.20
+
 No loose buckets: every shelf is full.
 The last trolley has 3 shelves, and uses 220 of 220 cm.
 Apart, these orders would take 10 trolleys, with a deposit of €2,496.00.

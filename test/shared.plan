@@ -14,6 +14,11 @@ Shelves         4   €12.50   €50.00
 Buckets        28    €2.30   €64.40
 Total                       €414.40
 
+Order  Buckets  Share of deposit
+E-1         14           €207.20
+E-3          7           €103.60
+E-4          7           €103.60
+
 1 loose bucket on the last shelf, which holds 9.
 The last trolley has 1 shelf, and uses 50 of 220 cm.
 Apart, these orders would take 3 trolleys, with a deposit of €564.40.

@@ -45,6 +45,10 @@ Shelves         5   €12.50   €62.50
 Buckets        44    €2.30  €101.20
 Total                       €463.70
 
+Order  Buckets  Share of deposit
+J-3         22           €231.85
+J-4         22           €231.85
+
 8 loose buckets on the last shelf, which holds 9.
 The last trolley has 2 shelves, and uses 120 of 220 cm.
 Apart, these orders would take 2 trolleys, with a deposit of €476.20.
