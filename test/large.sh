@@ -1,6 +1,7 @@
 #!/bin/sh
 # Runs the built program, $PROGRAM, on many orders, on one order of many lines, on a huge quantity,
-# and on shipments. Each loading list has to carry the stems that were ordered.
+# and on shipments. Each loading list has to carry the stems that were ordered, and the shares of
+# the deposits have to add up to them.
 set -eu
 
 mkdir setup
@@ -35,6 +36,20 @@ check_stems() {
   fi
 }
 
+# The last plan has to have this many shares, which add up to its summary's deposit.
+check_shares() {
+  tr -d ',.' < plan | sed 's/€//' | awk -v orders="$1" '
+    NF == 0 { in_table = 0 }
+    in_table { shares++; charged += $3 }
+    /Share of deposit$/ { in_table = 1 }
+    { deposit = $NF }
+    END {
+      if (shares == orders && charged == deposit) exit
+      printf "%d shares charge %.0f cents of %.0f\n", shares, charged, deposit
+      exit 1
+    }'
+}
+
 write_orders 5000 20
 check_stems
 
@@ -52,6 +67,8 @@ check_stems
 write_orders 2000 8 5
 timeout 10 "$PROGRAM" plan setup orders.csv > plan
 check_stems
+check_shares 2000
 
 write_orders 2000 8 2000
 check_stems
+check_shares 2000
