@@ -40,9 +40,7 @@ pub fn shares_of(deposit: Euros, lines: [Line]) -> List<Share> {
   groups = by_order(lines)
   orders = groups.keys()
   buckets = groups.values().map(order => order.sum(line => line.buckets()))
-  prove every at in 0..buckets.size { buckets[at] == buckets_ordered(groups.values()[at]) }
   prove buckets == groups.values().map(order => buckets_ordered(order))
-  prove buckets.sum() == groups.values().sum(order => buckets_ordered(order))
   proof sum_by_groups(lines, line => line.order, groups, line => buckets_on_line(line))
   prove buckets.sum() == whole
 
