@@ -12,8 +12,10 @@ spec fn rises_with_buckets(shares: [Share]) -> Bool {
   }
 }
 
-// Returns a share for each order, as the orders first appear. There has to be a line.
+// Returns a share for each order, as the orders first appear.
 pub fn shares_of(deposit: Euros, lines: [Line]) -> List<Share> {
+  require not lines.is_empty()
+
   // Every order has one share, which counts all of that order's buckets.
   claim result.map(share => share.order) == by_order(lines).keys()
   claim every share in result {
