@@ -41,6 +41,24 @@ says what they would take apart, and the loading list says where each one is:
 Suggestions are for the whole shipment, and one may change several orders. But each product of each
 order keeps its own tolerance.
 
+### Shares of the deposit
+For a shipment of two or more orders, the plan gives the deposit to charge on each order's invoice:
+
+    Order  Buckets  Share of deposit
+    A-103       12           €110.93
+    A-104       15           €138.67
+
+An order's exact part is the shipment's whole deposit, times the order's buckets, divided by the
+shipment's buckets: here €249.60 × 12 / 27 for A-103. Its buckets are those that it leaves in, by its
+confirmed stems if it has any, and a part-filled one counts as one. Its share is that part to the
+nearest cent, with half a cent rounded up.
+
+The shares always add up to the deposit. Where the nearest cents wouldn't, as few shares as possible
+are rounded the other way: the parts with the largest fractions of a cent go up, the earlier order's
+first on a tie, and the rest go down. So three equal orders share €100.00 as €33.34, €33.33 and €33.33.
+
+A suggestion shows no shares. The next plan has them, once the change is confirmed.
+
 ## The sheets
 They are CSV files in UTF-8, with commas, semicolons, tabs or bars. example/ has one of each.
 
@@ -69,8 +87,8 @@ file that can't be read, 3 if the output couldn't be written, and 141 if its pip
 in SETUP can't be a link to a file outside that folder.
 
 ## What's proved
-The proofs start at the cells of a row, and stop at the loads, deposits and suggestions that are
-worked out, before they're printed. They cover the runs that finish, and don't rule out a crash.
+The proofs start at the cells of a row, and stop at the loads, deposits, shares and suggestions that
+are worked out, before they're printed. They cover the runs that finish, and don't rule out a crash.
 
 **Orders**
 - A row that's accepted is for the product and the buyer that it names, with the setup's counts and
@@ -101,6 +119,12 @@ worked out, before they're printed. They cover the runs that finish, and don't r
 - The counts of trolleys, shelves and buckets are those of the load, and a deposit is those counts
   times their rates, to the cent.
 
+**Shares**
+- Each order of a shipment has one share, which counts all of that order's buckets.
+- The shares add up to exactly the deposit, and each is less than a cent from the order's exact part.
+- An order with more buckets never has a smaller share, if the deposit is nothing, or at least a cent
+  for each bucket. For a deposit in between, that's only tested.
+
 **Suggestions**
 - Every quantity that a suggestion changes ends within the buyer's tolerance of the stems that
   its own order asked for. It leaves a confirmed product alone, unless that's only rounded. Its load
@@ -120,6 +144,8 @@ worked out, before they're printed. They cover the runs that finish, and don't r
 - Which of the stackings with the fewest trolleys is chosen. Tests compare it with trial and error.
 - In a shipment, that the earlier order's flowers go first, which place a restacked shelf takes, and
   the lines that say where each order is and what the orders would take apart.
+- Which way each share is rounded, and that the plan prints the shares of the right deposit, in the
+  sheet's order, for just the shipments of two or more orders.
 - That the plan has a `Check:` line for just the products that are confirmed outside the tolerance.
   Only the comparison with the tolerance is proved.
 - That a printed suggestion, written into `confirmed_stems`, gives the trolleys and the deposit that
