@@ -87,19 +87,22 @@ file that can't be read, 3 if the output couldn't be written, and 141 if its pip
 in SETUP can't be a link to a file outside that folder.
 
 ## What's proved
-The proofs start at the cells of a row, and stop at the loads, deposits, shares and suggestions that
-are worked out, before they're printed. They cover the runs that finish, and don't rule out a crash.
+The proofs cover the working out: from a row's cells to the loads, deposits, shares and suggestions.
+They don't rule out a crash. Splitting a file into rows and printing the reports are only tested,
+and two stray quotes in a hand-typed file can hide the rows between them without a warning.
 
 **Orders**
 - A row that's accepted is for the product and the buyer that it names, with the setup's counts and
   tolerance for them, and its flowers fit a trolley. It counts for its `confirmed_stems`, or if
   that's blank, for exactly its quantity, and only in whole bunches.
-- An order lists each product once, with the sum of that product's rows, and marks it as confirmed
-  if they are. A row that's refused stops the whole sheet.
-- A product's ordered stems are the sum of its rows' quantities, whatever is confirmed. It counts as
-  only rounded just when one of them splits a bunch, and each is confirmed less than a bunch away.
-- An order's accepted rows all name one shipment, or none, and a shipment's orders have one buyer.
-  A load has the lines of just the orders that travel together, and no stem is left out or in two.
+- A row that's refused stops the whole sheet.
+- An order lists each product once, with the sum of that product's rows. The product counts as
+  confirmed if its rows are.
+- The stems that were ordered of a product are the sum of its rows' quantities, whatever is confirmed.
+- A confirmed product counts as *only rounded* if one of its quantities splits a bunch, and every
+  row is confirmed less than a bunch from its quantity. No other product does.
+- An order's rows all name one shipment, or none, and a shipment's orders have one buyer.
+- Every stem goes in exactly one load: its shipment's, or its order's if that travels alone.
 
 **Loads**, of an order or of a shipment
 - A load's trolleys carry exactly each order's stems under that order's id, for every variety and
@@ -115,7 +118,8 @@ are worked out, before they're printed. They cover the runs that finish, and don
   otherwise would, and then every shelf finds a place.
 - Unless a load is restacked, each trolley starts with the highest shelf that's left, and no shelf
   would have fitted on an earlier trolley.
-- If a load has up to 24 shelves, there's no way to stack them on fewer trolleys.
+- If a load has up to 24 shelves, there's no way to stack them on fewer trolleys. A larger load may
+  take more trolleys than it needs.
 - The counts of trolleys, shelves and buckets are those of the load, and a deposit is those counts
   times their rates, to the cent.
 
@@ -127,13 +131,17 @@ are worked out, before they're printed. They cover the runs that finish, and don
 
 **Suggestions**
 - Every quantity that a suggestion changes ends within the buyer's tolerance of the stems that
-  its own order asked for. It leaves a confirmed product alone, unless that's only rounded. Its load
-  follows the rules above, and takes no more trolleys than the load that it would replace.
-- It takes off, or adds, exactly the buckets that it says. Dropping the last shelf leaves one shelf
-  fewer and no loose buckets, and filling it leaves as many shelves and no loose buckets. Dropping
-  the last trolley leaves fewer trolleys.
-- Whenever there are loose buckets, filling their shelf is tried, and so is dropping it, unless it's
-  the only one. That a way is found is only tested.
+  its own order asked for. A confirmed product is left alone, unless it's only rounded.
+- A suggestion's load follows the rules above, and takes no more trolleys than the present one.
+- A suggestion takes off, or adds, exactly the buckets that it says. Dropping the last shelf leaves
+  one shelf fewer and no loose buckets. Filling it leaves as many shelves and no loose buckets.
+  Dropping the last trolley leaves fewer trolleys.
+- Whenever there are loose buckets, there's an answer on filling their shelf, and one on dropping it,
+  unless it's the only shelf. The answer may be "Found no way".
+
+So a suggestion is proved to be safe, but not to be the best. Only a few changes are tried, and the
+plan can miss one that would fill a shelf, drop it or save a trolley, even where it says "Found no
+way". That mostly happens above 24 shelves. REVIEWS.md has examples.
 
 ## What's only tested
 - Splitting a sheet into rows and cells, the words for the units, reading the setup's sheets, and
@@ -153,7 +161,8 @@ are worked out, before they're printed. They cover the runs that finish, and don
 - That buckets to take off, or full ones to add, are found whenever the tolerance allows them, and
   which change is chosen.
 - That dropping a trolley is suggested whenever taking off the tallest buckets that the tolerance
-  allows, up to a shelf's worth, would save one.
+  allows, up to a shelf's worth, would save one. Where a shipment's orders have equally tall flowers,
+  the tests try just one choice of them, and the plan can miss a saving from another.
 - The advice on a split bunch. Choosing the whole bunches beside a number is proved, but not that
   the advice starts from the right number.
 - That damaged sheets and the largest numbers get a report or a message, and not a crash.
