@@ -68,3 +68,67 @@ The program does what NOTES.md or README.md says in each of these, but they coul
    `Check:` line. Should the list have it as well?
 5. **A dash for "no shipment" is a shipment.** Two of a buyer's orders with `-` or `n/a` there share
    one load and one deposit. The reports do show it, as "Shipment -".
+
+## 2027-01-07, a second review, of commit 37e00ae
+Two bugs, both in suggestions. Each needs a product that's only rounded, on several rows, to more than
+a bunch above its tolerance, so that the plan has a `Check:` line for it. Rounding as the program
+advises never gets there. The code hasn't changed since the review above, so its bug is still open.
+
+### What was tried
+- 90,000 drawn orders and shipments of up to 24 shelves, on 600 drawn setups, with products rounded
+  up or down on as many as seven rows. Their suggestions were compared with every change that the
+  tolerance allows, taking off full and part-filled buckets in any mix. All the trolley counts agreed.
+- The gap that README.md names in the shares: 20,000 shipments with deposits of a few cents, or
+  none. The shares added up, each was within a cent, and more buckets never paid less.
+- Mistakes: 200,000 in one sheet were all listed. Line numbers were right after blank rows and cells
+  that span lines. An inch mark, a `sep=` line and a repeated `shipment` heading were refused.
+- Speed with rounded products: a shipment of 2,000 orders and 100,000 rows took 2 seconds, or 24 with
+  40 buckets to a shelf.
+
+The inputs below use the same setup and header as above.
+
+### Bug 1: a trolley is missed where a full bucket has to come off, and the part-filled one stay
+
+    A,Fleurs Dupont,Lily Siberia,90,25,stems,30,       (this row seven times)
+    A,Fleurs Dupont,Rose Red Naomi,50,13,buckets,,
+    A,Fleurs Dupont,Tulip Strong Gold,40,9,buckets,,
+
+**The right answer** is to drop the last shelf by taking off one full bucket of lilies, from 210 stems
+to 170. That's within 5% of the 175 ordered, and takes 1 trolley instead of 2, with a deposit of
+€249.60. Confirming 20 on four of the rows gives just that. NOTES.md says that a suggestion "takes off
+whole buckets, full or part-filled", and that a trolley is dropped if taking off the tallest buckets
+that the tolerance allows saves one. README.md says that buckets to take off "are found whenever the
+tolerance allows them".
+
+**The program** says "Found no way to drop the last shelf by taking off 1 bucket, within the 5%
+tolerance", and keeps 2 trolleys and €414.40. This isn't item 3 above, since the change that it misses
+is both the fewest stems and the tallest flowers. Two more:
+
+| Rows | The plan | What the tolerance allows |
+|-|-|-|
+| Nordic Flora: five rows of 42 stems of Lily Siberia 90, each confirmed as 50, and 21 buckets of Rose Red Naomi 50 | Finds no way to take off 1 bucket, and keeps 2 trolleys. | One full bucket fewer is exactly the 210 ordered, on 1 trolley. |
+| Blumen Meyer: the seven rows of lilies, with 9 buckets of Rose Red Naomi 50, 4 of Gerbera Kimsey 45 and 9 of Tulip Strong Gold 40 | Finds no way to take off 1 bucket, and then takes off 2, to 160 stems. | 170 stems, 1 bucket fewer, saves the same trolley. |
+
+It missed a trolley in 182 of the 90,000 loads, which were drawn to have many rounded products.
+
+### Bug 2: dropping a trolley takes off a bucket that it doesn't need to
+Set `trolley_height_cm` to 200 for this one.
+
+    A,Fleurs Dupont,Lily Siberia,90,24,buckets,,
+    A,Fleurs Dupont,Tulip Strong Gold,40,52,buckets,,
+    A,Fleurs Dupont,Rose Red Naomi,50,45,stems,60,     (this row seven times)
+
+**The right answer** is to take off 2 buckets, both of roses, from 420 stems to 300, for 3 trolleys
+instead of 4. Confirming 40 on six of the rows gives that. NOTES.md says that dropping a trolley
+"takes off as few as it can".
+
+**The program** takes off 3 buckets: those same roses, and 40 lilies as well, for the same 3 trolleys.
+The buyer is asked to give up the lilies for nothing. It's rare: 5 of the 90,000 loads took off too
+many in this way.
+
+### For the owner to decide
+6. **Rows that are pasted twice ship twice, with no warning.** An order's rows for one product are
+   added up, as NOTES.md says, even if they're identical. With the example's eight rows pasted again
+   below themselves, the plan has 19,000 stems on 7 trolleys, where it had 9,500 on 4. The exit code
+   is 0, and there's no `Check:` line, since the ordered stems double too. That a product has several
+   rows is only said if a suggestion changes it. Should the plan point out identical rows?
