@@ -217,18 +217,23 @@ test "the checks stand together, and cover a product that is only rounded" with 
   expect_example("plan", rows, checks)
 }
 
-// Runs a command on these rows, which have a shipment column, with the example's setup. Its row of
-// equipment can be replaced.
-fn expect_shipments(command: Str, rows: Str, result: CommandResult, equipment: Str? = none) {
+// Runs a command on this sheet of orders, with the example's setup. Its row of equipment can be
+// replaced.
+fn expect_sheet(command: Str, sheet: Str, result: CommandResult, equipment: Str? = none) {
   with_orders("", () => {
     for (name, bytes) in example_setup { write_file("setup/{name}", bytes) }
     if equipment is some(row) {
       write_file("setup/equipment.csv", "{equipment_sheet.lines()[0]}\n{row}")
     }
 
-    write_file("orders.csv", shipments_header + rows)
+    write_file("orders.csv", sheet)
     expect run_command("{command} setup orders.csv") == result
   })
+}
+
+// The same, for rows that have a shipment column.
+fn expect_shipments(command: Str, rows: Str, result: CommandResult, equipment: Str? = none) {
+  expect_sheet(command, shipments_header + rows, result, equipment)
 }
 
 const shared_rows = """
@@ -428,6 +433,46 @@ test "an order's rows all name the same shipment" with scenarios {
     exit_code: 1,
     stderr: "trolleys: orders.csv:4: order L-1 is in shipment Tue, but this row names no shipment\n",
   })
+}
+
+const notes_header = "order,buyer,variety,length_cm,quantity,unit,confirmed_stems,shipment,notes\n"
+
+const stray_quote_on_line_3 =
+  "trolleys: orders.csv:3: a quoted cell spans lines, so a stray quote may be hiding rows\n"
+
+test "two ditto marks under order are a mistake" with scenarios {
+  rows = """
+    A,Blumen Meyer,Lily Siberia,90,9,buckets,,
+    ",Blumen Meyer,Rose Red Naomi,50,9,buckets,,
+    ",Blumen Meyer,Tulip Strong Gold,40,9,buckets,,
+    """
+  expect_shipments(each("plan", "load"), rows, CommandResult {
+    exit_code: 1,
+    stderr: stray_quote_on_line_3,
+  })
+}
+
+test "two ditto marks in a column of notes are a mistake" with scenarios {
+  rows = """
+    A,Blumen Meyer,Lily Siberia,90,9,buckets,,,keep cold
+    B,Blumen Meyer,Lily Siberia,90,9,buckets,,,"
+    C,Blumen Meyer,Lily Siberia,90,9,buckets,,,"
+    """
+  sheet = (notes_header + rows).replace(",", each(",", ";", "\t", "|"))
+  expect_sheet("plan", sheet, CommandResult { exit_code: 1, stderr: stray_quote_on_line_3 })
+}
+
+const quoted_notes_plan: Str = embed "../test/quoted_notes.plan"
+
+test "a note may span lines, or have many separators" with scenarios {
+  rows = """
+    A,Nordic Flora,Lily Siberia,90,3,buckets,,Oslo,"Gate 4, dock 2,
+    before noon"
+    B,Nordic Flora,Lily Siberia,90,9,buckets,,Oslo,"a, b, c, d, e, f, g, h, i, j"
+    C,Nordic Flora,Rose Red Naomi,50,4,buckets,,Oslo,
+    D,Nordic Flora,Rose Red Naomi,50,13,buckets,,Oslo,
+    """
+  expect_sheet("plan", notes_header + rows, CommandResult { stdout: quoted_notes_plan })
 }
 
 test "a sheet with no orders has an empty summary" with scenarios {
