@@ -144,3 +144,76 @@ test "a shipment has one column, and an id on one line" {
   expect summary("A,Meyer,Rose,90,1,bunch,,\"Tue\nWed\"", shipments_header)
     .starts_with("2: shipment must be a name on one line")
 }
+
+type StrayQuote = ditto | before | after
+
+// A line of a sheet that's typed by hand, with the stray quotes in each of its ten cells.
+data TypedLine { quotes: [StrayQuote?; 10], lacks_last_cell: Bool }
+
+fn TypedLine.cells(self, start: Str, has_notes_first: Bool) -> List<Text> {
+  plain = if has_notes_first { "x,y,z,{start}" } else { "{start},x,y,z" }
+  var cells = plain.split(',').map(cell => Text(cell))
+  for at, quote in @quotes {
+    kind = quote else continue
+    cells[at] = match kind {
+      :ditto => "\""
+      :before => "\"{cells[at]}"
+      :after => "{cells[at]}\""
+    }
+  }
+
+  if @lacks_last_cell { cells.truncate(9) }
+  cells
+}
+
+// The rows order 1, 2, 4 and so on bunches, so the total says which of them were read.
+fn expect_no_row_hidden(
+  header: TypedLine,
+  rows: [TypedLine],
+  has_notes_first: Bool,
+  separator: Str,
+) {
+  var lines: List<Text> = [header.cells(orders_header.trim(), has_notes_first).join(separator)]
+  var complete = List<Int>()
+  for at, row in rows {
+    cells = row.cells("A,Meyer,Rose,90,{1 << at},bunches,", has_notes_first)
+    lines.push(cells.join(separator))
+    if cells.size == 10 and cells.has("{1 << at}") { complete.push(1 << at) }
+  }
+
+  orders = read_orders(lines.join("\n"), sample_setup()) catch _ { return }
+  bunches = orders.sum(order => order.lines.sum(line => line.bunches))
+  expect complete.all(quantity => (bunches & quantity) != 0)
+}
+
+test "ditto marks in any of the notes never hide a complete row" {
+  (has_notes_first, separator) = each((false, ","), (false, "\t"), (true, ";"))
+  choices = each(0..1 << 11)
+  var lines = List.filled(3, TypedLine { quotes: [none; 10], lacks_last_cell: false })
+  for bit in 0..11 {
+    if ((choices >> bit) & 1) == 0 { continue }
+    if bit < 9 {
+      lines[bit / 3].quotes[bit % 3 + if has_notes_first { 0 } else { 7 }] = :ditto
+    } else {
+      lines[bit - 8].lacks_last_cell = true
+    }
+  }
+
+  expect_no_row_hidden(lines[0], lines[1..], has_notes_first, separator)
+}
+
+type Place = Int where 0 <= it <= 49
+
+test "no two stray quotes hide a complete row, wherever they are" (
+  strays: [(Place, StrayQuote); 2],
+  lacks_last_cell: [Bool; 4],
+  has_notes_first: Bool,
+) {
+  var lines = List.filled_by(5, at => TypedLine {
+    quotes: [none; 10],
+    lacks_last_cell: at > 0 and lacks_last_cell[at - 1],
+  })
+
+  for (place, quote) in strays { lines[place / 10].quotes[place % 10] = quote }
+  expect_no_row_hidden(lines[0], lines[1..], has_notes_first, each(",", ";", "\t", "|"))
+}
