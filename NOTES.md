@@ -1,11 +1,10 @@
 # Notes
 
 ## Open questions
-- **May a share differ from the nearest cent, so that the invoices add up to the deposit?** The ticket
-  on shares asks for the nearest cent, but three equal orders would then be charged €99.99 of a €100.00
-  deposit, or €200.01 of €200.00. The deposit is charged only on those invoices, so that would break
-  rule 7. The rule is kept: in just such shipments, as few shares as possible are rounded the other way,
-  as in €33.34, €33.33 and €33.33. So two orders with as many buckets can differ by a cent.
+- **May quotes with fewer separators than the header be refused, where they hide a complete row?** The
+  ticket on stray quotes says that such cells are read as before. But ditto marks in different columns,
+  or on a row that lacks its last cell, can hide the next row in one, which would break rule 13. The
+  rule is kept: just those rows are refused as well.
 
 ## Rules that must always hold
 1. The stems on the loading list equal the stems on the confirmed order, for every variety and
@@ -25,6 +24,7 @@
 10. A shipment never takes more trolleys than its orders would apart.
 11. A share is less than a cent from the order's exact part of the deposit.
 12. In a shipment, an order with more buckets never has a smaller share than one with fewer.
+13. Stray quotes never silently hide a complete row of the orders.
 
 ## Other rules
 - Among the stackings with the fewest trolleys, each shelf, in the order that they were filled, goes
@@ -87,7 +87,8 @@
 - After any mistake nothing is printed but the mistakes, of the first sheet that has some.
 - Names and headings are matched whatever their case. Spaces inside them and invisible characters
   count, so two ids that only look alike are two orders. Other columns and blank rows are ignored.
-- A quoted cell may span lines, so in a hand-typed file, two stray quotes hide the rows between them.
+- Quotes that may be hiding rows are a mistake in the orders' header too, and in a row that's
+  otherwise blank.
 - It's a mistake to repeat a heading that the program reads, or for a row that isn't blank to have
   more or fewer cells than the header.
 - Counts are plain digits, from 1 up, since 1.000 means different things in Dutch and English.

@@ -69,6 +69,15 @@ They are CSV files in UTF-8, with commas, semicolons, tabs or bars. example/ has
 | SETUP/buyers.csv | `buyer`, `tolerance_percent` |
 | SETUP/equipment.csv, with one row | `trolley_height_cm`, `shelf_clearance_cm`, `bucket_height_cm`, `buckets_per_shelf`, `trolley_deposit`, `shelf_deposit`, `bucket_deposit` |
 
+Two stray quotes, such as `"` for "the same", make one cell of all that's between them. So in the
+orders, it's a mistake for a quoted cell to span lines and hold at least as many separators as stand
+between the header's cells. Quotes with fewer are a mistake too if they hide a *complete row*: a line
+with a number for its quantity, and with as many cells as the header. The mistake is listed by the
+line where the cell's row starts.
+
+That rule has limits. A real note that spans lines with that many separators is refused. A row that
+isn't complete can still be hidden without a warning, and so can a row of the sheets in SETUP.
+
 A shelf takes the length of its tallest stem, or the bucket's height if that's more, plus the
 clearance. A trolley's shelves have to fit in its height together.
 
@@ -88,8 +97,7 @@ in SETUP can't be a link to a file outside that folder.
 
 ## What's proved
 The proofs cover the working out: from a row's cells to the loads, deposits, shares and suggestions.
-They don't rule out a crash. Splitting a file into rows and printing the reports are only tested,
-and two stray quotes in a hand-typed file can hide the rows between them without a warning.
+They don't rule out a crash. Splitting a file into rows and printing the reports are only tested.
 
 **Orders**
 - A row that's accepted is for the product and the buyer that it names, with the setup's counts and
@@ -146,6 +154,7 @@ way". That mostly happens above 24 shelves. REVIEWS.md has examples.
 ## What's only tested
 - Splitting a sheet into rows and cells, the words for the units, reading the setup's sheets, and
   that a valid sheet is accepted.
+- That stray quotes never hide a complete row of the orders.
 - Printing, and that each report prints the right load, counts and deposit. Tests generate
   all four sheets, run both commands and read their output back. The loading list has to carry the
   sheet's stems and fit the equipment, and the plan has to count and charge for what's on that list.

@@ -24,7 +24,13 @@ pub fn read_orders(text: Str, setup: Setup) -> List<Order> {
   claim if succeeds { handle_row never failed }
 
   var book = OrderBook()
-  each_row(text, columns, row => book.add(read_entry(row, setup)), optional_columns: ["shipment"])
+  each_row(
+    text,
+    columns,
+    row => book.add(read_entry(row, setup)),
+    optional_columns: ["shipment"],
+    quantity_column: "quantity",
+  )
   book.orders()
 }
 

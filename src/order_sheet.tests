@@ -202,18 +202,40 @@ test "ditto marks in any of the notes never hide a complete row" {
   expect_no_row_hidden(lines[0], lines[1..], has_notes_first, separator)
 }
 
-type Place = Int where 0 <= it <= 49
+test "no two stray quotes hide a complete row, wherever they are" {
+  (has_notes_first, separator) = each((false, ";"), (true, "|"))
+  short_row: Int? = each(none, 1, 2, 3)
+  (opening, closing) = (each(StrayQuote.ditto, :before), each(StrayQuote.ditto, :after))
+  first = each(0..40)
+  for second in first + 1..40 {
+    var lines =
+      List.filled_by(4, at => TypedLine { quotes: [none; 10], lacks_last_cell: short_row == at })
+    lines[first / 10].quotes[first % 10] = opening
+    lines[second / 10].quotes[second % 10] = closing
+    expect_no_row_hidden(lines[0], lines[1..], has_notes_first, separator)
+  }
+}
 
-test "no two stray quotes hide a complete row, wherever they are" (
-  strays: [(Place, StrayQuote); 2],
-  lacks_last_cell: [Bool; 4],
-  has_notes_first: Bool,
-) {
-  var lines = List.filled_by(5, at => TypedLine {
-    quotes: [none; 10],
-    lacks_last_cell: at > 0 and lacks_last_cell[at - 1],
-  })
+const noted_header = "order,buyer,variety,length_cm,quantity,unit,confirmed_stems,notes,more\n"
 
-  for (place, quote) in strays { lines[place / 10].quotes[place % 10] = quote }
-  expect_no_row_hidden(lines[0], lines[1..], has_notes_first, each(",", ";", "\t", "|"))
+test "a cell that spans lines may have one separator fewer than the header" {
+  note = each("a,b,c,d\ne,f,g,h,i", "a,b,c,d,e,f,g,h\r\ni", "a\nb,c,d,e,f,g,h,i", "\n,,,,,,,")
+  expect summary("A,Meyer,Rose,90,1,bunch,,\"{note}\",\"{note}\"", noted_header)
+    == "A for Meyer: 1 x Rose 90 cm"
+  expect summary("A,Meyer,Rose,90,1,bunch,,\"{note},\",", noted_header)
+    == "2: a quoted cell spans lines, so a stray quote may be hiding rows"
+}
+
+test "a note that spans lines may come before the quantity" {
+  expect summary("\"Gate 4,\ndock 2\",A,Meyer,Rose,90,1,bunch,", "notes," + orders_header)
+    == "A for Meyer: 1 x Rose 90 cm"
+}
+
+test "ditto marks in different columns are a mistake if they hold a complete row" {
+  first = each("A,Meyer,Rose,90,1,bunch,,\"", "A,Meyer,Rose,90,1,bunch,,,\"")
+  expect summary("{first}\nB,Meyer,Rose,90,1,bunch,,\",x\nC,Smith,Rose,90,1,bunch,,,", noted_header)
+    == """
+      2: a quoted cell spans lines, so a stray quote may be hiding rows
+      4: Smith isn't among the buyers
+      """
 }

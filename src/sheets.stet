@@ -2,6 +2,7 @@
 import csv
 import unicode
 import ./products { Count }
+import ./stray_quotes { Layout }
 
 pub data Mistake { line: Size, message: Text }
 
@@ -16,20 +17,33 @@ pub type Row { cells: Map<Text, Text> }
 pub type Hundredths = Decimal(2)
 
 // Passes each row that isn't blank to `handle`. The header needs all of `columns`, in any order.
-// If it lacks one of `optional_columns`, that's blank in every row.
+// If it lacks one of `optional_columns`, that's blank in every row. If the sheet has a
+// `quantity_column`, it's a mistake for quotes to hold what may be rows.
 pub fn each_row(
   text: Str,
   columns: [Str],
   handle: fn(Row) fails BadRow,
   optional_columns: [Str] = [],
+  quantity_column: Str? = none,
 ) {
   // A row that's refused is never just left out.
   claim if succeeds { handle_row never failed }
 
   var mistakes = List<Mistake>()
   {
-    var reader = csv.reader(text, separator_of(text, columns))
+    separator = separator_of(text, columns)
+    var reader = csv.reader(text, separator)
     headings = read_headings(edit reader)
+    layout = quantity_column.map(column => Layout {
+      separator: "{Char(separator)}",
+      width: headings.size,
+      quantity_at: headings.find_where(heading => heading == column),
+    })
+
+    if layout is some(rows) and rows.header_may_hide_rows(reader.row) {
+      fail Mistakes.one(reader.line, stray_quote)
+    }
+
     missing = columns.filter(column => not headings.any(heading => heading == column))
     if not missing.is_empty() {
       fail Mistakes.one(reader.line, "the header lacks {missing.join(", ")}")
@@ -41,9 +55,15 @@ pub fn each_row(
       fail Mistakes.one(reader.line, "two columns have the same name")
     }
 
-    while next_cells(edit reader) is some(cells) {
+    while reader.next() {
       invariant mistakes.size > 0 or handle_row never failed
 
+      if layout is some(rows) and rows.may_hide_rows(reader.row) {
+        mistakes.push(Mistake { line: reader.line, message: stray_quote })
+        continue
+      }
+
+      cells = trimmed(reader.row) else continue
       if cells.size != headings.size {
         message = "a row has a different number of cells than the header"
         mistakes.push(Mistake { line: reader.line, message })
@@ -64,6 +84,8 @@ pub fn each_row(
   if not mistakes.is_empty() { fail Mistakes { list: mistakes } }
 }
 
+const stray_quote = "a quoted cell spans lines, so a stray quote may be hiding rows"
+
 const separators: List<csv.Separator> = [',', ';', '\t', '|']
 
 // The separator is the one that splits the header into these columns. If none does, the guess only
@@ -78,19 +100,20 @@ fn separator_of(text: Str, columns: [Str]) -> csv.Separator {
   csv.guess_separator(text)
 }
 
+// The header is the first row that isn't blank.
 fn read_headings(edit reader: csv.Reader) -> List<Text> {
-  cells = next_cells(edit reader) else return []
-  cells.map(cell => unicode.name_key(cell))
-}
-
-// Returns the cells of the next row that isn't blank.
-fn next_cells(edit reader: csv.Reader) -> List<Text>? {
   while reader.next() {
-    cells = reader.row.map(cell => Text(unicode.trim(cell)))
-    if cells.any(cell => not cell.is_empty()) { return cells }
+    cells = trimmed(reader.row) else continue
+    return cells.map(cell => unicode.name_key(cell))
   }
 
-  none
+  []
+}
+
+// Returns none for a blank row.
+fn trimmed(row: [Text]) -> List<Text>? {
+  cells = row.map(cell => Text(unicode.trim(cell)))
+  if cells.all(cell => cell.is_empty()) { none } else { cells }
 }
 
 // Claims can't name the calls of a closure, so they name this function's.
@@ -149,6 +172,6 @@ pub fn parse_hundredths(text: Str) -> Hundredths? {
   Hundredths.read(number)
 }
 
-fn is_digits(text: Str) -> Bool {
+pub fn is_digits(text: Str) -> Bool {
   not text.is_empty() and text.bytes.all(byte => byte.is_digit())
 }
