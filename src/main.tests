@@ -142,6 +142,18 @@ test "24 shelves are rearranged, but 25 aren't" with scenarios {
   expect_example("load", rows, rearranging_limit)
 }
 
+const needless_trolleys: Str = embed "../test/needless_trolleys.plan"
+
+test "above 24 shelves, the plan says if fewer trolleys may do" with scenarios {
+  rows = """
+    A,Nordic Flora,Chrysanthemum Baltica,70,81,buckets,
+    A,Nordic Flora,Rose Avalanche,60,162,buckets,
+    B,Nordic Flora,Lily Siberia,90,216,buckets,
+    C,Nordic Flora,Rose Avalanche,60,243,buckets,
+    """
+  expect_example("plan", rows, needless_trolleys)
+}
+
 const rearranged_advice: Str = embed "../test/rearranged_advice.plan"
 
 test "a suggestion is judged by rearranged shelves, before and after" with scenarios {

@@ -17,6 +17,7 @@ Q-2          1             €9.29
 
 No loose buckets: every shelf is full.
 The last trolley has 2 shelves, and uses 120 of 220 cm.
+Above 24 shelves, fewer trolleys may do. By height alone, these need at least 37.
 Apart, these orders would take 46 trolleys, with a deposit of €11,361.30.
 
 == Summary ==
