@@ -5,6 +5,7 @@ import ./printed_list { PrintedBucket, PrintedLoad, PrintedShelf, numbers_in, re
 import ./printed_plan { PrintedOrder, PrintedSuggestion, Table, read_plan }
 import ./products { Unit }
 import ./samples { buyers_sheet, equipment_sheet, orders_header, products_sheet, shipments_header }
+import ./stacking_model { fewest_by_hand }
 
 // Runs a test's commands on a machine with the sample setup, and with these rows in orders.csv.
 fn with_orders(rows: Str, scene: fn()) {
@@ -781,6 +782,27 @@ test "the plan counts and charges for what's on the loading list" (drawn: DrawnS
     rows = summary.values()
     summary["total"] = List.filled_by(6, column => rows.sum(row => row[column]))
     expect plan.summary == summary
+  })
+}
+
+// Whether the plan has to warn is judged from the loading list. If it doesn't, then either the
+// shelves are too high together for one trolley fewer, or trial and error finds no better stacking.
+test "a load that takes more trolleys than it needs has a warning" (drawn: DrawnSheets)
+    with scenarios {
+  sheets = drawn.sheets()
+  scenarios.run(main, autostart: false, () => {
+    plan = read_plan(output_of("plan", sheets))
+    for at, load in read_list(output_of("load", sheets)) {
+      heights = load.shelves().map(shelf => shelf.height_cm).sorted().reversed()
+      capacity = sheets.trolley_height_cm
+      if plan.orders[at].may_do is some(fewer) {
+        expect heights.size > 24 and fewer < load.trolleys.size
+        expect (fewer - 1) * capacity < heights.sum() <= fewer * capacity
+      } else if heights.sum() <= (load.trolleys.size - 1) * capacity {
+        expect heights.size <= 24
+        expect fewest_by_hand(heights, capacity).max() == load.trolleys.size - 1
+      }
+    }
   })
 }
 

@@ -22,6 +22,7 @@ pub data PrintedOrder {
   shares: Table = Map(),  // each order's buckets and share, by its id in lower case
   loose_buckets: Int = 0,
   last_trolley: List<Int> = [],  // its shelves, the height that they use, and its own
+  may_do: Int? = none,           // the trolleys that a warning gives by height alone
   apart: List<Int> = [],         // the trolleys and the deposit that a shipment's orders would take
   suggestions: List<PrintedSuggestion> = [],
   dead_ends: List<Text> = [],  // the lines that say that no way was found
@@ -46,6 +47,8 @@ pub fn read_plan(text: Str) -> PrintedPlan {
   plan
 }
 
+const warning = "Above 24 shelves, fewer trolleys may do. By height alone, these need at least "
+
 fn PrintedOrder.read(edit self, lines: [Str]) {
   if lines[0].ends_with(" Buckets") {
     @products = read_table(lines)
@@ -60,7 +63,8 @@ fn PrintedOrder.read(edit self, lines: [Str]) {
   } else if lines[0].contains("loose bucket") {
     @loose_buckets = if lines[0].starts_with("No ") { 0 } else { numbers_in(lines[0])[0] }
     @last_trolley = numbers_in(lines[1])
-    @apart = lines[2..].flat_map(line => numbers_in(line))
+    @may_do = lines.get(2)?.strip_prefix(warning).map(rest => number_in(rest))
+    @apart = lines[if @may_do is none { 2 } else { 3 }..].flat_map(line => numbers_in(line))
   } else if lines[0].starts_with("Suggestion: ") {
     @suggestions.push(read_suggestion(lines))
   } else {
