@@ -25,11 +25,14 @@
 11. A share is less than a cent from the order's exact part of the deposit.
 12. In a shipment, an order with more buckets never has a smaller share than one with fewer.
 13. Stray quotes never silently hide a complete row of the orders.
+14. A load that takes more trolleys than its shelves need always has the warning in its plan.
 
 ## Other rules
 - Among the stackings with the fewest trolleys, each shelf, in the order that they were filled, goes
   on the earliest trolley that still lets all the rest fit. In an order of more than 24 shelves, each
   goes on the first trolley with room. A suggestion is judged by the same stacking, before and after.
+- Only a load's own plan warns that fewer trolleys may do. Suggestions, the summary and the loading
+  list don't.
 - Orders share shelves and trolleys only if they name the same shipment. It's one load with one
   deposit, and what's said here of an order's shelves, trolleys and suggestions holds for it as a
   whole. Among flowers of one length, the order that appears first in the sheet goes first.

@@ -82,7 +82,13 @@ A shelf takes the length of its tallest stem, or the bucket's height if that's m
 clearance. A trolley's shelves have to fit in its height together.
 
 An order of up to 24 shelves takes the fewest trolleys that can hold them. In a larger order, each
-shelf, highest first, goes on the first trolley with room, which may take more trolleys.
+shelf, highest first, goes on the first trolley with room, which may take more trolleys. If that's
+more than the shelves' total height divided by the trolley's, rounded up, the plan says so, for a
+shipment too:
+
+    Above 24 shelves, fewer trolleys may do. By height alone, these need at least 9.
+
+It may then pay to restack them by hand, though that number can't always be reached.
 
 A shipment is stacked the same way, unless that takes more trolleys than its orders would apart,
 which only happens above 24 shelves. Then it's *restacked* on the trolleys that the orders would
@@ -127,7 +133,8 @@ They don't rule out a crash. Splitting a file into rows and printing the reports
 - Unless a load is restacked, each trolley starts with the highest shelf that's left, and no shelf
   would have fitted on an earlier trolley.
 - If a load has up to 24 shelves, there's no way to stack them on fewer trolleys. A larger load may
-  take more trolleys than it needs.
+  take more trolleys than it needs, and the number for its warning is its shelves' total height
+  divided by the trolley's, rounded up.
 - The counts of trolleys, shelves and buckets are those of the load, and a deposit is those counts
   times their rates, to the cent.
 
@@ -158,6 +165,7 @@ way". That mostly happens above 24 shelves. REVIEWS.md has examples.
 - Printing, and that each report prints the right load, counts and deposit. Tests generate
   all four sheets, run both commands and read their output back. The loading list has to carry the
   sheet's stems and fit the equipment, and the plan has to count and charge for what's on that list.
+- That the plan prints the warning for every load that takes more trolleys than it needs.
 - Which of the stackings with the fewest trolleys is chosen. Tests compare it with trial and error.
 - In a shipment, that the earlier order's flowers go first, which place a restacked shelf takes, and
   the lines that say where each order is and what the orders would take apart.

@@ -13,7 +13,7 @@ import ./packing {
 import ./placing { needs_trolleys }
 import ./products { Count, Product }
 import ./restacking { restack }
-import ./stacking { heights_of, stack, unrolled }
+import ./stacking { heights_of, max_rearranged_shelves, stack, unrolled }
 
 // A bucket names one order and one product, and counts whole bunches. So it can't mix orders or
 // varieties, or split a bunch.
@@ -80,6 +80,12 @@ pub spec fn shelves_for(buckets: Int, equipment: Equipment) -> Int {
 pub spec fn Load.amount(self, measure: Measure) -> Int { amount_packed(@trolleys, measure) }
 
 pub spec fn Load.trolleys_used(self) -> Int { @trolleys.sum(trolley => trolley.count) }
+
+spec fn Load.total_height_cm(self) -> Int {
+  @trolleys.sum(
+    trolley => trolley.count * trolley.item.sum(shelf => shelf.count * shelf.item.height_cm)
+  )
+}
 
 // The shelf has a place for each of its buckets, and none of them touches the shelf above.
 pub spec fn holds_its_buckets(shelf: Shelf, equipment: Equipment) -> Bool {
@@ -348,6 +354,22 @@ pub fn Load.trolley_count(self) -> Int {
   claim result == @trolleys_used()
 
   @trolleys.sum(trolley => trolley.count)
+}
+
+// No stacking of these shelves takes fewer trolleys than this. Up to 24 are on their fewest
+// already, and for more, it goes by height alone.
+pub fn Load.least_trolleys(self, equipment: Equipment) -> Int {
+  spec capacity = equipment.trolley_height_cm
+  claim if @amount(:shelves) <= 24 {
+    result == @trolleys_used()
+  } else {
+    (result - 1) * capacity < @total_height_cm() <= result * capacity
+  }
+
+  if @shelf_count() <= max_rearranged_shelves { return @trolley_count() }
+  total_cm = @trolleys.sum(trolley => i128(trolley.count) * height_cm(trolley.item))
+  prove total_cm == @total_height_cm()
+  Int((total_cm - 1).floor_div(equipment.trolley_height_cm) + 1)
 }
 
 pub fn Load.shelf_count(self) -> Int {

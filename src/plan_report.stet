@@ -8,6 +8,7 @@ import ./orders { Line, is_one_order }
 import ./setup { Setup }
 import ./shares { shares_of }
 import ./shipments { Shipment }
+import ./stacking { max_rearranged_shelves }
 import ./suggestions { Advice, advise }
 
 // One row of the summary.
@@ -36,7 +37,11 @@ pub fn plan_report(shipments: [Shipment], setup: Setup) -> Text {
       sections.push(shares_table(shipment, setup.rates.deposit_on(totals.containers).total))
     }
 
-    sections.push(describe_end(load, setup.equipment) + describe_apart(shipment, setup))
+    sections.push(
+      describe_end(load, setup.equipment)
+        + warn_of_spare_trolleys(load, setup.equipment)
+        + describe_apart(shipment, setup)
+    )
     for advice in advise(shipment, setup.equipment) {
       sections.push(describe_advice(advice, shipment, totals.containers, setup.rates))
     }
@@ -153,6 +158,12 @@ fn describe_end(load: Load, equipment: Equipment) -> Text {
   trolley = load.last_trolley()
   shelves = shelves_on(trolley).with_noun("shelf", "shelves")
   "{shelf}\nThe last trolley has {shelves}, and uses {height_cm(trolley)} of {equipment.trolley_height_cm} cm.\n"
+}
+
+fn warn_of_spare_trolleys(load: Load, equipment: Equipment) -> Text {
+  least = load.least_trolleys(equipment)
+  if load.trolley_count() <= least { return "" }
+  "Above {max_rearranged_shelves} shelves, fewer trolleys may do. By height alone, these need at least {least.with_commas()}.\n"
 }
 
 fn describe_apart(shipment: Shipment, setup: Setup) -> Text {

@@ -10,7 +10,7 @@ import ./placing { Placing, height_on, is_highest_first, is_sound, needs_trolley
 import ./products { Count }
 
 // The search for the fewest trolleys is only made for this many shelves, as the owner asked.
-const max_rearranged_shelves = 24
+pub const max_rearranged_shelves = 24
 
 // Each item by itself.
 pub spec fn unrolled<T: Copy + Owned>(lots: [Lot<T>]) -> [T] {
