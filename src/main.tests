@@ -217,6 +217,16 @@ test "a suggestion is within the tolerance of what all the rows ordered" with sc
   expect_example("plan", rows, rounded_tolerance)
 }
 
+const full_bucket: Str = embed "../test/full_bucket.plan"
+
+test "a full bucket comes off where the part-filled one wouldn't be enough" with scenarios {
+  rows = "A,Fleurs Dupont,Lily Siberia,90,25,stems,30\n".repeat(7) + """
+    A,Fleurs Dupont,Rose Red Naomi,50,13,buckets,
+    A,Fleurs Dupont,Tulip Strong Gold,40,9,buckets,
+    """
+  expect_example("plan", rows, full_bucket)
+}
+
 const checks: Str = embed "../test/checks.plan"
 
 test "the checks stand together, and cover a product that is only rounded" with scenarios {
