@@ -224,6 +224,18 @@ fn movable_buckets(line: Line, buyer: Buyer, direction: Direction) -> Span {
     may_change_to(bunches_after_moving(line, direction, buckets), line, buyer)
   }
 
+  // It leaves out no number of whole buckets that the buyer would let go.
+  claim every bunches in 1..line.bunches {
+    if direction is :fewer
+        and is_whole_buckets(line, direction, line.bunches - bunches)
+        and may_change_to(bunches, line, buyer)
+        and bunches * line.product.stems_per_bunch <= Int.max_value() {
+      result.least
+        <= buckets_on_line(line) - bunches.ceil_div(line.product.bunches_per_bucket)
+        <= result.most
+    }
+  }
+
   if line.is_fixed() { return Span { least: 1, most: 0 } }
 
   (lowest, highest) = tolerated_bunches(line, buyer)

@@ -133,15 +133,27 @@ test "a change is found if there is one, and moves the fewest stems" (
   if preference is :fewest_stems { expect least == stems }
 }
 
-// The bunches that a line may have once it has lost or gained 0, 1, 2 or more buckets.
+// The bunches that a line may have once it has lost or gained 0, 1, 2 or more buckets. Of all the
+// ways to move that many, it's the tolerated one that changes the least.
 fn allowed_steps(line: Line, tolerance: Percent, direction: Direction, buckets: Int) -> List<Int> {
   per_bucket = line.product.bunches_per_bucket
-  var bunches: Int = line.bunches, allowed: List<Int> = [line.bunches]
-  for _ in 0..buckets {
-    bunches += if direction is :more { per_bucket } else { -((bunches - 1) % per_bucket + 1) }
-    if bunches == 0 { break }
-    difference = bunches * line.product.stems_per_bunch - line.ordered_stems
-    if difference.abs() * 10_000 <= line.ordered_stems * tolerance.units { allowed.push(bunches) }
+  part_filled = line.bunches % per_bucket
+  var allowed: List<Int> = [line.bunches]
+  for count in 1..=buckets {
+    var ways: List<Int> = [
+      if direction is :more { count * per_bucket } else { -count * per_bucket },
+    ]
+    if direction is :fewer and part_filled > 0 {
+      ways.push(-(count - 1) * per_bucket - part_filled)
+    }
+
+    ways.retain(change => {
+      difference = (line.bunches + change) * line.product.stems_per_bunch - line.ordered_stems
+      line.bunches + change > 0
+        and difference.abs() * 10_000 <= line.ordered_stems * tolerance.units
+    })
+
+    if ways.min_by(change => change.abs()) is some(change) { allowed.push(line.bunches + change) }
   }
 
   allowed

@@ -936,7 +936,9 @@ fn can_be_moved(dead_end: Str, id: Str, sheets: Sheets) -> Bool {
     for steps in 1..=wanted * per_bucket / step {
       after = stems + sign * steps * step
       if after <= 0 or not is_tolerated(after, rows) { continue }
-      if sign < 0 and after % per_bucket != 0 { continue }  // Only whole buckets are taken off.
+
+      // Only whole buckets are taken off, with or without the part-filled one.
+      if sign < 0 and after % per_bucket != 0 and (stems - after) % per_bucket != 0 { continue }
       moved = (after.ceil_div(per_bucket) - stems.ceil_div(per_bucket)).abs()
       totals.extend(earlier.map(total => total + moved))
     }
