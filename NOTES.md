@@ -63,7 +63,8 @@
   ordered stems and tolerance, and is fixed or only rounded by its own rows. Of changes that are
   equally good, the one to the earlier line of the product table is chosen.
 - A suggestion takes off whole buckets, full or part-filled, and adds only full ones. It never adds
-  a product or cancels one.
+  a product or cancels one. A product's part-filled bucket comes off first, but stays where only
+  taking as many full ones instead ends within the tolerance.
 - A product's *ordered stems* are the quantities of all its rows in the order, in stems. It's *only
   rounded* if one of those quantities splits a bunch, and every row's `confirmed_stems` is less than
   a bunch from its quantity. Any other confirmed product is *fixed*, even at exactly its quantity.

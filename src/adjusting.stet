@@ -18,7 +18,14 @@ pub type Preference =
 data Candidate { at: Size, bunches: Count, is_part_filled: Bool }
 
 // A line that changes at all loses or gains this many buckets. It can't if `most` is below `least`.
-data Span { least: Count, most: Int }
+data Span {
+  least: Count,
+  most: Int,
+  keeps_part_filled: Bool = false,  // if it loses just `least`, they're all full ones
+}
+
+// Whether the line's buckets can't simply be moved one at a time, the part-filled one first.
+fn Span.is_jump(self) -> Bool { @least > 1 or @keeps_part_filled }
 
 // For each line, the buckets that are taken off or added.
 type Moves = List<Int>
@@ -52,6 +59,11 @@ spec fn may_change_to(bunches: Int, line: Line, buyer: Buyer) -> Bool {
   difference = bunches * line.product.stems_per_bunch - line.ordered_stems
   line.confirmation is none | some(:rounded)
     and difference.abs() * 10_000 <= line.ordered_stems * buyer.tolerance.units
+}
+
+spec fn may_be_cut_to(bunches: Int, line: Line, buyer: Buyer) -> Bool {
+  1 <= bunches * line.product.stems_per_bunch <= Int.max_value()
+    and may_change_to(bunches, line, buyer)
 }
 
 // The lines take exactly this many buckets fewer or more than the shipment's, and each has only
@@ -99,12 +111,13 @@ pub fn adjust(
 
   spans = shipment.lines.map(line => movable_buckets(line, shipment.buyer, direction))
   choices = candidates(shipment.lines, spans, direction, preference)
-  moves = try jumps(spans, buckets, way => rank(way, shipment.lines, direction, preference))
+  moves = try jumps(spans, buckets, way => rank(way, shipment.lines, spans, direction, preference))
     .filter_map(start => top_up(start, buckets, choices, spans))
-    .min_by(way => rank(way, shipment.lines, direction, preference))
+    .min_by(way => rank(way, shipment.lines, spans, direction, preference))
   prove keeps_to(moves, spans) and moves.sum() == buckets
 
-  lines = List.filled_by(moves.size, at => changed(shipment.lines[at], direction, moves[at]))
+  lines =
+    List.filled_by(moves.size, at => changed(shipment.lines[at], spans[at], direction, moves[at]))
   prove every at in 0..lines.size {
     buckets_on_line(lines[at]) - buckets_on_line(shipment.lines[at]) == signed(direction, moves[at])
       and is_whole_buckets(
@@ -113,7 +126,7 @@ pub fn adjust(
         signed(direction, lines[at].bunches - shipment.lines[at].bunches),
       )
   } by {
-    line_changes_by(shipment.lines[at], lines[at], direction, moves[at])
+    line_changes_by(shipment.lines[at], lines[at], spans[at], direction, moves[at])
   }
 
   proof changes_add_up(shipment.lines, lines, direction, moves)
@@ -130,7 +143,7 @@ pub fn longest_jump(shipment: Shipment, direction: Direction) -> Count {
 // The most buckets that all such lines can move together.
 pub fn total_jump(shipment: Shipment, direction: Direction) -> Int {
   spans = shipment.lines.map(line => movable_buckets(line, shipment.buyer, direction))
-  spans.filter(span => 1 < span.least <= span.most).sum(span => span.most)
+  spans.filter(span => span.is_jump() and span.least <= span.most).sum(span => span.most)
 }
 
 // The orders of the buckets that can be taken off one at a time, as `:lowest_shelves` takes them.
@@ -156,7 +169,7 @@ fn jumps(spans: [Span], buckets: Count, rank_of: fn(Moves) -> Rank) -> List<Move
   for at, span in spans {
     invariant every _, way in best { keeps_to(way, spans) and way.sum() <= buckets }
 
-    if span.least == 1 { continue }
+    if not span.is_jump() { continue }
     for earlier in best.values() {
       invariant every _, way in best { keeps_to(way, spans) and way.sum() <= buckets }
 
@@ -199,11 +212,17 @@ fn top_up(take moves: Moves, buckets: Count, choices: [Candidate], spans: [Span]
 }
 
 // Ranks whole changes as `candidates` ranks single buckets.
-fn rank(moves: Moves, lines: [Line], direction: Direction, preference: Preference) -> Rank {
+fn rank(
+  moves: Moves,
+  lines: [Line],
+  spans: [Span],
+  direction: Direction,
+  preference: Preference,
+) -> Rank {
   var stems: i128 = 0, by_height = Map<Int, Int>()
   for at, line in lines {
     if moves[at] == 0 { continue }
-    stems += (changed(line, direction, moves[at]).stems() - line.stems()).abs()
+    stems += (changed(line, spans[at], direction, moves[at]).stems() - line.stems()).abs()
     by_height.get_or_insert(height_rank(line.product, direction), 0) -= moves[at]
   }
 
@@ -221,18 +240,17 @@ fn height_rank(product: Product, direction: Direction) -> Int {
 
 fn movable_buckets(line: Line, buyer: Buyer, direction: Direction) -> Span {
   claim every buckets in result.least..=result.most {
-    may_change_to(bunches_after_moving(line, direction, buckets), line, buyer)
+    may_change_to(bunches_after_moving(line, result, direction, buckets), line, buyer)
   }
 
-  // It leaves out no number of whole buckets that the buyer would let go.
-  claim every bunches in 1..line.bunches {
+  // It leaves out no number of buckets that the buyer would let go, with or without the part-filled
+  // one.
+  spec per_full = line.product.bunches_per_bucket
+  claim every buckets in 1..buckets_on_line(line) {
     if direction is :fewer
-        and is_whole_buckets(line, direction, line.bunches - bunches)
-        and may_change_to(bunches, line, buyer)
-        and bunches * line.product.stems_per_bunch <= Int.max_value() {
-      result.least
-        <= buckets_on_line(line) - bunches.ceil_div(line.product.bunches_per_bucket)
-        <= result.most
+        and (may_be_cut_to((buckets_on_line(line) - buckets) * per_full, line, buyer)
+          or may_be_cut_to(line.bunches - buckets * per_full, line, buyer)) {
+      result.least <= buckets <= result.most
     }
   }
 
@@ -241,9 +259,16 @@ fn movable_buckets(line: Line, buyer: Buyer, direction: Direction) -> Span {
   (lowest, highest) = tolerated_bunches(line, buyer)
   per_bucket = line.product.bunches_per_bucket
   match direction {
-    :fewer => Span {
-      least: max(line.buckets() - highest / per_bucket, 1),
-      most: line.buckets() - lowest.ceil_div(per_bucket),
+    :fewer => {
+      least = max(line.buckets() - highest / per_bucket, 1)
+      most = line.buckets() - lowest.ceil_div(per_bucket)
+
+      // Full buckets take off more, so one fewer may do if the part-filled one stays.
+      if least > 1 and lowest <= line.bunches - (least - 1) * per_bucket <= highest {
+        Span { least: least - 1, most, keeps_part_filled: true }
+      } else {
+        Span { least, most }
+      }
     }
     :more => Span {
       least: max((lowest - line.bunches).ceil_div(per_bucket), 1),
@@ -257,6 +282,9 @@ fn movable_buckets(line: Line, buyer: Buyer, direction: Direction) -> Span {
 fn tolerated_bunches(line: Line, buyer: Buyer) -> (Int, Int) {
   claim line.is_fixed()
     or every bunches in result.0..=result.1 { may_change_to(bunches, line, buyer) }
+  claim every bunches: Int {
+    if may_be_cut_to(bunches, line, buyer) { result.0 <= bunches <= result.1 }
+  }
 
   leeway = buyer.leeway(line.ordered_stems)
   fewest_stems = Int(max(line.ordered_stems - leeway, 1))
@@ -264,14 +292,18 @@ fn tolerated_bunches(line: Line, buyer: Buyer) -> (Int, Int) {
   (fewest_stems.ceil_div(line.product.stems_per_bunch), most_stems / line.product.stems_per_bunch)
 }
 
-// The part-filled bucket is the first to be taken off.
-fn changed(line: Line, direction: Direction, buckets: Int) -> Line {
+// The part-filled bucket is the first to be taken off, unless the span keeps it.
+fn changed(line: Line, span: Span, direction: Direction, buckets: Int) -> Line {
   claim result.order == line.order and result.product == line.product
-  claim result.bunches == bunches_after_moving(line, direction, buckets)
+  claim result.bunches == bunches_after_moving(line, span, direction, buckets)
 
   if buckets == 0 { return line }
   per_bucket = line.product.bunches_per_bucket
   match direction {
+    :fewer if span.keeps_part_filled and buckets == span.least => Line {
+      ..line,
+      bunches: line.bunches - buckets * per_bucket,
+    }
     :fewer => Line { ..line, bunches: (line.buckets() - buckets) * per_bucket }
     :more => Line { ..line, bunches: line.bunches + buckets * per_bucket }
   }
@@ -294,7 +326,7 @@ fn candidates(
 
   var found = List<Candidate>()
   for at, line in lines {
-    if spans[at].least > 1 or spans[at].most < 1 { continue }
+    if spans[at].is_jump() or spans[at].most < 1 { continue }
 
     per_bucket = line.product.bunches_per_bucket
     left_over = line.bunches % per_bucket

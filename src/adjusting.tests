@@ -60,6 +60,15 @@ test "a line that's several buckets outside the tolerance moves all of them, or 
     == "[56, 45] [50, 50] [50, 45] [45, 45] refused"
 }
 
+test "the part-filled bucket stays only where just the full ones end within the tolerance" {
+  // From 520 stems, one bucket fewer is 500 or 470, and two are 450 or 420.
+  order = order_of(5, [rounded(flowers(50, 52), 460)])
+  expect [1, 2, 3].map(buckets => bunches_after(order, :fewer, buckets)).join(" ")
+    == "[47] [45] refused"
+  expect bunches_after(order_of(5, [rounded(flowers(50, 52), 485)]), :fewer, 1) == "[50]"
+  expect bunches_after(order_of(0, [rounded(flowers(50, 52), 420)]), :fewer, 2) == "[42]"
+}
+
 test "a smaller jump is passed over if only a larger one moves the right number of buckets" {
   order = order_of(1, [rounded(flowers(50, 40), 501), rounded(flowers(90, 35), 501)])
   expect bunches_after(order, :more, 3, each(Preference.all)) == "[40, 50]"

@@ -26,17 +26,25 @@ spec fn moves_singly(candidate: Candidate, spans: [Span]) -> Bool {
   spans.get(candidate.at) is some(span) and span.least == 1 and span.most >= 1
 }
 
-spec fn bunches_after_moving(line: Line, direction: Direction, buckets: Int) -> Int {
+spec fn bunches_after_moving(line: Line, span: Span, direction: Direction, buckets: Int) -> Int {
   if buckets == 0 { return line.bunches }
   match direction {
+    :fewer if span.keeps_part_filled and buckets == span.least =>
+      line.bunches - buckets * line.product.bunches_per_bucket
     :fewer => (buckets_on_line(line) - buckets) * line.product.bunches_per_bucket
     :more => line.bunches + buckets * line.product.bunches_per_bucket
   }
 }
 
-proof fn line_changes_by(before: Line, after: Line, direction: Direction, buckets: Int) {
+proof fn line_changes_by(
+  before: Line,
+  after: Line,
+  span: Span,
+  direction: Direction,
+  buckets: Int,
+) {
   require buckets >= 0, after.product == before.product
-  require after.bunches == bunches_after_moving(before, direction, buckets)
+  require after.bunches == bunches_after_moving(before, span, direction, buckets)
   claim buckets_on_line(after) - buckets_on_line(before) == signed(direction, buckets)
   claim is_whole_buckets(before, direction, signed(direction, after.bunches - before.bunches))
 }

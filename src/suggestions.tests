@@ -52,9 +52,15 @@ test "a trolley is saved by taking off more than the loose buckets" {
 }
 
 test "a trolley is saved by a rounded line that has to lose more than the loose bucket" {
+  // One bucket fewer is 400 or 360 stems, and both are more than 5% above the 340 ordered.
+  expect advice_for(5, [rounded(flowers(90, 41), 340)])
+    == "drop_shelf: no way, drop_trolley: [35] on 1, fill_shelf: no way"
+}
+
+test "a shelf is dropped by a full bucket where the loose one isn't enough" {
   // Without the loose bucket, 400 stems would still be more than 5% above the 360 ordered.
   expect advice_for(5, [rounded(flowers(90, 41), 360)])
-    == "drop_shelf: no way, drop_trolley: [35] on 1, fill_shelf: no way"
+    == "drop_shelf: [36] on 1, fill_shelf: no way"
 }
 
 test "a larger change is chosen if it saves a trolley" {
