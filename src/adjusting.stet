@@ -27,8 +27,8 @@ data Span {
 // Whether the line's buckets can't simply be moved one at a time, the part-filled one first.
 fn Span.is_jump(self) -> Bool { @least > 1 or @keeps_part_filled }
 
-// For each line, the buckets that are taken off or added.
-type Moves = List<Int>
+// The buckets that are taken off or added, by the position of each line that changes.
+type Moves = Map<Size, Count>
 
 // Of two ways to move as many buckets, the one with the lower rank is preferred. Counts of buckets
 // are negated, so that more of them rank lower.
@@ -36,7 +36,7 @@ data Rank {
   stems_first: i128,          // the stems, if they matter more than the heights
   heights: List<(Int, Int)>,  // the buckets of each height, the preferred height first
   stems: i128,
-  lines: List<Int>,  // the buckets of each line, so that the earlier line wins a tie
+  lines: List<(Size, Int)>,  // the buckets of each line, so that the earlier line wins a tie
 }
 
 Rank is Ordered
@@ -114,24 +114,35 @@ pub fn adjust(
   moves = try jumps(spans, buckets, way => rank(way, shipment.lines, spans, direction, preference))
     .filter_map(start => top_up(start, buckets, choices, spans))
     .min_by(way => rank(way, shipment.lines, spans, direction, preference))
-  prove keeps_to(moves, spans) and moves.sum() == buckets
+  prove keeps_to(moves, spans) and total_of(moves) == buckets
 
+  counts = for_each_line(moves, spans.size)
   lines =
-    List.filled_by(moves.size, at => changed(shipment.lines[at], spans[at], direction, moves[at]))
+    List.filled_by(counts.size, at => changed(shipment.lines[at], spans[at], direction, counts[at]))
   prove every at in 0..lines.size {
-    buckets_on_line(lines[at]) - buckets_on_line(shipment.lines[at]) == signed(direction, moves[at])
+    buckets_on_line(lines[at]) - buckets_on_line(shipment.lines[at])
+        == signed(direction, counts[at])
       and is_whole_buckets(
         shipment.lines[at],
         direction,
         signed(direction, lines[at].bunches - shipment.lines[at].bunches),
       )
   } by {
-    line_changes_by(shipment.lines[at], lines[at], spans[at], direction, moves[at])
+    line_changes_by(shipment.lines[at], lines[at], spans[at], direction, counts[at])
   }
 
-  proof changes_add_up(shipment.lines, lines, direction, moves)
+  proof changes_add_up(shipment.lines, lines, direction, counts)
   prove every at in 0..lines.size { is_allowed(shipment.lines[at], lines[at], shipment.buyer) }
   lines
+}
+
+fn for_each_line(moves: Moves, lines: Size) -> List<Int> {
+  claim result.size == lines and result.sum() == total_of(moves)
+  claim every at in 0..lines { result[at] == (moves.get(at) else 0) }
+
+  var counts = List.filled(lines, 0)
+  for at, count in moves { counts[at] = count }
+  counts
 }
 
 // The most buckets that one of the shipment's lines has to move at once, to move any at all.
@@ -162,24 +173,24 @@ pub fn taking_order(shipment: Shipment) -> List<Lot<OrderId>> {
 // Rounding on many rows can leave a line so far outside the tolerance that it has to jump back by
 // several buckets. Returns the best jumps for each number of buckets, from none up to this many.
 fn jumps(spans: [Span], buckets: Count, rank_of: fn(Moves) -> Rank) -> List<Moves> {
-  claim every moves in result { keeps_to(moves, spans) and moves.sum() <= buckets }
+  claim every moves in result { keeps_to(moves, spans) and total_of(moves) <= buckets }
 
   var best = Map<Int, Moves>()
-  best[0] = List.filled(spans.size, 0)
+  best[0] = Moves()
   for at, span in spans {
-    invariant every _, way in best { keeps_to(way, spans) and way.sum() <= buckets }
+    invariant every _, way in best { keeps_to(way, spans) and total_of(way) <= buckets }
 
     if not span.is_jump() { continue }
     for earlier in best.values() {
-      invariant every _, way in best { keeps_to(way, spans) and way.sum() <= buckets }
+      invariant every _, way in best { keeps_to(way, spans) and total_of(way) <= buckets }
 
-      total = earlier.sum()
+      total = earlier.values().sum()
       for count in span.least..=min(span.most, buckets - total) {
-        invariant every _, way in best { keeps_to(way, spans) and way.sum() <= buckets }
+        invariant every _, way in best { keeps_to(way, spans) and total_of(way) <= buckets }
 
         var moves = copy earlier
         moves[at] = count
-        prove keeps_to(moves, spans) and moves.sum() <= buckets
+        prove keeps_to(moves, spans) and total_of(moves) <= buckets
         if best.get(total + count) is some(other) and rank_of(other) <= rank_of(moves) { continue }
         best[total + count] = moves
       }
@@ -192,19 +203,23 @@ fn jumps(spans: [Span], buckets: Count, rank_of: fn(Moves) -> Rank) -> List<Move
 // Moves the first of the choices, until this many buckets are moved. Returns none if they run out.
 fn top_up(take moves: Moves, buckets: Count, choices: [Candidate], spans: [Span]) -> Moves? {
   spec starts_well = keeps_to(old moves, spans)
-    and (old moves).sum() <= buckets
+    and total_of(old moves) <= buckets
     and every candidate in choices { moves_singly(candidate, spans) }
-  claim if starts_well and result is some(all) { keeps_to(all, spans) and all.sum() == buckets }
+  claim if starts_well and result is some(all) { keeps_to(all, spans) and total_of(all) == buckets }
 
-  var wanted = buckets - moves.sum()
+  var wanted = buckets - moves.values().sum()
   for candidate in choices {
     invariant if starts_well {
-      wanted >= 0 and keeps_to(moves, spans) and moves.sum() + wanted == buckets
+      wanted >= 0 and keeps_to(moves, spans) and total_of(moves) + wanted == buckets
     }
 
-    spare = spans[candidate.at].most - moves[candidate.at]
-    count = min(spare, if candidate.is_part_filled { min(wanted, 1) } else { wanted })
-    moves[candidate.at] += count
+    moved = moves.get(candidate.at) else 0
+    count = min(
+      spans[candidate.at].most - moved,
+      if candidate.is_part_filled { min(wanted, 1) } else { wanted },
+    )
+    if count == 0 { continue }
+    moves[candidate.at] = moved + count
     wanted -= count
   }
 
@@ -220,17 +235,17 @@ fn rank(
   preference: Preference,
 ) -> Rank {
   var stems: i128 = 0, by_height = Map<Int, Int>()
-  for at, line in lines {
-    if moves[at] == 0 { continue }
-    stems += (changed(line, spans[at], direction, moves[at]).stems() - line.stems()).abs()
-    by_height.get_or_insert(height_rank(line.product, direction), 0) -= moves[at]
+  for at, count in moves {
+    line = lines[at]
+    stems += (changed(line, spans[at], direction, count).stems() - line.stems()).abs()
+    by_height.get_or_insert(height_rank(line.product, direction), 0) -= count
   }
 
   Rank {
     stems_first: if preference is :fewest_stems { stems } else { 0 },
     heights: by_height.map((height, count) => (height, count)).sorted(),
     stems,
-    lines: moves.map(count => -count),
+    lines: moves.map((at, count) => (at, -count)).sorted(),
   }
 }
 

@@ -1,11 +1,13 @@
 // Shows that moves within their spans are tolerated, and add up to the buckets that were asked for.
 part of adjusting
 
-spec fn keeps_to(moves: [Int], spans: [Span]) -> Bool {
-  moves.size == spans.size and every at in 0..moves.size {
-    moves[at] == 0 or spans[at].least <= moves[at] <= spans[at].most
+spec fn keeps_to(moves: Moves, spans: [Span]) -> Bool {
+  every at, count in moves {
+    at < spans.size and spans[at].least <= count <= spans[at].most
   }
 }
+
+spec fn total_of(moves: Moves) -> Int { moves.values().sum() }
 
 spec fn has_no_repeats(choices: [Candidate]) -> Bool {
   every i in 0..choices.size {
