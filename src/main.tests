@@ -341,6 +341,23 @@ test "a shipment of more than 24 shelves takes no more trolleys than its orders 
   expect_shipments("plan", rows, CommandResult { stdout: restacked_plan })
 }
 
+const needless_bucket: Str = embed "../test/needless_bucket.plan"
+
+test "dropping a trolley leaves the lilies alone if the roses save it" with scenarios {
+  rows = "A,Fleurs Dupont,Lily Siberia,90,24,buckets,,\n"
+    + "A,Fleurs Dupont,Tulip Strong Gold,40,52,buckets,,\n"
+    + "A,Fleurs Dupont,Rose Red Naomi,50,45,stems,60,\n".repeat(7)
+    + "B,Fleurs Dupont,Lily Siberia,90,25,buckets,,\n"
+    + "B,Fleurs Dupont,Tulip Strong Gold,40,52,buckets,,\n"
+    + "B,Fleurs Dupont,Rose Red Naomi,50,21,stems,40,\n".repeat(10)
+  expect_shipments(
+    "plan",
+    rows,
+    CommandResult { stdout: needless_bucket },
+    equipment: "200,10,30,9,150.00,12.50,2.30",
+  )
+}
+
 const shares_plan: Str = embed "../test/shares.plan"
 
 test "only a shipment of two or more orders shows their shares" with scenarios {
