@@ -34,6 +34,21 @@ spec fn is_reached(goal: Goal, before: Load, after: Load, equipment: Equipment) 
   }
 }
 
+// Leaving any one of the changed lines as it was would take more trolleys.
+spec fn needs_every_change(
+  suggestion: Suggestion,
+  shipment: Shipment,
+  equipment: Equipment,
+) -> Bool {
+  every at, line in shipment.lines {
+    if suggestion.lines.get(at) is some(changed)
+        and changed.bunches != line.bunches
+        and Load(suggestion.lines.with_item_at(at, line), equipment) returns rest {
+      rest.trolleys_used() > suggestion.load.trolleys_used()
+    }
+  }
+}
+
 pub fn advise(shipment: Shipment, equipment: Equipment) -> List<Advice> {
   spec before = Load(shipment.lines, equipment)
 
@@ -51,6 +66,13 @@ pub fn advise(shipment: Shipment, equipment: Equipment) -> List<Advice> {
     if advice.suggestion is some(suggestion) {
       differs_by(shipment, suggestion.lines, advice.goal.direction, advice.buckets)
         and is_reached(advice.goal, before, suggestion.load, equipment)
+    }
+  }
+
+  // Nobody is asked to give up flowers that don't help to drop the trolley.
+  claim every advice in result {
+    if advice.goal is :drop_trolley and advice.suggestion is some(suggestion) {
+      needs_every_change(suggestion, shipment, equipment)
     }
   }
 

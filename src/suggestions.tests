@@ -195,17 +195,40 @@ test "a shipment's trolley is saved by a change that only lowers a shelf of one 
   expect advice_for(1, lines) == "drop_trolley: [120, 235, 105, 255] on 12"
 }
 
-test "in a shipment, no number of the tallest buckets that would save a trolley is skipped" (
-  drawn: [DrawnTightOrder; 4],
-  drifts: [Drift?; 8],
-  tolerance: NarrowTolerance,
-) {
-  var lines = tight_orders(drawn)
+fn drifted(take lines: List<Line>, drifts: [Drift?]) -> List<Line> {
   for at, drift in drifts {
     if drift is some(stems) {
       lines[at] = rounded(lines[at], lines[at].stems() - 3 * stems)
     }
   }
 
-  expect_no_count_skipped(shipment_of(tolerance, lines), small_trolley)
+  lines
+}
+
+test "in a shipment, no number of the tallest buckets that would save a trolley is skipped" (
+  drawn: [DrawnTightOrder; 4],
+  drifts: [Drift?; 8],
+  tolerance: NarrowTolerance,
+) {
+  expect_no_count_skipped(
+    shipment_of(tolerance, drifted(tight_orders(drawn), drifts)),
+    small_trolley,
+  )
+}
+
+test "dropping a trolley changes no line that the rest of the suggestion can do without" (
+  drawn: [DrawnTightOrder; 4],
+  drifts: [Drift?; 8],
+) {
+  shipment = shipment_of(each(3, 6, 12), drifted(tight_orders(drawn), drifts))
+  for advice in advise(shipment, small_trolley) {
+    if advice.goal is not :drop_trolley { continue }
+    suggestion = advice.suggestion else continue
+    for at, line in shipment.lines {
+      if suggestion.lines[at] == line { continue }
+      var rest = copy suggestion.lines
+      rest[at] = line
+      expect Load(rest, small_trolley).trolley_count() > suggestion.load.trolley_count()
+    }
+  }
 }
