@@ -54,7 +54,9 @@
 - Dropping and filling the last shelf are both tried whenever there are loose buckets. An order's
   only shelf is never dropped.
 - Dropping a trolley is suggested if taking off the tallest buckets that the tolerance allows, up to
-  a shelf's worth, saves one. It takes off as few as it can, and may only make a shelf lower. It's
+  a shelf's worth, saves one. It takes off as few of those as it can, and may only make a shelf lower.
+  Then it puts back each product that isn't needed, the largest change first, so it never changes a
+  product if the rest of that suggestion saves as many trolleys without it. It's
   left out if dropping the loose buckets saves a trolley with no more buckets. That no way was found
   is only said if the last trolley carries just one full shelf.
 - A suggestion changes the fewest stems. If taking off the tallest flowers, or adding the shortest,

@@ -150,7 +150,8 @@ They don't rule out a crash. Splitting a file into rows and printing the reports
 - A suggestion's load follows the rules above, and takes no more trolleys than the present one.
 - A suggestion takes off, or adds, exactly the buckets that it says. Dropping the last shelf leaves
   one shelf fewer and no loose buckets. Filling it leaves as many shelves and no loose buckets.
-  Dropping the last trolley leaves fewer trolleys.
+  Dropping the last trolley leaves fewer trolleys, and leaving out any one of its changes would take
+  more than it does.
 - Whenever there are loose buckets, there's an answer on filling their shelf, and one on dropping it,
   unless it's the only shelf. The answer may be "Found no way".
 

@@ -34,6 +34,21 @@ spec fn is_reached(goal: Goal, before: Load, after: Load, equipment: Equipment) 
   }
 }
 
+// Its suggestion is tolerated, moves its buckets, and takes no more than this many trolleys.
+spec fn is_sound(
+  advice: Advice,
+  shipment: Shipment,
+  equipment: Equipment,
+  max_trolleys: Int,
+) -> Bool {
+  if advice.suggestion is some(suggestion) {
+    is_within_tolerance(shipment, suggestion.lines)
+      and differs_by(shipment, suggestion.lines, advice.goal.direction, advice.buckets)
+      and suggestion.load == Load(suggestion.lines, equipment)
+      and suggestion.load.trolleys_used() <= max_trolleys
+  }
+}
+
 // Leaving any one of the changed lines as it was would take more trolleys.
 spec fn needs_every_change(
   suggestion: Suggestion,
@@ -154,9 +169,12 @@ proof fn shelves_after_change(buckets: Int, equipment: Equipment) {
 // worth reporting if a full shelf has a trolley to itself.
 fn pursue_trolley(shipment: Shipment, load: Load, equipment: Equipment) -> Advice? {
   claim if result is some(advice) {
-    advice.buckets <= equipment.buckets_per_shelf
-      and advice
-        == pursue(:drop_trolley, advice.buckets, shipment, equipment, load.trolley_count() - 1)
+    advice.goal is :drop_trolley
+      and advice.buckets <= equipment.buckets_per_shelf
+      and is_sound(advice, shipment, equipment, load.trolleys_used() - 1)
+      and if advice.suggestion is some(suggestion) {
+        needs_every_change(suggestion, shipment, equipment)
+      }
   }
 
   max_trolleys = load.trolley_count() - 1
@@ -165,12 +183,61 @@ fn pursue_trolley(shipment: Shipment, load: Load, equipment: Equipment) -> Advic
   for buckets in counts_to_try(shipment, equipment) {
     lines = adjust(shipment, :fewer, buckets, :lowest_shelves) else continue
     if Load(lines, equipment).trolley_count() <= max_trolleys {
-      return pursue(:drop_trolley, buckets, shipment, equipment, max_trolleys)
+      return drop_trolley(buckets, shipment, equipment, max_trolleys)
     }
   }
 
   if not ends_with_lone_full_shelf(load, equipment) { return none }
-  pursue(:drop_trolley, equipment.buckets_per_shelf, shipment, equipment, max_trolleys)
+  drop_trolley(equipment.buckets_per_shelf, shipment, equipment, max_trolleys)
+}
+
+// Takes off this many buckets, and then puts back each line's that turn out not to be needed.
+fn drop_trolley(
+  buckets: Count,
+  shipment: Shipment,
+  equipment: Equipment,
+  max_trolleys: Int,
+) -> Advice {
+  claim result.goal is :drop_trolley and result.buckets <= buckets
+  claim is_sound(result, shipment, equipment, max_trolleys)
+  claim if result.suggestion is some(suggestion) {
+    needs_every_change(suggestion, shipment, equipment)
+  }
+
+  var advice = pursue(:drop_trolley, buckets, shipment, equipment, max_trolleys)
+  loop {
+    invariant advice.goal is :drop_trolley and advice.buckets <= buckets
+    invariant is_sound(advice, shipment, equipment, max_trolleys)
+
+    advice = advice.with_one_change_fewer(shipment, equipment) else return advice
+  }
+}
+
+// Leaves one more line as it was, if that takes no more trolleys. It tries the largest change
+// first, and of equal ones the later line's.
+fn Advice.with_one_change_fewer(self, shipment: Shipment, equipment: Equipment) -> Advice? {
+  suggestion = try @suggestion
+  var changes = List<(Count, Int, Size)>()
+  for at, line in shipment.lines {
+    changed = suggestion.lines[at]
+    if changed.bunches == line.bunches { continue }
+    changes.push((line.buckets() - changed.buckets(), line.stems() - changed.stems(), at))
+  }
+
+  for (buckets, _, at) in reverse changes.sorted() {
+    var lines = copy suggestion.lines
+    lines[at] = shipment.lines[at]
+    load = Load(lines, equipment)
+    if load.trolley_count() <= suggestion.load.trolley_count() {
+      return Advice {
+        goal: @goal,
+        buckets: @buckets - buckets,
+        suggestion: Suggestion { lines, load },
+      }
+    }
+  }
+
+  none
 }
 
 // A line that has to lose several buckets at once may overshoot a count that lowers a shelf.
@@ -257,12 +324,7 @@ fn pursue(
   max_trolleys: Int,
 ) -> Advice {
   claim result.goal == goal and result.buckets == buckets
-  claim if result.suggestion is some(suggestion) {
-    is_within_tolerance(shipment, suggestion.lines)
-      and differs_by(shipment, suggestion.lines, goal.direction, buckets)
-      and suggestion.load == Load(suggestion.lines, equipment)
-      and suggestion.load.trolleys_used() <= max_trolleys
-  }
+  claim is_sound(result, shipment, equipment, max_trolleys)
 
   var best: Suggestion? = none, limit = max_trolleys
   for preference in [Preference.fewest_stems, Preference.lowest_shelves] {
