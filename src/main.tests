@@ -341,6 +341,29 @@ test "a shipment of more than 24 shelves takes no more trolleys than its orders 
   expect_shipments("plan", rows, CommandResult { stdout: restacked_plan })
 }
 
+const other_order: Str = embed "../test/other_order.plan"
+
+test "a bucket comes off the later order's lilies if that saves a trolley" with scenarios {
+  rows = """
+    A,Blumen Meyer,Lily Siberia,90,108,buckets,,S
+    B,Blumen Meyer,Lily Siberia,90,55,buckets,,S
+    B,Blumen Meyer,Rose Red Naomi,50,63,buckets,,S
+    """
+  expect_shipments("plan", rows, CommandResult { stdout: other_order })
+}
+
+const both_orders: Str = embed "../test/both_orders.plan"
+
+test "the last shelf is dropped by taking lilies off both orders" with scenarios {
+  rows = """
+    A,Blumen Meyer,Lily Siberia,90,80,buckets,,S
+    A,Blumen Meyer,Rose Red Naomi,50,123,buckets,,S
+    B,Blumen Meyer,Lily Siberia,90,62,buckets,,S
+    B,Blumen Meyer,Rose Red Naomi,50,22,buckets,,S
+    """
+  expect_shipments("plan", rows, CommandResult { stdout: both_orders })
+}
+
 const needless_bucket: Str = embed "../test/needless_bucket.plan"
 
 test "dropping a trolley leaves the lilies alone if the roses save it" with scenarios {
