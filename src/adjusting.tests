@@ -1,3 +1,4 @@
+import ./adjusting_model { bucket_count, every_change }
 import ./buyers { Percent }
 import ./orders { Confirmation }
 import ./samples {
@@ -94,10 +95,6 @@ test "no line is canceled" {
   expect bunches_after(order_of(100, [flowers(50, 5)]), :fewer, 1) == "refused"
 }
 
-fn bucket_count(line: Line, bunches: Int) -> Int {
-  bunches.ceil_div(line.product.bunches_per_bucket)
-}
-
 // Tries every quantity of every line, and returns the fewest stems that a change can be made with.
 fn least_change(lines: [Line], tolerance: Percent, buckets: Int) -> Int? {
   var best = Map.of_pairs([(0, 0)])  // from the change in buckets to the change in stems
@@ -142,53 +139,6 @@ test "a change is found if there is one, and moves the fewest stems" (
   if preference is :fewest_stems { expect least == stems }
 }
 
-// The bunches that a line may have once it has lost or gained 0, 1, 2 or more buckets. Of all the
-// ways to move that many, it's the tolerated one that changes the least.
-fn allowed_steps(line: Line, tolerance: Percent, direction: Direction, buckets: Int) -> List<Int> {
-  per_bucket = line.product.bunches_per_bucket
-  part_filled = line.bunches % per_bucket
-  var allowed: List<Int> = [line.bunches]
-  for count in 1..=buckets {
-    var ways: List<Int> = [
-      if direction is :more { count * per_bucket } else { -count * per_bucket },
-    ]
-    if direction is :fewer and part_filled > 0 {
-      ways.push(-(count - 1) * per_bucket - part_filled)
-    }
-
-    ways.retain(change => {
-      difference = (line.bunches + change) * line.product.stems_per_bunch - line.ordered_stems
-      line.bunches + change > 0
-        and difference.abs() * 10_000 <= line.ordered_stems * tolerance.units
-    })
-
-    if ways.min_by(change => change.abs()) is some(change) { allowed.push(line.bunches + change) }
-  }
-
-  allowed
-}
-
-// The stems that a change moves, and the length of each bucket, lowest shelves first.
-data Tried { bunches: List<Int> = [], stems: Int = 0, lengths: List<Int> = [] }
-
-fn every_change(order: Shipment, direction: Direction, buckets: Int) -> List<Tried> {
-  var changes: List<Tried> = [Tried {}]
-  for line in order.lines {
-    length = line.product.length_cm * if direction is :fewer { -1 } else { 1 }
-    steps = allowed_steps(line, order.buyer.tolerance, direction, buckets)
-    changes = changes.flat_map(earlier => steps.map(bunches => {
-      moved = (bucket_count(line, bunches) - bucket_count(line, line.bunches)).abs()
-      Tried {
-        bunches: earlier.bunches + [bunches],
-        stems: earlier.stems + (bunches - line.bunches).abs() * line.product.stems_per_bunch,
-        lengths: (earlier.lengths + List.filled(moved, length)).sorted(),
-      }
-    }))
-  }
-
-  changes.filter(change => change.lengths.size == buckets)
-}
-
 test "with rounded lines, a change is found if there is one, and is the preferred one" (
   drawn: [(DrawnLine, Drift); 4],
   tolerance: NarrowTolerance,
@@ -196,8 +146,7 @@ test "with rounded lines, a change is found if there is one, and is the preferre
   order = order_of(tolerance, rounded_lines_of(drawn))
   for direction in Direction.all {
     for buckets in 1..=6 {
-      // Reversed, the changes to the earlier lines come first, and win a tie.
-      changes = every_change(order, direction, buckets).reversed()
+      changes = every_change(order, direction, buckets)
       fewest = changes.min_by(change => (change.stems, change.lengths))
       lowest = changes.min_by(change => (change.lengths, change.stems))
       expect bunches_after(order, direction, buckets, :fewest_stems)

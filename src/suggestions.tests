@@ -1,3 +1,4 @@
+import ./adjusting_model { Tried, every_change }
 import ./buyers { Percent }
 import ./samples {
   DrawnEquipment, DrawnLine, DrawnTightOrder, Drift, NarrowTolerance, flowers, in_order, lines_of,
@@ -231,4 +232,91 @@ test "dropping a trolley changes no line that the rest of the suggestion can do 
       expect Load(rest, small_trolley).trolley_count() > suggestion.load.trolley_count()
     }
   }
+}
+
+// Fewer trolleys rank first, then fewer stems, and then more of a change to an earlier line.
+fn rank_of(lines: [Line], trolleys: Int, shipment: Shipment) -> (Int, Int, List<Int>) {
+  changes =
+    List.filled_by(lines.size, at => -(lines[at].stems() - shipment.lines[at].stems()).abs())
+  (trolleys, -changes.sum(), changes)
+}
+
+// Tries every way to take off the tallest flowers or add the shortest, from whichever orders. Each
+// is judged by the usual stacking or by its orders apart, whichever takes fewer trolleys.
+fn best_by_hand(
+  shipment: Shipment,
+  direction: Direction,
+  buckets: Int,
+  equipment: Equipment,
+) -> (Int, Int, List<Int>)? {
+  changes = every_change(shipment, direction, buckets)
+  lowest = try changes.min_by(change => copy change.lengths)
+  changes
+    .filter(change => change.lengths == lowest.lengths)
+    .map(change => {
+      lines = List.filled_by(change.bunches.size, at => Line {
+        ..shipment.lines[at],
+        bunches: change.bunches[at],
+      })
+
+      usual = Load(lines.map(line => in_order("all", line)), equipment).trolley_count()
+      rank_of(lines, min(usual, Load.apart(lines, equipment).trolley_count()), shipment)
+    })
+    .min()
+}
+
+fn expect_no_order_overlooked(shipment: Shipment, equipment: Equipment) {
+  before = Load(shipment.lines, equipment).trolley_count()
+  found = advise(shipment, equipment)
+  for advice in found {
+    best = best_by_hand(shipment, advice.goal.direction, advice.buckets, equipment) else continue
+    if best.0 > before or (best.0 == before and advice.goal is :drop_trolley) { continue }
+    suggestion = advice.suggestion else panic("there's a way to {advice.goal.name}")
+    expect suggestion.load.trolley_count() <= best.0
+
+    // A change to other flowers is tried too, and wins if it does as well with no more stems.
+    rank = rank_of(suggestion.lines, suggestion.load.trolley_count(), shipment)
+    expect rank <= best
+      or (rank.0, rank.1) == (best.0, best.1)
+        and suggestion.lines
+          == adjust(shipment, advice.goal.direction, advice.buckets, :fewest_stems)
+  }
+
+  for buckets in 1..=equipment.buckets_per_shelf {
+    if best_by_hand(shipment, :fewer, buckets, equipment) is some(best) and best.0 < before {
+      expect found.any(
+        advice => advice.buckets <= buckets
+          and advice.suggestion is some(suggestion)
+          and suggestion.load.trolley_count() < before
+      )
+    }
+  }
+}
+
+test "every order's tallest or shortest flowers count for a suggestion" (
+  drawn: [DrawnTightOrder; 4],
+  drifts: [Drift?; 8]?,
+) {
+  lines = drifted(tight_orders(drawn), drifts else [none; 8])
+  expect_no_order_overlooked(shipment_of(each(6, 15), lines), small_trolley)
+}
+
+type Shelves = Int where 4 <= it <= 12
+type Bunches = Int where -12 <= it <= 45
+
+// With this many places on a shelf, most counts of buckets are never tried.
+test "every order's flowers count on wide shelves too" (
+  drawn: [(Shelves, Bunches, Bunches); 3],
+  tolerance: NarrowTolerance,
+) {
+  var lines = List<Line>()
+  for at, (shelves, tall_extra, short_extra) in drawn {
+    lines.push(in_order("{at}", flowers(70, 80 * (shelves / 2) + tall_extra)))
+    lines.push(in_order("{at}", flowers(50, 80 * shelves + short_extra)))
+  }
+
+  expect_no_order_overlooked(shipment_of(tolerance, lines), Equipment {
+    ..small_trolley,
+    buckets_per_shelf: 16,
+  })
 }
