@@ -60,7 +60,8 @@
   left out if dropping the loose buckets saves a trolley with no more buckets. That no way was found
   is only said if the last trolley carries just one full shelf.
 - A suggestion changes the fewest stems. If taking off the tallest flowers, or adding the shortest,
-  needs fewer trolleys, it does that instead.
+  needs fewer trolleys, it does that instead. Every order's flowers of that length count. Fewer
+  trolleys come first, then fewer stems, then the earlier line.
 - A suggestion may change several orders of a shipment. Each product of each order has its own
   ordered stems and tolerance, and is fixed or only rounded by its own rows. Of changes that are
   equally good, the one to the earlier line of the product table is chosen.

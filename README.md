@@ -39,7 +39,10 @@ says what they would take apart, and the loading list says where each one is:
     Order A-104: 4,080 stems in 15 buckets, on trolley 1.
 
 Suggestions are for the whole shipment, and one may change several orders. But each product of each
-order keeps its own tolerance.
+order keeps its own tolerance. When a suggestion takes off the tallest flowers or adds the shortest,
+every order's flowers of that length count. Fewer trolleys come first, then fewer stems, then the
+earlier line. A saving may still be missed if it shows neither in the usual stacking nor in the orders
+apart, but only once the shipment is restacked.
 
 ### Shares of the deposit
 For a shipment of two or more orders, the plan gives the deposit to charge on each order's invoice:
@@ -147,6 +150,8 @@ They don't rule out a crash. Splitting a file into rows and printing the reports
 **Suggestions**
 - Every quantity that a suggestion changes ends within the buyer's tolerance of the stems that
   its own order asked for. A confirmed product is left alone, unless it's only rounded.
+- Where a change is spread over a shipment's orders to save trolleys, the tolerance and the number of
+  buckets are checked on every call, and the program would stop if they were wrong.
 - A suggestion's load follows the rules above, and takes no more trolleys than the present one.
 - A suggestion takes off, or adds, exactly the buckets that it says. Dropping the last shelf leaves
   one shelf fewer and no loose buckets. Filling it leaves as many shelves and no loose buckets.
@@ -157,7 +162,7 @@ They don't rule out a crash. Splitting a file into rows and printing the reports
 
 So a suggestion is proved to be safe, but not to be the best. Only a few changes are tried, and the
 plan can miss one that would fill a shelf, drop it or save a trolley, even where it says "Found no
-way". That mostly happens above 24 shelves. REVIEWS.md has examples.
+way". That mostly happens above 24 shelves. Item 3 in REVIEWS.md has an example.
 
 ## What's only tested
 - Splitting a sheet into rows and cells, the words for the units, reading the setup's sheets, and
@@ -179,8 +184,9 @@ way". That mostly happens above 24 shelves. REVIEWS.md has examples.
 - That buckets to take off, or full ones to add, are found whenever the tolerance allows them, and
   which change is chosen.
 - That dropping a trolley is suggested whenever taking off the tallest buckets that the tolerance
-  allows, up to a shelf's worth, would save one. Where a shipment's orders have equally tall flowers,
-  the tests try just one choice of them, and the plan can miss a saving from another.
+  allows, up to a shelf's worth, would save one.
+- That every order's tallest or shortest flowers count. Tests compare small shipments with trying every
+  choice of them, in the usual stacking and with the orders apart.
 - The advice on a split bunch. Choosing the whole bunches beside a number is proved, but not that
   the advice starts from the right number.
 - That damaged sheets and the largest numbers get a report or a message, and not a crash.

@@ -28,7 +28,7 @@ data Span {
 fn Span.is_jump(self) -> Bool { @least > 1 or @keeps_part_filled }
 
 // The buckets that are taken off or added, by the position of each line that changes.
-type Moves = Map<Size, Count>
+pub type Moves = Map<Size, Count>
 
 // Of two ways to move as many buckets, the one with the lower rank is preferred. Counts of buckets
 // are negated, so that more of them rank lower.
@@ -114,7 +114,35 @@ pub fn adjust(
   moves = try jumps(spans, buckets, way => rank(way, shipment.lines, spans, direction, preference))
     .filter_map(start => top_up(start, buckets, choices, spans))
     .min_by(way => rank(way, shipment.lines, spans, direction, preference))
-  prove keeps_to(moves, spans) and total_of(moves) == buckets
+  moved(shipment, spans, direction, moves)
+}
+
+// Makes moves that were chosen elsewhere. It checks that they're allowed, and as many as promised.
+pub fn with_moves(
+  shipment: Shipment,
+  direction: Direction,
+  buckets: Count,
+  moves: Moves,
+) -> List<Line> {
+  claim is_within_tolerance(shipment, result) and differs_by(shipment, result, direction, buckets)
+
+  spans = shipment.lines.map(line => movable_buckets(line, shipment.buyer, direction))
+  if moves.values().sum() != buckets
+      or moves.any((at, count) => not (spans[at].least <= count <= spans[at].most)) {
+    panic("the moves are allowed, and add up")
+  }
+
+  moved(shipment, spans, direction, moves)
+}
+
+fn moved(shipment: Shipment, spans: [Span], direction: Direction, moves: Moves) -> List<Line> {
+  proved require spans.size == shipment.lines.size and every at in 0..spans.size {
+    spans[at] == movable_buckets(shipment.lines[at], shipment.buyer, direction)
+  }
+
+  proved require keeps_to(moves, spans)
+  claim is_within_tolerance(shipment, result)
+  claim differs_by(shipment, result, direction, total_of(moves))
 
   counts = for_each_line(moves, spans.size)
   lines =
@@ -157,11 +185,17 @@ pub fn total_jump(shipment: Shipment, direction: Direction) -> Int {
   spans.filter(span => span.is_jump() and span.least <= span.most).sum(span => span.most)
 }
 
-// The orders of the buckets that can be taken off one at a time, as `:lowest_shelves` takes them.
-pub fn taking_order(shipment: Shipment) -> List<Lot<OrderId>> {
-  spans = shipment.lines.map(line => movable_buckets(line, shipment.buyer, :fewer))
+// The most buckets that all the lines can move together.
+pub fn spare_buckets(shipment: Shipment, direction: Direction) -> Int {
+  spans = shipment.lines.map(line => movable_buckets(line, shipment.buyer, direction))
+  spans.filter(span => span.least <= span.most).sum(span => span.most)
+}
+
+// The orders of the buckets that can be moved one at a time, as `:lowest_shelves` moves them.
+pub fn moving_order(shipment: Shipment, direction: Direction) -> List<Lot<OrderId>> {
+  spans = shipment.lines.map(line => movable_buckets(line, shipment.buyer, direction))
   var spare = spans.map(span => span.most), runs = List<Lot<OrderId>>()
-  for candidate in candidates(shipment.lines, spans, :fewer, :lowest_shelves) {
+  for candidate in candidates(shipment.lines, spans, direction, :lowest_shelves) {
     count = if candidate.is_part_filled { 1 } else { spare[candidate.at] }
     spare[candidate.at] -= count
     runs.push(Lot { count, item: shipment.lines[candidate.at].order })
@@ -213,13 +247,13 @@ fn top_up(take moves: Moves, buckets: Count, choices: [Candidate], spans: [Span]
       wanted >= 0 and keeps_to(moves, spans) and total_of(moves) + wanted == buckets
     }
 
-    moved = moves.get(candidate.at) else 0
+    done = moves.get(candidate.at) else 0
     count = min(
-      spans[candidate.at].most - moved,
+      spans[candidate.at].most - done,
       if candidate.is_part_filled { min(wanted, 1) } else { wanted },
     )
     if count == 0 { continue }
-    moves[candidate.at] = moved + count
+    moves[candidate.at] = done + count
     wanted -= count
   }
 

@@ -51,6 +51,7 @@ pub fn every_change(order: Shipment, direction: Direction, buckets: Int) -> List
         lengths: (earlier.lengths + List.filled(moved, length)).sorted(),
       }
     }))
+
     changes.retain(change => change.lengths.size <= buckets)
   }
 

@@ -91,3 +91,8 @@ fn Shipment.new(orders: [Order]) -> Shipment {
     lines: orders.flat_map(order => copy order.lines),
   }
 }
+
+// The same shipment, with only these lines.
+pub fn Shipment.with_lines(self, take lines: List<Line>) -> Shipment {
+  Shipment { kind: @kind, id: @id, buyer: @buyer, lines }
+}

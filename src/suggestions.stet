@@ -1,14 +1,17 @@
 // Decides which changes to a shipment are worth suggesting.
 import ./adjusting {
-  Direction, Preference, adjust, differs_by, is_within_tolerance, longest_jump, taking_order,
-  total_jump,
+  Direction, Preference, adjust, differs_by, is_within_tolerance, longest_jump, moving_order,
+  total_jump, with_moves,
 }
 import ./equipment { Equipment }
 import ./loading { Load, shelves_for, shelves_on }
+import ./lowering { buckets_by_length, lowering_counts }
 import ./orders { Line, OrderId, buckets_ordered, by_order, is_one_order }
 import ./packing { Measure }
 import ./products { Count }
 import ./shipments { Shipment }
+import ./spreading { fewest_off_apart, spread }
+import ./stacking { max_rearranged_shelves }
 
 pub table Goal | direction: Direction {
   drop_shelf   | :fewer
@@ -180,9 +183,8 @@ fn pursue_trolley(shipment: Shipment, load: Load, equipment: Equipment) -> Advic
   max_trolleys = load.trolley_count() - 1
   if max_trolleys == 0 { return none }
 
-  for buckets in counts_to_try(shipment, equipment) {
-    lines = adjust(shipment, :fewer, buckets, :lowest_shelves) else continue
-    if Load(lines, equipment).trolley_count() <= max_trolleys {
+  for buckets in counts_to_try(shipment, load, equipment) {
+    if lowest_shelves(shipment, :fewer, buckets, equipment, max_trolleys) is not none {
       return drop_trolley(buckets, shipment, equipment, max_trolleys)
     }
   }
@@ -241,14 +243,18 @@ fn Advice.with_one_change_fewer(self, shipment: Shipment, equipment: Equipment) 
 }
 
 // A line that has to lose several buckets at once may overshoot a count that lowers a shelf.
-fn counts_to_try(shipment: Shipment, equipment: Equipment) -> List<Count> {
+fn counts_to_try(shipment: Shipment, load: Load, equipment: Equipment) -> List<Count> {
   claim every count in result { count <= equipment.buckets_per_shelf }
 
-  var lowering = lowering_counts(shipment.lines, equipment)
+  var lowering = lowering_counts(buckets_by_length(shipment.lines), equipment)
   var max_extra: Int = longest_jump(shipment, :fewer) - 1
   if not is_one_order(shipment.lines) {
     lowering.append(lowering_counts_apart(shipment, equipment))
     max_extra = total_jump(shipment, :fewer)
+    if load.shelf_count() > max_rearranged_shelves
+        and fewest_off_apart(shipment, equipment, load.trolley_count() - 1) is some(count) {
+      lowering.push(count)
+    }
   }
 
   var counts = List<Count>()
@@ -261,25 +267,6 @@ fn counts_to_try(shipment: Shipment, equipment: Equipment) -> List<Count> {
   counts.sorted()
 }
 
-// Returns the numbers of buckets whose removal may lower a shelf or empty it. That
-// happens when all the flowers of some length and above come to fill a whole number of shelves.
-fn lowering_counts(lines: [Line], equipment: Equipment) -> List<Count> {
-  claim every count in result { count <= equipment.buckets_per_shelf }
-
-  var by_length = Map<Int, Int>()
-  for line in lines {
-    by_length.get_or_insert(line.product.length_cm, 0) += line.buckets()
-  }
-
-  var counts = List<Count>(), tall_buckets = 0
-  for length_cm in reverse by_length.keys().sorted() {
-    tall_buckets += by_length[length_cm]
-    counts.push_unique((tall_buckets - 1).floor_mod(equipment.buckets_per_shelf) + 1)
-  }
-
-  counts
-}
-
 // A shipment takes no more trolleys than its orders apart, so lowering a shelf that one of them
 // would have by itself may save a trolley too. Returns the numbers of the shipment's tallest
 // buckets that do that, and those at which another line takes its turn, since a jump may come in
@@ -287,11 +274,11 @@ fn lowering_counts(lines: [Line], equipment: Equipment) -> List<Count> {
 fn lowering_counts_apart(shipment: Shipment, equipment: Equipment) -> List<Count> {
   orders = by_order(shipment.lines)
   var counts: List<Count> = [1], taken_from = Map<OrderId, Int>(), done = 0
-  for run in taking_order(shipment) {
+  for run in moving_order(shipment, :fewer) {
     if done >= equipment.buckets_per_shelf { break }
 
     edit taken = taken_from.get_or_insert(run.item, 0)
-    for count in lowering_counts(orders[run.item], equipment) {
+    for count in lowering_counts(buckets_by_length(orders[run.item]), equipment) {
       if taken < count <= taken + run.count { counts.push(done + count - taken) }
     }
 
@@ -327,8 +314,7 @@ fn pursue(
   claim is_sound(result, shipment, equipment, max_trolleys)
 
   var best: Suggestion? = none, limit = max_trolleys
-  for preference in [Preference.fewest_stems, Preference.lowest_shelves] {
-    lines = adjust(shipment, goal.direction, buckets, preference) else continue
+  if adjust(shipment, goal.direction, buckets, :fewest_stems) is some(lines) {
     load = Load(lines, equipment)
     if load.trolley_count() <= limit {
       limit = load.trolley_count() - 1
@@ -336,5 +322,38 @@ fn pursue(
     }
   }
 
-  Advice { goal, buckets, suggestion: best }
+  suggestion = lowest_shelves(shipment, goal.direction, buckets, equipment, limit) else best
+  Advice { goal, buckets, suggestion }
+}
+
+// Takes off the tallest flowers or adds the shortest, if that needs no more than `max_trolleys`. Of
+// those, it changes the fewest stems, unless other orders' would take fewer trolleys.
+fn lowest_shelves(
+  shipment: Shipment,
+  direction: Direction,
+  buckets: Count,
+  equipment: Equipment,
+  max_trolleys: Int,
+) -> Suggestion? {
+  claim if result is some(suggestion) {
+    is_within_tolerance(shipment, suggestion.lines)
+      and differs_by(shipment, suggestion.lines, direction, buckets)
+      and suggestion.load == Load(suggestion.lines, equipment)
+      and suggestion.load.trolleys_used() <= max_trolleys
+  }
+
+  lines = try adjust(shipment, direction, buckets, :lowest_shelves)
+  load = Load(lines, equipment)
+  limit = min(load.trolley_count() - 1, max_trolleys)
+  if not is_one_order(lines)
+      and load.least_trolleys(equipment) <= limit
+      and spread(shipment, direction, lines, equipment, limit) is some(moves) {
+    spread_lines = with_moves(shipment, direction, buckets, moves)
+    spread_load = Load(spread_lines, equipment)
+    if spread_load.trolley_count() <= limit {
+      return Suggestion { lines: spread_lines, load: spread_load }
+    }
+  }
+
+  if load.trolley_count() <= max_trolleys { Suggestion { lines, load } } else { none }
 }

@@ -1,5 +1,6 @@
 import ./adjusting_model { Tried, every_change }
 import ./buyers { Percent }
+import ./products { Product }
 import ./samples {
   DrawnEquipment, DrawnLine, DrawnTightOrder, Drift, NarrowTolerance, flowers, in_order, lines_of,
   order_of, rounded, rounded_lines_of, shipment_of, small_trolley, tight_orders,
@@ -301,6 +302,22 @@ test "every order's tallest or shortest flowers count for a suggestion" (
   expect_no_order_overlooked(shipment_of(each(6, 15), lines), small_trolley)
 }
 
+test "another order's flowers are found, however many buckets a shelf holds" {
+  // Apart, B takes a seventh trolley for the sake of a quarter of a shelf of tall flowers.
+  bunches = each(20, 20_000_000_000)  // on a full shelf
+  lines = [
+    flowers(70, 6 * bunches),
+    flowers(50, 12 * bunches),
+    in_order("B", flowers(70, 6 * bunches + bunches / 4)),
+    in_order("B", flowers(50, 12 * bunches - bunches / 4)),
+  ]
+  equipment = Equipment { ..small_trolley, buckets_per_shelf: bunches / 5 }
+  [advice] = advise(shipment_of(10, lines), equipment) else panic("no bucket is loose")
+  suggestion = advice.suggestion else panic("there's a way")
+  expect advice.buckets == bunches / 20 and suggestion.lines[2].bunches == 6 * bunches
+  expect suggestion.load.trolley_count() == 12
+}
+
 type Shelves = Int where 4 <= it <= 12
 type Bunches = Int where -12 <= it <= 45
 
@@ -318,5 +335,34 @@ test "every order's flowers count on wide shelves too" (
   expect_no_order_overlooked(shipment_of(tolerance, lines), Equipment {
     ..small_trolley,
     buckets_per_shelf: 16,
+  })
+}
+
+type Small = Int where 6 <= it <= 24
+type Step = Int where 0 <= it <= 3
+
+// Such lines take a quota only in part, so that several lengths can be spread at once.
+test "every order's flowers count where small lines of several lengths have to jump" (
+  drawn: [DrawnTightOrder; 3],
+  extras: [(Step, Small, Drift); 6],
+  per_shelf: Step,
+) {
+  var lines = List<Line>()
+  for at, line in tight_orders(drawn) {
+    (step, bunches, drift) = extras[at]
+    small = in_order(line.order, flowers([70, 50, 72, 48][step], bunches))
+    lines.push(Line { ..line, bunches: line.bunches * 2, ordered_stems: line.ordered_stems * 2 })
+    lines.push(
+      rounded(
+        Line { ..small, product: Product { ..small.product, variety: "Small {at}" } },
+        max(small.stems() - 3 * drift, 1),
+      )
+    )
+  }
+
+  expect_no_order_overlooked(shipment_of(each(2, 6), lines), Equipment {
+    ..small_trolley,
+    trolley_height_cm: 204,
+    buckets_per_shelf: 4 + per_shelf,
   })
 }

@@ -72,3 +72,19 @@ check_shares 2000
 write_orders 2000 8 2000
 check_stems
 check_shares 2000
+
+# Each order about fills two trolleys, so the shipment is restacked. Only the last order's tallest
+# flowers save a trolley, and a few seconds are allowed for finding them.
+awk 'BEGIN {
+  print "order,buyer,variety,length_cm,quantity,unit,confirmed_stems,shipment"
+  for (order = 1; order <= 2000; order++) {
+    extra = order == 2000
+    print order ",Meyer,Variety 40,70," 18 + extra ",buckets,,Tue"
+    print order ",Meyer,Variety 30,60," 36 - extra ",buckets,,Tue"
+  }
+}' > orders.csv
+timeout 20 "$PROGRAM" plan setup orders.csv > plan
+grep -q '^  2000  *Variety 40 70 cm' plan && grep -q 'takes 4,000 trolleys instead of 4,001' plan || {
+  echo "the plan missed the last order's saving"
+  exit 1
+}
