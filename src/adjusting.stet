@@ -58,7 +58,7 @@ spec fn is_allowed(before: Line, after: Line, buyer: Buyer) -> Bool {
 spec fn may_change_to(bunches: Int, line: Line, buyer: Buyer) -> Bool {
   difference = bunches * line.product.stems_per_bunch - line.ordered_stems
   line.confirmation is none | some(:rounded)
-    and difference.abs() * 10_000 <= line.ordered_stems * buyer.tolerance.units
+    and max(difference, -difference) * 10_000 <= line.ordered_stems * buyer.tolerance.units
 }
 
 spec fn may_be_cut_to(bunches: Int, line: Line, buyer: Buyer) -> Bool {
@@ -136,11 +136,7 @@ pub fn with_moves(
 }
 
 fn moved(shipment: Shipment, spans: [Span], direction: Direction, moves: Moves) -> List<Line> {
-  proved require spans.size == shipment.lines.size and every at in 0..spans.size {
-    spans[at] == movable_buckets(shipment.lines[at], shipment.buyer, direction)
-  }
-
-  proved require keeps_to(moves, spans)
+  proved require are_tolerated(spans, shipment, direction) and keeps_to(moves, spans)
   claim is_within_tolerance(shipment, result)
   claim differs_by(shipment, result, direction, total_of(moves))
 
@@ -161,6 +157,25 @@ fn moved(shipment: Shipment, spans: [Span], direction: Direction, moves: Moves) 
 
   proof changes_add_up(shipment.lines, lines, direction, counts)
   prove every at in 0..lines.size { is_allowed(shipment.lines[at], lines[at], shipment.buyer) }
+  lines
+}
+
+// Returns the changed lines, with one of them as it is in the shipment.
+pub fn put_back(shipment: Shipment, take lines: List<Line>, at: Size) -> List<Line> {
+  claim identical(result, (old lines).with_item_at(at, shipment.lines[at]))
+  claim if is_within_tolerance(shipment, old lines) { is_within_tolerance(shipment, result) }
+  claim every buckets: Int {
+    if differs_by(shipment, old lines, :fewer, buckets) {
+      differs_by(
+        shipment,
+        result,
+        :fewer,
+        buckets - (buckets_on_line(shipment.lines[at]) - buckets_on_line((old lines)[at])),
+      )
+    }
+  }
+
+  lines[at] = shipment.lines[at]
   lines
 }
 

@@ -7,6 +7,14 @@ spec fn keeps_to(moves: Moves, spans: [Span]) -> Bool {
   }
 }
 
+spec fn are_tolerated(spans: [Span], shipment: Shipment, direction: Direction) -> Bool {
+  spans.size == shipment.lines.size and every at, line in shipment.lines {
+    every buckets in spans[at].least..=spans[at].most {
+      may_change_to(bunches_after_moving(line, spans[at], direction, buckets), line, shipment.buyer)
+    }
+  }
+}
+
 spec fn total_of(moves: Moves) -> Int { moves.values().sum() }
 
 spec fn has_no_repeats(choices: [Candidate]) -> Bool {

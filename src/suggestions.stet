@@ -1,7 +1,7 @@
 // Decides which changes to a shipment are worth suggesting.
 import ./adjusting {
   Direction, Preference, adjust, differs_by, is_within_tolerance, longest_jump, moving_order,
-  total_jump, with_moves,
+  put_back, total_jump, with_moves,
 }
 import ./equipment { Equipment }
 import ./loading { Load, shelves_for, shelves_on }
@@ -47,6 +47,7 @@ spec fn is_sound(
   if advice.suggestion is some(suggestion) {
     is_within_tolerance(shipment, suggestion.lines)
       and differs_by(shipment, suggestion.lines, advice.goal.direction, advice.buckets)
+      and Load(suggestion.lines, equipment) returns _
       and suggestion.load == Load(suggestion.lines, equipment)
       and suggestion.load.trolleys_used() <= max_trolleys
   }
@@ -58,12 +59,23 @@ spec fn needs_every_change(
   shipment: Shipment,
   equipment: Equipment,
 ) -> Bool {
+  opaque
   every at, line in shipment.lines {
-    if suggestion.lines.get(at) is some(changed)
-        and changed.bunches != line.bunches
-        and Load(suggestion.lines.with_item_at(at, line), equipment) returns rest {
-      rest.trolleys_used() > suggestion.load.trolleys_used()
+    if suggestion.lines.get(at) is some(changed) and changed.bunches != line.bunches {
+      needs_change(at, suggestion, shipment, equipment)
     }
+  }
+}
+
+spec fn needs_change(
+  at: Int,
+  suggestion: Suggestion,
+  shipment: Shipment,
+  equipment: Equipment,
+) -> Bool {
+  if 0 <= at < min(shipment.lines.size, suggestion.lines.size)
+      and Load(suggestion.lines.with_item_at(at, shipment.lines[at]), equipment) returns rest {
+    rest.trolleys_used() > suggestion.load.trolleys_used()
   }
 }
 
@@ -111,8 +123,20 @@ pub fn advise(shipment: Shipment, equipment: Equipment) -> List<Advice> {
     found.push(pursue(:drop_shelf, loose, shipment, equipment, max_trolleys: trolleys))
   }
 
+  prove every advice in found {
+    if advice.suggestion is some(suggestion) {
+      is_reached(advice.goal, load, suggestion.load, equipment)
+    }
+  }
+
   if pursue_trolley(shipment, load, equipment) is some(advice)
       and not found.any(earlier => earlier.supersedes(advice, trolleys)) {
+    prove if advice.suggestion is some(suggestion) {
+      suggestion.load.amount(:shelves)
+          == shelves_for(buckets_ordered(shipment.lines) - advice.buckets, equipment)
+        and buckets_ordered(shipment.lines) >= advice.buckets
+    }
+
     found.push(advice)
   }
 
@@ -184,7 +208,7 @@ fn pursue_trolley(shipment: Shipment, load: Load, equipment: Equipment) -> Advic
   if max_trolleys == 0 { return none }
 
   for buckets in counts_to_try(shipment, load, equipment) {
-    if lowest_shelves(shipment, :fewer, buckets, equipment, max_trolleys) is not none {
+    if lowest_shelves(:drop_trolley, buckets, shipment, equipment, max_trolleys) is not none {
       return drop_trolley(buckets, shipment, equipment, max_trolleys)
     }
   }
@@ -218,19 +242,40 @@ fn drop_trolley(
 // Leaves one more line as it was, if that takes no more trolleys. It tries the largest change
 // first, and of equal ones the later line's.
 fn Advice.with_one_change_fewer(self, shipment: Shipment, equipment: Equipment) -> Advice? {
+  proved require @goal is :drop_trolley
+  claim if result is some(smaller) {
+    smaller.goal == @goal and smaller.buckets <= @buckets and every max_trolleys: Int {
+      if is_sound(self, shipment, equipment, max_trolleys) {
+        is_sound(smaller, shipment, equipment, max_trolleys)
+      }
+    }
+  } else {
+    if @suggestion is some(suggestion) { needs_every_change(suggestion, shipment, equipment) }
+  }
+
   suggestion = try @suggestion
   var changes = List<(Count, Int, Size)>()
   for at, line in shipment.lines {
+    invariant at <= suggestion.lines.size and every done in 0..at {
+      suggestion.lines[done].bunches == shipment.lines[done].bunches
+        or any change in changes { change.2 == done }
+    }
+
     changed = suggestion.lines[at]
     if changed.bunches == line.bunches { continue }
     changes.push((line.buckets() - changed.buckets(), line.stems() - changed.stems(), at))
   }
 
-  for (buckets, _, at) in reverse changes.sorted() {
-    var lines = copy suggestion.lines
-    lines[at] = shipment.lines[at]
+  changes.sort()
+  for position, (_, _, at) in reverse changes {
+    invariant every tried in changes[position..] {
+      needs_change(tried.2, suggestion, shipment, equipment)
+    }
+
+    lines = put_back(shipment, suggestion.lines, at)
     load = Load(lines, equipment)
     if load.trolley_count() <= suggestion.load.trolley_count() {
+      buckets: Count = shipment.lines[at].buckets() - suggestion.lines[at].buckets()
       return Advice {
         goal: @goal,
         buckets: @buckets - buckets,
@@ -322,26 +367,22 @@ fn pursue(
     }
   }
 
-  suggestion = lowest_shelves(shipment, goal.direction, buckets, equipment, limit) else best
+  suggestion = lowest_shelves(goal, buckets, shipment, equipment, limit) else best
   Advice { goal, buckets, suggestion }
 }
 
 // Takes off the tallest flowers or adds the shortest, if that needs no more than `max_trolleys`. Of
 // those, it changes the fewest stems, unless other orders' would take fewer trolleys.
 fn lowest_shelves(
-  shipment: Shipment,
-  direction: Direction,
+  goal: Goal,
   buckets: Count,
+  shipment: Shipment,
   equipment: Equipment,
   max_trolleys: Int,
 ) -> Suggestion? {
-  claim if result is some(suggestion) {
-    is_within_tolerance(shipment, suggestion.lines)
-      and differs_by(shipment, suggestion.lines, direction, buckets)
-      and suggestion.load == Load(suggestion.lines, equipment)
-      and suggestion.load.trolleys_used() <= max_trolleys
-  }
+  claim is_sound(Advice { goal, buckets, suggestion: result }, shipment, equipment, max_trolleys)
 
+  direction = goal.direction
   lines = try adjust(shipment, direction, buckets, :lowest_shelves)
   load = Load(lines, equipment)
   limit = min(load.trolley_count() - 1, max_trolleys)
