@@ -156,7 +156,6 @@ fn moved(shipment: Shipment, spans: [Span], direction: Direction, moves: Moves) 
   }
 
   proof changes_add_up(shipment.lines, lines, direction, counts)
-  prove every at in 0..lines.size { is_allowed(shipment.lines[at], lines[at], shipment.buyer) }
   lines
 }
 

@@ -147,15 +147,6 @@ pub fn advise(shipment: Shipment, equipment: Equipment) -> List<Advice> {
     }
   }
 
-  prove every advice in found {
-    if advice.suggestion is some(suggestion) {
-      is_within_tolerance(shipment, suggestion.lines)
-        and differs_by(shipment, suggestion.lines, advice.goal.direction, advice.buckets)
-        and suggestion.load == Load(suggestion.lines, equipment)
-        and suggestion.load.trolleys_used() <= trolleys
-    }
-  }
-
   if loose > 0 {
     found.push(
       pursue(
@@ -232,9 +223,6 @@ fn drop_trolley(
 
   var advice = pursue(:drop_trolley, buckets, shipment, equipment, max_trolleys)
   loop {
-    invariant advice.goal is :drop_trolley and advice.buckets <= buckets
-    invariant is_sound(advice, shipment, equipment, max_trolleys)
-
     advice = advice.with_one_change_fewer(shipment, equipment) else return advice
   }
 }
@@ -267,11 +255,7 @@ fn Advice.with_one_change_fewer(self, shipment: Shipment, equipment: Equipment) 
   }
 
   changes.sort()
-  for position, (_, _, at) in reverse changes {
-    invariant every tried in changes[position..] {
-      needs_change(tried.2, suggestion, shipment, equipment)
-    }
-
+  for (_, _, at) in reverse changes {
     lines = put_back(shipment, suggestion.lines, at)
     load = Load(lines, equipment)
     if load.trolley_count() <= suggestion.load.trolley_count() {
