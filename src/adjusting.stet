@@ -193,7 +193,7 @@ pub fn longest_jump(shipment: Shipment, direction: Direction) -> Count {
   spans.filter(span => span.least <= span.most).map(span => span.least).max() else 1
 }
 
-// The most buckets that all such lines can move together.
+// The most buckets that all the lines that have to jump can move together.
 pub fn total_jump(shipment: Shipment, direction: Direction) -> Int {
   spans = shipment.lines.map(line => movable_buckets(line, shipment.buyer, direction))
   spans.filter(span => span.is_jump() and span.least <= span.most).sum(span => span.most)
@@ -219,7 +219,8 @@ pub fn moving_order(shipment: Shipment, direction: Direction) -> List<Lot<OrderI
 }
 
 // Rounding on many rows can leave a line so far outside the tolerance that it has to jump back by
-// several buckets. Returns the best jumps for each number of buckets, from none up to this many.
+// several buckets, or by full ones alone. Returns the best jumps for each number of buckets, from
+// none up to this many.
 fn jumps(spans: [Span], buckets: Count, rank_of: fn(Moves) -> Rank) -> List<Moves> {
   claim every moves in result { keeps_to(moves, spans) and total_of(moves) <= buckets }
 

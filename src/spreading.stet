@@ -5,8 +5,9 @@ import ./adjusting { Direction, Moves, adjust, moving_order, spare_buckets, tota
 import ./equipment { Equipment }
 import ./loading { Load }
 import ./lowering { buckets_by_length, lowering_counts }
-import ./orders { Line }
+import ./orders { Line, is_one_order }
 import ./shipments { Shipment }
+import ./stacking { max_rearranged_shelves }
 
 // The buckets to move of one length.
 data Quota { length_cm: Int, buckets: Int }
@@ -65,9 +66,12 @@ pub fn spread(
   Map.of(way.moves, ((at, count)) => (at, -count))
 }
 
-// The fewest of the tallest buckets, up to a shelf's worth, that bring the orders apart down to
-// this many trolleys.
-pub fn fewest_off_apart(shipment: Shipment, equipment: Equipment, max_trolleys: Int) -> Int? {
+// The fewest of the tallest buckets, up to a shelf's worth, that bring the orders apart below this
+// load's trolleys. Returns none too if the usual stacking is sure to do as well.
+pub fn fewest_off_apart(shipment: Shipment, load: Load, equipment: Equipment) -> Int? {
+  if load.shelf_count() <= max_rearranged_shelves or is_one_order(shipment.lines) { return none }
+
+  max_trolleys = load.trolley_count() - 1
   by_length = shipment.lines.group_by(line => line.product.length_cm)
   var quotas = List<Quota>(), left: Int = equipment.buckets_per_shelf
   for length_cm in reverse by_length.keys().sorted() {

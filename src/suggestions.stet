@@ -11,7 +11,6 @@ import ./packing { Measure }
 import ./products { Count }
 import ./shipments { Shipment }
 import ./spreading { fewest_off_apart, spread }
-import ./stacking { max_rearranged_shelves }
 
 pub table Goal | direction: Direction {
   drop_shelf   | :fewer
@@ -123,6 +122,7 @@ pub fn advise(shipment: Shipment, equipment: Equipment) -> List<Advice> {
     found.push(pursue(:drop_shelf, loose, shipment, equipment, max_trolleys: trolleys))
   }
 
+  // Taking the goals one at a time makes the proof of `is_reached` quick.
   prove every advice in found {
     if advice.suggestion is some(suggestion) {
       is_reached(advice.goal, load, suggestion.load, equipment)
@@ -140,7 +140,6 @@ pub fn advise(shipment: Shipment, equipment: Equipment) -> List<Advice> {
     found.push(advice)
   }
 
-  // Taking the goals that drop something first makes the proof of `is_reached` quick.
   prove every advice in found {
     if advice.suggestion is some(suggestion) {
       is_reached(advice.goal, load, suggestion.load, equipment)
@@ -198,8 +197,19 @@ fn pursue_trolley(shipment: Shipment, load: Load, equipment: Equipment) -> Advic
   max_trolleys = load.trolley_count() - 1
   if max_trolleys == 0 { return none }
 
-  for buckets in counts_to_try(shipment, load, equipment) {
-    if lowest_shelves(:drop_trolley, buckets, shipment, equipment, max_trolleys) is not none {
+  // Unless a line has to jump, spreading the buckets over the orders saves nothing below this
+  // count.
+  apart = fewest_off_apart(shipment, load, equipment)
+  has_jumps = total_jump(shipment, :fewer) > 0
+  for buckets in counts_to_try(shipment, apart, equipment) {
+    is_saving = if has_jumps or apart == buckets {
+      lowest_shelves(:drop_trolley, buckets, shipment, equipment, max_trolleys) is not none
+    } else {
+      adjust(shipment, :fewer, buckets, :lowest_shelves) is some(lines)
+        and Load(lines, equipment).trolley_count() <= max_trolleys
+    }
+
+    if is_saving {
       return drop_trolley(buckets, shipment, equipment, max_trolleys)
     }
   }
@@ -272,7 +282,7 @@ fn Advice.with_one_change_fewer(self, shipment: Shipment, equipment: Equipment) 
 }
 
 // A line that has to lose several buckets at once may overshoot a count that lowers a shelf.
-fn counts_to_try(shipment: Shipment, load: Load, equipment: Equipment) -> List<Count> {
+fn counts_to_try(shipment: Shipment, apart: Int?, equipment: Equipment) -> List<Count> {
   claim every count in result { count <= equipment.buckets_per_shelf }
 
   var lowering = lowering_counts(buckets_by_length(shipment.lines), equipment)
@@ -280,10 +290,7 @@ fn counts_to_try(shipment: Shipment, load: Load, equipment: Equipment) -> List<C
   if not is_one_order(shipment.lines) {
     lowering.append(lowering_counts_apart(shipment, equipment))
     max_extra = total_jump(shipment, :fewer)
-    if load.shelf_count() > max_rearranged_shelves
-        and fewest_off_apart(shipment, equipment, load.trolley_count() - 1) is some(count) {
-      lowering.push(count)
-    }
+    if apart is some(count) { lowering.push(count) }
   }
 
   var counts = List<Count>()
