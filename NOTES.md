@@ -15,7 +15,8 @@
    suggestion too.
 5. Every quantity that a suggestion changes ends within the buyer's tolerance of the stems that its
    own order asked for.
-6. A suggested change does what it says, and never costs an extra trolley.
+6. A suggested change does what it says, gives the trolleys and deposit that it promises, and never
+   costs an extra trolley.
 7. The deposit is for exactly the trolleys, shelves and buckets that leave. A shipment's is charged
    as its orders' shares, so they add up to it.
 8. Shelves are filled tallest first. None is higher than it has to be, and no shelf or trolley leaves
@@ -26,6 +27,8 @@
 12. In a shipment, an order with more buckets never has a smaller share than one with fewer.
 13. Stray quotes never silently hide a complete row of the orders.
 14. A load that takes more trolleys than its shelves need always has the warning in its plan.
+15. Dropping a trolley never changes a product if the rest of that suggestion saves as many trolleys
+    without it.
 
 ## Other rules
 - Among the stackings with the fewest trolleys, each shelf, in the order that they were filled, goes
@@ -55,10 +58,9 @@
   only shelf is never dropped.
 - Dropping a trolley is suggested if taking off the tallest buckets that the tolerance allows, up to
   a shelf's worth, saves one. It takes off as few of those as it can, and may only make a shelf lower.
-  Then it puts back each product that isn't needed, the largest change first, so it never changes a
-  product if the rest of that suggestion saves as many trolleys without it. It's
-  left out if dropping the loose buckets saves a trolley with no more buckets. That no way was found
-  is only said if the last trolley carries just one full shelf.
+  Then it puts back each product that isn't needed, the largest change first (rule 15). It's left out
+  if dropping the loose buckets saves a trolley with no more buckets. That no way was found is only
+  said if the last trolley carries just one full shelf.
 - A suggestion changes the fewest stems. If taking off the tallest flowers, or adding the shortest,
   needs fewer trolleys, it does that instead. Every order's flowers of that length count. Fewer
   trolleys come first, then fewer stems, then the earlier line.

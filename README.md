@@ -41,8 +41,8 @@ says what they would take apart, and the loading list says where each one is:
 Suggestions are for the whole shipment, and one may change several orders. But each product of each
 order keeps its own tolerance. When a suggestion takes off the tallest flowers or adds the shortest,
 every order's flowers of that length count. Fewer trolleys come first, then fewer stems, then the
-earlier line. A saving may still be missed if it shows neither in the usual stacking nor in the orders
-apart, but only once the shipment is restacked.
+earlier line. A saving that shows neither in the usual stacking nor in the orders apart, and so only
+comes from restacking, may still be missed.
 
 ### Shares of the deposit
 For a shipment of two or more orders, the plan gives the deposit to charge on each order's invoice:
@@ -75,8 +75,8 @@ They are CSV files in UTF-8, with commas, semicolons, tabs or bars. example/ has
 Two stray quotes, such as `"` for "the same", make one cell of all that's between them. So in the
 orders, it's a mistake for a quoted cell to span lines and hold at least as many separators as stand
 between the header's cells. Quotes with fewer are a mistake too if they hide a *complete row*: a line
-with a number for its quantity, and with as many cells as the header. The mistake is listed by the
-line where the cell's row starts.
+that, split at every separator, has a number for its quantity and no fewer cells than the header. The
+mistake is listed by the line where the cell's row starts.
 
 That rule has limits. A real note that spans lines with that many separators is refused. A row that
 isn't complete can still be hidden without a warning, and so can a row of the sheets in SETUP.
@@ -196,6 +196,7 @@ each has a different height. A million rows, in orders of 20 lines, take about 1
 time grows with the square of its products: 10,000 different ones take about a second, and 100,000
 about a minute.
 
-In shipments of five, the 2,000 orders still take under a second, and the million rows about 25
-seconds. A shipment's time also grows with the square of its size: one of 2,000 orders takes about 2
-seconds, and one of 10,000 about 20.
+In shipments of five, the 2,000 orders take about a second, and the million rows about 50 seconds. A
+shipment's time also grows with the square of its size: one of 2,000 orders takes about 3 seconds, and
+one of 10,000 about 30. If a shelf holds a thousand buckets or more, a restacked shipment of a few
+dozen orders can take seconds, and a larger one much longer.

@@ -1,4 +1,6 @@
 # Reviews
+Each review describes the commit that it names. The three bugs and item 1 have since been fixed, and
+item 2 has its warning. The owner has chosen to leave items 3 to 6 as they are.
 
 ## 2027-01-07, of commit c180023
 One bug, in the suggestions for large shipments. No wrong stems, heights, deposits or shares were
