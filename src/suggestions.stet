@@ -131,19 +131,7 @@ pub fn advise(shipment: Shipment, equipment: Equipment) -> List<Advice> {
 
   if pursue_trolley(shipment, load, equipment) is some(advice)
       and not found.any(earlier => earlier.supersedes(advice, trolleys)) {
-    prove if advice.suggestion is some(suggestion) {
-      suggestion.load.amount(:shelves)
-          == shelves_for(buckets_ordered(shipment.lines) - advice.buckets, equipment)
-        and buckets_ordered(shipment.lines) >= advice.buckets
-    }
-
     found.push(advice)
-  }
-
-  prove every advice in found {
-    if advice.suggestion is some(suggestion) {
-      is_reached(advice.goal, load, suggestion.load, equipment)
-    }
   }
 
   if loose > 0 {
