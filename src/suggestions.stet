@@ -122,7 +122,7 @@ pub fn advise(shipment: Shipment, equipment: Equipment) -> List<Advice> {
     found.push(pursue(:drop_shelf, loose, shipment, equipment, max_trolleys: trolleys))
   }
 
-  // Taking the goals one at a time makes the proof of `is_reached` quick.
+  // Taking the first goal by itself makes the proof of `is_reached` quick.
   prove every advice in found {
     if advice.suggestion is some(suggestion) {
       is_reached(advice.goal, load, suggestion.load, equipment)
