@@ -227,6 +227,14 @@ test "a full bucket comes off where the part-filled one wouldn't be enough" with
   expect_example("plan", rows, full_bucket)
 }
 
+const three_at_once: Str = embed "../test/three_at_once.plan"
+
+test "a product that was rounded down may have to gain three buckets at once" with scenarios {
+  rows = "A,Blumen Meyer,Lily Siberia,90,19,stems,10\n".repeat(12)
+    + "A,Blumen Meyer,Rose Avalanche,60,3,buckets,"
+  expect_example("plan", rows, three_at_once)
+}
+
 const checks: Str = embed "../test/checks.plan"
 
 test "the checks stand together, and cover a product that is only rounded" with scenarios {
@@ -362,6 +370,41 @@ test "the last shelf is dropped by taking lilies off both orders" with scenarios
     B,Blumen Meyer,Rose Red Naomi,50,22,buckets,,S
     """
   expect_shipments("plan", rows, CommandResult { stdout: both_orders })
+}
+
+const restacked_rows = """
+  A,Blumen Meyer,Rose Red Naomi,70,36,buckets,,S
+  A,Blumen Meyer,Rose Avalanche,60,71,buckets,,S
+  B,Blumen Meyer,Rose Red Naomi,70,45,buckets,,S
+  B,Blumen Meyer,Rose Avalanche,60,87,buckets,,S
+  """
+
+const filled_from_both_plan: Str = embed "../test/filled_from_both.plan"
+
+test "a restacked shipment's last shelf is filled from both orders" with scenarios {
+  expect_shipments("plan", restacked_rows, CommandResult { stdout: filled_from_both_plan })
+}
+
+const filled_from_both_list: Str = embed "../test/filled_from_both.list"
+
+test "a restacked shipment is listed on the trolleys that its orders would have had"
+    with scenarios {
+  expect_shipments("load", restacked_rows, CommandResult { stdout: filled_from_both_list })
+}
+
+const short_flowers: Str = embed "../test/short_flowers.list"
+
+test "flowers that are shorter than their buckets need the buckets' height" with scenarios {
+  rows = """
+    A,Nordic Flora,Tulip Strong Gold,40,20,buckets,,
+    A,Nordic Flora,Gerbera Kimsey,45,16,buckets,,
+    """
+  expect_shipments(
+    "load",
+    rows,
+    CommandResult { stdout: short_flowers },
+    equipment: "220,10,50,9,150.00,12.50,2.30",
+  )
 }
 
 const needless_bucket: Str = embed "../test/needless_bucket.plan"
@@ -523,6 +566,53 @@ test "two ditto marks in a column of notes are a mistake" with scenarios {
     """
   sheet = (notes_header + rows).replace(",", each(",", ";", "\t", "|"))
   expect_sheet("plan", sheet, CommandResult { exit_code: 1, stderr: stray_quote_on_line_3 })
+}
+
+test "two ditto marks in different columns are a mistake" with scenarios {
+  sheet = """
+    order,buyer,variety,length_cm,quantity,unit,confirmed_stems,shipment,notes,more
+    A,Blumen Meyer,Lily Siberia,90,9,buckets,,,"
+    B,Blumen Meyer,Lily Siberia,90,9,buckets,,,",keep cold
+    """
+  expect_sheet("plan", sheet, CommandResult {
+    exit_code: 1,
+    stderr: "trolleys: orders.csv:2: a quoted cell spans lines, so a stray quote may be hiding rows\n",
+  })
+}
+
+test "a split bunch is refused, with the stems that could be confirmed" with scenarios {
+  expect_shipments("plan", "A,Blumen Meyer,Rose Red Naomi,50,1790,stems,,", CommandResult {
+    exit_code: 1,
+    stderr: "trolleys: orders.csv:2: 1,790 stems of Rose Red Naomi 50 cm would split a bunch of 20: "
+      + "set confirmed_stems to 1780 or 1800\n",
+  })
+}
+
+// As a Dutch spreadsheet saves it, with a byte-order mark and CR LF.
+fn exported(sheet: Str) -> Text { "\u{feff}{sheet.replace("\n", "\r\n")}\r\n" }
+
+const dutch_export: Str = embed "../test/dutch_export.plan"
+
+test "a Dutch spreadsheet's export may have its columns in another order" with scenarios {
+  with_orders("", () => {
+    write_file("setup/equipment.csv", exported("""
+      trolley_height_cm;shelf_clearance_cm;bucket_height_cm;buckets_per_shelf;trolley_deposit;shelf_deposit;bucket_deposit
+      220;10;30;9;150,00;12,50;2,30
+      """))
+    write_file("setup/products.csv", exported("""
+      variety;length_cm;stems_per_bunch;bunches_per_bucket
+      Rose Red Naomi;50;20;5
+      Lily Siberia;90;10;4
+      """))
+    write_file("setup/buyers.csv", exported("buyer;tolerance_percent\nFleurs Dupont;2,5"))
+    write_file("orders.csv", exported("""
+      Buyer;Order;Notes;Quantity;Unit;Variety;Length_cm;Confirmed_stems
+      Fleurs Dupont;A;dock 2, early;2240;Stems;Rose Red Naomi;50;
+      ;;;;;;;
+      FLEURS DUPONT;a;;5;buckets;lily siberia;90;
+      """))
+    expect run_command("plan setup orders.csv") == CommandResult { stdout: dutch_export }
+  })
 }
 
 const quoted_notes_plan: Str = embed "../test/quoted_notes.plan"
