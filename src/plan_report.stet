@@ -5,11 +5,12 @@ import ./deposits { Containers, Euros, Rates }
 import ./equipment { Equipment }
 import ./loading { Load, height_cm, shelves_on }
 import ./orders { Line, is_one_order }
+import ./pursuing { Advice }
 import ./setup { Setup }
 import ./shares { shares_of }
 import ./shipments { Shipment }
 import ./stacking { max_rearranged_shelves }
-import ./suggestions { Advice, advise }
+import ./suggestions { advise }
 
 // One row of the summary.
 data Totals { stems: Int = 0, containers: Containers = Containers {}, loose_buckets: Int = 0 }

@@ -5,12 +5,11 @@ import ./adjusting { Direction, Moves, adjust, moving_order, spare_buckets, tota
 import ./equipment { Equipment }
 import ./loading { Load }
 import ./lowering { buckets_by_length, lowering_counts }
-import ./orders { Line, is_one_order }
+import ./orders { Line }
 import ./shipments { Shipment }
-import ./stacking { max_rearranged_shelves }
 
 // The buckets to move of one length.
-data Quota { length_cm: Int, buckets: Int }
+pub data Quota { length_cm: Int, buckets: Int }
 
 // A number of buckets for each quota.
 type Counts = List<Int>
@@ -66,26 +65,15 @@ pub fn spread(
   Map.of(way.moves, ((at, count)) => (at, -count))
 }
 
-// The fewest of the tallest buckets, up to a shelf's worth, that bring the orders apart below this
-// load's trolleys. Returns none too if the usual stacking is sure to do as well.
-pub fn fewest_off_apart(shipment: Shipment, load: Load, equipment: Equipment) -> Int? {
-  if load.shelf_count() <= max_rearranged_shelves or is_one_order(shipment.lines) { return none }
-
-  max_trolleys = load.trolley_count() - 1
-  by_length = shipment.lines.group_by(line => line.product.length_cm)
-  var quotas = List<Quota>(), left: Int = equipment.buckets_per_shelf
-  for length_cm in reverse by_length.keys().sorted() {
-    buckets = min(spare_buckets(shipment.with_lines(by_length[length_cm]), :fewer), left)
-    if buckets == 0 { continue }
-
-    quotas.push(Quota { length_cm, buckets })
-    left -= buckets
-    if Search(shipment, :fewer, quotas, equipment).fewest_buckets(max_trolleys) is some(count) {
-      return count
-    }
-  }
-
-  none
+// The fewest buckets to take off that bring the orders apart down to this many trolleys. They stay
+// within the quotas, which come tallest first.
+pub fn fewest_to_take_off(
+  shipment: Shipment,
+  quotas: [Quota],
+  equipment: Equipment,
+  max_trolleys: Int,
+) -> Int? {
+  Search(shipment, :fewer, quotas, equipment).fewest_buckets(max_trolleys)
 }
 
 fn Search.new(

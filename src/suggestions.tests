@@ -1,5 +1,7 @@
+import ./adjusting { Direction, Preference, adjust }
 import ./adjusting_model { Tried, every_change }
 import ./buyers { Percent }
+import ./orders { Line }
 import ./products { Product }
 import ./samples {
   DrawnEquipment, DrawnLine, DrawnTightOrder, Drift, NarrowTolerance, flowers, in_order, lines_of,
