@@ -2,6 +2,7 @@
 part adjusting_proofs
 
 import ./buyers { Buyer }
+import ./changes { Change, Move, Moves }
 import ./orders { Line, OrderId, buckets_on_line, buckets_ordered }
 import ./packing { Lot }
 import ./products { Count, Product }
@@ -13,6 +14,11 @@ pub type Direction = fewer | more
 pub type Preference =
   | fewest_stems
   | lowest_shelves  // Take off the tallest flowers, or add the shortest.
+
+// Ranks single buckets, or whole changes, by their stems and heights. The lower rank is preferred.
+fn Preference.rank<H: Owned>(self, stems: i128, take heights: H) -> (i128, H, i128) {
+  (if self is :fewest_stems { stems } else { 0 }, heights, stems)
+}
 
 // Buckets of one size that could be taken off a line, or added to it.
 data Candidate { at: Size, bunches: Count, is_part_filled: Bool }
@@ -26,20 +32,6 @@ data Span {
 
 // Whether the line's buckets can't simply be moved one at a time, the part-filled one first.
 fn Span.is_jump(self) -> Bool { @least > 1 or @keeps_part_filled }
-
-// The buckets that are taken off or added, by the position of each line that changes.
-pub type Moves = Map<Size, Count>
-
-// Of two ways to move as many buckets, the one with the lower rank is preferred. Counts of buckets
-// are negated, so that more of them rank lower.
-data Rank {
-  stems_first: i128,          // the stems, if they matter more than the heights
-  heights: List<(Int, Int)>,  // the buckets of each height, the preferred height first
-  stems: i128,
-  lines: List<(Size, Int)>,  // the buckets of each line, so that the earlier line wins a tie
-}
-
-Rank is Ordered
 
 // Each line keeps its order and product, and a fixed line keeps its quantity. Any other that
 // changes ends within the buyer's percentage of its ordered stems.
@@ -109,12 +101,37 @@ pub fn adjust(
   claim if result is some(lines) { is_within_tolerance(shipment, lines) }
   claim if result is some(lines) { differs_by(shipment, lines, direction, buckets) }
 
+  change = try best_change(shipment, direction, buckets, preference)
   spans = shipment.lines.map(line => movable_buckets(line, shipment.buyer, direction))
-  choices = candidates(shipment.lines, spans, direction, preference)
-  moves = try jumps(spans, buckets, way => rank(way, shipment.lines, spans, direction, preference))
-    .filter_map(start => top_up(start, buckets, choices, spans))
-    .min_by(way => rank(way, shipment.lines, spans, direction, preference))
-  moved(shipment, spans, direction, moves)
+  moved(shipment, spans, direction, change.moves)
+}
+
+// Returns the preferred way to move exactly this many buckets, if the buyer allows any.
+pub fn best_change(
+  shipment: Shipment,
+  direction: Direction,
+  buckets: Count,
+  preference: Preference,
+) -> Change? {
+  claim if result is some(change) {
+    keeps_to(
+      change.moves,
+      shipment.lines.map(line => movable_buckets(line, shipment.buyer, direction)),
+    ) and total_of(change.moves) == buckets
+  }
+
+  lines = shipment.lines
+  spans = lines.map(line => movable_buckets(line, shipment.buyer, direction))
+  choices = candidates(lines, spans, direction, preference)
+  var best: Change? = none
+  for start in jumps(lines, spans, direction, buckets, preference) {
+    moves = top_up(start.moves, buckets, choices, spans) else continue
+    change = change_of(moves, lines, spans, direction)
+    if best is some(other) and not prefers(change, other, lines, direction, preference) { continue }
+    best = change
+  }
+
+  best
 }
 
 // Makes moves that were chosen elsewhere. It checks that they're allowed, and as many as promised.
@@ -127,12 +144,24 @@ pub fn with_moves(
   claim is_within_tolerance(shipment, result) and differs_by(shipment, result, direction, buckets)
 
   spans = shipment.lines.map(line => movable_buckets(line, shipment.buyer, direction))
-  if moves.values().sum() != buckets
-      or moves.any((at, count) => not (spans[at].least <= count <= spans[at].most)) {
+  if moves.sum(move => move.buckets) != buckets or not are_allowed(moves, spans) {
     panic("the moves are allowed, and add up")
   }
 
   moved(shipment, spans, direction, moves)
+}
+
+fn are_allowed(moves: Moves, spans: [Span]) -> Bool {
+  claim if result { keeps_to(moves, spans) }
+
+  for index, move in moves {
+    invariant keeps_to(moves[..index], spans)
+
+    if index > 0 and moves[index - 1].at >= move.at { return false }
+    if not (spans[move.at].least <= move.buckets <= spans[move.at].most) { return false }
+  }
+
+  true
 }
 
 fn moved(shipment: Shipment, spans: [Span], direction: Direction, moves: Moves) -> List<Line> {
@@ -140,22 +169,17 @@ fn moved(shipment: Shipment, spans: [Span], direction: Direction, moves: Moves) 
   claim is_within_tolerance(shipment, result)
   claim differs_by(shipment, result, direction, total_of(moves))
 
-  counts = for_each_line(moves, spans.size)
-  lines =
-    List.filled_by(counts.size, at => changed(shipment.lines[at], spans[at], direction, counts[at]))
-  prove every at in 0..lines.size {
-    buckets_on_line(lines[at]) - buckets_on_line(shipment.lines[at])
-        == signed(direction, counts[at])
-      and is_whole_buckets(
-        shipment.lines[at],
-        direction,
-        signed(direction, lines[at].bunches - shipment.lines[at].bunches),
-      )
-  } by {
-    line_changes_by(shipment.lines[at], lines[at], spans[at], direction, counts[at])
+  var lines = copy shipment.lines
+  for index, move in moves {
+    invariant is_within_tolerance(shipment, lines)
+    invariant differs_by(shipment, lines, direction, total_of(moves[..index]))
+    invariant every later in moves[index..] { lines[later.at] == shipment.lines[later.at] }
+
+    line = changed(shipment.lines[move.at], spans[move.at], direction, move.buckets)
+    proof line_changes_by(shipment.lines[move.at], line, spans[move.at], direction, move.buckets)
+    lines[move.at] = line
   }
 
-  proof changes_add_up(shipment.lines, lines, direction, counts)
   lines
 }
 
@@ -176,15 +200,6 @@ pub fn put_back(shipment: Shipment, take lines: List<Line>, at: Size) -> List<Li
 
   lines[at] = shipment.lines[at]
   lines
-}
-
-fn for_each_line(moves: Moves, lines: Size) -> List<Int> {
-  claim result.size == lines and result.sum() == total_of(moves)
-  claim every at in 0..lines { result[at] == (moves.get(at) else 0) }
-
-  var counts = List.filled(lines, 0)
-  for at, count in moves { counts[at] = count }
-  counts
 }
 
 // The most buckets that one of the shipment's lines has to move at once, to move any at all.
@@ -221,27 +236,38 @@ pub fn moving_order(shipment: Shipment, direction: Direction) -> List<Lot<OrderI
 // Rounding on many rows can leave a line so far outside the tolerance that it has to jump back by
 // several buckets, or by full ones alone. Returns the best jumps for each number of buckets, from
 // none up to this many.
-fn jumps(spans: [Span], buckets: Count, rank_of: fn(Moves) -> Rank) -> List<Moves> {
-  claim every moves in result { keeps_to(moves, spans) and total_of(moves) <= buckets }
+fn jumps(
+  lines: [Line],
+  spans: [Span],
+  direction: Direction,
+  buckets: Count,
+  preference: Preference,
+) -> List<Change> {
+  claim every way in result {
+    keeps_to(way.moves, spans) and total_of(way.moves) <= buckets
+  }
 
-  var best = Map<Int, Moves>()
-  best[0] = Moves()
+  var best = Map<Int, Change>()
+  best[0] = Change {}
   for at, span in spans {
-    invariant every _, way in best { keeps_to(way, spans) and total_of(way) <= buckets }
+    invariant every _, way in best { starts_well(way.moves, spans[..at], buckets) }
 
     if not span.is_jump() { continue }
     for earlier in best.values() {
-      invariant every _, way in best { keeps_to(way, spans) and total_of(way) <= buckets }
+      invariant every _, way in best { starts_well(way.moves, spans[..at + 1], buckets) }
 
-      total = earlier.values().sum()
+      total = earlier.moves.sum(move => move.buckets)
       for count in span.least..=min(span.most, buckets - total) {
-        invariant every _, way in best { keeps_to(way, spans) and total_of(way) <= buckets }
+        invariant every _, way in best { starts_well(way.moves, spans[..at + 1], buckets) }
 
-        var moves = copy earlier
-        moves[at] = count
-        prove keeps_to(moves, spans) and total_of(moves) <= buckets
-        if best.get(total + count) is some(other) and rank_of(other) <= rank_of(moves) { continue }
-        best[total + count] = moves
+        change = change_of(earlier.moves + [Move { at, buckets: count }], lines, spans, direction)
+        prove starts_well(change.moves, spans[..at + 1], buckets)
+        if best.get(total + count) is some(other)
+            and not prefers(change, other, lines, direction, preference) {
+          continue
+        }
+
+        best[total + count] = change
       }
     }
   }
@@ -251,51 +277,64 @@ fn jumps(spans: [Span], buckets: Count, rank_of: fn(Moves) -> Rank) -> List<Move
 
 // Moves the first of the choices, until this many buckets are moved. Returns none if they run out.
 fn top_up(take moves: Moves, buckets: Count, choices: [Candidate], spans: [Span]) -> Moves? {
-  spec starts_well = keeps_to(old moves, spans)
-    and total_of(old moves) <= buckets
+  spec is_ready = starts_well(old moves, spans, buckets)
     and every candidate in choices { moves_singly(candidate, spans) }
-  claim if starts_well and result is some(all) { keeps_to(all, spans) and total_of(all) == buckets }
+  claim if is_ready and result is some(all) { keeps_to(all, spans) and total_of(all) == buckets }
 
-  var wanted = buckets - moves.values().sum()
+  var wanted = buckets - moves.sum(move => move.buckets)
   for candidate in choices {
-    invariant if starts_well {
+    invariant if is_ready {
       wanted >= 0 and keeps_to(moves, spans) and total_of(moves) + wanted == buckets
     }
 
-    done = moves.get(candidate.at) else 0
-    count = min(
-      spans[candidate.at].most - done,
-      if candidate.is_part_filled { min(wanted, 1) } else { wanted },
-    )
+    if wanted == 0 { break }
+    at = candidate.at
+    index = moves.partition_point(move => move.at < at)
+    done = if moves.get(index) is some(move) and move.at == at { move.buckets } else { 0 }
+    count = min(spans[at].most - done, if candidate.is_part_filled { 1 } else { wanted })
     if count == 0 { continue }
-    moves[candidate.at] = done + count
+
+    move = Move { at, buckets: done + count }
+    if done == 0 { moves.insert(index, move) } else { moves[index] = move }
     wanted -= count
   }
 
   if wanted > 0 { none } else { moves }
 }
 
-// Ranks whole changes as `candidates` ranks single buckets.
-fn rank(
-  moves: Moves,
+fn change_of(take moves: Moves, lines: [Line], spans: [Span], direction: Direction) -> Change {
+  claim result.moves == old moves
+
+  stems = moves.sum(move => {
+    line = lines[move.at]
+    i128((changed(line, spans[move.at], direction, move.buckets).stems() - line.stems()).abs())
+  })
+
+  Change { moves, stems }
+}
+
+// Whether the first of two changes of as many buckets is the one to make.
+fn prefers(
+  one: Change,
+  other: Change,
   lines: [Line],
-  spans: [Span],
   direction: Direction,
   preference: Preference,
-) -> Rank {
-  var stems: i128 = 0, by_height = Map<Int, Int>()
-  for at, count in moves {
-    line = lines[at]
-    stems += (changed(line, spans[at], direction, count).stems() - line.stems()).abs()
-    by_height.get_or_insert(height_rank(line.product, direction), 0) -= count
+) -> Bool {
+  rank = preference.rank(one.stems, heights(one, lines, direction))
+  other_rank = preference.rank(other.stems, heights(other, lines, direction))
+  if rank == other_rank { one.beats(other) } else { rank < other_rank }
+}
+
+// Each height that's moved, the preferred one first. Its buckets are negated, so that more of them
+// rank lower.
+fn heights(change: Change, lines: [Line], direction: Direction) -> List<(Int, Int)> {
+  var by_height = Map<Int, Int>()
+  for move in change.moves {
+    by_height.get_or_insert(height_rank(lines[move.at].product, direction), 0) -= move.buckets
   }
 
-  Rank {
-    stems_first: if preference is :fewest_stems { stems } else { 0 },
-    heights: by_height.map((height, count) => (height, count)).sorted(),
-    stems,
-    lines: moves.map((at, count) => (at, -count)).sorted(),
-  }
+  by_height.map((height, count) => (height, count)).sorted()
 }
 
 fn height_rank(product: Product, direction: Direction) -> Int {
@@ -357,11 +396,10 @@ fn tolerated_bunches(line: Line, buyer: Buyer) -> (Int, Int) {
 }
 
 // The part-filled bucket is the first to be taken off, unless the span keeps it.
-fn changed(line: Line, span: Span, direction: Direction, buckets: Int) -> Line {
+fn changed(line: Line, span: Span, direction: Direction, buckets: Count) -> Line {
   claim result.order == line.order and result.product == line.product
   claim result.bunches == bunches_after_moving(line, span, direction, buckets)
 
-  if buckets == 0 { return line }
   per_bucket = line.product.bunches_per_bucket
   match direction {
     :fewer if span.keeps_part_filled and buckets == span.least => Line {
@@ -403,11 +441,6 @@ fn candidates(
 
   found.sorted_by(candidate => {
     product = lines[candidate.at].product
-    stems = candidate.bunches * product.stems_per_bunch
-    height = height_rank(product, direction)
-    match preference {
-      :fewest_stems => (stems, height)
-      :lowest_shelves => (height, stems)
-    }
+    preference.rank(candidate.bunches * product.stems_per_bunch, height_rank(product, direction))
   })
 }

@@ -1,10 +1,17 @@
 // Shows that moves within their spans are tolerated, and add up to the buckets that were asked for.
 part of adjusting
 
-spec fn keeps_to(moves: Moves, spans: [Span]) -> Bool {
-  every at, count in moves {
-    at < spans.size and spans[at].least <= count <= spans[at].most
+// Each move is within its line's span, and they come in the order of the lines.
+spec fn keeps_to(moves: [Move], spans: [Span]) -> Bool {
+  every index, move in moves {
+    move.at < spans.size
+      and spans[move.at].least <= move.buckets <= spans[move.at].most
+      and every earlier in 0..index { moves[earlier].at < move.at }
   }
+}
+
+spec fn starts_well(moves: [Move], spans: [Span], buckets: Int) -> Bool {
+  keeps_to(moves, spans) and total_of(moves) <= buckets
 }
 
 spec fn are_tolerated(spans: [Span], shipment: Shipment, direction: Direction) -> Bool {
@@ -15,7 +22,7 @@ spec fn are_tolerated(spans: [Span], shipment: Shipment, direction: Direction) -
   }
 }
 
-spec fn total_of(moves: Moves) -> Int { moves.values().sum() }
+spec fn total_of(moves: [Move]) -> Int { moves.sum(move => move.buckets) }
 
 spec fn has_no_repeats(choices: [Candidate]) -> Bool {
   every i in 0..choices.size {
@@ -37,7 +44,6 @@ spec fn moves_singly(candidate: Candidate, spans: [Span]) -> Bool {
 }
 
 spec fn bunches_after_moving(line: Line, span: Span, direction: Direction, buckets: Int) -> Int {
-  if buckets == 0 { return line.bunches }
   match direction {
     :fewer if span.keeps_part_filled and buckets == span.least =>
       line.bunches - buckets * line.product.bunches_per_bucket
@@ -53,17 +59,8 @@ proof fn line_changes_by(
   direction: Direction,
   buckets: Int,
 ) {
-  require buckets >= 0, after.product == before.product
+  require buckets >= 1, after.product == before.product
   require after.bunches == bunches_after_moving(before, span, direction, buckets)
   claim buckets_on_line(after) - buckets_on_line(before) == signed(direction, buckets)
   claim is_whole_buckets(before, direction, signed(direction, after.bunches - before.bunches))
-}
-
-proof fn changes_add_up(ordered: [Line], lines: [Line], direction: Direction, moved: [Int]) {
-  require lines.size == ordered.size, moved.size == ordered.size
-  require every at in 0..lines.size {
-    buckets_on_line(lines[at]) - buckets_on_line(ordered[at]) == signed(direction, moved[at])
-  }
-
-  claim buckets_ordered(lines) - buckets_ordered(ordered) == signed(direction, moved.sum())
 }

@@ -1,7 +1,8 @@
 // Spreads a change over a shipment's orders. The shared shelves come out the same whichever order's
 // flowers of a length are moved. But the orders' own shelves don't, and a shipment never takes more
 // trolleys than they would.
-import ./adjusting { Direction, Moves, adjust, moving_order, spare_buckets, total_jump }
+import ./adjusting { Direction, best_change, moving_order, spare_buckets, total_jump, with_moves }
+import ./changes { Change, Move, Moves }
 import ./equipment { Equipment }
 import ./loading { Load }
 import ./lowering { buckets_by_length, lowering_counts }
@@ -25,14 +26,16 @@ data Group {
 // An order, with a group for each quota.
 data Party { groups: List<Group>, other_lines: List<Line> }
 
-// What some orders move, and the trolleys that they then take apart. The lower way is the better.
-data Way {
-  trolleys: Int = 0,
-  stems: i128 = 0,
-  moves: List<(Size, Int)> = [],  // negated, so that the earlier line wins a tie
+// What some orders move, and the trolleys that they then take apart.
+data Way { trolleys: Int = 0, change: Change = Change {} }
+
+fn Way.followed_by(self, later: Way) -> Way {
+  Way { trolleys: @trolleys + later.trolleys, change: @change.followed_by(later.change) }
 }
 
-Way is Ordered
+fn Way.beats(self, other: Way) -> Bool {
+  if @trolleys == other.trolleys { @change.beats(other.change) } else { @trolleys < other.trolleys }
+}
 
 type Search {
   direction: Direction,
@@ -62,7 +65,7 @@ pub fn spread(
   _ = try search.fewest_buckets(max_trolleys)  // This spares most shipments the longer search.
   way = try search.best_way()
   if way.trolleys > max_trolleys { return none }
-  Map.of(way.moves, ((at, count)) => (at, -count))
+  way.change.moves
 }
 
 // The fewest buckets to take off that bring the orders apart down to this many trolleys. They stay
@@ -166,13 +169,8 @@ fn Search.best_way(self) -> Way? {
       for total in combinations(reachable) {
         counts: Counts = List.filled_by(size, at => total[at] - done[at])
         own = own_ways.get_or_insert_by(counts, () => @way(party, counts)) else continue
-        way = Way {
-          trolleys: earlier.trolleys + own.trolleys,
-          stems: earlier.stems + own.stems,
-          moves: earlier.moves + own.moves,
-        }
-
-        if next.get(total) is some(other) and other <= way { continue }
+        way = earlier.followed_by(own)
+        if next.get(total) is some(other) and not way.beats(other) { continue }
         next[total] = way
       }
     }
@@ -180,31 +178,26 @@ fn Search.best_way(self) -> Way? {
     best = next
   }
 
-  best.values().min()
+  best.get(@quotas.map(quota => quota.buckets))
 }
 
 // Moves the fewest stems that make these counts in one order, if its tolerance allows them.
 fn Search.way(self, party: Party, counts: [Int]) -> Way? {
-  var way = Way {}, lines = copy party.other_lines
+  var whole = Change {}, lines = copy party.other_lines
   for at, group in party.groups {
-    changed = if counts[at] == 0 {
-      copy group.part.lines
-    } else {
-      try adjust(group.part, @direction, counts[at], :fewest_stems)
+    if counts[at] == 0 {
+      lines.extend(group.part.lines)
+      continue
     }
 
-    for position, line in group.part.lines {
-      buckets = (changed[position].buckets() - line.buckets()).abs()
-      if buckets > 0 { way.moves.push((group.places[position], -buckets)) }
-      way.stems += (changed[position].stems() - line.stems()).abs()
-    }
-
-    lines.append(changed)
+    change = try best_change(group.part, @direction, counts[at], :fewest_stems)
+    lines.append(with_moves(group.part, @direction, counts[at], change.moves))
+    whole.stems += change.stems
+    for move in change.moves { whole.moves.push(Move { ..move, at: group.places[move.at] }) }
   }
 
-  way.moves.sort()
-  way.trolleys = Load(lines, @equipment).trolley_count()
-  way
+  whole.moves.sort_by(move => move.at)
+  Way { trolleys: Load(lines, @equipment).trolley_count(), change: whole }
 }
 
 // A shelf may hold too many buckets to try every count. These are an order's counts for one quota
