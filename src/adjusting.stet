@@ -23,15 +23,37 @@ fn Preference.rank<H: Owned>(self, stems: i128, take heights: H) -> (i128, H, i1
 // Buckets of one size that could be taken off a line, or added to it.
 data Candidate { at: Size, bunches: Count, is_part_filled: Bool }
 
-// A line that changes at all loses or gains this many buckets. It can't if `most` is below `least`.
+// A line that changes at all loses or gains this many buckets.
 data Span {
   least: Count,
-  most: Int,
-  keeps_part_filled: Bool = false,  // if it loses just `least`, they're all full ones
+  most: Count,
+  keeps_part_filled: Bool,  // if it loses just `least`, they're all full ones
+} where least <= most
+
+// Returns none if there's no number between the two.
+fn Span.between(least: Count, most: Int, keeps_part_filled: Bool = false) -> Span? {
+  if most < least { none } else { Span { least, most, keeps_part_filled } }
 }
 
 // Whether the line's buckets can't simply be moved one at a time, the part-filled one first.
 fn Span.is_jump(self) -> Bool { @least > 1 or @keeps_part_filled }
+
+// How far the buyer lets each of a shipment's lines move, in one direction.
+pub type Allowance {
+  pub readonly shipment: read Shipment,
+  pub readonly direction: Direction,
+  spans: List<Span?>,  // none for a line that can't move
+}
+  claim are_tolerated(@spans, @shipment, @direction)
+
+pub fn Allowance.new(shipment: Shipment, direction: Direction) -> Allowance {
+  claim identical(result.shipment, shipment) and result.direction == direction
+
+  spans = shipment.lines.map(line => movable_buckets(line, shipment.buyer, direction))
+  Allowance { shipment, direction, spans }
+}
+
+fn Allowance.span(self, at: Size) -> Span { @spans[at] else panic("only a line with a span moves") }
 
 // Each line keeps its order and product, and a fixed line keeps its quantity. Any other that
 // changes ends within the buyer's percentage of its ordered stems.
@@ -92,42 +114,26 @@ spec fn is_whole_buckets(line: Line, direction: Direction, bunches: Int) -> Bool
 
 // Returns the shipment's lines with exactly this many buckets fewer or more, or none if the buyer
 // doesn't allow that. It adds only full buckets.
-pub fn adjust(
-  shipment: Shipment,
-  direction: Direction,
-  buckets: Count,
-  preference: Preference,
-) -> List<Line>? {
-  claim if result is some(lines) { is_within_tolerance(shipment, lines) }
-  claim if result is some(lines) { differs_by(shipment, lines, direction, buckets) }
+pub fn Allowance.adjust(self, buckets: Count, preference: Preference) -> List<Line>? {
+  claim if result is some(lines) { is_within_tolerance(@shipment, lines) }
+  claim if result is some(lines) { differs_by(@shipment, lines, @direction, buckets) }
 
-  change = try best_change(shipment, direction, buckets, preference)
-  spans = shipment.lines.map(line => movable_buckets(line, shipment.buyer, direction))
-  moved(shipment, spans, direction, change.moves)
+  change = try @best_change(buckets, preference)
+  @moved(change.moves)
 }
 
 // Returns the preferred way to move exactly this many buckets, if the buyer allows any.
-pub fn best_change(
-  shipment: Shipment,
-  direction: Direction,
-  buckets: Count,
-  preference: Preference,
-) -> Change? {
+pub fn Allowance.best_change(self, buckets: Count, preference: Preference) -> Change? {
   claim if result is some(change) {
-    keeps_to(
-      change.moves,
-      shipment.lines.map(line => movable_buckets(line, shipment.buyer, direction)),
-    ) and total_of(change.moves) == buckets
+    keeps_to(change.moves, @spans) and total_of(change.moves) == buckets
   }
 
-  lines = shipment.lines
-  spans = lines.map(line => movable_buckets(line, shipment.buyer, direction))
-  choices = candidates(lines, spans, direction, preference)
+  choices = @candidates(preference)
   var best: Change? = none
-  for start in jumps(lines, spans, direction, buckets, preference) {
-    moves = top_up(start.moves, buckets, choices, spans) else continue
-    change = change_of(moves, lines, spans, direction)
-    if best is some(other) and not prefers(change, other, lines, direction, preference) { continue }
+  for start in @jumps(buckets, preference) {
+    moves = @top_up(start.moves, buckets, choices) else continue
+    change = @change_of(moves)
+    if best is some(other) and not @prefers(change, other, preference) { continue }
     best = change
   }
 
@@ -135,52 +141,67 @@ pub fn best_change(
 }
 
 // Makes moves that were chosen elsewhere. It checks that they're allowed, and as many as promised.
-pub fn with_moves(
-  shipment: Shipment,
-  direction: Direction,
-  buckets: Count,
-  moves: Moves,
-) -> List<Line> {
-  claim is_within_tolerance(shipment, result) and differs_by(shipment, result, direction, buckets)
+pub fn Allowance.with_moves(self, buckets: Count, moves: Moves) -> List<Line> {
+  claim is_within_tolerance(@shipment, result)
+    and differs_by(@shipment, result, @direction, buckets)
 
-  spans = shipment.lines.map(line => movable_buckets(line, shipment.buyer, direction))
-  if moves.sum(move => move.buckets) != buckets or not are_allowed(moves, spans) {
+  if moves.sum(move => move.buckets) != buckets or not @allows(moves) {
     panic("the moves are allowed, and add up")
   }
 
-  moved(shipment, spans, direction, moves)
+  @moved(moves)
 }
 
-fn are_allowed(moves: Moves, spans: [Span]) -> Bool {
-  claim if result { keeps_to(moves, spans) }
+fn Allowance.allows(self, moves: Moves) -> Bool {
+  claim if result { keeps_to(moves, @spans) }
 
   for index, move in moves {
-    invariant keeps_to(moves[..index], spans)
+    invariant keeps_to(moves[..index], @spans)
 
     if index > 0 and moves[index - 1].at >= move.at { return false }
-    if not (spans[move.at].least <= move.buckets <= spans[move.at].most) { return false }
+    span = @spans[move.at] else return false
+    if not (span.least <= move.buckets <= span.most) { return false }
   }
 
   true
 }
 
-fn moved(shipment: Shipment, spans: [Span], direction: Direction, moves: Moves) -> List<Line> {
-  proved require are_tolerated(spans, shipment, direction) and keeps_to(moves, spans)
-  claim is_within_tolerance(shipment, result)
-  claim differs_by(shipment, result, direction, total_of(moves))
+fn Allowance.moved(self, moves: Moves) -> List<Line> {
+  proved require keeps_to(moves, @spans)
+  claim is_within_tolerance(@shipment, result)
+  claim differs_by(@shipment, result, @direction, total_of(moves))
 
-  var lines = copy shipment.lines
+  var lines = copy @shipment.lines
   for index, move in moves {
-    invariant is_within_tolerance(shipment, lines)
-    invariant differs_by(shipment, lines, direction, total_of(moves[..index]))
-    invariant every later in moves[index..] { lines[later.at] == shipment.lines[later.at] }
+    invariant is_within_tolerance(@shipment, lines)
+    invariant differs_by(@shipment, lines, @direction, total_of(moves[..index]))
+    invariant every later in moves[index..] { lines[later.at] == @shipment.lines[later.at] }
 
-    line = changed(shipment.lines[move.at], spans[move.at], direction, move.buckets)
-    proof line_changes_by(shipment.lines[move.at], line, spans[move.at], direction, move.buckets)
+    line = @line_after(move)
+    proof line_changes_by(@shipment.lines[move.at], line, @span(move.at), @direction, move.buckets)
     lines[move.at] = line
   }
 
   lines
+}
+
+// The part-filled bucket is the first to be taken off, unless the span keeps it.
+fn Allowance.line_after(self, move: Move) -> Line {
+  spec before = @shipment.lines[move.at]
+  claim result.order == before.order and result.product == before.product
+  claim result.bunches == bunches_after_moving(before, @span(move.at), @direction, move.buckets)
+
+  line = @shipment.lines[move.at]
+  span = @span(move.at)
+  per_bucket = line.product.bunches_per_bucket
+  bunches = match @direction {
+    :fewer if span.keeps_part_filled and move.buckets == span.least =>
+      line.bunches - move.buckets * per_bucket
+    :fewer => (line.buckets() - move.buckets) * per_bucket
+    :more => line.bunches + move.buckets * per_bucket
+  }
+
+  Line { ..line, bunches }
 }
 
 // Returns the changed lines, with one of them as it is in the shipment.
@@ -203,67 +224,86 @@ pub fn put_back(shipment: Shipment, take lines: List<Line>, at: Size) -> List<Li
 }
 
 // The most buckets that one of the shipment's lines has to move at once, to move any at all.
-pub fn longest_jump(shipment: Shipment, direction: Direction) -> Count {
-  spans = shipment.lines.map(line => movable_buckets(line, shipment.buyer, direction))
-  spans.filter(span => span.least <= span.most).map(span => span.least).max() else 1
-}
+pub fn Allowance.longest_jump(self) -> Count { @spans.filter_map(span => span?.least).max() else 1 }
 
 // The most buckets that all the lines that have to jump can move together.
-pub fn total_jump(shipment: Shipment, direction: Direction) -> Int {
-  spans = shipment.lines.map(line => movable_buckets(line, shipment.buyer, direction))
-  spans.filter(span => span.is_jump() and span.least <= span.most).sum(span => span.most)
+pub fn Allowance.total_jump(self) -> Int {
+  @spans.sum(line => if line is some(span) and span.is_jump() { span.most } else { 0 })
 }
 
 // The most buckets that all the lines can move together.
-pub fn spare_buckets(shipment: Shipment, direction: Direction) -> Int {
-  spans = shipment.lines.map(line => movable_buckets(line, shipment.buyer, direction))
-  spans.filter(span => span.least <= span.most).sum(span => span.most)
-}
+pub fn Allowance.spare_buckets(self) -> Int { @spans.sum(span => span?.most else 0) }
 
 // The orders of the buckets that can be moved one at a time, as `:lowest_shelves` moves them.
-pub fn moving_order(shipment: Shipment, direction: Direction) -> List<Lot<OrderId>> {
-  spans = shipment.lines.map(line => movable_buckets(line, shipment.buyer, direction))
-  var spare = spans.map(span => span.most), runs = List<Lot<OrderId>>()
-  for candidate in candidates(shipment.lines, spans, direction, :lowest_shelves) {
+pub fn Allowance.moving_order(self) -> List<Lot<OrderId>> {
+  var spare: List<Int> = @spans.map(span => span?.most else 0), runs = List<Lot<OrderId>>()
+  for candidate in @candidates(:lowest_shelves) {
     count = if candidate.is_part_filled { 1 } else { spare[candidate.at] }
     spare[candidate.at] -= count
-    runs.push(Lot { count, item: shipment.lines[candidate.at].order })
+    runs.push(Lot { count, item: @shipment.lines[candidate.at].order })
   }
 
   runs
 }
 
+// Returns the buckets of the lines that can move one at a time, the preferred ones first, and on a
+// tie the earlier line's. By either preference, a line's part-filled bucket comes before its full
+// ones.
+fn Allowance.candidates(self, preference: Preference) -> List<Candidate> {
+  claim every candidate in result {
+    candidate.at < @shipment.lines.size
+      and is_bucket_of(candidate, @shipment.lines[candidate.at], @direction)
+  }
+
+  claim has_no_repeats(result)
+  claim every candidate in result { moves_singly(candidate, @spans) }
+
+  var found = List<Candidate>()
+  for at, line in @shipment.lines {
+    span = @spans[at] else continue
+    if span.is_jump() { continue }
+
+    per_bucket = line.product.bunches_per_bucket
+    left_over = line.bunches % per_bucket
+    if @direction is :fewer and left_over > 0 {
+      found.push(Candidate { at, bunches: left_over, is_part_filled: true })
+    }
+
+    found.push(Candidate { at, bunches: per_bucket, is_part_filled: false })
+  }
+
+  found.sorted_by(candidate => {
+    product = @shipment.lines[candidate.at].product
+    preference.rank(candidate.bunches * product.stems_per_bunch, height_rank(product, @direction))
+  })
+}
+
 // Rounding on many rows can leave a line so far outside the tolerance that it has to jump back by
 // several buckets, or by full ones alone. Returns the best jumps for each number of buckets, from
 // none up to this many.
-fn jumps(
-  lines: [Line],
-  spans: [Span],
-  direction: Direction,
-  buckets: Count,
-  preference: Preference,
-) -> List<Change> {
+fn Allowance.jumps(self, buckets: Count, preference: Preference) -> List<Change> {
   claim every way in result {
-    keeps_to(way.moves, spans) and total_of(way.moves) <= buckets
+    keeps_to(way.moves, @spans) and total_of(way.moves) <= buckets
   }
 
   var best = Map<Int, Change>()
   best[0] = Change {}
-  for at, span in spans {
-    invariant every _, way in best { starts_well(way.moves, spans[..at], buckets) }
+  for at in 0..@spans.size {
+    invariant every _, way in best { starts_well(way.moves, @spans[..at], buckets) }
 
+    span = @spans[at] else continue
     if not span.is_jump() { continue }
+
     for earlier in best.values() {
-      invariant every _, way in best { starts_well(way.moves, spans[..at + 1], buckets) }
+      invariant every _, way in best { starts_well(way.moves, @spans[..at + 1], buckets) }
 
       total = earlier.moves.sum(move => move.buckets)
       for count in span.least..=min(span.most, buckets - total) {
-        invariant every _, way in best { starts_well(way.moves, spans[..at + 1], buckets) }
+        invariant every _, way in best { starts_well(way.moves, @spans[..at + 1], buckets) }
 
-        change = change_of(earlier.moves + [Move { at, buckets: count }], lines, spans, direction)
-        prove starts_well(change.moves, spans[..at + 1], buckets)
-        if best.get(total + count) is some(other)
-            and not prefers(change, other, lines, direction, preference) {
+        change = @change_of(earlier.moves + [Move { at, buckets: count }])
+        prove starts_well(change.moves, @spans[..at + 1], buckets)
+        if best.get(total + count) is some(other) and not @prefers(change, other, preference) {
           continue
         }
 
@@ -276,22 +316,22 @@ fn jumps(
 }
 
 // Moves the first of the choices, until this many buckets are moved. Returns none if they run out.
-fn top_up(take moves: Moves, buckets: Count, choices: [Candidate], spans: [Span]) -> Moves? {
-  spec is_ready = starts_well(old moves, spans, buckets)
-    and every candidate in choices { moves_singly(candidate, spans) }
-  claim if is_ready and result is some(all) { keeps_to(all, spans) and total_of(all) == buckets }
+fn Allowance.top_up(self, take moves: Moves, buckets: Count, choices: [Candidate]) -> Moves? {
+  spec is_ready = starts_well(old moves, @spans, buckets)
+    and every candidate in choices { moves_singly(candidate, @spans) }
+  claim if is_ready and result is some(all) { keeps_to(all, @spans) and total_of(all) == buckets }
 
   var wanted = buckets - moves.sum(move => move.buckets)
   for candidate in choices {
     invariant if is_ready {
-      wanted >= 0 and keeps_to(moves, spans) and total_of(moves) + wanted == buckets
+      wanted >= 0 and keeps_to(moves, @spans) and total_of(moves) + wanted == buckets
     }
 
     if wanted == 0 { break }
     at = candidate.at
     index = moves.partition_point(move => move.at < at)
     done = if moves.get(index) is some(move) and move.at == at { move.buckets } else { 0 }
-    count = min(spans[at].most - done, if candidate.is_part_filled { 1 } else { wanted })
+    count = min(@span(at).most - done, if candidate.is_part_filled { 1 } else { wanted })
     if count == 0 { continue }
 
     move = Move { at, buckets: done + count }
@@ -302,36 +342,28 @@ fn top_up(take moves: Moves, buckets: Count, choices: [Candidate], spans: [Span]
   if wanted > 0 { none } else { moves }
 }
 
-fn change_of(take moves: Moves, lines: [Line], spans: [Span], direction: Direction) -> Change {
+fn Allowance.change_of(self, take moves: Moves) -> Change {
   claim result.moves == old moves
 
-  stems = moves.sum(move => {
-    line = lines[move.at]
-    i128((changed(line, spans[move.at], direction, move.buckets).stems() - line.stems()).abs())
-  })
-
+  stems =
+    moves.sum(move => i128(@line_after(move).stems() - @shipment.lines[move.at].stems()).abs())
   Change { moves, stems }
 }
 
 // Whether the first of two changes of as many buckets is the one to make.
-fn prefers(
-  one: Change,
-  other: Change,
-  lines: [Line],
-  direction: Direction,
-  preference: Preference,
-) -> Bool {
-  rank = preference.rank(one.stems, heights(one, lines, direction))
-  other_rank = preference.rank(other.stems, heights(other, lines, direction))
+fn Allowance.prefers(self, one: Change, other: Change, preference: Preference) -> Bool {
+  rank = preference.rank(one.stems, @heights(one))
+  other_rank = preference.rank(other.stems, @heights(other))
   if rank == other_rank { one.beats(other) } else { rank < other_rank }
 }
 
 // Each height that's moved, the preferred one first. Its buckets are negated, so that more of them
 // rank lower.
-fn heights(change: Change, lines: [Line], direction: Direction) -> List<(Int, Int)> {
+fn Allowance.heights(self, change: Change) -> List<(Int, Int)> {
   var by_height = Map<Int, Int>()
   for move in change.moves {
-    by_height.get_or_insert(height_rank(lines[move.at].product, direction), 0) -= move.buckets
+    height = height_rank(@shipment.lines[move.at].product, @direction)
+    by_height.get_or_insert(height, 0) -= move.buckets
   }
 
   by_height.map((height, count) => (height, count)).sorted()
@@ -341,9 +373,12 @@ fn height_rank(product: Product, direction: Direction) -> Int {
   if direction is :fewer { -product.length_cm } else { product.length_cm }
 }
 
-fn movable_buckets(line: Line, buyer: Buyer, direction: Direction) -> Span {
-  claim every buckets in result.least..=result.most {
-    may_change_to(bunches_after_moving(line, result, direction, buckets), line, buyer)
+// Returns none if the line can't move.
+fn movable_buckets(line: Line, buyer: Buyer, direction: Direction) -> Span? {
+  claim if result is some(span) {
+    every buckets in span.least..=span.most {
+      may_change_to(bunches_after_moving(line, span, direction, buckets), line, buyer)
+    }
   }
 
   // It leaves out no number of buckets that the buyer would let go, with or without the part-filled
@@ -353,11 +388,11 @@ fn movable_buckets(line: Line, buyer: Buyer, direction: Direction) -> Span {
     if direction is :fewer
         and (may_be_cut_to((buckets_on_line(line) - buckets) * per_full, line, buyer)
           or may_be_cut_to(line.bunches - buckets * per_full, line, buyer)) {
-      result.least <= buckets <= result.most
+      result is some(span) and span.least <= buckets <= span.most
     }
   }
 
-  if line.is_fixed() { return Span { least: 1, most: 0 } }
+  if line.is_fixed() { return none }
 
   (lowest, highest) = tolerated_bunches(line, buyer)
   per_bucket = line.product.bunches_per_bucket
@@ -368,15 +403,15 @@ fn movable_buckets(line: Line, buyer: Buyer, direction: Direction) -> Span {
 
       // Full buckets take off more, so one fewer may do if the part-filled one stays.
       if least > 1 and lowest <= line.bunches - (least - 1) * per_bucket <= highest {
-        Span { least: least - 1, most, keeps_part_filled: true }
+        Span.between(least - 1, most, keeps_part_filled: true)
       } else {
-        Span { least, most }
+        Span.between(least, most)
       }
     }
-    :more => Span {
+    :more => Span.between(
       least: max((lowest - line.bunches).ceil_div(per_bucket), 1),
       most: (highest - line.bunches).floor_div(per_bucket),
-    }
+    )
   }
 }
 
@@ -393,54 +428,4 @@ fn tolerated_bunches(line: Line, buyer: Buyer) -> (Int, Int) {
   fewest_stems = Int(max(line.ordered_stems - leeway, 1))
   most_stems = Int(min(line.ordered_stems + leeway, Int.max_value()))
   (fewest_stems.ceil_div(line.product.stems_per_bunch), most_stems / line.product.stems_per_bunch)
-}
-
-// The part-filled bucket is the first to be taken off, unless the span keeps it.
-fn changed(line: Line, span: Span, direction: Direction, buckets: Count) -> Line {
-  claim result.order == line.order and result.product == line.product
-  claim result.bunches == bunches_after_moving(line, span, direction, buckets)
-
-  per_bucket = line.product.bunches_per_bucket
-  match direction {
-    :fewer if span.keeps_part_filled and buckets == span.least => Line {
-      ..line,
-      bunches: line.bunches - buckets * per_bucket,
-    }
-    :fewer => Line { ..line, bunches: (line.buckets() - buckets) * per_bucket }
-    :more => Line { ..line, bunches: line.bunches + buckets * per_bucket }
-  }
-}
-
-// Returns the buckets of the lines that can move one at a time. By either preference, a line's
-// part-filled bucket comes before its full ones.
-fn candidates(
-  lines: [Line],
-  spans: [Span],
-  direction: Direction,
-  preference: Preference,
-) -> List<Candidate> {
-  claim every candidate in result {
-    candidate.at < lines.size and is_bucket_of(candidate, lines[candidate.at], direction)
-  }
-
-  claim has_no_repeats(result)
-  claim every candidate in result { moves_singly(candidate, spans) }
-
-  var found = List<Candidate>()
-  for at, line in lines {
-    if spans[at].is_jump() or spans[at].most < 1 { continue }
-
-    per_bucket = line.product.bunches_per_bucket
-    left_over = line.bunches % per_bucket
-    if direction is :fewer and left_over > 0 {
-      found.push(Candidate { at, bunches: left_over, is_part_filled: true })
-    }
-
-    found.push(Candidate { at, bunches: per_bucket, is_part_filled: false })
-  }
-
-  found.sorted_by(candidate => {
-    product = lines[candidate.at].product
-    preference.rank(candidate.bunches * product.stems_per_bunch, height_rank(product, direction))
-  })
 }

@@ -11,7 +11,7 @@ fn bunches_after(
   buckets: Count,
   preference: Preference = :fewest_stems,
 ) -> Text {
-  lines = adjust(order, direction, buckets, preference) else return "refused"
+  lines = Allowance(order, direction).adjust(buckets, preference) else return "refused"
   "{lines.map(line => line.bunches)}"
 }
 
@@ -128,7 +128,7 @@ test "a change is found if there is one, and moves the fewest stems" (
   ordered = lines_of(drawn)
   wanted = if direction is :fewer { -buckets } else { buckets }
   least = least_change(ordered, tolerance, wanted)
-  lines = adjust(order_of(tolerance, ordered), direction, buckets, preference) else {
+  lines = Allowance(order_of(tolerance, ordered), direction).adjust(buckets, preference) else {
     expect least is none
     return
   }

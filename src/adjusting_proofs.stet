@@ -2,22 +2,25 @@
 part of adjusting
 
 // Each move is within its line's span, and they come in the order of the lines.
-spec fn keeps_to(moves: [Move], spans: [Span]) -> Bool {
+spec fn keeps_to(moves: [Move], spans: [Span?]) -> Bool {
   every index, move in moves {
     move.at < spans.size
-      and spans[move.at].least <= move.buckets <= spans[move.at].most
+      and spans[move.at] is some(span)
+      and span.least <= move.buckets <= span.most
       and every earlier in 0..index { moves[earlier].at < move.at }
   }
 }
 
-spec fn starts_well(moves: [Move], spans: [Span], buckets: Int) -> Bool {
+spec fn starts_well(moves: [Move], spans: [Span?], buckets: Int) -> Bool {
   keeps_to(moves, spans) and total_of(moves) <= buckets
 }
 
-spec fn are_tolerated(spans: [Span], shipment: Shipment, direction: Direction) -> Bool {
+spec fn are_tolerated(spans: [Span?], shipment: Shipment, direction: Direction) -> Bool {
   spans.size == shipment.lines.size and every at, line in shipment.lines {
-    every buckets in spans[at].least..=spans[at].most {
-      may_change_to(bunches_after_moving(line, spans[at], direction, buckets), line, shipment.buyer)
+    if spans[at] is some(span) {
+      every buckets in span.least..=span.most {
+        may_change_to(bunches_after_moving(line, span, direction, buckets), line, shipment.buyer)
+      }
     }
   }
 }
@@ -39,8 +42,8 @@ spec fn is_bucket_of(candidate: Candidate, line: Line, direction: Direction) -> 
   }
 }
 
-spec fn moves_singly(candidate: Candidate, spans: [Span]) -> Bool {
-  spans.get(candidate.at) is some(span) and span.least == 1 and span.most >= 1
+spec fn moves_singly(candidate: Candidate, spans: [Span?]) -> Bool {
+  candidate.at < spans.size and spans[candidate.at] is some(span) and span.least == 1
 }
 
 spec fn bunches_after_moving(line: Line, span: Span, direction: Direction, buckets: Int) -> Int {

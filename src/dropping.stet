@@ -1,6 +1,6 @@
 // Looks for a way to drop a load's last trolley. It tries the numbers of buckets that trials.stet
 // lists, takes off the first that saves one, and then puts back what isn't needed.
-import ./adjusting { put_back }
+import ./adjusting { Allowance, put_back }
 import ./equipment { Equipment }
 import ./loading { Load, shelves_on }
 import ./products { Count }
@@ -49,10 +49,9 @@ pub fn pursue_trolley(shipment: Shipment, load: Load, equipment: Equipment) -> A
   max_trolleys = load.trolley_count() - 1
   if max_trolleys == 0 { return none }
 
-  for trial in trials_for(shipment, load, equipment) {
-    saving = keep_shelves_low(
-      :drop_trolley, trial.buckets, shipment, equipment, max_trolleys, trial.may_spread,
-    )
+  allowance = Allowance(shipment, :fewer)
+  for trial in trials_for(allowance, load, equipment) {
+    saving = keep_shelves_low(allowance, trial.buckets, equipment, max_trolleys, trial.may_spread)
     if saving is not none {
       return take_off_at_most(trial.buckets, shipment, equipment, max_trolleys)
     }

@@ -1,5 +1,5 @@
 // Chooses the change that reaches a goal, once its number of buckets is known.
-import ./adjusting { Direction, adjust, differs_by, is_within_tolerance, with_moves }
+import ./adjusting { Allowance, Direction, differs_by, is_within_tolerance }
 import ./equipment { Equipment }
 import ./loading { Load }
 import ./orders { Line, is_one_order }
@@ -47,8 +47,9 @@ pub fn pursue(
   claim result.goal == goal and result.buckets == buckets
   claim is_sound(result, shipment, equipment, max_trolleys)
 
+  allowance = Allowance(shipment, goal.direction)
   var best: Suggestion? = none, limit = max_trolleys
-  if adjust(shipment, goal.direction, buckets, :fewest_stems) is some(lines) {
+  if allowance.adjust(buckets, :fewest_stems) is some(lines) {
     load = Load(lines, equipment)
     if load.trolley_count() <= limit {
       limit = load.trolley_count() - 1
@@ -56,7 +57,7 @@ pub fn pursue(
     }
   }
 
-  suggestion = keep_shelves_low(goal, buckets, shipment, equipment, limit) else best
+  suggestion = keep_shelves_low(allowance, buckets, equipment, limit) else best
   Advice { goal, buckets, suggestion }
 }
 
@@ -64,24 +65,31 @@ pub fn pursue(
 // those, it changes the fewest stems, unless it may spread the change and other orders' flowers
 // would take fewer trolleys.
 pub fn keep_shelves_low(
-  goal: Goal,
+  allowance: Allowance,
   buckets: Count,
-  shipment: Shipment,
   equipment: Equipment,
   max_trolleys: Int,
   may_spread: Bool = true,
 ) -> Suggestion? {
-  claim is_sound(Advice { goal, buckets, suggestion: result }, shipment, equipment, max_trolleys)
+  claim every goal: Goal {
+    if goal.direction == allowance.direction {
+      is_sound(
+        Advice { goal, buckets, suggestion: result },
+        allowance.shipment,
+        equipment,
+        max_trolleys,
+      )
+    }
+  }
 
-  direction = goal.direction
-  lines = try adjust(shipment, direction, buckets, :lowest_shelves)
+  lines = try allowance.adjust(buckets, :lowest_shelves)
   load = Load(lines, equipment)
   limit = min(load.trolley_count() - 1, max_trolleys)
   if may_spread
       and not is_one_order(lines)
       and load.least_trolleys(equipment) <= limit
-      and spread(shipment, direction, lines, equipment, limit) is some(moves) {
-    spread_lines = with_moves(shipment, direction, buckets, moves)
+      and spread(allowance, lines, equipment, limit) is some(moves) {
+    spread_lines = allowance.with_moves(buckets, moves)
     spread_load = Load(spread_lines, equipment)
     if spread_load.trolley_count() <= limit {
       return Suggestion { lines: spread_lines, load: spread_load }

@@ -1,7 +1,7 @@
 // Spreads a change over a shipment's orders. The shared shelves come out the same whichever order's
 // flowers of a length are moved. But the orders' own shelves don't, and a shipment never takes more
 // trolleys than they would.
-import ./adjusting { Direction, best_change, moving_order, spare_buckets, total_jump, with_moves }
+import ./adjusting { Allowance, Direction }
 import ./changes { Change, Move, Moves }
 import ./equipment { Equipment }
 import ./loading { Load }
@@ -48,20 +48,19 @@ type Search {
 // Moves as many buckets of each length as `like` does, so that the orders apart take the fewest
 // trolleys. Returns none if that's more than `max_trolleys`.
 pub fn spread(
-  shipment: Shipment,
-  direction: Direction,
+  allowance: Allowance,
   like: [Line],
   equipment: Equipment,
   max_trolleys: Int,
 ) -> Moves? {
-  before = buckets_by_length(shipment.lines)
+  before = buckets_by_length(allowance.shipment.lines)
   var quotas = buckets_by_length(like)
     .map((length_cm, buckets) => Quota { length_cm, buckets: (buckets - before[length_cm]).abs() })
     .filter(quota => quota.buckets > 0)
     .sorted_by(quota => quota.length_cm)
-  if direction is :fewer { quotas.reverse() }
+  if allowance.direction is :fewer { quotas.reverse() }
 
-  search = Search(shipment, direction, quotas, equipment)
+  search = Search(allowance, quotas, equipment)
   _ = try search.fewest_buckets(max_trolleys)  // This spares most shipments the longer search.
   way = try search.best_way()
   if way.trolleys > max_trolleys { return none }
@@ -71,20 +70,17 @@ pub fn spread(
 // The fewest buckets to take off that bring the orders apart down to this many trolleys. They stay
 // within the quotas, which come tallest first.
 pub fn fewest_to_take_off(
-  shipment: Shipment,
+  allowance: Allowance,
   quotas: [Quota],
   equipment: Equipment,
   max_trolleys: Int,
 ) -> Int? {
-  Search(shipment, :fewer, quotas, equipment).fewest_buckets(max_trolleys)
+  Search(allowance, quotas, equipment).fewest_buckets(max_trolleys)
 }
 
-fn Search.new(
-  shipment: Shipment,
-  direction: Direction,
-  quotas: [Quota],
-  equipment: Equipment,
-) -> Search {
+fn Search.new(allowance: Allowance, quotas: [Quota], equipment: Equipment) -> Search {
+  shipment = allowance.shipment
+  direction = allowance.direction
   lines = shipment.lines
   positions: List<Size> = List.filled_by(lines.size, at => at)
   var parties = List<Party>()
@@ -96,7 +92,7 @@ fn Search.new(
         part,
         places: own,
         least: 0,
-        most: min(spare_buckets(part, direction), quota.buckets),
+        most: min(Allowance(part, direction).spare_buckets(), quota.buckets),
       }
     })
 
@@ -114,13 +110,7 @@ fn Search.new(
     }
   }
 
-  Search {
-    direction,
-    equipment,
-    quotas: copy quotas,
-    parties,
-    reach: total_jump(shipment, direction),
-  }
+  Search { direction, equipment, quotas: copy quotas, parties, reach: allowance.total_jump() }
 }
 
 // The fewest buckets that bring the orders apart down to this many trolleys. They may leave some of
@@ -190,8 +180,9 @@ fn Search.way(self, party: Party, counts: [Int]) -> Way? {
       continue
     }
 
-    change = try best_change(group.part, @direction, counts[at], :fewest_stems)
-    lines.append(with_moves(group.part, @direction, counts[at], change.moves))
+    allowance = Allowance(group.part, @direction)
+    change = try allowance.best_change(counts[at], :fewest_stems)
+    lines.append(allowance.with_moves(counts[at], change.moves))
     whole.stems += change.stems
     for move in change.moves { whole.moves.push(Move { ..move, at: group.places[move.at] }) }
   }
@@ -208,7 +199,7 @@ fn Search.turning_points(self, party: Party, at: Size) -> List<Int> {
   if group.least == group.most { return [group.least] }
 
   var points: List<i128> = [group.least, group.most], done: i128 = 0
-  for run in moving_order(group.part, @direction) {
+  for run in Allowance(group.part, @direction).moving_order() {
     done += run.count
     points.push(done)
   }

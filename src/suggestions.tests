@@ -1,4 +1,4 @@
-import ./adjusting { Direction, Preference, adjust }
+import ./adjusting { Allowance, Direction, Preference }
 import ./adjusting_model { Tried, every_change }
 import ./buyers { Percent }
 import ./orders { Line }
@@ -117,7 +117,9 @@ test "a change that's found is suggested: the smallest, unless the other takes f
   for advice in advise(order, equipment) {
     limit = if advice.goal is :drop_trolley { before - 1 } else { before }
     changes = [Preference.fewest_stems, Preference.lowest_shelves]
-      .filter_map(preference => adjust(order, advice.goal.direction, advice.buckets, preference))
+      .filter_map(
+        preference => Allowance(order, advice.goal.direction).adjust(advice.buckets, preference)
+      )
       .filter(lines => Load(lines, equipment).trolley_count() <= limit)
     expect advice.suggestion?.lines
       == changes.min_by(lines => Load(lines, equipment).trolley_count())
@@ -171,7 +173,7 @@ fn expect_no_count_skipped(shipment: Shipment, equipment: Equipment) {
     advice => advice.suggestion is some(suggestion) and suggestion.load.trolley_count() < before
   )
   for buckets in 1..=equipment.buckets_per_shelf {
-    lines = adjust(shipment, :fewer, buckets, :lowest_shelves) else continue
+    lines = Allowance(shipment, :fewer).adjust(buckets, :lowest_shelves) else continue
     if Load(lines, equipment).trolley_count() < before {
       expect saving.any(advice => advice.buckets <= buckets)
     }
@@ -282,7 +284,7 @@ fn expect_no_order_overlooked(shipment: Shipment, equipment: Equipment) {
     expect rank <= best
       or (rank.0, rank.1) == (best.0, best.1)
         and suggestion.lines
-          == adjust(shipment, advice.goal.direction, advice.buckets, :fewest_stems)
+          == Allowance(shipment, advice.goal.direction).adjust(advice.buckets, :fewest_stems)
   }
 
   for buckets in 1..=equipment.buckets_per_shelf {

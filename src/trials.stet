@@ -1,12 +1,11 @@
 // Decides which numbers of buckets are tried, to drop a trolley. A shelf may hold too many to try
 // them all, but taking off the tallest can only save a trolley where some shelf gets lower.
-import ./adjusting { longest_jump, moving_order, spare_buckets, total_jump }
+import ./adjusting { Allowance }
 import ./equipment { Equipment }
 import ./loading { Load }
 import ./lowering { buckets_by_length, lowering_counts }
 import ./orders { OrderId, by_order, is_one_order }
 import ./products { Count }
-import ./shipments { Shipment }
 import ./spreading { Quota, fewest_to_take_off }
 import ./stacking { max_rearranged_shelves }
 
@@ -14,34 +13,35 @@ import ./stacking { max_rearranged_shelves }
 // only allows it where it may help.
 pub data Trial { buckets: Count, may_spread: Bool }
 
-// Returns the trials that may save one of this load's trolleys, the fewest buckets first.
-pub fn trials_for(shipment: Shipment, load: Load, equipment: Equipment) -> List<Trial> {
+// Returns the trials that may save one of this load's trolleys, the fewest buckets first. The
+// allowance is for taking buckets off.
+pub fn trials_for(allowance: Allowance, load: Load, equipment: Equipment) -> List<Trial> {
   claim every trial in result { trial.buckets <= equipment.buckets_per_shelf }
 
-  if is_one_order(shipment.lines) {
-    order_trials(shipment, equipment)
+  if is_one_order(allowance.shipment.lines) {
+    order_trials(allowance, equipment)
   } else {
-    shipment_trials(shipment, load, equipment)
+    shipment_trials(allowance, load, equipment)
   }
 }
 
 // A line that has to jump may start one bucket short of a count, and pass it by the rest.
-fn order_trials(order: Shipment, equipment: Equipment) -> List<Trial> {
-  counts = lowering_counts(buckets_by_length(order.lines), equipment)
-  with_overshoot(counts, longest_jump(order, :fewer) - 1, equipment)
+fn order_trials(allowance: Allowance, equipment: Equipment) -> List<Trial> {
+  counts = lowering_counts(buckets_by_length(allowance.shipment.lines), equipment)
+  with_overshoot(counts, allowance.longest_jump() - 1, equipment)
     .map(buckets => Trial { buckets, may_spread: false })
 }
 
 // A shipment takes no more trolleys than its orders apart, so their own shelves count too.
-fn shipment_trials(shipment: Shipment, load: Load, equipment: Equipment) -> List<Trial> {
-  var counts = lowering_counts(buckets_by_length(shipment.lines), equipment)
-  counts.append(orders_lowering_counts(shipment, equipment))
-  spread_count = fewest_when_spread(shipment, load, equipment)
+fn shipment_trials(allowance: Allowance, load: Load, equipment: Equipment) -> List<Trial> {
+  var counts = lowering_counts(buckets_by_length(allowance.shipment.lines), equipment)
+  counts.append(orders_lowering_counts(allowance, equipment))
+  spread_count = fewest_when_spread(allowance, load, equipment)
   if spread_count is some(count) { counts.push(count) }
 
   // Other orders' jumps may all come on top of a count. Without any, spreading saves nothing below
   // `spread_count`.
-  jumping = total_jump(shipment, :fewer)
+  jumping = allowance.total_jump()
   with_overshoot(counts, jumping, equipment)
     .map(buckets => Trial { buckets, may_spread: jumping > 0 or spread_count == buckets })
 }
@@ -63,10 +63,10 @@ fn with_overshoot(counts: [Count], overshoot: Int, equipment: Equipment) -> List
 // Returns the numbers of the shipment's tallest buckets that lower a shelf which one of its orders
 // would have by itself. It adds those at which another line takes its turn, since a jump may come
 // in there.
-fn orders_lowering_counts(shipment: Shipment, equipment: Equipment) -> List<Count> {
-  orders = by_order(shipment.lines)
+fn orders_lowering_counts(allowance: Allowance, equipment: Equipment) -> List<Count> {
+  orders = by_order(allowance.shipment.lines)
   var counts: List<Count> = [1], taken_from = Map<OrderId, Int>(), done = 0
-  for run in moving_order(shipment, :fewer) {
+  for run in allowance.moving_order() {
     if done >= equipment.buckets_per_shelf { break }
 
     edit taken = taken_from.get_or_insert(run.item, 0)
@@ -84,19 +84,23 @@ fn orders_lowering_counts(shipment: Shipment, equipment: Equipment) -> List<Coun
 
 // The fewest of the tallest buckets, up to a shelf's worth, that save a trolley if they're spread
 // over the orders. Returns none too if the usual stacking is sure to do as well.
-fn fewest_when_spread(shipment: Shipment, load: Load, equipment: Equipment) -> Int? {
+fn fewest_when_spread(allowance: Allowance, load: Load, equipment: Equipment) -> Int? {
   if load.shelf_count() <= max_rearranged_shelves { return none }
 
   max_trolleys = load.trolley_count() - 1
+  shipment = allowance.shipment
   by_length = shipment.lines.group_by(line => line.product.length_cm)
   var quotas = List<Quota>(), left: Int = equipment.buckets_per_shelf
   for length_cm in reverse by_length.keys().sorted() {
-    buckets = min(spare_buckets(shipment.with_lines(by_length[length_cm]), :fewer), left)
+    part = shipment.with_lines(by_length[length_cm])
+    buckets = min(Allowance(part, :fewer).spare_buckets(), left)
     if buckets == 0 { continue }
 
     quotas.push(Quota { length_cm, buckets })
     left -= buckets
-    if fewest_to_take_off(shipment, quotas, equipment, max_trolleys) is some(count) { return count }
+    if fewest_to_take_off(allowance, quotas, equipment, max_trolleys) is some(count) {
+      return count
+    }
   }
 
   none
