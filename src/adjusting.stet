@@ -15,9 +15,12 @@ pub type Preference =
   | fewest_stems
   | lowest_shelves  // Take off the tallest flowers, or add the shortest.
 
-// Ranks single buckets, or whole changes, by their stems and heights. The lower rank is preferred.
-fn Preference.rank<H: Owned>(self, stems: i128, take heights: H) -> (i128, H, i128) {
-  (if self is :fewest_stems { stems } else { 0 }, heights, stems)
+// Puts the two measures in the order in which they count. The lower rank is preferred.
+fn Preference.rank(self, stems: Int, height: Int) -> (Int, Int) {
+  match self {
+    :fewest_stems => (stems, height)
+    :lowest_shelves => (height, stems)
+  }
 }
 
 // Buckets of one size that could be taken off a line, or added to it.
@@ -189,7 +192,8 @@ fn Allowance.moved(self, moves: Moves) -> List<Line> {
 fn Allowance.line_after(self, move: Move) -> Line {
   spec before = @shipment.lines[move.at]
   claim result.order == before.order and result.product == before.product
-  claim result.bunches == bunches_after_moving(before, @span(move.at), @direction, move.buckets)
+  claim @spans[move.at] is some(moving)
+    and result.bunches == bunches_after_moving(before, moving, @direction, move.buckets)
 
   line = @shipment.lines[move.at]
   span = @span(move.at)
@@ -256,7 +260,7 @@ fn Allowance.candidates(self, preference: Preference) -> List<Candidate> {
   }
 
   claim has_no_repeats(result)
-  claim every candidate in result { moves_singly(candidate, @spans) }
+  claim every candidate in result { may_move_singly(candidate.at, 1, @spans) }
 
   var found = List<Candidate>()
   for at, line in @shipment.lines {
@@ -282,27 +286,25 @@ fn Allowance.candidates(self, preference: Preference) -> List<Candidate> {
 // several buckets, or by full ones alone. Returns the best jumps for each number of buckets, from
 // none up to this many.
 fn Allowance.jumps(self, buckets: Count, preference: Preference) -> List<Change> {
-  claim every way in result {
-    keeps_to(way.moves, @spans) and total_of(way.moves) <= buckets
-  }
+  claim every way in result { are_jumps(way.moves, @spans, buckets) }
 
   var best = Map<Int, Change>()
   best[0] = Change {}
   for at in 0..@spans.size {
-    invariant every _, way in best { starts_well(way.moves, @spans[..at], buckets) }
+    invariant every _, way in best { are_jumps(way.moves, @spans[..at], buckets) }
 
     span = @spans[at] else continue
     if not span.is_jump() { continue }
 
     for earlier in best.values() {
-      invariant every _, way in best { starts_well(way.moves, @spans[..at + 1], buckets) }
+      invariant every _, way in best { are_jumps(way.moves, @spans[..at + 1], buckets) }
 
       total = earlier.moves.sum(move => move.buckets)
       for count in span.least..=min(span.most, buckets - total) {
-        invariant every _, way in best { starts_well(way.moves, @spans[..at + 1], buckets) }
+        invariant every _, way in best { are_jumps(way.moves, @spans[..at + 1], buckets) }
 
         change = @change_of(earlier.moves + [Move { at, buckets: count }])
-        prove starts_well(change.moves, @spans[..at + 1], buckets)
+        prove are_jumps(change.moves, @spans[..at + 1], buckets)
         if best.get(total + count) is some(other) and not @prefers(change, other, preference) {
           continue
         }
@@ -315,31 +317,29 @@ fn Allowance.jumps(self, buckets: Count, preference: Preference) -> List<Change>
   best.values()
 }
 
-// Moves the first of the choices, until this many buckets are moved. Returns none if they run out.
-fn Allowance.top_up(self, take moves: Moves, buckets: Count, choices: [Candidate]) -> Moves? {
-  spec is_ready = starts_well(old moves, @spans, buckets)
-    and every candidate in choices { moves_singly(candidate, @spans) }
-  claim if is_ready and result is some(all) { keeps_to(all, @spans) and total_of(all) == buckets }
+// Adds the first of the choices to the jumps, until this many buckets are moved. Returns none if
+// they run out.
+fn Allowance.top_up(self, jumps: Moves, buckets: Count, choices: [Candidate]) -> Moves? {
+  proved require are_jumps(jumps, @spans, buckets)
+  proved require every candidate in choices { may_move_singly(candidate.at, 1, @spans) }
+  claim if result is some(moves) { keeps_to(moves, @spans) and total_of(moves) == buckets }
 
-  var wanted = buckets - moves.sum(move => move.buckets)
+  // A line may come up twice, for its part-filled bucket and for its full ones.
+  var taken = Map<Size, Count>(), wanted = buckets - jumps.sum(move => move.buckets)
   for candidate in choices {
-    invariant if is_ready {
-      wanted >= 0 and keeps_to(moves, @spans) and total_of(moves) + wanted == buckets
-    }
+    invariant wanted >= 0 and total_of(jumps) + taken.values().sum() + wanted == buckets
+    invariant every at, count in taken { may_move_singly(at, count, @spans) }
 
     if wanted == 0 { break }
-    at = candidate.at
-    index = moves.partition_point(move => move.at < at)
-    done = if moves.get(index) is some(move) and move.at == at { move.buckets } else { 0 }
-    count = min(@span(at).most - done, if candidate.is_part_filled { 1 } else { wanted })
+    done = taken.get(candidate.at) else 0
+    count = min(@span(candidate.at).most - done, if candidate.is_part_filled { 1 } else { wanted })
     if count == 0 { continue }
-
-    move = Move { at, buckets: done + count }
-    if done == 0 { moves.insert(index, move) } else { moves[index] = move }
+    taken[candidate.at] = done + count
     wanted -= count
   }
 
-  if wanted > 0 { none } else { moves }
+  if wanted > 0 { return none }
+  (jumps + taken.map((at, count) => Move { at, buckets: count })).sorted_by(move => move.at)
 }
 
 fn Allowance.change_of(self, take moves: Moves) -> Change {
@@ -352,9 +352,13 @@ fn Allowance.change_of(self, take moves: Moves) -> Change {
 
 // Whether the first of two changes of as many buckets is the one to make.
 fn Allowance.prefers(self, one: Change, other: Change, preference: Preference) -> Bool {
-  rank = preference.rank(one.stems, @heights(one))
-  other_rank = preference.rank(other.stems, @heights(other))
-  if rank == other_rank { one.beats(other) } else { rank < other_rank }
+  rank = preference.rank(compare(one.stems, other.stems), compare(@heights(one), @heights(other)))
+  if rank == (0, 0) { one.beats(other) } else { rank < (0, 0) }
+}
+
+// Returns -1, 0 or 1, as the first is lower, equal or higher.
+fn compare<T: Ordered>(one: T, other: T) -> Int {
+  if one < other { -1 } else if one == other { 0 } else { 1 }
 }
 
 // Each height that's moved, the preferred one first. Its buckets are negated, so that more of them

@@ -11,8 +11,11 @@ spec fn keeps_to(moves: [Move], spans: [Span?]) -> Bool {
   }
 }
 
-spec fn starts_well(moves: [Move], spans: [Span?], buckets: Int) -> Bool {
-  keeps_to(moves, spans) and total_of(moves) <= buckets
+// They only move lines that have to jump, and no more than this many buckets.
+spec fn are_jumps(moves: [Move], spans: [Span?], buckets: Int) -> Bool {
+  keeps_to(moves, spans)
+    and total_of(moves) <= buckets
+    and every move in moves { spans[move.at] is some(span) and span.is_jump() }
 }
 
 spec fn are_tolerated(spans: [Span?], shipment: Shipment, direction: Direction) -> Bool {
@@ -42,8 +45,8 @@ spec fn is_bucket_of(candidate: Candidate, line: Line, direction: Direction) -> 
   }
 }
 
-spec fn moves_singly(candidate: Candidate, spans: [Span?]) -> Bool {
-  candidate.at < spans.size and spans[candidate.at] is some(span) and span.least == 1
+spec fn may_move_singly(at: Size, buckets: Int, spans: [Span?]) -> Bool {
+  at < spans.size and spans[at] is some(span) and not span.is_jump() and buckets <= span.most
 }
 
 spec fn bunches_after_moving(line: Line, span: Span, direction: Direction, buckets: Int) -> Int {
