@@ -1,6 +1,8 @@
 // Generates the text of all four sheets, and says what they order. It uses none of the program's
 // code.
-import ./samples { buyers_sheet, equipment_sheet, orders_header, products_sheet, shipments_header }
+import ./samples {
+  Files, buyers_sheet, equipment_sheet, orders_header, products_sheet, shipments_header,
+}
 
 type Few = Int where 1 <= it <= 6
 type Centimeters = Int where 1 <= it <= 60
@@ -217,8 +219,7 @@ pub fn SheetRow.is_for(self, load: Str, product: Str) -> Bool {
   @load() == load and @product() == product
 }
 
-// Returns each file's path and text.
-pub fn Sheets.files(self) -> List<(Text, Text)> {
+pub fn Sheets.files(self) -> Files {
   rates = @rates.map(cents => "{cents / 100}.{(cents % 100).zero_pad(2)}").join(",")
   equipment =
     "{@trolley_height_cm},{@clearance_cm},{@bucket_height_cm},{@buckets_per_shelf},{rates}"
@@ -227,15 +228,12 @@ pub fn Sheets.files(self) -> List<(Text, Text)> {
   )
   has_shipments = @rows.any(row => row.shipment is not none)
   header = if has_shipments { shipments_header } else { orders_header }
-  [
-    ("setup/equipment.csv", @csv(equipment_sheet.lines()[0], [equipment])),
-    ("setup/products.csv", @csv(products_sheet.lines()[0], products)),
-    (
-      "setup/buyers.csv",
-      @csv(buyers_sheet.lines()[0], List.filled_by(2, at => "{buyers[at]},{@tolerances[at]}")),
-    ),
-    ("orders.csv", @csv(header.trim(), @rows.map(row => row.text(has_shipments)))),
-  ]
+  Files(
+    @csv(header.trim(), @rows.map(row => row.text(has_shipments))),
+    @csv(equipment_sheet.lines()[0], [equipment]),
+    @csv(products_sheet.lines()[0], products),
+    @csv(buyers_sheet.lines()[0], List.filled_by(2, at => "{buyers[at]},{@tolerances[at]}")),
+  )
 }
 
 fn Sheets.csv(self, header: Str, rows: [Text]) -> Text {

@@ -4,47 +4,54 @@ import ./drawn_sheets { DrawnSheets, Sheets, is_fixed, is_tolerated }
 import ./printed_list { PrintedBucket, PrintedLoad, PrintedShelf, numbers_in, read_list }
 import ./printed_plan { PrintedOrder, PrintedSuggestion, Table, read_plan }
 import ./products { Unit }
-import ./samples { buyers_sheet, equipment_sheet, orders_header, products_sheet, shipments_header }
+import ./samples {
+  Files, equipment_sheet, equipment_with, example, orders_header, products_sheet, shipments_header,
+  two_orders,
+}
 import ./stacking_model { fewest_by_hand }
 
-// Runs a test's commands on a machine with the sample setup, and with these rows in orders.csv.
-fn with_orders(rows: Str, scene: fn()) {
+// Runs a test's commands on a machine that has these files.
+fn with_files(files: Files, scene: fn()) {
   scenarios.run(main, autostart: false, () => {
-    write_file("setup/equipment.csv", equipment_sheet)
-    write_file("setup/products.csv", products_sheet)
-    write_file("setup/buyers.csv", buyers_sheet)
-    write_file("orders.csv", orders_header + rows)
+    write_file("setup/equipment.csv", files.equipment)
+    write_file("setup/products.csv", files.products)
+    write_file("setup/buyers.csv", files.buyers)
+    write_file("orders.csv", files.orders)
     scene()
   })
 }
 
-const two_orders = """
-  A,Meyer,Tulip,40,3,bunches,
-  A,Meyer,Rose,90,8,buckets,
-  B,Dupont,Rose,50,1280,stems,
-  """
+// Runs `plan` or `load` on these files.
+fn result_of(command: Str, files: Files) -> CommandResult {
+  var result = CommandResult {}
+  with_files(files, () => { result = run_command("{command} setup orders.csv") })
+  result
+}
+
+// What a command prints for files that it has to accept.
+fn output_of(command: Str, files: Files) -> Text {
+  result = result_of(command, files)
+  expect result.stderr == "" and result.exit_code == 0
+  result.stdout
+}
 
 const two_orders_plan: Str = embed "../test/two_orders.plan"
 
 test "the plan converts each order, and adds them up" with scenarios {
-  with_orders(two_orders, () => {
-    expect run_command("plan setup orders.csv") == CommandResult { stdout: two_orders_plan }
-  })
+  files = Files(orders_header + two_orders)
+  expect output_of("plan", files) == two_orders_plan
 }
 
 test "the loading list has the confirmed stems, and never a split bunch" with scenarios {
-  with_orders("A,Meyer,Rose,90,255,stems,", () => {
-    refused = run_command("load setup orders.csv")
-    expect refused.exit_code == 1 and refused.stdout.is_empty()
+  refused = result_of("load", Files(orders_header + "A,Meyer,Rose,90,255,stems,"))
+  expect refused.exit_code == 1 and refused.stdout.is_empty()
 
-    write_file("orders.csv", orders_header + "A,Meyer,Rose,90,255,stems,260")
-    expect run_command("load setup orders.csv").stdout
-      .ends_with("In all: 260 stems in 6 buckets on 1 trolley.\n")
-  })
+  expect output_of("load", Files(orders_header + "A,Meyer,Rose,90,255,stems,260"))
+    .ends_with("In all: 260 stems in 6 buckets on 1 trolley.\n")
 }
 
 test "a suggestion changes nothing until it's confirmed" with scenarios {
-  with_orders("A,Meyer,Rose,90,410,stems,", () => {
+  with_files(Files(orders_header + "A,Meyer,Rose,90,410,stems,"), () => {
     expect run_command("plan setup orders.csv").stdout
       .contains("Rose 90 cm    410        400     -10")
     expect run_command("load setup orders.csv").stdout
@@ -57,55 +64,38 @@ test "a suggestion changes nothing until it's confirmed" with scenarios {
 }
 
 test "a suggestion for a product on several rows says that they share it" with scenarios {
-  with_orders("A,Meyer,Rose,90,200,stems,\nA,Meyer,Rose,90,210,stems,", () => {
-    expect run_command("plan setup orders.csv").stdout
-      .contains("Rose 90 cm    410        400     -10  to share among its 2 rows\n")
-  })
+  files = Files(orders_header + "A,Meyer,Rose,90,200,stems,\nA,Meyer,Rose,90,210,stems,")
+  expect output_of("plan", files)
+    .contains("Rose 90 cm    410        400     -10  to share among its 2 rows\n")
 }
 
 test "a suggestion that saves no trolley says so" with scenarios {
-  with_orders("A,Meyer,Rose,90,750,stems,", () => {
-    expect run_command("plan setup orders.csv").stdout.contains("""
-      Suggestion: fill the last shelf by adding 1 full bucket, within the 20% tolerance.
-        Product     Stems  Suggested  Change
-        Rose 90 cm    750        800     +50
-      That still takes 2 trolleys, with a deposit of €251.60.
-      """)
-  })
+  files = Files(orders_header + "A,Meyer,Rose,90,750,stems,")
+  expect output_of("plan", files).contains("""
+    Suggestion: fill the last shelf by adding 1 full bucket, within the 20% tolerance.
+      Product     Stems  Suggested  Change
+      Rose 90 cm    750        800     +50
+    That still takes 2 trolleys, with a deposit of €251.60.
+    """)
 }
 
 test "a confirmed change isn't followed by another that would pass the tolerance" with scenarios {
-  with_orders("A,Meyer,Rose,90,1150,stems,1000", () => {
-    expect run_command("plan setup orders.csv").stdout
-      .contains("Found no way to drop the last trolley")
-  })
+  files = Files(orders_header + "A,Meyer,Rose,90,1150,stems,1000")
+  expect output_of("plan", files).contains("Found no way to drop the last trolley")
 }
 
 test "the tolerance isn't blamed when confirmed stems are in the way" with scenarios {
   // 400 stems would save a trolley, and are well within 20%.
-  with_orders("A,Meyer,Rose,90,395,stems,410", () => {
-    expect run_command("plan setup orders.csv").stdout.contains(
-      "by taking off 1 bucket, within the 20% tolerance, without changing confirmed stems."
-    )
-  })
+  files = Files(orders_header + "A,Meyer,Rose,90,395,stems,410")
+  expect output_of("plan", files)
+    .contains("by taking off 1 bucket, within the 20% tolerance, without changing confirmed stems.")
 }
 
 test "the tolerance isn't blamed when only a part-filled bucket would fit in it" with scenarios {
   // 160 stems would put a fourth bucket on the shelf, and are within 20%.
-  with_orders("A,Meyer,Rose,90,150,stems,", () => {
-    expect run_command("plan setup orders.csv").stdout
-      .contains("Found no way to fill the last shelf by adding 1 full bucket,")
-  })
-}
-
-const example_setup = embed "../example/setup/"
-
-// Runs a command on these rows with the example's setup.
-fn expect_example(command: Str, rows: Str, output: Str) {
-  with_orders(rows, () => {
-    for (name, bytes) in example_setup { write_file("setup/{name}", bytes) }
-    expect run_command("{command} setup orders.csv") == CommandResult { stdout: output }
-  })
+  files = Files(orders_header + "A,Meyer,Rose,90,150,stems,")
+  expect output_of("plan", files)
+    .contains("Found no way to fill the last shelf by adding 1 full bucket,")
 }
 
 const rearranged: Str = embed "../test/rearranged.list"
@@ -115,7 +105,7 @@ test "shelves are rearranged to save a trolley" with scenarios {
     B-1,Blumen Meyer,Rose Red Naomi,70,18,buckets,
     B-1,Blumen Meyer,Rose Avalanche,60,36,buckets,
     """
-  expect_example("load", rows, rearranged)
+  expect output_of("load", example(orders_header + rows)) == rearranged
 }
 
 const earliest_trolley: Str = embed "../test/earliest_trolley.list"
@@ -128,7 +118,7 @@ test "each shelf goes on the earliest trolley that lets the rest fit" with scena
     B-4,Nordic Flora,Rose Red Naomi,50,9,buckets,
     B-4,Nordic Flora,Gerbera Kimsey,45,4,buckets,
     """
-  expect_example("load", rows, earliest_trolley)
+  expect output_of("load", example(orders_header + rows)) == earliest_trolley
 }
 
 const rearranging_limit: Str = embed "../test/rearranging_limit.list"
@@ -140,7 +130,7 @@ test "24 shelves are rearranged, but 25 aren't" with scenarios {
     B-6,Nordic Flora,Rose Red Naomi,70,72,buckets,
     B-6,Nordic Flora,Rose Avalanche,60,153,buckets,
     """
-  expect_example("load", rows, rearranging_limit)
+  expect output_of("load", example(orders_header + rows)) == rearranging_limit
 }
 
 const needless_trolleys: Str = embed "../test/needless_trolleys.plan"
@@ -152,7 +142,7 @@ test "above 24 shelves, the plan says if fewer trolleys may do" with scenarios {
     B,Nordic Flora,Lily Siberia,90,216,buckets,
     C,Nordic Flora,Rose Avalanche,60,243,buckets,
     """
-  expect_example("plan", rows, needless_trolleys)
+  expect output_of("plan", example(orders_header + rows)) == needless_trolleys
 }
 
 const rearranged_advice: Str = embed "../test/rearranged_advice.plan"
@@ -164,35 +154,32 @@ test "a suggestion is judged by rearranged shelves, before and after" with scena
     B-3,Blumen Meyer,Rose Red Naomi,70,18,buckets,
     B-3,Blumen Meyer,Rose Avalanche,60,37,buckets,
     """
-  expect_example("plan", rows, rearranged_advice)
+  expect output_of("plan", example(orders_header + rows)) == rearranged_advice
 }
 
 test "the plan points out a confirmation outside the tolerance, and the list doesn't"
     with scenarios {
-  with_orders("A,Meyer,Rose,90,500,stems,1000\n".repeat(2), () => {
-    expect run_command("plan setup orders.csv").stdout.contains("""
-      Total       2,000      200       40
+  files = Files(orders_header + "A,Meyer,Rose,90,500,stems,1000\n".repeat(2))
+  expect output_of("plan", files).contains("""
+    Total       2,000      200       40
 
-      Check: Rose 90 cm is confirmed as 2,000 stems, outside the 20% tolerance of the 1,000 ordered.
+    Check: Rose 90 cm is confirmed as 2,000 stems, outside the 20% tolerance of the 1,000 ordered.
 
-      Returnable
-      """)
-    expect not run_command("load setup orders.csv").stdout.contains("Check")
-  })
+    Returnable
+    """)
+  expect not output_of("load", files).contains("Check")
 }
 
 test "a confirmation exactly on the tolerance is inside it" with scenarios {
   (stems, is_outside) = each((790, true), (800, false), (1200, false), (1210, true))
-  with_orders("A,Meyer,Rose,90,100,bunches,{stems}", () => {
-    expect run_command("plan setup orders.csv").stdout.contains("Check: ") == is_outside
-  })
+  files = Files(orders_header + "A,Meyer,Rose,90,100,bunches,{stems}")
+  expect output_of("plan", files).contains("Check: ") == is_outside
 }
 
 test "confirmed rows may have ordered more stems than could be loaded" with scenarios {
-  with_orders("A,Meyer,Rose,90,4000000000000000000,stems,10\n".repeat(3), () => {
-    expect run_command("plan setup orders.csv").stdout
-      .contains("30 stems, outside the 20% tolerance of the 12,000,000,000,000,000,000 ordered.")
-  })
+  files = Files(orders_header + "A,Meyer,Rose,90,4000000000000000000,stems,10\n".repeat(3))
+  expect output_of("plan", files)
+    .contains("30 stems, outside the 20% tolerance of the 12,000,000,000,000,000,000 ordered.")
 }
 
 const only_rounded: Str = embed "../test/only_rounded.plan"
@@ -203,7 +190,7 @@ test "a product that is only rounded gets a suggestion, and a fixed one doesn't"
     C-2,Blumen Meyer,Rose Red Naomi,50,2790,stems,2760
     C-3,Blumen Meyer,Rose Red Naomi,50,2780,stems,2780
     """
-  expect_example("plan", rows, only_rounded)
+  expect output_of("plan", example(orders_header + rows)) == only_rounded
 }
 
 const rounded_tolerance: Str = embed "../test/rounded_tolerance.plan"
@@ -214,7 +201,7 @@ test "a suggestion is within the tolerance of what all the rows ordered" with sc
     C-5,Fleurs Dupont,Rose Red Naomi,50,1841,stems,1860
     C-5,Fleurs Dupont,Rose Red Naomi,50,10,buckets,1000
     """
-  expect_example("plan", rows, rounded_tolerance)
+  expect output_of("plan", example(orders_header + rows)) == rounded_tolerance
 }
 
 const full_bucket: Str = embed "../test/full_bucket.plan"
@@ -224,7 +211,7 @@ test "a full bucket comes off where the part-filled one wouldn't be enough" with
     A,Fleurs Dupont,Rose Red Naomi,50,13,buckets,
     A,Fleurs Dupont,Tulip Strong Gold,40,9,buckets,
     """
-  expect_example("plan", rows, full_bucket)
+  expect output_of("plan", example(orders_header + rows)) == full_bucket
 }
 
 const three_at_once: Str = embed "../test/three_at_once.plan"
@@ -232,7 +219,7 @@ const three_at_once: Str = embed "../test/three_at_once.plan"
 test "a product that was rounded down may have to gain three buckets at once" with scenarios {
   rows = "A,Blumen Meyer,Lily Siberia,90,19,stems,10\n".repeat(12)
     + "A,Blumen Meyer,Rose Avalanche,60,3,buckets,"
-  expect_example("plan", rows, three_at_once)
+  expect output_of("plan", example(orders_header + rows)) == three_at_once
 }
 
 const checks: Str = embed "../test/checks.plan"
@@ -245,26 +232,7 @@ test "the checks stand together, and cover a product that is only rounded" with 
     D-1,Blumen Meyer,Rose Avalanche,60,90,bunches,80
     D-2,Nordic Flora,Gerbera Kimsey,45,195,stems,200
     """
-  expect_example("plan", rows, checks)
-}
-
-// Runs a command on this sheet of orders, with the example's setup. Its row of equipment can be
-// replaced.
-fn expect_sheet(command: Str, sheet: Str, result: CommandResult, equipment: Str? = none) {
-  with_orders("", () => {
-    for (name, bytes) in example_setup { write_file("setup/{name}", bytes) }
-    if equipment is some(row) {
-      write_file("setup/equipment.csv", "{equipment_sheet.lines()[0]}\n{row}")
-    }
-
-    write_file("orders.csv", sheet)
-    expect run_command("{command} setup orders.csv") == result
-  })
-}
-
-// The same, for rows that have a shipment column.
-fn expect_shipments(command: Str, rows: Str, result: CommandResult, equipment: Str? = none) {
-  expect_sheet(command, shipments_header + rows, result, equipment)
+  expect output_of("plan", example(orders_header + rows)) == checks
 }
 
 const shared_rows = """
@@ -279,7 +247,7 @@ const shared_rows = """
 const shared_list: Str = embed "../test/shared.list"
 
 test "a shipment's orders share shelves and trolleys, but no bucket" with scenarios {
-  expect_shipments("load", shared_rows, CommandResult { stdout: shared_list })
+  expect output_of("load", example(shipments_header + shared_rows)) == shared_list
 }
 
 const whereabouts_list: Str = embed "../test/whereabouts.list"
@@ -293,13 +261,13 @@ test "a shipment is only listed as alike where its orders match too" with scenar
     F-3,Nordic Flora,Lily Siberia,90,18,buckets,,Oslo
     F-1,Nordic Flora,Gerbera Kimsey,45,30,stems,,Oslo
     """
-  expect_shipments("load", rows, CommandResult { stdout: whereabouts_list })
+  expect output_of("load", example(shipments_header + rows)) == whereabouts_list
 }
 
 const shared_plan: Str = embed "../test/shared.plan"
 
 test "a shipment is planned as one load, beside what its orders would take apart" with scenarios {
-  expect_shipments("plan", shared_rows, CommandResult { stdout: shared_plan })
+  expect output_of("plan", example(shipments_header + shared_rows)) == shared_plan
 }
 
 const own_tolerance_plan: Str = embed "../test/own_tolerance.plan"
@@ -314,7 +282,7 @@ test "each order of a shipment has its own tolerance and its own fixed products"
     G-5,Blumen Meyer,Rose Red Naomi,50,400,stems,,Thu
     G-6,Blumen Meyer,Rose Red Naomi,50,990,stems,1000,Thu
     """
-  expect_shipments("plan", rows, CommandResult { stdout: own_tolerance_plan })
+  expect output_of("plan", example(shipments_header + rows)) == own_tolerance_plan
 }
 
 const shipment_of_one_plan: Str = embed "../test/shipment_of_one.plan"
@@ -327,7 +295,7 @@ test "a shipment may have one order, or an order's id, and its earlier line chan
     J-3,Fleurs Dupont,Rose Red Naomi,50,2200,stems,,Fri
     J-4,Fleurs Dupont,Rose Red Naomi,50,2200,stems,,Fri
     """
-  expect_shipments("plan", rows, CommandResult { stdout: shipment_of_one_plan })
+  expect output_of("plan", example(shipments_header + rows)) == shipment_of_one_plan
 }
 
 const restacked_plan: Str = embed "../test/restacked.plan"
@@ -346,7 +314,7 @@ test "a shipment of more than 24 shelves takes no more trolleys than its orders 
     H-5,Nordic Flora,Rose Red Naomi,70,18,buckets,,Bergen
     H-5,Nordic Flora,Rose Avalanche,60,36,buckets,,Bergen
     """
-  expect_shipments("plan", rows, CommandResult { stdout: restacked_plan })
+  expect output_of("plan", example(shipments_header + rows)) == restacked_plan
 }
 
 const other_order: Str = embed "../test/other_order.plan"
@@ -357,7 +325,7 @@ test "a bucket comes off the later order's lilies if that saves a trolley" with 
     B,Blumen Meyer,Lily Siberia,90,55,buckets,,S
     B,Blumen Meyer,Rose Red Naomi,50,63,buckets,,S
     """
-  expect_shipments("plan", rows, CommandResult { stdout: other_order })
+  expect output_of("plan", example(shipments_header + rows)) == other_order
 }
 
 const both_orders: Str = embed "../test/both_orders.plan"
@@ -369,7 +337,7 @@ test "the last shelf is dropped by taking lilies off both orders" with scenarios
     B,Blumen Meyer,Lily Siberia,90,62,buckets,,S
     B,Blumen Meyer,Rose Red Naomi,50,22,buckets,,S
     """
-  expect_shipments("plan", rows, CommandResult { stdout: both_orders })
+  expect output_of("plan", example(shipments_header + rows)) == both_orders
 }
 
 const restacked_rows = """
@@ -382,14 +350,14 @@ const restacked_rows = """
 const filled_from_both_plan: Str = embed "../test/filled_from_both.plan"
 
 test "a restacked shipment's last shelf is filled from both orders" with scenarios {
-  expect_shipments("plan", restacked_rows, CommandResult { stdout: filled_from_both_plan })
+  expect output_of("plan", example(shipments_header + restacked_rows)) == filled_from_both_plan
 }
 
 const filled_from_both_list: Str = embed "../test/filled_from_both.list"
 
 test "a restacked shipment is listed on the trolleys that its orders would have had"
     with scenarios {
-  expect_shipments("load", restacked_rows, CommandResult { stdout: filled_from_both_list })
+  expect output_of("load", example(shipments_header + restacked_rows)) == filled_from_both_list
 }
 
 const short_flowers: Str = embed "../test/short_flowers.list"
@@ -399,12 +367,8 @@ test "flowers that are shorter than their buckets need the buckets' height" with
     A,Nordic Flora,Tulip Strong Gold,40,20,buckets,,
     A,Nordic Flora,Gerbera Kimsey,45,16,buckets,,
     """
-  expect_shipments(
-    "load",
-    rows,
-    CommandResult { stdout: short_flowers },
-    equipment: "220,10,50,9,150.00,12.50,2.30",
-  )
+  equipment = equipment_with("220,10,50,9,150.00,12.50,2.30")
+  expect output_of("load", example(shipments_header + rows, equipment)) == short_flowers
 }
 
 const needless_bucket: Str = embed "../test/needless_bucket.plan"
@@ -416,12 +380,8 @@ test "dropping a trolley leaves the lilies alone if the roses save it" with scen
     + "B,Fleurs Dupont,Lily Siberia,90,25,buckets,,\n"
     + "B,Fleurs Dupont,Tulip Strong Gold,40,52,buckets,,\n"
     + "B,Fleurs Dupont,Rose Red Naomi,50,21,stems,40,\n".repeat(10)
-  expect_shipments(
-    "plan",
-    rows,
-    CommandResult { stdout: needless_bucket },
-    equipment: "200,10,30,9,150.00,12.50,2.30",
-  )
+  equipment = equipment_with("200,10,30,9,150.00,12.50,2.30")
+  expect output_of("plan", example(shipments_header + rows, equipment)) == needless_bucket
 }
 
 const shares_plan: Str = embed "../test/shares.plan"
@@ -434,7 +394,7 @@ test "only a shipment of two or more orders shows their shares" with scenarios {
     M-3,Fleurs Dupont,Gerbera Kimsey,45,9,buckets,,
     M-4,Fleurs Dupont,Lily Siberia,90,9,buckets,,Lyon
     """
-  expect_shipments("plan", rows, CommandResult { stdout: shares_plan })
+  expect output_of("plan", example(shipments_header + rows)) == shares_plan
 }
 
 const confirmed_shares_plan: Str = embed "../test/confirmed_shares.plan"
@@ -448,7 +408,7 @@ test "shares go by confirmed buckets, in the sheet's order, and no suggestion ha
     N-1,Blumen Meyer,Rose Red Naomi,50,1220,stems,,Tue
     N-20,Blumen Meyer,Rose Red Naomi,50,40,stems,,Tue
     """
-  expect_shipments("plan", rows, CommandResult { stdout: confirmed_shares_plan })
+  expect output_of("plan", example(shipments_header + rows)) == confirmed_shares_plan
 }
 
 const half_cent_plan: Str = embed "../test/half_cent.plan"
@@ -459,7 +419,7 @@ test "half a cent of a share is rounded up" with scenarios {
     P-2,Nordic Flora,Rose Red Naomi,50,10,buckets,,Bergen
     P-3,Nordic Flora,Rose Red Naomi,50,5,buckets,,Bergen
     """
-  expect_shipments("plan", rows, CommandResult { stdout: half_cent_plan })
+  expect output_of("plan", example(shipments_header + rows)) == half_cent_plan
 }
 
 const uneven_shares_plan: Str = embed "../test/uneven_shares.plan"
@@ -469,7 +429,7 @@ test "an order of one bunch has a bucket's share" with scenarios {
     Q-1,Nordic Flora,Rose Red Naomi,50,1205,buckets,,Oslo
     Q-2,Nordic Flora,Gerbera Kimsey,45,1,bunches,,Oslo
     """
-  expect_shipments("plan", rows, CommandResult { stdout: uneven_shares_plan })
+  expect output_of("plan", example(shipments_header + rows)) == uneven_shares_plan
 }
 
 const no_deposit_plan: Str = embed "../test/no_deposit.plan"
@@ -479,12 +439,8 @@ test "with no deposit, every share is nothing" with scenarios {
     R-1,Nordic Flora,Lily Siberia,90,4,buckets,,Oslo
     R-2,Nordic Flora,Lily Siberia,90,5,buckets,,Oslo
     """
-  expect_shipments(
-    "plan",
-    rows,
-    CommandResult { stdout: no_deposit_plan },
-    equipment: "220,10,30,9,0,0,0",
-  )
+  equipment = equipment_with("220,10,30,9,0,0,0")
+  expect output_of("plan", example(shipments_header + rows, equipment)) == no_deposit_plan
 }
 
 const huge_deposit_plan: Str = embed "../test/huge_deposit.plan"
@@ -494,28 +450,22 @@ test "a huge deposit is shared to the cent" with scenarios {
     S-1,Nordic Flora,Rose Red Naomi,50,16,buckets,,Oslo
     S-2,Nordic Flora,Rose Red Naomi,50,11,buckets,,Oslo
     """
-  expect_shipments(
-    "plan",
-    rows,
-    CommandResult { stdout: huge_deposit_plan },
-    equipment: "220,10,30,9,10000000000000000.00,12.50,2.30",
-  )
+  equipment = equipment_with("220,10,30,9,10000000000000000.00,12.50,2.30")
+  expect output_of("plan", example(shipments_header + rows, equipment)) == huge_deposit_plan
 }
 
 test "the invoices add up to the deposit where the nearest cents wouldn't" with scenarios {
   // A third of €111.55 is €37.183.
-  with_orders("", () => {
-    rows = ["A", "B", "C"].map(order => "{order},Meyer,Rose,90,1,bucket,,Tue\n").join("")
-    write_file("orders.csv", shipments_header + rows)
-    expect run_command("plan setup orders.csv").stdout.contains("""
-      Total                       €111.55
+  rows = ["A", "B", "C"].map(order => "{order},Meyer,Rose,90,1,bucket,,Tue\n").join("")
+  files = Files(shipments_header + rows)
+  expect output_of("plan", files).contains("""
+    Total                       €111.55
 
-      Order  Buckets  Share of deposit
-      A            1            €37.19
-      B            1            €37.18
-      C            1            €37.18
-      """)
-  })
+    Order  Buckets  Share of deposit
+    A            1            €37.19
+    B            1            €37.18
+    C            1            €37.18
+    """)
 }
 
 test "a shipment has one buyer" with scenarios {
@@ -523,10 +473,10 @@ test "a shipment has one buyer" with scenarios {
     K-1,Blumen Meyer,Rose Red Naomi,50,900,stems,,Tue
     K-2,Fleurs Dupont,Rose Red Naomi,50,900,stems,,TUE
     """
-  expect_shipments("plan", rows, CommandResult {
+  expect result_of("plan", example(shipments_header + rows)) == CommandResult {
     exit_code: 1,
     stderr: "trolleys: orders.csv:3: shipment Tue is for Blumen Meyer, and not Fleurs Dupont\n",
-  })
+  }
 }
 
 test "an order's rows all name the same shipment" with scenarios {
@@ -535,10 +485,10 @@ test "an order's rows all name the same shipment" with scenarios {
     L-2,Blumen Meyer,Rose Red Naomi,50,900,stems,,Tue
     L-1,Blumen Meyer,Lily Siberia,90,9,buckets,,
     """
-  expect_shipments("plan", rows, CommandResult {
+  expect result_of("plan", example(shipments_header + rows)) == CommandResult {
     exit_code: 1,
     stderr: "trolleys: orders.csv:4: order L-1 is in shipment Tue, but this row names no shipment\n",
-  })
+  }
 }
 
 const notes_header = "order,buyer,variety,length_cm,quantity,unit,confirmed_stems,shipment,notes\n"
@@ -552,10 +502,8 @@ test "two ditto marks under order are a mistake" with scenarios {
     ",Blumen Meyer,Rose Red Naomi,50,9,buckets,,
     ",Blumen Meyer,Tulip Strong Gold,40,9,buckets,,
     """
-  expect_shipments(each("plan", "load"), rows, CommandResult {
-    exit_code: 1,
-    stderr: stray_quote_on_line_3,
-  })
+  expect result_of(each("plan", "load"), example(shipments_header + rows))
+    == CommandResult { exit_code: 1, stderr: stray_quote_on_line_3 }
 }
 
 test "two ditto marks in a column of notes are a mistake" with scenarios {
@@ -565,7 +513,8 @@ test "two ditto marks in a column of notes are a mistake" with scenarios {
     C,Blumen Meyer,Lily Siberia,90,9,buckets,,,"
     """
   sheet = (notes_header + rows).replace(",", each(",", ";", "\t", "|"))
-  expect_sheet("plan", sheet, CommandResult { exit_code: 1, stderr: stray_quote_on_line_3 })
+  expect result_of("plan", example(sheet))
+    == CommandResult { exit_code: 1, stderr: stray_quote_on_line_3 }
 }
 
 test "two ditto marks in different columns are a mistake" with scenarios {
@@ -574,18 +523,19 @@ test "two ditto marks in different columns are a mistake" with scenarios {
     A,Blumen Meyer,Lily Siberia,90,9,buckets,,,"
     B,Blumen Meyer,Lily Siberia,90,9,buckets,,,",keep cold
     """
-  expect_sheet("plan", sheet, CommandResult {
+  expect result_of("plan", example(sheet)) == CommandResult {
     exit_code: 1,
     stderr: "trolleys: orders.csv:2: a quoted cell spans lines, so a stray quote may be hiding rows\n",
-  })
+  }
 }
 
 test "a split bunch is refused, with the stems that could be confirmed" with scenarios {
-  expect_shipments("plan", "A,Blumen Meyer,Rose Red Naomi,50,1790,stems,,", CommandResult {
+  files = example(shipments_header + "A,Blumen Meyer,Rose Red Naomi,50,1790,stems,,")
+  expect result_of("plan", files) == CommandResult {
     exit_code: 1,
     stderr: "trolleys: orders.csv:2: 1,790 stems of Rose Red Naomi 50 cm would split a bunch of 20: "
       + "set confirmed_stems to 1780 or 1800\n",
-  })
+  }
 }
 
 // As a Dutch spreadsheet saves it, with a byte-order mark and CR LF.
@@ -594,25 +544,24 @@ fn exported(sheet: Str) -> Text { "\u{feff}{sheet.replace("\n", "\r\n")}\r\n" }
 const dutch_export: Str = embed "../test/dutch_export.plan"
 
 test "a Dutch spreadsheet's export may have its columns in another order" with scenarios {
-  with_orders("", () => {
-    write_file("setup/equipment.csv", exported("""
-      trolley_height_cm;shelf_clearance_cm;bucket_height_cm;buckets_per_shelf;trolley_deposit;shelf_deposit;bucket_deposit
-      220;10;30;9;150,00;12,50;2,30
-      """))
-    write_file("setup/products.csv", exported("""
-      variety;length_cm;stems_per_bunch;bunches_per_bucket
-      Rose Red Naomi;50;20;5
-      Lily Siberia;90;10;4
-      """))
-    write_file("setup/buyers.csv", exported("buyer;tolerance_percent\nFleurs Dupont;2,5"))
-    write_file("orders.csv", exported("""
-      Buyer;Order;Notes;Quantity;Unit;Variety;Length_cm;Confirmed_stems
-      Fleurs Dupont;A;dock 2, early;2240;Stems;Rose Red Naomi;50;
-      ;;;;;;;
-      FLEURS DUPONT;a;;5;buckets;lily siberia;90;
-      """))
-    expect run_command("plan setup orders.csv") == CommandResult { stdout: dutch_export }
-  })
+  equipment = """
+    trolley_height_cm;shelf_clearance_cm;bucket_height_cm;buckets_per_shelf;trolley_deposit;shelf_deposit;bucket_deposit
+    220;10;30;9;150,00;12,50;2,30
+    """
+  products = """
+    variety;length_cm;stems_per_bunch;bunches_per_bucket
+    Rose Red Naomi;50;20;5
+    Lily Siberia;90;10;4
+    """
+  buyers = "buyer;tolerance_percent\nFleurs Dupont;2,5"
+  orders = """
+    Buyer;Order;Notes;Quantity;Unit;Variety;Length_cm;Confirmed_stems
+    Fleurs Dupont;A;dock 2, early;2240;Stems;Rose Red Naomi;50;
+    ;;;;;;;
+    FLEURS DUPONT;a;;5;buckets;lily siberia;90;
+    """
+  files = Files(exported(orders), exported(equipment), exported(products), exported(buyers))
+  expect output_of("plan", files) == dutch_export
 }
 
 const quoted_notes_plan: Str = embed "../test/quoted_notes.plan"
@@ -625,45 +574,39 @@ test "a note may span lines, or have many separators" with scenarios {
     C,Nordic Flora,Rose Red Naomi,50,4,buckets,,Oslo,
     D,Nordic Flora,Rose Red Naomi,50,13,buckets,,Oslo,
     """
-  expect_sheet("plan", notes_header + rows, CommandResult { stdout: quoted_notes_plan })
+  expect output_of("plan", example(notes_header + rows)) == quoted_notes_plan
 }
 
 test "a sheet with no orders has an empty summary" with scenarios {
-  with_orders("", () => {
-    expect run_command("plan setup orders.csv").stdout == """
-      == Summary ==
+  files = Files(orders_header)
+  expect output_of("plan", files) == """
+    == Summary ==
 
-      Order  Buyer  Stems  Trolleys  Shelves  Buckets  Loose  Deposit
-      Total             0         0        0        0      0    €0.00
+    Order  Buyer  Stems  Trolleys  Shelves  Buckets  Loose  Deposit
+    Total             0         0        0        0      0    €0.00
 
-      """
-  })
+    """
 }
 
 test "mistakes are listed by file and line, and nothing is planned" with scenarios {
-  with_orders(
-    "A,Meyer,Rose,90,1,bunch,\nA,Meyer,Iris,60,1,bunch,\nB,Smith,Rose,90,1,bunch,\n",
-    () => {
-      expect run_command("plan setup orders.csv") == CommandResult {
-        exit_code: 1,
-        stderr: "trolleys: orders.csv:3: Iris 60 cm isn't among the products\n"
-          + "trolleys: orders.csv:4: Smith isn't among the buyers\n",
-      }
+  orders =
+    orders_header + "A,Meyer,Rose,90,1,bunch,\nA,Meyer,Iris,60,1,bunch,\nB,Smith,Rose,90,1,bunch,\n"
+  expect result_of("plan", Files(orders)) == CommandResult {
+    exit_code: 1,
+    stderr: "trolleys: orders.csv:3: Iris 60 cm isn't among the products\n"
+      + "trolleys: orders.csv:4: Smith isn't among the buyers\n",
+  }
 
-      write_file("setup/buyers.csv", "buyer\n")
-      expect run_command("plan setup orders.csv") == CommandResult {
-        exit_code: 1,
-        stderr: "trolleys: setup/buyers.csv:1: the header lacks tolerance_percent\n",
-      }
-    },
-  )
+  expect result_of("plan", Files(orders, buyers: "buyer\n")) == CommandResult {
+    exit_code: 1,
+    stderr: "trolleys: setup/buyers.csv:1: the header lacks tolerance_percent\n",
+  }
 }
 
 test "a deposit that overflows is an error" with scenarios {
-  with_orders("A,Meyer,Rose,90,4000000000000000000,stems,", () => {
-    expect run_command("plan setup orders.csv")
-      == CommandResult { exit_code: 1, stderr: "trolleys: the deposit is too large to count\n" }
-  })
+  files = Files(orders_header + "A,Meyer,Rose,90,4000000000000000000,stems,")
+  expect result_of("plan", files)
+    == CommandResult { exit_code: 1, stderr: "trolleys: the deposit is too large to count\n" }
 }
 
 table Magnitude   | text: Str {
@@ -675,9 +618,9 @@ table Magnitude   | text: Str {
 }
 
 // Runs both commands, which have to print a report or else exit with 1 and say why.
-fn expect_report_or_refusal() {
+fn expect_report_or_refusal(files: Files) {
   for command in ["plan", "load"] {
-    result = run_command("{command} setup orders.csv")
+    result = result_of(command, files)
     if result.exit_code == 0 {
       expect result.stderr.is_empty()
     } else {
@@ -688,47 +631,34 @@ fn expect_report_or_refusal() {
   }
 }
 
+const tolerant_buyer = "buyer,tolerance_percent\nMeyer,100"
+
 test "no number is too large to be answered" (sizes: [Magnitude; 8], unit: Unit) with scenarios {
   [trolley, clearance, bucket, places, length, stems, bunches, quantity] = sizes
-  with_orders(
-    "A,Meyer,Rose,{length.text},{quantity.text},{unit.name},\nA,Meyer,Iris,1,50,buckets,",
-    () => {
-      write_file(
-        "setup/equipment.csv",
-        "{equipment_sheet.lines()[0]}\n{trolley.text},{clearance.text},{bucket.text},{places.text},0,0,0.01",
-      )
-      write_file(
-        "setup/products.csv",
-        "{products_sheet.lines()[0]}\nRose,{length.text},{stems.text},{bunches.text}\nIris,1,1,1",
-      )
-      write_file("setup/buyers.csv", "buyer,tolerance_percent\nMeyer,100")
-      expect_report_or_refusal()
-    },
-  )
+  rows = "A,Meyer,Rose,{length.text},{quantity.text},{unit.name},\nA,Meyer,Iris,1,50,buckets,"
+  equipment = equipment_with("{trolley.text},{clearance.text},{bucket.text},{places.text},0,0,0.01")
+  products = """
+    {products_sheet.lines()[0]}
+    Rose,{length.text},{stems.text},{bunches.text}
+    Iris,1,1,1
+    """
+  expect_report_or_refusal(Files(orders_header + rows, equipment, products, tolerant_buyer))
 }
 
 test "no number is too large for a shipment" (sizes: [Magnitude; 7]) with scenarios {
   [trolley, places, length, bunches, quantity, other_length, other_quantity] = sizes
-  with_orders("", () => {
-    write_file(
-      "orders.csv",
-      shipments_header + """
-        A,Meyer,Rose,{length.text},{quantity.text},stems,,Tue
-        B,Meyer,Iris,{other_length.text},{other_quantity.text},stems,,Tue
-        B,Meyer,Rose,{length.text},50,stems,,Tue
-        """,
-    )
-    write_file(
-      "setup/equipment.csv",
-      "{equipment_sheet.lines()[0]}\n{trolley.text},1,1,{places.text},0,0,0.01",
-    )
-    write_file(
-      "setup/products.csv",
-      "{products_sheet.lines()[0]}\nRose,{length.text},1,{bunches.text}\nIris,{other_length.text},1,1",
-    )
-    write_file("setup/buyers.csv", "buyer,tolerance_percent\nMeyer,100")
-    expect_report_or_refusal()
-  })
+  rows = """
+    A,Meyer,Rose,{length.text},{quantity.text},stems,,Tue
+    B,Meyer,Iris,{other_length.text},{other_quantity.text},stems,,Tue
+    B,Meyer,Rose,{length.text},50,stems,,Tue
+    """
+  equipment = equipment_with("{trolley.text},1,1,{places.text},0,0,0.01")
+  products = """
+    {products_sheet.lines()[0]}
+    Rose,{length.text},1,{bunches.text}
+    Iris,{other_length.text},1,1
+    """
+  expect_report_or_refusal(Files(shipments_header + rows, equipment, products, tolerant_buyer))
 }
 
 // Changes one byte of the orders, or cuts them off there.
@@ -736,18 +666,15 @@ test "damaged orders are answered" (position: u16, new_byte: u8?) with scenarios
   var sheet = (orders_header + two_orders).into_bytes()
   at = Int(position) % sheet.size
   if new_byte is some(byte) { sheet[at] = byte } else { sheet.truncate(at) }
-  with_orders("", () => {
-    write_file("orders.csv", sheet)
-    if sheet.utf8() is none {
-      expect run_command("plan setup orders.csv").exit_code == 2
-    } else {
-      expect_report_or_refusal()
-    }
-  })
+  if sheet.utf8() is none {
+    expect result_of("plan", Files(sheet)).exit_code == 2
+  } else {
+    expect_report_or_refusal(Files(sheet))
+  }
 }
 
 test "a missing file or a wrong command exits with 2" with scenarios {
-  with_orders("", () => {
+  with_files(Files(orders_header), () => {
     expect run_command("plan setup x")
       == CommandResult { exit_code: 2, stderr: "trolleys: \"x\": no such file or folder\n" }
     expect run_command("plan setup").exit_code == 2
@@ -756,19 +683,11 @@ test "a missing file or a wrong command exits with 2" with scenarios {
 }
 
 test "a reader that goes away ends the tool with 141" with scenarios {
-  with_orders(two_orders, () => {
+  with_files(Files(orders_header + two_orders), () => {
     process = start_command("plan setup orders.csv")
     process.close_output()
     expect process.wait_for_exit(1m) == 141
   })
-}
-
-// Runs a command on these sheets, which it has to accept, and returns what it prints.
-fn output_of(command: Str, sheets: Sheets) -> Text {
-  for (path, text) in sheets.files() { write_file(path, text) }
-  result = run_command("{command} setup orders.csv")
-  expect result.stderr == "" and result.exit_code == 0
-  result.stdout
 }
 
 fn expect_sound_shelf(shelf: PrintedShelf, sheets: Sheets) {
@@ -830,11 +749,9 @@ fn expect_sound_load(load: PrintedLoad, sheets: Sheets) {
 
 test "the printed loading list carries the stems on the sheet" (drawn: DrawnSheets) with scenarios {
   sheets = drawn.sheets()
-  scenarios.run(main, autostart: false, () => {
-    loads = read_list(output_of("load", sheets))
-    expect loads.map(load => load.id) == sheets.loads()
-    for load in loads { expect_sound_load(load, sheets) }
-  })
+  loads = read_list(output_of("load", sheets.files()))
+  expect loads.map(load => load.id) == sheets.loads()
+  for load in loads { expect_sound_load(load, sheets) }
 }
 
 // The counts of trolleys, shelves and buckets on a loading list.
@@ -906,23 +823,21 @@ fn expect_shares_for(shipment: PrintedOrder, load: PrintedLoad, sheets: Sheets) 
 test "the plan counts and charges for what's on the loading list" (drawn: DrawnSheets)
     with scenarios {
   sheets = drawn.sheets()
-  scenarios.run(main, autostart: false, () => {
-    plan = read_plan(output_of("plan", sheets))
-    expect plan.orders.map(order => order.id) == sheets.loads()
+  plan = read_plan(output_of("plan", sheets.files()))
+  expect plan.orders.map(order => order.id) == sheets.loads()
 
-    var summary = Table()
-    for at, load in read_list(output_of("load", sheets)) {
-      expect_plan_for(plan.orders[at], load, sheets)
-      expect_shares_for(plan.orders[at], load, sheets)
-      summary[load.id] = [load.stems().values().sum()].list()
-        + containers_on(load)
-        + [loose_buckets_on(load, sheets), deposit_on(load, sheets)]
-    }
+  var summary = Table()
+  for at, load in read_list(output_of("load", sheets.files())) {
+    expect_plan_for(plan.orders[at], load, sheets)
+    expect_shares_for(plan.orders[at], load, sheets)
+    summary[load.id] = [load.stems().values().sum()].list()
+      + containers_on(load)
+      + [loose_buckets_on(load, sheets), deposit_on(load, sheets)]
+  }
 
-    rows = summary.values()
-    summary["total"] = List.filled_by(6, column => rows.sum(row => row[column]))
-    expect plan.summary == summary
-  })
+  rows = summary.values()
+  summary["total"] = List.filled_by(6, column => rows.sum(row => row[column]))
+  expect plan.summary == summary
 }
 
 // Whether the plan has to warn is judged from the loading list. If it doesn't, then either the
@@ -930,63 +845,55 @@ test "the plan counts and charges for what's on the loading list" (drawn: DrawnS
 test "a load that takes more trolleys than it needs has a warning" (drawn: DrawnSheets)
     with scenarios {
   sheets = drawn.sheets()
-  scenarios.run(main, autostart: false, () => {
-    plan = read_plan(output_of("plan", sheets))
-    for at, load in read_list(output_of("load", sheets)) {
-      heights = load.shelves().map(shelf => shelf.height_cm).sorted().reversed()
-      capacity = sheets.trolley_height_cm
-      if plan.orders[at].may_do is some(fewer) {
-        expect heights.size > 24 and fewer < load.trolleys.size
-        expect (fewer - 1) * capacity < heights.sum() <= fewer * capacity
-      } else if heights.sum() <= (load.trolleys.size - 1) * capacity {
-        expect heights.size <= 24
-        expect fewest_by_hand(heights, capacity).max() == load.trolleys.size - 1
-      }
+  plan = read_plan(output_of("plan", sheets.files()))
+  for at, load in read_list(output_of("load", sheets.files())) {
+    heights = load.shelves().map(shelf => shelf.height_cm).sorted().reversed()
+    capacity = sheets.trolley_height_cm
+    if plan.orders[at].may_do is some(fewer) {
+      expect heights.size > 24 and fewer < load.trolleys.size
+      expect (fewer - 1) * capacity < heights.sum() <= fewer * capacity
+    } else if heights.sum() <= (load.trolleys.size - 1) * capacity {
+      expect heights.size <= 24
+      expect fewest_by_hand(heights, capacity).max() == load.trolleys.size - 1
     }
-  })
+  }
 }
 
 test "a shipment says what its orders take apart, and takes no more trolleys" (drawn: DrawnSheets)
     with scenarios {
   sheets = drawn.sheets()
-  scenarios.run(main, autostart: false, () => {
-    plan = read_plan(output_of("plan", sheets))
-    alone = read_list(output_of("load", sheets.apart()))
-    for shipment in plan.orders {
-      loads = alone.filter(load => sheets.orders_in(shipment.id).has(load.id))
-      trolleys = loads.sum(load => load.trolleys.size)
-      expect shipment.returnable["Trolleys"][0] <= trolleys
-      expect shipment.apart
-        == if loads.size == 1 {
-          List<Int>()
-        } else {
-          [trolleys, loads.sum(load => deposit_on(load, sheets))].list()
-        }
-    }
-  })
+  plan = read_plan(output_of("plan", sheets.files()))
+  alone = read_list(output_of("load", sheets.apart().files()))
+  for shipment in plan.orders {
+    loads = alone.filter(load => sheets.orders_in(shipment.id).has(load.id))
+    trolleys = loads.sum(load => load.trolleys.size)
+    expect shipment.returnable["Trolleys"][0] <= trolleys
+    expect shipment.apart
+      == if loads.size == 1 {
+        List<Int>()
+      } else {
+        [trolleys, loads.sum(load => deposit_on(load, sheets))].list()
+      }
+  }
 }
 
 test "the plan checks just the products that are confirmed outside the tolerance" (
   drawn: DrawnSheets,
 ) with scenarios {
   sheets = drawn.sheets()
-  scenarios.run(main, autostart: false, () => {
-    for order in read_plan(output_of("plan", sheets)).orders {
-      var outside = sheets.stems_of(order.id)
-      outside.retain(
-        (product, stems) => not is_tolerated(stems, sheets.rows_for(order.id, product))
-      )
-      expect order.checks.size == outside.size
-      for at, product in outside.keys() {
-        stems = outside[product].with_noun("stem")
-        ordered = sheets.rows_for(order.id, product).sum(row => row.ordered_stems)
-        name = if product.contains(": ") { "in order {product.replace(":", ",")}" } else { product }
-        expect order.checks[at].replace("order A-", "order a-")
-          .starts_with("Check: {name} is confirmed as {stems}, outside ")
-        expect order.checks[at].ends_with("% tolerance of the {ordered.with_commas()} ordered.")
-      }
+  for order in read_plan(output_of("plan", sheets.files())).orders {
+    var outside = sheets.stems_of(order.id)
+    outside.retain((product, stems) => not is_tolerated(stems, sheets.rows_for(order.id, product)))
+    expect order.checks.size == outside.size
+    for at, product in outside.keys() {
+      stems = outside[product].with_noun("stem")
+      ordered = sheets.rows_for(order.id, product).sum(row => row.ordered_stems)
+      name = if product.contains(": ") { "in order {product.replace(":", ",")}" } else { product }
+      expect order.checks[at].replace("order A-", "order a-")
+        .starts_with("Check: {name} is confirmed as {stems}, outside ")
+      expect order.checks[at].ends_with("% tolerance of the {ordered.with_commas()} ordered.")
     }
-  })
+  }
 }
 
 // Returns the sheets with the suggestion confirmed, which the buyer's tolerance has to allow.
@@ -1009,7 +916,7 @@ fn confirmed(suggestion: PrintedSuggestion, id: Str, sheets: Sheets) -> Sheets {
 }
 
 fn load_of(id: Str, sheets: Sheets) -> PrintedLoad {
-  read_list(output_of("load", sheets)).first_where(load => load.id == id)
+  read_list(output_of("load", sheets.files())).first_where(load => load.id == id)
     else panic("{id} is missing")
 }
 
@@ -1022,7 +929,7 @@ fn expect_promise_kept(suggestion: PrintedSuggestion, id: Str, sheets: Sheets) {
   expect after.trolleys.size <= before.trolleys.size == suggestion.trolleys_before
   expect deposit_on(after, sheets) == suggestion.deposit
 
-  summary = read_plan(output_of("plan", changed)).summary[id]
+  summary = read_plan(output_of("plan", changed.files())).summary[id]
   expect summary[1] == suggestion.trolleys and summary[5] == suggestion.deposit
 
   buckets_saved = before.buckets().size - after.buckets().size
@@ -1043,11 +950,9 @@ test "a confirmed suggestion takes the trolleys and the deposit that it promised
   drawn: DrawnSheets,
 ) with scenarios {
   sheets = drawn.sheets()
-  scenarios.run(main, autostart: false, () => {
-    for order in read_plan(output_of("plan", sheets)).orders {
-      for suggestion in order.suggestions { expect_promise_kept(suggestion, order.id, sheets) }
-    }
-  })
+  for order in read_plan(output_of("plan", sheets.files())).orders {
+    for suggestion in order.suggestions { expect_promise_kept(suggestion, order.id, sheets) }
+  }
 }
 
 // Whether the buckets that this line of the plan names can be moved, on the terms that it states.
@@ -1081,14 +986,11 @@ test "where the plan finds no way, there's none on the terms that it states" (dr
     with scenarios {
   // Everything fits on one trolley, so that only the quantities can be in the way.
   sheets = Sheets { ..drawn.sheets(), trolley_height_cm: 1_000_000_000 }
-  scenarios.run(main, autostart: false, () => {
-    for order in read_plan(output_of("plan", sheets)).orders {
-      for dead_end in order.dead_ends {
-        expect not can_be_moved(dead_end, order.id, sheets)
-        expect dead_end.contains("without changing confirmed stems")
-          == sheets.stems_of(order.id)
-            .any((product, _) => is_fixed(sheets.rows_for(order.id, product)))
-      }
+  for order in read_plan(output_of("plan", sheets.files())).orders {
+    for dead_end in order.dead_ends {
+      expect not can_be_moved(dead_end, order.id, sheets)
+      expect dead_end.contains("without changing confirmed stems") == sheets.stems_of(order.id)
+        .any((product, _) => is_fixed(sheets.rows_for(order.id, product)))
     }
-  })
+  }
 }

@@ -127,6 +127,37 @@ pub const orders_header = "order,buyer,variety,length_cm,quantity,unit,confirmed
 pub const shipments_header =
   "order,buyer,variety,length_cm,quantity,unit,confirmed_stems,shipment\n"
 
+// A sheet of equipment with this row.
+pub fn equipment_with(row: Str) -> Text { "{equipment_sheet.lines()[0]}\n{row}" }
+
+// The four sheets that a command reads. The orders are bytes, so that they can be damaged.
+pub data Files { orders: List<u8>, equipment: Text, products: Text, buyers: Text }
+
+// The sheets that aren't given are the samples above.
+pub fn Files.new(
+  orders: [u8],
+  equipment: Str = equipment_sheet,
+  products: Str = products_sheet,
+  buyers: Str = buyers_sheet,
+) -> Files {
+  Files { orders: copy orders, equipment, products, buyers }
+}
+
+const example_equipment: Str = embed "../example/setup/equipment.csv"
+const example_products: Str = embed "../example/setup/products.csv"
+const example_buyers: Str = embed "../example/setup/buyers.csv"
+
+// These orders with the setup in example/.
+pub fn example(orders: Str, equipment: Str = example_equipment) -> Files {
+  Files(orders, equipment, example_products, example_buyers)
+}
+
+pub const two_orders = """
+  A,Meyer,Tulip,40,3,bunches,
+  A,Meyer,Rose,90,8,buckets,
+  B,Dupont,Rose,50,1280,stems,
+  """
+
 pub fn sample_setup() -> Setup {
   (equipment, rates) = read_equipment(equipment_sheet)
   Setup {
