@@ -1,12 +1,10 @@
 // Generates the text of all four sheets, and says what they order. It uses none of the program's
 // code.
 import ./samples {
-  Files, buyers_sheet, equipment_sheet, orders_header, products_sheet, shipments_header,
+  Centimeters, Few, Files, SpareHeight, buyers_sheet, equipment_sheet, orders_header,
+  products_sheet, shipments_header,
 }
 
-type Few = Int where 1 <= it <= 6
-type Centimeters = Int where 1 <= it <= 60
-type SpareHeight = Int where 0 <= it <= 300
 type Cents = Int where 0 <= it <= 20_000
 type StemsPerBunch = Int where 1 <= it <= 25
 type Quantity = Int where 1 <= it <= 40

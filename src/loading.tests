@@ -1,12 +1,8 @@
 import ./samples {
-  Bunches, DrawnEquipment, DrawnTightOrder, DrawnLine, flowers, in_order, lines_of, small_trolley,
-  tight_orders,
+  Bunches, DrawnEquipment, DrawnTightOrder, DrawnLine, flowers, in_order, lines_of, one_by_one,
+  small_trolley, tight_orders,
 }
 import ./stacking_model { fewest_by_hand }
-
-fn one_by_one<T: Copy + Owned>(lots: [Lot<T>]) -> List<T> {
-  lots.flat_map(lot => List.filled(lot.count, lot.item))
-}
 
 // The height of each shelf on each trolley.
 fn heights(lines: [Line]) -> Text {

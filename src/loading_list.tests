@@ -1,4 +1,5 @@
 import ./orders { Line }
+import ./printed_list { read_list }
 import ./samples { DrawnLine, flowers, in_order, lines_of, order_of, shipment_of, small_trolley }
 
 fn list_for(lines: [Line]) -> Text { loading_list([order_of(0, lines)], small_trolley) }
@@ -35,29 +36,14 @@ test "a shipment says where each order is, even if it has one order, or very man
     """)
 }
 
-// How many trolleys or shelves a line such as "Each of shelves 2-4" stands for.
-fn repeats(line: Str) -> Int {
-  if not line.starts_with("Each") { return 1 }
-  (first, last) = line.words().list()[3].cut('-')
-  number(last else panic("it's a range")) - number(first) + 1
-}
-
-fn number(text: Str) -> Int { text.replace(",", "").to_int() else panic("it's a number") }
-
 test "the printed stems add up to the order's, for each product" (drawn: List<DrawnLine>) {
   lines = lines_of(drawn)
-  var printed = Map<Text, Int>(), trolleys = 0, shelves = 0
-  for line in list_for(lines).lines() {
-    if line.starts_with("Trolley") or line.starts_with("Each of trolleys") {
-      trolleys = repeats(line)
-    }
-
-    if line.starts_with("Shelf") or line.starts_with("Each of shelves") { shelves = repeats(line) }
-    (_, some(rest)) = line.cut_text("Variety ") else continue
-    words = rest.words().list()
-    printed.get_or_insert("Variety {words[0]}", 0) += trolleys * shelves * number(words[5])
-  }
-
-  expect printed
-    == Map.of(lines, line => (line.product.variety, line.bunches * line.product.stems_per_bunch))
+  [load] = read_list(list_for(lines)) else panic("there's one order")
+  expect load.stems() == Map.of(
+    lines,
+    line => (
+      "{line.product.variety} {line.product.length_cm} cm",
+      line.bunches * line.product.stems_per_bunch,
+    ),
+  )
 }

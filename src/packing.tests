@@ -1,7 +1,8 @@
 import ./products { Count }
+import ./samples { one_by_one }
 
 type Width = Int where 1 <= it <= 10
-type Few = Int where 0 <= it <= 12
+type UpToADozen = Int where 0 <= it <= 12
 
 data Crate { label: Int, width: Width }
 
@@ -13,10 +14,6 @@ Crate is Cargo {
 
 fn crates(count: Size, width: Width) -> Lot<Crate> {
   Lot { count, item: Crate { label: 0, width } }
-}
-
-fn one_by_one<T: Copy + Owned>(lots: [Lot<T>]) -> List<T> {
-  lots.flat_map(lot => List.filled(lot.count, lot.item))
 }
 
 test "a small item fills the gap in an earlier container" {
@@ -32,8 +29,8 @@ test "a huge lot is counted and not listed" {
 }
 
 test "packing by lots matches first fit, one item at a time" (
-  drawn: List<(Few, Width)>,
-  spare: Few,
+  drawn: List<(UpToADozen, Width)>,
+  spare: UpToADozen,
 ) {
   capacity = 10 + spare
   var lots = List<Lot<Crate>>()

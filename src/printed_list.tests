@@ -95,18 +95,17 @@ pub fn id_and_buyer(title: Str) -> (Text, Text) {
 // Returns the cells of each row below the header. If there's an order before the product, it
 // becomes the start of the product's name.
 pub fn rows_of(lines: [Str]) -> List<List<Text>> {
-  header = cells_of(lines[0])
-  var rows = lines[1..].map(line => cells_of(line))
-  if not (header.has("Order") and header.has("Product")) { return rows }
+  (some(order_at), some(product_at)) = (
+    lines[0].find_bytes("Order "),
+    lines[0].find_bytes("Product "),
+  ) else return lines[1..].map(line => cells_of(line))
 
-  for edit cells in rows {
-    at = cells.find_where(cell => cell.starts_with("Rose") or cell.starts_with("Tulip"))
-      else continue
-    order = cells.remove(at - 1)
-    cells[at - 1] = "{order.lower_ascii()}: {cells[at - 1]}"
-  }
-
-  rows
+  // Both columns are aligned left, so their cells start right below their headings.
+  lines[1..].map(line => {
+    if line[product_at] == ' ' { return cells_of(line) }  // A total has no product.
+    order = line[order_at..product_at].trim().lower_ascii()
+    cells_of("{line[..order_at]}{order}: {line[product_at..]}")
+  })
 }
 
 // A table's cells are at least two spaces apart. Blank ones are left out.

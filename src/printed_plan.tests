@@ -14,7 +14,7 @@ pub data PrintedSuggestion {
 }
 
 // The plan for an order, or for a whole shipment.
-pub data PrintedOrder {
+pub data PlannedLoad {
   id: Text,  // an order's, or "shipment" and its id, in lower case
   products: Table = Map(),
   checks: List<Text> = [],
@@ -28,7 +28,7 @@ pub data PrintedOrder {
   dead_ends: List<Text> = [],  // the lines that say that no way was found
 }
 
-pub data PrintedPlan { orders: List<PrintedOrder> = [], summary: Table = Map() }
+pub data PrintedPlan { loads: List<PlannedLoad> = [], summary: Table = Map() }
 
 pub fn read_plan(text: Str) -> PrintedPlan {
   var plan = PrintedPlan {}
@@ -36,11 +36,11 @@ pub fn read_plan(text: Str) -> PrintedPlan {
     lines = section.lines()
     if lines[0] == "== Summary ==" { continue }
     if lines[0].strip_prefix("== ") is some(title) {
-      plan.orders.push(PrintedOrder { id: id_and_buyer(title).0 })
+      plan.loads.push(PlannedLoad { id: id_and_buyer(title).0 })
     } else if lines[0].starts_with("Order ") and lines[0].contains(" Buyer ") {
       plan.summary = read_table_of_ids(lines)
     } else {
-      plan.orders[plan.orders.size - 1].read(lines)
+      plan.loads[plan.loads.size - 1].read(lines)
     }
   }
 
@@ -49,7 +49,7 @@ pub fn read_plan(text: Str) -> PrintedPlan {
 
 const warning = "Above 24 shelves, fewer trolleys may do. By height alone, these need at least "
 
-fn PrintedOrder.read(edit self, lines: [Str]) {
+fn PlannedLoad.read(edit self, lines: [Str]) {
   if lines[0].ends_with(" Buckets") {
     @products = read_table(lines)
   } else if lines[0].starts_with("Check: ") {

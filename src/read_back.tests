@@ -4,7 +4,7 @@ import server/scenarios
 import ./drawn_sheets { DrawnSheets, Sheets, is_fixed, is_tolerated }
 import ./main { output_of }
 import ./printed_list { PrintedBucket, PrintedLoad, PrintedShelf, numbers_in, read_list }
-import ./printed_plan { PrintedOrder, PrintedSuggestion, Table, read_plan }
+import ./printed_plan { PlannedLoad, PrintedSuggestion, Table, read_plan }
 import ./stacking_model { fewest_by_hand }
 
 fn expect_sound_shelf(shelf: PrintedShelf, sheets: Sheets) {
@@ -92,15 +92,15 @@ fn stems_bunches_and_buckets(buckets: [PrintedBucket]) -> List<Int> {
   [buckets.sum(bucket => bucket.stems), buckets.sum(bucket => bucket.bunches), buckets.size]
 }
 
-fn expect_plan_for(order: PrintedOrder, load: PrintedLoad, sheets: Sheets) {
+fn expect_plan_for(planned: PlannedLoad, load: PrintedLoad, sheets: Sheets) {
   var products = Table()
   for name, buckets in load.buckets().group_by(bucket => bucket.product) {
     products[name] = stems_bunches_and_buckets(buckets)
   }
 
   products["Total"] = stems_bunches_and_buckets(load.buckets())
-  expect order.products == products
-  expect order.products.keys() == sheets.stems_of(load.id).keys() + ["Total"]
+  expect planned.products == products
+  expect planned.products.keys() == sheets.stems_of(load.id).keys() + ["Total"]
 
   var returnable = Table()
   for at, name in ["Trolleys", "Shelves", "Buckets"] {
@@ -109,31 +109,31 @@ fn expect_plan_for(order: PrintedOrder, load: PrintedLoad, sheets: Sheets) {
   }
 
   returnable["Total"] = [deposit_on(load, sheets)]
-  expect order.returnable == returnable
+  expect planned.returnable == returnable
 
   last = load.trolleys[load.trolleys.size - 1]
-  expect order.last_trolley == [last.shelves.size, last.height_cm, last.limit_cm].list()
-  expect order.loose_buckets == loose_buckets_on(load, sheets)
+  expect planned.last_trolley == [last.shelves.size, last.height_cm, last.limit_cm].list()
+  expect planned.loose_buckets == loose_buckets_on(load, sheets)
 }
 
 // The orders' invoices charge for just what's on the loading list, each by its own buckets there.
-fn expect_shares_for(shipment: PrintedOrder, load: PrintedLoad, sheets: Sheets) {
+fn expect_shares_for(planned: PlannedLoad, load: PrintedLoad, sheets: Sheets) {
   orders = sheets.orders_in(load.id)
   if orders.size == 1 {
-    expect shipment.shares.is_empty()
+    expect planned.shares.is_empty()
     return
   }
 
-  expect shipment.shares.keys() == orders
+  expect planned.shares.keys() == orders
   deposit = deposit_on(load, sheets)
-  expect shipment.shares.values().sum(row => row[1]) == deposit
+  expect planned.shares.values().sum(row => row[1]) == deposit
 
   whole = load.buckets().size
-  for order, row in shipment.shares {
+  for order, row in planned.shares {
     [buckets, share] = row else panic("a share's row has two numbers")
     expect buckets == load.buckets().count(bucket => bucket.product.starts_with("{order}: "))
     expect (share * whole - deposit * buckets).abs() < whole
-    expect shipment.shares.all((_, other) => buckets <= other[0] or share >= other[1])
+    expect planned.shares.all((_, other) => buckets <= other[0] or share >= other[1])
   }
 }
 
@@ -141,12 +141,12 @@ test "the plan counts and charges for what's on the loading list" (drawn: DrawnS
     with scenarios {
   sheets = drawn.sheets()
   plan = read_plan(output_of("plan", sheets.files()))
-  expect plan.orders.map(order => order.id) == sheets.loads()
+  expect plan.loads.map(planned => planned.id) == sheets.loads()
 
   var summary = Table()
   for at, load in read_list(output_of("load", sheets.files())) {
-    expect_plan_for(plan.orders[at], load, sheets)
-    expect_shares_for(plan.orders[at], load, sheets)
+    expect_plan_for(plan.loads[at], load, sheets)
+    expect_shares_for(plan.loads[at], load, sheets)
     summary[load.id] = [load.stems().values().sum()].list()
       + containers_on(load)
       + [loose_buckets_on(load, sheets), deposit_on(load, sheets)]
@@ -166,7 +166,7 @@ test "a load that takes more trolleys than it needs has a warning" (drawn: Drawn
   for at, load in read_list(output_of("load", sheets.files())) {
     heights = load.shelves().map(shelf => shelf.height_cm).sorted().reversed()
     capacity = sheets.trolley_height_cm
-    if plan.orders[at].may_do is some(fewer) {
+    if plan.loads[at].may_do is some(fewer) {
       expect heights.size > 24 and fewer < load.trolleys.size
       expect (fewer - 1) * capacity < heights.sum() <= fewer * capacity
     } else if heights.sum() <= (load.trolleys.size - 1) * capacity {
@@ -181,11 +181,11 @@ test "a shipment says what its orders take apart, and takes no more trolleys" (d
   sheets = drawn.sheets()
   plan = read_plan(output_of("plan", sheets.files()))
   alone = read_list(output_of("load", sheets.apart().files()))
-  for shipment in plan.orders {
-    loads = alone.filter(load => sheets.orders_in(shipment.id).has(load.id))
+  for planned in plan.loads {
+    loads = alone.filter(load => sheets.orders_in(planned.id).has(load.id))
     trolleys = loads.sum(load => load.trolleys.size)
-    expect shipment.returnable["Trolleys"][0] <= trolleys
-    expect shipment.apart
+    expect planned.returnable["Trolleys"][0] <= trolleys
+    expect planned.apart
       == if loads.size == 1 {
         List<Int>()
       } else {
@@ -198,17 +198,19 @@ test "the plan checks just the products that are confirmed outside the tolerance
   drawn: DrawnSheets,
 ) with scenarios {
   sheets = drawn.sheets()
-  for order in read_plan(output_of("plan", sheets.files())).orders {
-    var outside = sheets.stems_of(order.id)
-    outside.retain((product, stems) => not is_tolerated(stems, sheets.rows_for(order.id, product)))
-    expect order.checks.size == outside.size
+  for planned in read_plan(output_of("plan", sheets.files())).loads {
+    var outside = sheets.stems_of(planned.id)
+    outside.retain(
+      (product, stems) => not is_tolerated(stems, sheets.rows_for(planned.id, product))
+    )
+    expect planned.checks.size == outside.size
     for at, product in outside.keys() {
       stems = outside[product].with_noun("stem")
-      ordered = sheets.rows_for(order.id, product).sum(row => row.ordered_stems)
+      ordered = sheets.rows_for(planned.id, product).sum(row => row.ordered_stems)
       name = if product.contains(": ") { "in order {product.replace(":", ",")}" } else { product }
-      expect order.checks[at].replace("order A-", "order a-")
+      expect planned.checks[at].replace("order A-", "order a-")
         .starts_with("Check: {name} is confirmed as {stems}, outside ")
-      expect order.checks[at].ends_with("% tolerance of the {ordered.with_commas()} ordered.")
+      expect planned.checks[at].ends_with("% tolerance of the {ordered.with_commas()} ordered.")
     }
   }
 }
@@ -267,8 +269,8 @@ test "a confirmed suggestion takes the trolleys and the deposit that it promised
   drawn: DrawnSheets,
 ) with scenarios {
   sheets = drawn.sheets()
-  for order in read_plan(output_of("plan", sheets.files())).orders {
-    for suggestion in order.suggestions { expect_promise_kept(suggestion, order.id, sheets) }
+  for planned in read_plan(output_of("plan", sheets.files())).loads {
+    for suggestion in planned.suggestions { expect_promise_kept(suggestion, planned.id, sheets) }
   }
 }
 
@@ -303,11 +305,12 @@ test "where the plan finds no way, there's none on the terms that it states" (dr
     with scenarios {
   // Everything fits on one trolley, so that only the quantities can be in the way.
   sheets = Sheets { ..drawn.sheets(), trolley_height_cm: 1_000_000_000 }
-  for order in read_plan(output_of("plan", sheets.files())).orders {
-    for dead_end in order.dead_ends {
-      expect not can_be_moved(dead_end, order.id, sheets)
-      expect dead_end.contains("without changing confirmed stems") == sheets.stems_of(order.id)
-        .any((product, _) => is_fixed(sheets.rows_for(order.id, product)))
+  for planned in read_plan(output_of("plan", sheets.files())).loads {
+    for dead_end in planned.dead_ends {
+      expect not can_be_moved(dead_end, planned.id, sheets)
+      expect dead_end.contains("without changing confirmed stems")
+        == sheets.stems_of(planned.id)
+          .any((product, _) => is_fixed(sheets.rows_for(planned.id, product)))
     }
   }
 }

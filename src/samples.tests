@@ -2,6 +2,7 @@
 import ./buyers { Buyer, Percent }
 import ./equipment { Equipment }
 import ./orders { Line }
+import ./packing { Lot }
 import ./products { Count, Product }
 import ./shipments { Shipment }
 import ./setup { Setup, read_buyers, read_catalog, read_equipment }
@@ -26,6 +27,10 @@ pub fn rounded(line: Line, ordered_stems: Count) -> Line {
 }
 
 pub fn in_order(order: Str, line: Line) -> Line { Line { ..line, order: Frozen.of(Text(order)) } }
+
+pub fn one_by_one<T: Copy + Owned>(lots: [Lot<T>]) -> List<T> {
+  lots.flat_map(lot => List.filled(lot.count, lot.item))
+}
 
 pub type Few = Int where 1 <= it <= 6
 pub type Decimeters = Int where 1 <= it <= 19

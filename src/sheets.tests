@@ -89,9 +89,9 @@ table Clutter | text: Str {
   two_lines   | "a\nb"
 }
 
-type Width = Int where 1 <= it <= 8
+type CellCount = Int where 1 <= it <= 8
 
-data BlankRow { width: Width, has_spaces: Bool }
+data BlankRow { width: CellCount, has_spaces: Bool }
 
 // What surrounds a row's name and count.
 data Surroundings { above: List<BlankRow>, cells: [Clutter; 3] }

@@ -323,11 +323,11 @@ test "another order's flowers are found, however many buckets a shelf holds" {
 }
 
 type Shelves = Int where 4 <= it <= 12
-type Bunches = Int where -12 <= it <= 45
+type ExtraBunches = Int where -12 <= it <= 45
 
 // With this many places on a shelf, most counts of buckets are never tried.
 test "every order's flowers count on wide shelves too" (
-  drawn: [(Shelves, Bunches, Bunches); 3],
+  drawn: [(Shelves, ExtraBunches, ExtraBunches); 3],
   tolerance: NarrowTolerance,
 ) {
   var lines = List<Line>()
