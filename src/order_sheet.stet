@@ -6,6 +6,7 @@ import ./orders { Confirmation, Line, Order, ShipmentId }
 import ./products { Count, Product, Unit }
 import ./setup { Setup }
 import ./sheets { BadRow, Row, each_row, handle_row }
+import ./stray_quotes { refuse_stray_quotes }
 
 // confirmed_stems is required though it's often blank. If it were optional, a misspelled heading
 // would silently load what was first asked for, and not what was confirmed.
@@ -29,7 +30,7 @@ pub fn read_orders(text: Str, setup: Setup) -> List<Order> {
     columns,
     row => book.add(read_entry(row, setup)),
     optional_columns: ["shipment"],
-    quantity_column: "quantity",
+    screen: row => refuse_stray_quotes(row, "quantity"),
   )
   book.orders()
 }

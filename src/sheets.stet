@@ -2,7 +2,6 @@
 import csv
 import unicode
 import ./products { Count }
-import ./stray_quotes { Layout }
 
 pub data Mistake { line: Size, message: Text }
 
@@ -16,15 +15,21 @@ pub type Row { cells: Map<Text, Text> }
 
 pub type Hundredths = Decimal(2)
 
+// A row as it was split, before its cells are trimmed or counted.
+pub data RawRow { cells: [Text], header: read Header, is_header: Bool }
+
+// The headings are keys, as `unicode.name_key` makes them.
+pub data Header { separator: csv.Separator, headings: List<Text> }
+
 // Passes each row that isn't blank to `handle`. The header needs all of `columns`, in any order.
-// If it lacks one of `optional_columns`, that's blank in every row. If the sheet has a
-// `quantity_column`, it's a mistake for quotes to hold what may be rows.
+// If it lacks one of `optional_columns`, that's blank in every row. Before anything else, `screen`
+// may refuse the header or any row below it, even a blank one.
 pub fn each_row(
   text: Str,
   columns: [Str],
   handle: fn(Row) fails BadRow,
   optional_columns: [Str] = [],
-  quantity_column: Str? = none,
+  screen: fn(RawRow) fails BadRow = accept_any,
 ) {
   // A row that's refused is never just left out.
   claim if succeeds { handle_row never failed }
@@ -33,47 +38,21 @@ pub fn each_row(
   {
     separator = separator_of(text, columns)
     var reader = csv.reader(text, separator)
-    headings = read_headings(edit reader)
-    layout = quantity_column.map(column => Layout {
-      separator: "{Char(separator)}",
-      width: headings.size,
-      quantity_at: headings.find_where(heading => heading == column),
-    })
-
-    if layout is some(rows) and rows.header_may_hide_rows(reader.row) {
-      fail Mistakes.one(reader.line, stray_quote)
-    }
-
-    missing = columns.filter(column => not headings.any(heading => heading == column))
-    if not missing.is_empty() {
-      fail Mistakes.one(reader.line, "the header lacks {missing.join(", ")}")
-    }
-
-    if (columns + optional_columns).any(
-      column => headings.count(heading => heading == column) > 1
-    ) {
-      fail Mistakes.one(reader.line, "two columns have the same name")
+    header = Header { separator, headings: read_headings(edit reader) }
+    {
+      screen(RawRow { cells: reader.row, header, is_header: true })
+      header.check(columns, optional_columns)
+    } catch e {
+      fail Mistakes.one(reader.line, e.message)
     }
 
     while reader.next() {
       invariant mistakes.size > 0 or handle_row never failed
 
-      if layout is some(rows) and rows.may_hide_rows(reader.row) {
-        mistakes.push(Mistake { line: reader.line, message: stray_quote })
-        continue
-      }
-
-      cells = trimmed(reader.row) else continue
-      if cells.size != headings.size {
-        message = "a row has a different number of cells than the header"
-        mistakes.push(Mistake { line: reader.line, message })
-        continue
-      }
-
-      var row = Row { cells: Map() }
-      for column in optional_columns { row.cells[column] = "" }
-      for at, heading in headings { row.cells[heading] = cells[at] }
-      handle_row(row, handle) catch e {
+      {
+        screen(RawRow { cells: reader.row, header, is_header: false })
+        if header.row(reader.row, optional_columns) is some(row) { handle_row(row, handle) }
+      } catch e {
         mistakes.push(Mistake { line: reader.line, message: e.message })
       }
     }
@@ -84,7 +63,34 @@ pub fn each_row(
   if not mistakes.is_empty() { fail Mistakes { list: mistakes } }
 }
 
-const stray_quote = "a quoted cell spans lines, so a stray quote may be hiding rows"
+// The screen for a sheet that has no rule of its own.
+pub fn accept_any(_row: RawRow) {}
+
+fn Header.check(self, columns: [Str], optional_columns: [Str]) {
+  missing = columns.filter(column => @count(column) == 0)
+  if not missing.is_empty() {
+    fail BadRow { message: "the header lacks {missing.join(", ")}" }
+  }
+
+  if (columns + optional_columns).any(column => @count(column) > 1) {
+    fail BadRow { message: "two columns have the same name" }
+  }
+}
+
+fn Header.count(self, column: Str) -> Int { @headings.count(heading => heading == column) }
+
+// Names the cells by their columns. Returns none for a blank row.
+fn Header.row(self, raw_cells: [Text], optional_columns: [Str]) -> Row? {
+  cells = try trimmed(raw_cells)
+  if cells.size != @headings.size {
+    fail BadRow { message: "a row has a different number of cells than the header" }
+  }
+
+  var row = Row { cells: Map() }
+  for column in optional_columns { row.cells[column] = "" }
+  for at, heading in @headings { row.cells[heading] = cells[at] }
+  row
+}
 
 const separators: List<csv.Separator> = [',', ';', '\t', '|']
 
