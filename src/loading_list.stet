@@ -1,11 +1,9 @@
 // Writes the loading list: what goes on each shelf of each trolley.
-import unicode
 import ./equipment { Equipment }
 import ./loading { Load, Trolley, height_cm }
 import ./orders { OrderId }
+import ./product_table { Column, ProductTable }
 import ./shipments { Shipment }
-
-const order_column = 2  // in a shipment's tables, just before the product
 
 // Where to find one order of a shipment.
 data Whereabouts { stems: Int = 0, buckets: Int = 0, trolleys: List<Run> = [] }
@@ -33,7 +31,7 @@ pub fn loading_list(shipments: [Shipment], equipment: Equipment) -> Text {
 
     stems = load.stem_count().with_noun("stem")
     buckets = load.bucket_count().with_noun("bucket")
-    orders = if shipment.kind is :shipment { describe_orders(load, shipment) } else { "" }
+    orders = if shipment.kind.names_orders { describe_orders(load, shipment) } else { "" }
     sections.push("{orders}In all: {stems} in {buckets} on {done.with_noun("trolley")}.\n")
   }
 
@@ -41,33 +39,34 @@ pub fn loading_list(shipments: [Shipment], equipment: Equipment) -> Text {
 }
 
 fn shelves_table(trolley: Trolley, shipment: Shipment) -> Text {
-  var header: List<Text> = ["Where", "Height", "Product", "Buckets", "Bunches each", "Stems"]
-  var alignments: List<unicode.Align> = [:left, :right, :left, :right, :right, :right]
-  if shipment.kind is :shipment {
-    header.insert(order_column, "Order")
-    alignments.insert(order_column, :left)
-  }
+  var products = ProductTable(shipment.kind, ["Buckets", "Bunches each", "Stems"], leading: [
+    Column { heading: "Where", alignment: :left },
+    Column { heading: "Height", alignment: :right },
+  ])
 
-  var rows: List<List<Text>> = [header]
   var done = 0
   for shelf in trolley {
     for at, lot in shelf.item.buckets {
-      var row: List<Text> = [
-        if at == 0 { numbered("Shelf", "shelves", done, shelf.count) } else { "" },
-        if at == 0 { "{shelf.item.height_cm} cm" } else { "" },
-        lot.item.product.name(),
-        lot.count.with_commas(),
-        lot.item.bunches.with_commas(),
-        (lot.count * lot.item.stems()).with_commas(),
-      ]
-      if shipment.kind is :shipment { row.insert(order_column, lot.item.order.value) }
-      rows.push(row)
+      place: List<Text> = if at == 0 {
+        [numbered("Shelf", "shelves", done, shelf.count), "{shelf.item.height_cm} cm"]
+      } else {
+        ["", ""]
+      }
+
+      bucket = lot.item
+      counts = [lot.count, bucket.bunches, lot.count * bucket.stems()]
+      products.add(
+        bucket.order,
+        bucket.product,
+        counts.map(count => count.with_commas()),
+        leading: place,
+      )
     }
 
     done += shelf.count
   }
 
-  unicode.format_table(rows, alignments)
+  products.text()
 }
 
 // Adds up each order from the trolleys, so that its line agrees with the tables above it.

@@ -5,6 +5,7 @@ import ./deposits { Containers, Euros, Rates }
 import ./equipment { Equipment }
 import ./loading { Load, height_cm, shelves_on }
 import ./orders { Line, is_one_order }
+import ./product_table { ProductTable }
 import ./pursuing { Advice }
 import ./setup { Setup }
 import ./shares { shares_of }
@@ -73,36 +74,22 @@ fn Totals.add(edit self, other: Totals) {
   @loose_buckets += other.loose_buckets
 }
 
-// The first cells of a line's row. Only a shipment's tables have a column for the order.
-fn line_cells(shipment: Shipment, order: Str, take product: Text) -> List<Text> {
-  if shipment.kind is :shipment { [order, product] } else { [product] }
-}
-
-// Lines up rows that have `line_cells` and then three numbers.
-fn format_lines(shipment: Shipment, rows: [List<Text>]) -> Text {
-  if shipment.kind is :shipment {
-    unicode.format_table(rows, [:left, :left, :right, :right, :right])
-  } else {
-    unicode.format_table(rows, [:left, :right, :right, :right])
-  }
-}
-
 fn lines_table(shipment: Shipment) -> Text {
   lines = shipment.lines
-  var rows: List<List<Text>> = [
-    line_cells(shipment, "Order", "Product") + ["Stems", "Bunches", "Buckets"],
-  ]
+  var products = ProductTable(shipment.kind, ["Stems", "Bunches", "Buckets"])
   for line in lines {
-    cells = line_cells(shipment, line.order, line.product.name())
-    rows.push(counts_row(cells, [line.stems(), line.bunches, line.buckets()]))
+    products.add(line.order, line.product, count_cells([
+      line.stems(),
+      line.bunches,
+      line.buckets(),
+    ]))
   }
 
   stems = lines.sum(line => line.stems())
   bunches = lines.sum(line => line.bunches)
   buckets = lines.sum(line => line.buckets())
-  total: List<Text> = if shipment.kind is :shipment { ["Total", ""] } else { ["Total"] }
-  rows.push(counts_row(total, [stems, bunches, buckets]))
-  format_lines(shipment, rows)
+  products.add_total(count_cells([stems, bunches, buckets]))
+  products.text()
 }
 
 // Points out the confirmed stems that may be a slip. A line that isn't confirmed has its ordered
@@ -112,7 +99,7 @@ fn checks(shipment: Shipment) -> Text? {
   for line in shipment.lines {
     if shipment.buyer.tolerates(line.stems(), line.ordered_stems) { continue }
     text.add("Check: ")
-    if shipment.kind is :shipment { text.add("in order {line.order}, ") }
+    if shipment.kind.names_orders { text.add("in order {line.order}, ") }
     text.add("{line.product.name()} is confirmed as {line.stems().with_noun("stem")}, ")
     text.add("outside {tolerance_of(shipment.buyer)} ")
     text.add("of the {line.ordered_stems.text().with_commas()} ordered.\n")
@@ -204,22 +191,24 @@ fn describe_advice(advice: Advice, shipment: Shipment, now: Containers, rates: R
 }
 
 fn changes_table(shipment: Shipment, suggested: [Line]) -> Text {
-  var rows: List<List<Text>> = [
-    line_cells(shipment, "Order", "Product") + ["Stems", "Suggested", "Change"],
-  ]
+  var products = ProductTable(shipment.kind, ["Stems", "Suggested", "Change"])
   for at, line in shipment.lines {
     stems = suggested[at].stems()
     if stems == line.stems() { continue }
 
-    var row =
-      counts_row(line_cells(shipment, line.order, line.product.name()), [line.stems(), stems])
-    row.push("{if stems > line.stems() { "+" } else { "" }}{(stems - line.stems()).with_commas()}")
-    if line.rows > 1 { row.push("to share among its {line.rows.with_noun("row")}") }
-    rows.push(row)
+    var cells = count_cells([line.stems(), stems])
+    cells.push(
+      "{if stems > line.stems() { "+" } else { "" }}{(stems - line.stems()).with_commas()}"
+    )
+    if line.rows > 1 {
+      cells.push("to share among its {line.rows.with_noun("row")}")
+    }
+
+    products.add(line.order, line.product, cells)
   }
 
-  for edit row in rows { row[0].insert(0, "  ") }
-  format_lines(shipment, rows)
+  products.indent()
+  products.text()
 }
 
 fn summary_row(id: Str, buyer: Str, totals: Totals, rates: Rates) -> List<Text> {
@@ -232,13 +221,12 @@ fn summary_row(id: Str, buyer: Str, totals: Totals, rates: Rates) -> List<Text> 
     totals.loose_buckets,
   ]
 
-  var row = counts_row([id, buyer], counts)
+  var row: List<Text> = [id, buyer]
+  row.append(count_cells(counts))
   row.push(money(rates.deposit_on(containers).total))
   row
 }
 
-fn counts_row(take labels: List<Text>, counts: [Int]) -> List<Text> {
-  labels + counts.map(count => count.with_commas())
-}
+fn count_cells(counts: [Int]) -> List<Text> { counts.map(count => count.with_commas()) }
 
 fn money(amount: Euros) -> Text { "€{amount.text().with_commas()}" }

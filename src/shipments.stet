@@ -4,9 +4,10 @@ import ./orders { Line, Order, OrderId, stems_ordered }
 import ./products { Product }
 
 // An order that names no shipment is loaded like a shipment of one, but is printed as an order.
-pub table Kind | title: Str {
-  order        | "Order"
-  shipment     | "Shipment"
+// Only a shipment's reports say which order each product is for.
+pub table Kind | title: Str | names_orders: Bool {
+  order        | "Order"    | false
+  shipment     | "Shipment" | true
 }
 
 // All that goes in one load. The lines come order by order, as the orders first appear.
