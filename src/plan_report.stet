@@ -13,15 +13,13 @@ import ./shipments { Shipment }
 import ./stacking { max_rearranged_shelves }
 import ./suggestions { advise }
 
-// One row of the summary.
+// What the summary counts, for one load or for all of them.
 data Totals { stems: Int = 0, containers: Containers = Containers {}, loose_buckets: Int = 0 }
 
-pub fn plan_report(shipments: [Shipment], setup: Setup) -> Text {
-  var sections = List<Text>(), all = Totals {}
-  var summary: List<List<Text>> = [
-    ["Order", "Buyer", "Stems", "Trolleys", "Shelves", "Buckets", "Loose", "Deposit"],
-  ]
+data SummaryRow { label: Text, buyer: Str, totals: Totals }
 
+pub fn plan_report(shipments: [Shipment], setup: Setup) -> Text {
+  var sections = List<Text>(), summary = List<SummaryRow>()
   for shipment in shipments {
     load = Load(shipment.lines, setup.equipment)
     totals = Totals {
@@ -30,48 +28,41 @@ pub fn plan_report(shipments: [Shipment], setup: Setup) -> Text {
       loose_buckets: load.loose_buckets(setup.equipment),
     }
 
-    title = "{shipment.kind.title} {shipment.id}"
-    sections.push("== {title} for {shipment.buyer.name} ==\n")
-    sections.push(lines_table(shipment))
-    if checks(shipment) is some(section) { sections.push(section) }
-    sections.push(deposit_table(totals.containers, setup.rates))
-    if not is_one_order(shipment.lines) {
-      sections.push(shares_table(shipment, setup.rates.deposit_on(totals.containers).total))
-    }
-
-    sections.push(
-      describe_end(load, setup.equipment)
-        + warn_of_spare_trolleys(load, setup.equipment)
-        + describe_apart(shipment, setup)
-    )
-    for advice in advise(shipment, setup.equipment) {
-      sections.push(describe_advice(advice, shipment, totals.containers, setup.rates))
-    }
-
-    label = if shipment.kind is :shipment { title } else { shipment.id }
-    summary.push(summary_row(label, shipment.buyer.name, totals, setup.rates))
-    all.add(totals)
+    sections.append(load_sections(shipment, load, totals.containers, setup))
+    summary.push(SummaryRow { label: summary_label(shipment), buyer: shipment.buyer.name, totals })
   }
 
-  summary.push(summary_row("Total", "", all, setup.rates))
   sections.push("== Summary ==\n")
-  sections.push(unicode.format_table(summary, [
-    :left,
-    :left,
-    :right,
-    :right,
-    :right,
-    :right,
-    :right,
-    :right,
-  ]))
+  sections.push(summary_table(summary, setup.rates))
   sections.join("\n")
 }
 
-fn Totals.add(edit self, other: Totals) {
-  @stems += other.stems
-  @containers.add(other.containers)
-  @loose_buckets += other.loose_buckets
+fn load_sections(
+  shipment: Shipment,
+  load: Load,
+  containers: Containers,
+  setup: Setup,
+) -> List<Text> {
+  var sections: List<Text> = [
+    "== {shipment.kind.title} {shipment.id} for {shipment.buyer.name} ==\n",
+    lines_table(shipment),
+  ]
+  if checks(shipment) is some(section) { sections.push(section) }
+  sections.push(deposit_table(containers, setup.rates))
+  if not is_one_order(shipment.lines) {
+    sections.push(shares_table(shipment, setup.rates.deposit_on(containers).total))
+  }
+
+  sections.push(
+    describe_end(load, setup.equipment)
+      + warn_of_spare_trolleys(load, setup.equipment)
+      + describe_apart(shipment, setup)
+  )
+  for advice in advise(shipment, setup.equipment) {
+    sections.push(describe_advice(advice, shipment, containers, setup.rates))
+  }
+
+  sections
 }
 
 fn lines_table(shipment: Shipment) -> Text {
@@ -211,17 +202,45 @@ fn changes_table(shipment: Shipment, suggested: [Line]) -> Text {
   products.text()
 }
 
-fn summary_row(id: Str, buyer: Str, totals: Totals, rates: Rates) -> List<Text> {
-  containers = totals.containers
+// The column is headed "Order", so only a shipment has to say what it is.
+fn summary_label(shipment: Shipment) -> Text {
+  match shipment.kind {
+    :order => shipment.id
+    :shipment => "{shipment.kind.title} {shipment.id}"
+  }
+}
+
+fn summary_table(loads: [SummaryRow], rates: Rates) -> Text {
+  var rows: List<List<Text>> = [
+    ["Order", "Buyer", "Stems", "Trolleys", "Shelves", "Buckets", "Loose", "Deposit"],
+  ]
+  var all = Totals {}
+  for load in loads {
+    rows.push(load.cells(rates))
+    all.add(load.totals)
+  }
+
+  rows.push(SummaryRow { label: "Total", buyer: "", totals: all }.cells(rates))
+  unicode.format_table(rows, [:left, :left, :right, :right, :right, :right, :right, :right])
+}
+
+fn Totals.add(edit self, other: Totals) {
+  @stems += other.stems
+  @containers.add(other.containers)
+  @loose_buckets += other.loose_buckets
+}
+
+fn SummaryRow.cells(self, rates: Rates) -> List<Text> {
+  containers = @totals.containers
   counts = [
-    totals.stems,
+    @totals.stems,
     containers.trolleys,
     containers.shelves,
     containers.buckets,
-    totals.loose_buckets,
+    @totals.loose_buckets,
   ]
 
-  var row: List<Text> = [id, buyer]
+  var row: List<Text> = [@label, @buyer]
   row.append(count_cells(counts))
   row.push(money(rates.deposit_on(containers).total))
   row
