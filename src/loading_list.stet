@@ -47,7 +47,7 @@ fn shelves_table(trolley: Trolley, shipment: Shipment) -> Text {
   var done = 0
   for shelf in trolley {
     for at, lot in shelf.item.buckets {
-      place: List<Text> = if at == 0 {
+      place: [Text; 2] = if at == 0 {
         [numbered("Shelf", "shelves", done, shelf.count), "{shelf.item.height_cm} cm"]
       } else {
         ["", ""]
@@ -55,12 +55,7 @@ fn shelves_table(trolley: Trolley, shipment: Shipment) -> Text {
 
       bucket = lot.item
       counts = [lot.count, bucket.bunches, lot.count * bucket.stems()]
-      products.add(
-        bucket.order,
-        bucket.product,
-        counts.map(count => count.with_commas()),
-        leading: place,
-      )
+      products.add(bucket.order, bucket.product, counts, leading: place)
     }
 
     done += shelf.count

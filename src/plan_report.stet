@@ -69,17 +69,13 @@ fn lines_table(shipment: Shipment) -> Text {
   lines = shipment.lines
   var products = ProductTable(shipment.kind, ["Stems", "Bunches", "Buckets"])
   for line in lines {
-    products.add(line.order, line.product, count_cells([
-      line.stems(),
-      line.bunches,
-      line.buckets(),
-    ]))
+    products.add(line.order, line.product, [line.stems(), line.bunches, line.buckets()])
   }
 
   stems = lines.sum(line => line.stems())
   bunches = lines.sum(line => line.bunches)
   buckets = lines.sum(line => line.buckets())
-  products.add_total(count_cells([stems, bunches, buckets]))
+  products.add_total([stems, bunches, buckets])
   products.text()
 }
 
@@ -187,15 +183,13 @@ fn changes_table(shipment: Shipment, suggested: [Line]) -> Text {
     stems = suggested[at].stems()
     if stems == line.stems() { continue }
 
-    var cells = count_cells([line.stems(), stems])
-    cells.push(
-      "{if stems > line.stems() { "+" } else { "" }}{(stems - line.stems()).with_commas()}"
-    )
+    sign = if stems > line.stems() { "+" } else { "" }
+    var trailing: List<Text> = ["{sign}{(stems - line.stems()).with_commas()}"]
     if line.rows > 1 {
-      cells.push("to share among its {line.rows.with_noun("row")}")
+      trailing.push("to share among its {line.rows.with_noun("row")}")
     }
 
-    products.add(line.order, line.product, cells)
+    products.add(line.order, line.product, [line.stems(), stems], trailing: trailing)
   }
 
   products.indent()
@@ -241,11 +235,9 @@ fn SummaryRow.cells(self, rates: Rates) -> List<Text> {
   ]
 
   var row: List<Text> = [@label, @buyer]
-  row.append(count_cells(counts))
+  for count in counts { row.push(count.with_commas()) }
   row.push(money(rates.deposit_on(containers).total))
   row
 }
-
-fn count_cells(counts: [Int]) -> List<Text> { counts.map(count => count.with_commas()) }
 
 fn money(amount: Euros) -> Text { "€{amount.text().with_commas()}" }

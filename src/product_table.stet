@@ -11,9 +11,11 @@ pub type ProductTable {
   rows: List<List<Text>>,  // the header first
 }
 
-// The columns of numbers follow the product.
+// The leading columns come before the order and the product, and those of numbers after them.
 pub fn ProductTable.new(kind: Kind, numbers: [Str], leading: [Column] = []) -> ProductTable {
-  var columns = copy leading
+  var columns = List<Column>()
+  columns.reserve_exact(leading.size + 2 + numbers.size)
+  columns.extend(leading)
   if kind.names_orders { columns.push(Column { heading: "Order", alignment: :left }) }
   columns.push(Column { heading: "Product", alignment: :left })
   for heading in numbers { columns.push(Column { heading, alignment: :right }) }
@@ -25,26 +27,30 @@ pub fn ProductTable.new(kind: Kind, numbers: [Str], leading: [Column] = []) -> P
   }
 }
 
-// A remark may follow the numbers.
+// The trailing cells are for what isn't a plain count, and may run past the headings.
 pub fn ProductTable.add(
   edit self,
   order: Str,
   product: Product,
-  take numbers: List<Text>,
-  take leading: List<Text> = [],
+  counts: [Int],
+  leading: [Text] = [],
+  trailing: [Text] = [],
 ) {
-  var row = leading
-  row.reserve(2 + numbers.size)
+  var row = List<Text>()
+  row.reserve_exact(@alignments.size)
+  row.extend(leading)
   if @names_orders { row.push(order) }
   row.push(product.name())
-  row.append(numbers)
+  for count in counts { row.push(count.with_commas()) }
+  row.extend(trailing)
   @rows.push(row)
 }
 
-pub fn ProductTable.add_total(edit self, take numbers: List<Text>) {
+pub fn ProductTable.add_total(edit self, counts: [Int]) {
   var row: List<Text> = ["Total"]
-  row.grow_to(@alignments.size - numbers.size, "")
-  @rows.push(row + numbers)
+  row.grow_to(@alignments.size - counts.size, "")
+  for count in counts { row.push(count.with_commas()) }
+  @rows.push(row)
 }
 
 pub fn ProductTable.indent(edit self) {

@@ -11,7 +11,7 @@ pub data Mistakes { list: List<Mistake> }
 // The failure for one row.
 pub data BadRow { message: Text }
 
-pub type Row { cells: Map<Text, Text> }
+pub type Row { cells: Map<Str, Text> }
 
 pub type Hundredths = Decimal(2)
 
