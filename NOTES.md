@@ -57,7 +57,8 @@ These are the rules that neither SPEC.md nor README.md gives.
   dropping the loose buckets saves a trolley with no more buckets. That no way was found is only said
   if the last trolley carries just one full shelf.
 - A suggestion changes the fewest stems. If taking off the tallest flowers, or adding the shortest,
-  needs fewer trolleys, it does that instead. It's judged by the same stacking as any load.
+  needs fewer trolleys, it does that instead. Of changes that are equally good, the one to the earlier
+  line of the product table is chosen. Each is judged by the same stacking as any load.
 - A suggestion takes off whole buckets, full or part-filled, and adds only full ones. It never adds
   a product or cancels one. A product's part-filled bucket comes off first, but stays where only
   taking as many full ones instead ends within the tolerance.

@@ -1,13 +1,40 @@
 # Stems to Trolleys
 
-`trolleys` converts flower orders to bunches, buckets, shelves and trolleys, works out the deposits,
-and suggests small changes that drop or fill the last shelf.
+`trolleys` is a command for a flower exporter. It reads a sheet of orders, and works out how each
+order's stems go into bunches, buckets, shelves and trolleys, and what deposit is due on those. If a
+small change would save a nearly empty trolley, or drop or fill the last shelf, it suggests that
+change, within the buyer's tolerance. Then it prints the loading list for the packers.
 
-    stet build                                       # writes tmp/main
-    tmp/main plan example/setup example/orders.csv   # conversions, deposits and suggestions
-    tmp/main load example/setup example/orders.csv   # the loading list
+## A first order
+Run these commands in the project's folder. They use the products, buyers and equipment that are in
+example/setup. First build the program, which is written to tmp/main:
 
-For the example's first order, the plan ends:
+    stet build
+
+### Plan the order
+Write the order in a sheet, with a row for each product. A quantity can be in stems, bunches or
+buckets.
+
+    $ cat > tmp/orders.csv <<END
+    order,buyer,variety,length_cm,quantity,unit,confirmed_stems
+    A-101,Blumen Meyer,Lily Siberia,90,9,buckets,
+    A-101,Blumen Meyer,Rose Red Naomi,50,1800,stems,
+    A-101,Blumen Meyer,Tulip Strong Gold,40,8,bunches,
+    END
+    $ tmp/main plan example/setup tmp/orders.csv
+    == Order A-101 for Blumen Meyer ==
+
+    Product                  Stems  Bunches  Buckets
+    Lily Siberia 90 cm         360       36        9
+    Rose Red Naomi 50 cm     1,800       90       18
+    Tulip Strong Gold 40 cm    400        8        1
+    Total                    2,560      134       28
+
+    Returnable  Count     Each  Deposit
+    Trolleys        2  €150.00  €300.00
+    Shelves         4   €12.50   €50.00
+    Buckets        28    €2.30   €64.40
+    Total                       €414.40
 
     1 loose bucket on the last shelf, which holds 9.
     The last trolley has 1 shelf, and uses 50 of 220 cm.
@@ -17,20 +44,98 @@ For the example's first order, the plan ends:
       Rose Red Naomi 50 cm  1,800      1,700    -100
     That takes 1 trolley instead of 2, with a deposit of €249.60.
 
-A suggestion changes nothing by itself, and an order's suggestions are alternatives. If the buyer
-agrees to one, write its stems in `confirmed_stems`, here 1700. The loading list then carries that
-number. If the product is on several rows of the order, the plan says so. Share the stems among them
-in whole bunches, and delete any row that's left with none.
+    Found no way to fill the last shelf by adding 8 full buckets, within the 10% tolerance and on the same trolleys.
 
-No suggestion changes confirmed stems, unless they only round a quantity that splits a bunch. Then
-it starts from the confirmed stems, and ends within the tolerance of what was ordered.
+    == Summary ==
+
+    Order  Buyer         Stems  Trolleys  Shelves  Buckets  Loose  Deposit
+    A-101  Blumen Meyer  2,560         2        4       28      1  €414.40
+    Total                2,560         2        4       28      1  €414.40
+
+The second trolley would leave with just one bucket, and 100 fewer roses would save it.
+
+"Found no way" covers only the changes that are tried: moving the fewest stems, and taking off the
+tallest flowers or adding the shortest. So the plan can miss another change that would fill a shelf,
+drop it or save a trolley. That mostly happens above 24 shelves.
+
+### Confirm a suggestion
+A suggestion changes nothing by itself, and an order's suggestions are alternatives. If the buyer
+agrees to one, write its stems in `confirmed_stems`. Here, that's 1700 for the roses:
+
+    $ cat > tmp/orders.csv <<END
+    order,buyer,variety,length_cm,quantity,unit,confirmed_stems
+    A-101,Blumen Meyer,Lily Siberia,90,9,buckets,
+    A-101,Blumen Meyer,Rose Red Naomi,50,1800,stems,1700
+    A-101,Blumen Meyer,Tulip Strong Gold,40,8,bunches,
+    END
+
+If the product is on several rows of the order, the plan says so. Share the stems among them in whole
+bunches, and delete any row that's left with none.
+
+A quantity that splits a bunch is refused until whole bunches are confirmed in the same way. No
+suggestion changes confirmed stems, unless they only round such a quantity. Then it starts from the
+confirmed stems, and ends within the tolerance of what was ordered.
 
 A buyer may agree to anything, so any whole bunches can be confirmed. But if a product's confirmed
-stems are outside the tolerance of what was ordered, the plan points that out in a `Check:` line.
+stems are outside the tolerance of what was ordered, the plan points that out in a `Check:` line. The
+loading list has no such line.
+
+### Print the loading list
+The list carries the confirmed stems, or the quantity where none are confirmed.
+
+    $ tmp/main load example/setup tmp/orders.csv
+    == Loading list: order A-101 for Blumen Meyer ==
+
+    Trolley 1 (220 of 220 cm), from the bottom up:
+    Where    Height  Product                  Buckets  Bunches each  Stems
+    Shelf 1  100 cm  Lily Siberia 90 cm             9             4    360
+    Shelf 2   60 cm  Rose Red Naomi 50 cm           9             5    900
+    Shelf 3   60 cm  Rose Red Naomi 50 cm           8             5    800
+                     Tulip Strong Gold 40 cm        1             8    400
+
+    In all: 2,460 stems in 27 buckets on 1 trolley.
+
+## The sheets
+Both commands take SETUP, a folder with three sheets that seldom change, and then the sheet of
+orders. All four are CSV files in UTF-8, with commas, semicolons, tabs or bars, and their columns can
+be in any order. The folder example/ has one of each.
+
+| File | Columns |
+|-|-|
+| the orders | `order`, `buyer`, `variety`, `length_cm`, `quantity`, `unit` (stems, bunches or buckets), `confirmed_stems` (blank if the quantity stands), and if you like, `shipment` (blank if the order travels alone) |
+| SETUP/products.csv | `variety`, `length_cm`, `stems_per_bunch`, `bunches_per_bucket` |
+| SETUP/buyers.csv | `buyer`, `tolerance_percent` |
+| SETUP/equipment.csv, with one row | `trolley_height_cm`, `shelf_clearance_cm`, `bucket_height_cm`, `buckets_per_shelf`, `trolley_deposit`, `shelf_deposit`, `bucket_deposit` |
+
+Two stray quotes, such as `"` for "the same", make one cell of all that's between them. So in the
+orders, it's a mistake for a quoted cell to span lines and hold at least as many separators as stand
+between the header's cells. Quotes with fewer are a mistake too if they hide a *complete row*: a line
+that, split at every separator, has a number for its quantity and no fewer cells than the header. The
+mistake is listed by the line where the cell's row starts.
+
+That rule has limits. A real note that spans lines with that many separators is refused. A row that
+isn't complete can still be hidden without a warning, and so can a row of the sheets in SETUP.
+
+The exit code is 1 for mistakes in a sheet, which are listed by line, 2 for a wrong command or a
+file that can't be read, 3 if the output couldn't be written, and 141 if its pipe was closed. A sheet
+in SETUP can't be a link to a file outside that folder.
+
+## How shelves are stacked
+A shelf takes the length of its tallest stem, or the bucket's height if that's more, plus the
+clearance. A trolley's shelves have to fit in its height together.
+
+An order of up to 24 shelves takes the fewest trolleys that can hold them. In a larger order, each
+shelf, highest first, goes on the first trolley with room, which may take more trolleys. If that's
+more than the shelves' total height divided by the trolley's, rounded up, the order's own part of the
+plan says so, though its suggestions don't:
+
+    Above 24 shelves, fewer trolleys may do. By height alone, these need at least 9.
+
+It may then pay to restack them by hand, though that number can't always be reached.
 
 ## Shipments
-Orders with the same `shipment` travel together, as A-103 and A-104 do in the example. A shipment has
-one buyer, and an order's rows all name the same shipment, or are all blank.
+Orders with the same `shipment` travel together, as A-103 and A-104 do in example/orders.csv. A
+shipment has one buyer, and an order's rows all name the same shipment, or are all blank.
 
 It's one load with one deposit. Its orders share shelves and trolleys, but never a bucket. The plan
 says what they would take apart, and the loading list says where each one is:
@@ -43,6 +148,14 @@ order keeps its own tolerance. When a suggestion takes off the tallest flowers o
 every order's flowers of that length count. Fewer trolleys come first, then fewer stems, then the
 earlier line. A saving that shows neither in the usual stacking nor in the orders apart, and so only
 comes from restacking, may still be missed.
+
+### Restacking
+A shipment is stacked as one order is, with the same warning, unless that takes more trolleys than
+its orders would apart. That only happens above 24 shelves. Then it's *restacked* on the trolleys
+that the orders would have had, order by order. Each of their shelves leaves a place of its height.
+Each shared shelf, highest first, goes on the first of those trolleys with a free place that's high
+enough, and a trolley that gets none stays behind. There's always such a place, since for any height,
+sharing never takes more shelves that high.
 
 ### Shares of the deposit
 For a shipment of two or more orders, the plan gives the deposit to charge on each order's invoice:
@@ -62,135 +175,36 @@ first on a tie, and the rest go down. So three equal orders share €100.00 as �
 
 A suggestion shows no shares. The next plan has them, once the change is confirmed.
 
-## The sheets
-They are CSV files in UTF-8, with commas, semicolons, tabs or bars. example/ has one of each.
-
-| File | Columns |
-|-|-|
-| the orders | `order`, `buyer`, `variety`, `length_cm`, `quantity`, `unit` (stems, bunches or buckets), `confirmed_stems` (blank if the quantity stands), and if you like, `shipment` (blank if the order travels alone) |
-| SETUP/products.csv | `variety`, `length_cm`, `stems_per_bunch`, `bunches_per_bucket` |
-| SETUP/buyers.csv | `buyer`, `tolerance_percent` |
-| SETUP/equipment.csv, with one row | `trolley_height_cm`, `shelf_clearance_cm`, `bucket_height_cm`, `buckets_per_shelf`, `trolley_deposit`, `shelf_deposit`, `bucket_deposit` |
-
-Two stray quotes, such as `"` for "the same", make one cell of all that's between them. So in the
-orders, it's a mistake for a quoted cell to span lines and hold at least as many separators as stand
-between the header's cells. Quotes with fewer are a mistake too if they hide a *complete row*: a line
-that, split at every separator, has a number for its quantity and no fewer cells than the header. The
-mistake is listed by the line where the cell's row starts.
-
-That rule has limits. A real note that spans lines with that many separators is refused. A row that
-isn't complete can still be hidden without a warning, and so can a row of the sheets in SETUP.
-
-A shelf takes the length of its tallest stem, or the bucket's height if that's more, plus the
-clearance. A trolley's shelves have to fit in its height together.
-
-An order of up to 24 shelves takes the fewest trolleys that can hold them. In a larger order, each
-shelf, highest first, goes on the first trolley with room, which may take more trolleys. If that's
-more than the shelves' total height divided by the trolley's, rounded up, the plan says so, for a
-shipment too:
-
-    Above 24 shelves, fewer trolleys may do. By height alone, these need at least 9.
-
-It may then pay to restack them by hand, though that number can't always be reached.
-
-A shipment is stacked the same way, unless that takes more trolleys than its orders would apart,
-which only happens above 24 shelves. Then it's *restacked* on the trolleys that the orders would
-have had, order by order. Each of their shelves leaves a place of its height. Each shared shelf,
-highest first, goes on the first of those trolleys with a free place that's high enough, and a
-trolley that gets none stays behind. There's always such a place, since for any height, sharing
-never takes more shelves that high.
-
-The exit code is 1 for mistakes in a sheet, which are listed by line, 2 for a wrong command or a
-file that can't be read, 3 if the output couldn't be written, and 141 if its pipe was closed. A sheet
-in SETUP can't be a link to a file outside that folder.
-
 ## What's proved
-The proofs cover the working out: from a row's cells to the loads, deposits, shares and suggestions.
-They don't rule out a crash. Splitting a file into rows and printing the reports are only tested.
+The proofs cover the working out, from a row's cells to the loads, deposits, shares and suggestions.
+They don't rule out a crash. A *load* is a shipment, or an order that travels alone.
 
-**Orders**
-- A row that's accepted is for the product and the buyer that it names, with the setup's counts and
-  tolerance for them, and its flowers fit a trolley. It counts for its `confirmed_stems`, or if
-  that's blank, for exactly its quantity, and only in whole bunches.
-- A row that's refused stops the whole sheet.
-- An order lists each product once, with the sum of that product's rows. The product counts as
-  confirmed if its rows are.
-- The stems that were ordered of a product are the sum of its rows' quantities, whatever is confirmed.
-- A confirmed product counts as *only rounded* if one of its quantities splits a bunch, and every
-  row is confirmed less than a bunch from its quantity. No other product does.
-- An order's rows all name one shipment, or none, and a shipment's orders have one buyer.
-- Every stem goes in exactly one load: its shipment's, or its order's if that travels alone.
-
-**Loads**, of an order or of a shipment
-- A load's trolleys carry exactly each order's stems under that order's id, for every variety and
-  length.
-- A bucket holds whole bunches of one variety and length for one order, and no more than fit.
-- No trolley is loaded above its height. Every shelf has just the height that its flowers and
-  buckets need, and no more buckets than it holds. No trolley or shelf is empty.
-- A load takes the fewest buckets and shelves. At most one shelf isn't full, and the loose buckets
-  are those on it.
-- Shelves are filled tallest first: for any length, the flowers that are at least that tall are on
-  the fewest shelves that can hold them. No shelf is higher than the one below it.
-- A shipment never takes more trolleys than its orders would apart. It's only restacked if it
-  otherwise would, and then every shelf finds a place.
-- Unless a load is restacked, each trolley starts with the highest shelf that's left, and no shelf
-  would have fitted on an earlier trolley.
-- If a load has up to 24 shelves, there's no way to stack them on fewer trolleys. A larger load may
-  take more trolleys than it needs, and the number for its warning is its shelves' total height
-  divided by the trolley's, rounded up.
-- The counts of trolleys, shelves and buckets are those of the load, and a deposit is those counts
-  times their rates, to the cent.
-
-**Shares**
-- Each order of a shipment has one share, which counts all of that order's buckets.
-- The shares add up to exactly the deposit, and each is less than a cent from the order's exact part.
-- An order with more buckets never has a smaller share, if the deposit is nothing, or at least a cent
-  for each bucket. For a deposit in between, that's only tested.
-
-**Suggestions**
-- Every quantity that a suggestion changes ends within the buyer's tolerance of the stems that
-  its own order asked for. A confirmed product is left alone, unless it's only rounded.
-- Where a change is spread over a shipment's orders to save trolleys, the tolerance and the number of
-  buckets are checked on every call, and the program would stop if they were wrong.
-- A suggestion's load follows the rules above, and takes no more trolleys than the present one.
-- A suggestion takes off, or adds, exactly the buckets that it says. Dropping the last shelf leaves
-  one shelf fewer and no loose buckets. Filling it leaves as many shelves and no loose buckets.
-  Dropping the last trolley leaves fewer trolleys, and leaving out any one of its changes would take
-  more than it does.
-- Whenever there are loose buckets, there's an answer on filling their shelf, and one on dropping it,
-  unless it's the only shelf. The answer may be "Found no way".
-
-So a suggestion is proved to be safe, but not to be the best. Only a few changes are tried, and the
-plan can miss one that would fill a shelf, drop it or save a trolley, even where it says "Found no
-way". That mostly happens above 24 shelves. Item 3 in REVIEWS.md has an example.
+- **Stems.** A row counts for its confirmed stems, or else its quantity, and a refused row stops the
+  whole sheet. The trolleys carry exactly each order's stems, in whole bunches, and no bucket mixes
+  products or orders.
+- **Loads.** No bucket, shelf or trolley is overfilled. A load takes the fewest buckets and shelves,
+  filled tallest first, and up to 24 shelves take the fewest trolleys. A shipment never takes more
+  trolleys than its orders would apart.
+- **Money.** A deposit is for exactly the trolleys, shelves and buckets that leave. A shipment's
+  shares add up to it, and each is less than a cent from the order's exact part.
+- **Suggestions.** A suggestion does what it says, stays within the tolerance, and never costs a
+  trolley. Dropping a trolley needs every change that it makes. Where a change is spread over a
+  shipment's orders, its tolerance and its number of buckets are checked on every call instead, and the
+  program would stop if they were wrong.
 
 ## What's only tested
-- Splitting a sheet into rows and cells, the words for the units, reading the setup's sheets, and
-  that a valid sheet is accepted.
-- That stray quotes never hide a complete row of the orders.
-- Printing, and that each report prints the right load, counts and deposit. Tests generate
-  all four sheets, run both commands and read their output back. The loading list has to carry the
-  sheet's stems and fit the equipment, and the plan has to count and charge for what's on that list.
-- That the plan prints the warning for every load that takes more trolleys than it needs.
-- Which of the stackings with the fewest trolleys is chosen. Tests compare it with trial and error.
-- In a shipment, that the earlier order's flowers go first, which place a restacked shelf takes, and
-  the lines that say where each order is and what the orders would take apart.
-- Which way each share is rounded, and that the plan prints the shares of the right deposit, in the
-  sheet's order, for just the shipments of two or more orders.
-- That the plan has a `Check:` line for just the products that are confirmed outside the tolerance.
-  Only the comparison with the tolerance is proved.
-- That a printed suggestion, written into `confirmed_stems`, gives the trolleys and the deposit that
-  it promised. The same generated sheets are used.
-- That buckets to take off, or full ones to add, are found whenever the tolerance allows them, and
-  which change is chosen.
-- That dropping a trolley is suggested whenever taking off the tallest buckets that the tolerance
-  allows, up to a shelf's worth, would save one.
-- That every order's tallest or shortest flowers count. Tests compare small shipments with trying every
-  choice of them, in the usual stacking and with the orders apart.
-- The advice on a split bunch. Choosing the whole bunches beside a number is proved, but not that
-  the advice starts from the right number.
-- That damaged sheets and the largest numbers get a report or a message, and not a crash.
+- Reading the sheets is only tested. That covers splitting them into cells, the words for the units,
+  the setup, stray quotes, the advice on a split bunch, and that a valid sheet is accepted. Damaged
+  sheets and the largest numbers are tested to get a report or a message, and not a crash.
+- So is all that's printed, including the warning and the `Check:` lines. Tests generate sheets, run
+  both commands, read the reports back, and confirm each suggestion to see that it keeps its promise.
+- So is the choice among the answers that keep to the rules: which stacking is used, which way a
+  share is rounded, and which change is suggested, if any. A suggestion is proved to be safe, but not
+  to be the best.
+- That an order with more buckets never has a smaller share is proved if the deposit is nothing, or
+  at least a cent for each bucket. In between, it's only tested.
 
+## How long it takes
 2,000 orders of about 24 shelves take under a second to plan, or 2 to 10 seconds if every shelf in
 each has a different height. A million rows, in orders of 20 lines, take about 15 seconds. An order's
 time grows with the square of its products: 10,000 different ones take about a second, and 100,000
