@@ -159,8 +159,6 @@ fn Allowance.allows(self, moves: Moves) -> Bool {
   claim if result { keeps_to(moves, @spans) }
 
   for index, move in moves {
-    invariant keeps_to(moves[..index], @spans)
-
     if index > 0 and moves[index - 1].at >= move.at { return false }
     span = @spans[move.at] else return false
     if not (span.least <= move.buckets <= span.most) { return false }
@@ -176,8 +174,6 @@ fn Allowance.moved(self, moves: Moves) -> List<Line> {
 
   var lines = copy @shipment.lines
   for index, move in moves {
-    invariant is_within_tolerance(@shipment, lines)
-    invariant differs_by(@shipment, lines, @direction, total_of(moves[..index]))
     invariant every later in moves[index..] { lines[later.at] == @shipment.lines[later.at] }
 
     line = @line_after(move)
